@@ -1,0 +1,31 @@
+// What has happened to one board. Other modules can't write its fields.
+import server/store
+import ./refusal { Refusal }
+import ./word { Word }
+
+// One visit to a station. The station picks the id, and puts it in every datagram of the visit.
+pub data Scan { station: Word, id: Word }
+
+pub type Outcome = passed | failed
+
+// What a station says that it did.
+pub data Work { scan: Scan, operation: Word, outcome: Outcome }
+
+// `at` is when the first copy arrived.
+pub data Report { work: Work, at: Moment }
+
+pub type Board { pub readonly reports: List<Report> = [] }
+
+pub Board is store.Row
+
+pub fn Board.new() -> Board { Board {} }
+
+// Adds a result to the history, unless it's there already.
+pub fn Board.record(edit self, work: Work, now: Moment) {
+  if @reports.first_where(report => report.work.scan == work.scan) is some(earlier) {
+    if earlier.work != work { fail Refusal.conflict }
+    return
+  }
+
+  @reports.push(Report { work, at: now })
+}

@@ -1,0 +1,42 @@
+// gatekeeper --listen HOST:PORT --data FOLDER
+//
+// A UDP server that tells a factory's stations whether a scanned board belongs there.
+import cli
+import error
+import net
+import serving
+import system
+import tasks
+import server/saved_state
+import server/saved_state_disk
+import ./state { database }
+import ./talk
+
+data Options is cli.Cli {
+  listen: net.Address,  // where stations send their requests
+  data: cli.File,       // the folder that holds the boards' histories
+}
+
+fn serve_until_stopped(address: net.Address) {
+  _serving = serving.begin()
+  socket = net.listen_udp(address.host, address.port)
+  Console.line("listening on {address}")
+  was_told_to_stop = tasks.cancel_when(
+    () => {
+      talk.serve(socket)
+      tasks.is_canceled()
+    },
+    () => { _ = Signal.wait_for_term() },
+  )
+  if not was_told_to_stop { fail error.other("the socket failed") }
+}
+
+// The exit code is 2 for a bad setting, 3 if the data is in use, 4 if it's damaged, and 1 for any
+// other failure.
+fn main() {
+  system.private_file_modes()
+  options = cli.read<Options>("gatekeeper")
+  with saved_state.Store = saved_state_disk.open_in(database, options.data.path()) {
+    database.upkeep().run(() => serve_until_stopped(options.listen))
+  }
+}

@@ -1,0 +1,37 @@
+// Reads requests and writes replies. README.md describes both.
+import ./board { Outcome, Scan, Work }
+import ./refusal { Refusal }
+import ./word { Word }
+
+pub type Action = result(operation: Word, outcome: Outcome)
+
+pub data Request { scan: Scan, serial: Word, action: Action }
+
+// Anything else gets no reply, or two servers could answer each other's errors forever.
+pub fn is_request(datagram: [u8]) -> Bool {
+  datagram.words().first() is some(verb) and verb == "RESULT"
+}
+
+pub fn parse(datagram: [u8]) -> Request? {
+  words = (try datagram.utf8()).words().list()
+  [verb, station, id, serial, ..] = words[..] else return none
+  action: Action = match (verb, words[4..]) {
+    ("RESULT", [operation, "pass"]) => :result(try Word.of(operation), :passed)
+    ("RESULT", [operation, "fail"]) => :result(try Word.of(operation), :failed)
+    else => return none
+  }
+
+  scan = Scan { station: try Word.of(station), id: try Word.of(id) }
+  Request { scan, serial: try Word.of(serial), action }
+}
+
+// A reply repeats these words, so that a station can tell it from a late reply to another request.
+fn Request.subject(self) -> Text { "{@scan.station} {@scan.id} {@serial}" }
+
+pub fn recorded(request: Request) -> Text { "RECORDED {request.subject()}\n" }
+
+// `request` is none if it couldn't be read.
+pub fn refused(request: Request?, refusal: Refusal) -> Text {
+  subject = request?.subject() else "- - -"
+  "ERROR {subject} {refusal.name}\n{refusal.advice}\n"
+}

@@ -1,0 +1,28 @@
+// The saved data, and the rules that every change to it has to follow.
+import server/saved_state
+import server/store
+import ./board { Board }
+import ./word { Word }
+
+pub type State {
+  // By serial number. A board is never removed, so these are kept on disk.
+  pub boards: store.Table<Word, Board, store.OnDisk> = store.Table(),
+}
+
+pub State is store.Tables
+
+pub const database = saved_state.Database<State>.new()
+
+pub State is saved_state.Stored {
+  fn rules(before: State, after: State, edit tx: saved_state.Tx) {
+    history_only_grows = after.boards.all_changes(
+      before.boards,
+      (_, was, now) => was is not some(earlier) or (now is some(later) and extends(later, earlier)),
+    )
+    tx.guard_rule("a result is never changed or removed", history_only_grows)
+  }
+}
+
+fn extends(later: Board, earlier: Board) -> Bool {
+  later.reports.first_items(earlier.reports.size) == earlier.reports
+}
