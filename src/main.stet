@@ -1,4 +1,4 @@
-// gatekeeper --listen HOST:PORT --data FOLDER
+// gatekeeper --listen HOST:PORT --routes FILE --data FOLDER
 //
 // A UDP server that tells a factory's stations whether a scanned board belongs there.
 import cli
@@ -9,11 +9,13 @@ import system
 import tasks
 import server/saved_state
 import server/saved_state_disk
+import ./publishing
 import ./state { database }
 import ./talk
 
 data Options is cli.Cli {
   listen: net.Address,  // where stations send their requests
+  routes: cli.File,     // the routes that new boards start on, as JSON
   data: cli.File,       // the folder that holds the boards' histories
 }
 
@@ -36,7 +38,11 @@ fn serve_until_stopped(address: net.Address) {
 fn main() {
   system.private_file_modes()
   options = cli.read<Options>("gatekeeper")
+  routes = publishing.read(options.routes.path())
   with saved_state.Store = saved_state_disk.open_in(database, options.data.path()) {
-    database.upkeep().run(() => serve_until_stopped(options.listen))
+    database.upkeep().run(() => {
+      publishing.publish(routes)
+      serve_until_stopped(options.listen)
+    })
   }
 }

@@ -1,10 +1,24 @@
 // These tests run the real main on a simulated network, disk and clock.
-import server/scenarios { checkpoint, power_loss, send_sigterm, start, udp_connect_to, write_bytes }
+import json
+import server/scenarios {
+  checkpoint, power_loss, run_command, send_sigterm, start, udp_connect_to, write_bytes, write_file,
+}
+import ./route { Route }
+import ./samples
 
 with scenarios
 
+const arguments = "--listen 127.0.0.1:8090 --routes routes.json --data data"
+
+fn routes_file(route: Route = samples.router()) -> Text { json.encode([route]) }
+
 fn with_server(scenario: fn()) {
-  scenarios.run(main, settings: ["--listen", "127.0.0.1:8090", "--data", "data"], scenario)
+  scenarios.run(
+    main,
+    settings: arguments.words().list(),
+    files: [("routes.json", routes_file())],
+    scenario,
+  )
 }
 
 // Sends one datagram, and returns the reply, which is empty if there wasn't one.
@@ -43,5 +57,37 @@ test "the server stops promptly when it's told to" {
     since = checkpoint()
     send_sigterm()
     expect since.exit_codes() == [0] and checkpoint().at - since.at < 1000
+  })
+}
+
+fn second_version() -> Route {
+  var route = Route { ..samples.router(), version: 2 }
+  route.steps[0].name = "print"
+  route
+}
+
+test "a board keeps its route version through a restart with a new one" {
+  with_server(() => {
+    expect send("RESULT smt s1 AR1 place pass") == "RECORDED smt s1 AR1"
+    send_sigterm()
+    write_file("routes.json", routes_file(second_version()))
+    start([])
+    expect send("RESULT smt s2 AR1 print pass") == "ERROR smt s2 AR1 unknown_operation"
+    expect send("RESULT smt s2 AR2 print pass") == "RECORDED smt s2 AR2"
+    expect send("RESULT smt s2 ZZ1 print pass") == "ERROR smt s2 ZZ1 unknown_serial"
+  })
+}
+
+test "the server won't start with a bad routes file, or with a version that has changed" {
+  with_server(() => {
+    send_sigterm()
+    for (file, complaint) in [
+      (routes_file(Route { ..second_version(), version: 1 }), "a version other than 1"),
+      (routes_file().replace("station", "staton"), "staton"),
+    ] {
+      write_file("routes.json", file)
+      result = run_command(arguments)
+      expect result.exit_code == 2 and result.stderr.contains(complaint)
+    }
   })
 }

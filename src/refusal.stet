@@ -1,6 +1,8 @@
 // Why a request gets ERROR.
-pub table Refusal | advice: Str {
-  malformed       | "The request has the wrong form."
-  conflict        | "This scan already ended in another way."
-  unavailable     | "The request may not have been saved. Send it again."
+pub table Refusal   | advice: Str {
+  malformed         | "The request has the wrong form."
+  unknown_serial    | "No route has a prefix that matches this serial number."
+  unknown_operation | "The board's route has no such operation."
+  conflict          | "This scan already ended in another way."
+  unavailable       | "The request may not have been saved. Send it again."
 }

@@ -1,19 +1,26 @@
 // Carries out one request on a draft of the State. Nothing here waits.
 import ./board { Board, Work }
 import ./protocol { Request }
+import ./refusal { Refusal }
 import ./state { State }
+import ./word { Word }
 
 // Returns the reply.
 pub fn run(edit state: State, request: Request, now: Moment) -> Text {
-  saved = state.boards.get(request.serial) else Board()
+  saved = state.boards.get(request.serial) else new_board(state, request.serial)
+  route = state.catalog.route(saved.route)
   var board = copy saved
   reply = match request.action {
     :result(operation, outcome) => {
-      board.record(Work { scan: request.scan, operation, outcome }, now)
+      board.record(route, Work { scan: request.scan, operation, outcome }, now)
       protocol.recorded(request)
     }
   }
 
   if board != saved { state.boards.put(request.serial, board) }
   reply
+}
+
+fn new_board(state: State, serial: Word) -> Board {
+  Board(state.catalog.route_for_new_board(serial) else fail Refusal.unknown_serial)
 }

@@ -2,9 +2,12 @@
 import server/saved_state
 import server/store
 import ./board { Board }
+import ./catalog { Catalog }
 import ./word { Word }
 
 pub type State {
+  pub catalog: Catalog = Catalog(),
+
   // By serial number. A board is never removed, so these are kept on disk.
   pub boards: store.Table<Word, Board, store.OnDisk> = store.Table(),
 }
@@ -15,6 +18,15 @@ pub const database = saved_state.Database<State>.new()
 
 pub State is saved_state.Stored {
   fn rules(before: State, after: State, edit tx: saved_state.Tx) {
+    versions_are_fixed = after.catalog.versions.all_old_rows(before.catalog.versions, _ => false)
+    tx.guard_rule("a published route version is never changed or removed", versions_are_fixed)
+
+    boards_keep_routes = after.boards.all_changes(
+      before.boards,
+      (_, was, now) => was is none or now?.route == was?.route,
+    )
+    tx.guard_rule("a board keeps the route version that it started with", boards_keep_routes)
+
     history_only_grows = after.boards.all_changes(
       before.boards,
       (_, was, now) => was is not some(earlier) or (now is some(later) and extends(later, earlier)),

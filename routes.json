@@ -1,0 +1,15 @@
+[
+  {
+    "name": "acme-router",
+    "version": 1,
+    "serial_prefix": "AR",
+    "steps": [
+      {"name": "place", "station": "smt"},
+      {"name": "reflow-top", "station": "oven"},
+      {"name": "reflow-bottom", "station": "oven"},
+      {"name": "circuit-test", "station": "ict"},
+      {"name": "function-test", "station": "fct"},
+      {"name": "pack", "station": "packing"}
+    ]
+  }
+]

@@ -1,0 +1,15 @@
+import ./samples
+
+// Returns what's wrong with the sample after one edit of its text.
+fn complaint(before: Str, after: Str) -> Text {
+  _ = json.decode_strict<List<Route>>(samples.routes_json.replace(before, after)) catch e {
+    return "{e}"
+  }
+
+  ""
+}
+
+expect complaint("acme-router", "路由器") == ""
+expect complaint("acme-router", "acme router").contains("no spaces")
+expect complaint(`"version": 1`, `"version": 0`).contains("version")
+expect complaint(`"name": "place"`, `"name": "pack"`).contains("one name to two operations")
