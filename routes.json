@@ -3,6 +3,7 @@
     "name": "acme-router",
     "version": 1,
     "serial_prefix": "AR",
+    "shipping": "dock",
     "steps": [
       {"name": "place", "station": "smt"},
       {"name": "reflow-top", "station": "oven"},

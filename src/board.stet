@@ -12,16 +12,35 @@ pub type Outcome = passed | failed
 // What a station says that it did.
 pub data Work { scan: Scan, operation: Word, outcome: Outcome }
 
-// `at` is when the first copy arrived.
-pub data Report { work: Work, at: Moment }
+// Permission for a scan to do one of these operations, given after that many reports.
+pub data Permit { scan: Scan, operations: List<Word>, after: Size }
 
-pub type Board { pub readonly route: RouteKey, pub readonly reports: List<Report> = [] }
+pub data Report {
+  work: Work,
+  at: Moment,              // When the first copy arrived.
+  permitted_after: Size?,  // Its permit's `after`, or none if the work had no permission.
+}
+
+pub type Board {
+  pub readonly route: RouteKey,
+  pub readonly reports: List<Report> = [],
+  pub readonly permit: Permit? = none,  // The visit whose result hasn't arrived yet.
+}
 
 pub Board is store.Row
 
 pub fn Board.new(route: RouteKey) -> Board { Board { route } }
 
-// Adds a result to the history, unless it's there already.
+pub fn Board.has_ended(self, scan: Scan) -> Bool {
+  @reports.any(report => report.work.scan == scan)
+}
+
+pub fn Board.admit(edit self, scan: Scan, operations: List<Word>) {
+  @permit = Permit { scan, operations, after: @reports.size }
+}
+
+// Adds a result to the history, unless it's there already. Work that had no permission is added
+// too, since the board has been through it all the same.
 pub fn Board.record(edit self, route: Route, work: Work, now: Moment) {
   if @reports.first_where(report => report.work.scan == work.scan) is some(earlier) {
     if earlier.work != work { fail Refusal.conflict }
@@ -29,5 +48,12 @@ pub fn Board.record(edit self, route: Route, work: Work, now: Moment) {
   }
 
   if not route.has_operation(work.operation) { fail Refusal.unknown_operation }
-  @reports.push(Report { work, at: now })
+
+  var permitted_after: Size? = none
+  if @permit is some(permit) and permit.scan == work.scan {
+    if permit.operations.has(work.operation) { permitted_after = permit.after }
+    @permit = none
+  }
+
+  @reports.push(Report { work, at: now, permitted_after })
 }

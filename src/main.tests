@@ -30,6 +30,25 @@ fn exchange(request: [u8], client: Str = "station") -> Text {
 // Returns just the reply's first line.
 fn send(request: Str, client: Str = "station") -> Text { exchange(request, client).cut('\n').0 }
 
+test "a station is told what to do, and what's missing" {
+  with_server(() => {
+    expect send("ASK smt s1 AR1") == "PROCEED smt s1 AR1 place"
+    expect send("ASK oven s2 AR1") == "WAIT oven s2 AR1 result smt s1"
+    expect send("RESULT smt s1 AR1 place pass") == "RECORDED smt s1 AR1"
+    expect send("ASK smt s1 AR1") == "ERROR smt s1 AR1 scan_ended"
+    expect exchange("ASK fct s3 AR1") == """
+      GOTO fct s3 AR1 oven next_step
+      route acme-router 1
+      missing reflow-top oven not_done
+      missing reflow-bottom oven not_done
+      missing circuit-test ict not_done
+      missing function-test fct not_done
+      missing pack packing not_done
+
+      """
+  })
+}
+
 test "a result may be sent again, but not changed, even after a power failure" {
   with_server(() => {
     expect send("RESULT smt s1 AR1 place pass\n") == "RECORDED smt s1 AR1"

@@ -1,21 +1,25 @@
 // Reads requests and writes replies. README.md describes both.
-import ./board { Outcome, Scan, Work }
+import ./board { Board, Outcome, Scan }
+import ./gate { Answer }
 import ./refusal { Refusal }
+import ./progress
+import ./route { Route }
 import ./word { Word }
 
-pub type Action = result(operation: Word, outcome: Outcome)
+pub type Action = ask | result(operation: Word, outcome: Outcome)
 
 pub data Request { scan: Scan, serial: Word, action: Action }
 
 // Anything else gets no reply, or two servers could answer each other's errors forever.
 pub fn is_request(datagram: [u8]) -> Bool {
-  datagram.words().first() is some(verb) and verb == "RESULT"
+  datagram.words().first() is some(verb) and (verb == "ASK" or verb == "RESULT")
 }
 
 pub fn parse(datagram: [u8]) -> Request? {
   words = (try datagram.utf8()).words().list()
   [verb, station, id, serial, ..] = words[..] else return none
   action: Action = match (verb, words[4..]) {
+    ("ASK", []) => :ask
     ("RESULT", [operation, "pass"]) => :result(try Word.of(operation), :passed)
     ("RESULT", [operation, "fail"]) => :result(try Word.of(operation), :failed)
     else => return none
@@ -28,7 +32,26 @@ pub fn parse(datagram: [u8]) -> Request? {
 // A reply repeats these words, so that a station can tell it from a late reply to another request.
 fn Request.subject(self) -> Text { "{@scan.station} {@scan.id} {@serial}" }
 
+pub fn answered(request: Request, answer: Answer) -> Text {
+  subject = request.subject()
+  match answer {
+    :proceed(operations) => "PROCEED {subject} {operations.join(" ")}\n"
+    :wait_for_result(scan) => "WAIT {subject} result {scan.station} {scan.id}\n"
+    :go_to(station, reason) => "GOTO {subject} {station} {reason.name}\n"
+  }
+}
+
 pub fn recorded(request: Request) -> Text { "RECORDED {request.subject()}\n" }
+
+// The lines that follow every reply but an error.
+pub fn explanation(route: Route, board: Board) -> Text {
+  var lines: Text = "route {route.name} {route.version}\n"
+  for missing in progress.missing_steps(route, board) {
+    lines.add("missing {missing.step.name} {missing.step.station} {missing.gap.name}\n")
+  }
+
+  lines
+}
 
 // `request` is none if it couldn't be read.
 pub fn refused(request: Request?, refusal: Refusal) -> Text {

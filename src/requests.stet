@@ -1,5 +1,6 @@
 // Carries out one request on a draft of the State. Nothing here waits.
 import ./board { Board, Work }
+import ./gate
 import ./protocol { Request }
 import ./refusal { Refusal }
 import ./state { State }
@@ -11,6 +12,7 @@ pub fn run(edit state: State, request: Request, now: Moment) -> Text {
   route = state.catalog.route(saved.route)
   var board = copy saved
   reply = match request.action {
+    :ask => protocol.answered(request, gate.ask(edit board, route, request.scan))
     :result(operation, outcome) => {
       board.record(route, Work { scan: request.scan, operation, outcome }, now)
       protocol.recorded(request)
@@ -18,7 +20,7 @@ pub fn run(edit state: State, request: Request, now: Moment) -> Text {
   }
 
   if board != saved { state.boards.put(request.serial, board) }
-  reply
+  reply + protocol.explanation(route, board)
 }
 
 fn new_board(state: State, serial: Word) -> Board {

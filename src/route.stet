@@ -6,8 +6,13 @@ pub type Version = Int where it >= 1
 
 pub data Step { name: Word, station: Word }
 
-// The steps are in order, and the last one is packing.
-pub data Route { name: Word, version: Version, serial_prefix: Word, steps: List<Step> }
+pub data Route {
+  name: Word,
+  version: Version,
+  serial_prefix: Word,
+  shipping: Word,     // The station for a board that has been packed.
+  steps: List<Step>,  // These are in order, and the last one is packing.
+}
   where steps.size > 0, "needs at least a packing step",
     every i in 0..steps.size {
       every j in 0..i { steps[i].name != steps[j].name }

@@ -1,10 +1,61 @@
-// The route that most tests use, which is also README.md's example.
+// What the tests share: README.md's example route, and a bench to take a board through it.
 import json
+import ./board { Board, Outcome, Scan, Work }
+import ./gate { Answer }
+import ./progress { Gap }
 import ./route { Route }
+import ./word { Word }
 
 pub const routes_json: Str = embed "../routes.json"
 
 pub fn router() -> Route {
   routes = json.try_decode<List<Route>>(routes_json) else panic("the sample is valid")
   routes[0]
+}
+
+pub data Bench { route: Route, board: Board, now: Moment = Moment.epoch(), scans: Int = 0 }
+
+pub fn Bench.new(route: Route = router()) -> Bench { Bench { route, board: Board(route.key()) } }
+
+pub fn Bench.new_scan(edit self, station: Word) -> Scan {
+  @scans += 1
+  Scan { station, id: "s{@scans}" }
+}
+
+fn Bench.station_for(self, operation: Word) -> Word {
+  @route.steps.first_where(step => step.name == operation)?.station else panic("no such operation")
+}
+
+pub fn Bench.ask_as(edit self, scan: Scan) -> Answer { gate.ask(edit @board, @route, scan) }
+
+pub fn Bench.ask(edit self, station: Word) -> Answer { @ask_as(@new_scan(station)) }
+
+// Returns what a station would be told, and leaves the board as it is.
+pub fn Bench.peek(self, station: Word) -> Answer {
+  var other = copy self
+  other.ask(station)
+}
+
+// Scans the board at a station that has to let it in.
+pub fn Bench.enter(edit self, station: Word) -> Scan {
+  scan = @new_scan(station)
+  expect @ask_as(scan) is :proceed(_)
+  scan
+}
+
+pub fn Bench.report(edit self, scan: Scan, operation: Word, outcome: Outcome) {
+  @board.record(@route, Work { scan, operation, outcome }, @now)
+}
+
+pub fn Bench.pass(edit self, operations: [Word]) {
+  for operation in operations { @report(@enter(@station_for(operation)), operation, :passed) }
+}
+
+// Reports work that nobody asked permission for.
+pub fn Bench.sneak(edit self, operation: Word, outcome: Outcome) {
+  @report(@new_scan(@station_for(operation)), operation, outcome)
+}
+
+pub fn Bench.gap(self, step: Word) -> Gap? {
+  progress.missing_steps(@route, @board).first_where(missing => missing.step.name == step)?.gap
 }
