@@ -25,15 +25,16 @@ pub type Board {
   pub readonly route: RouteKey,
   pub readonly reports: List<Report> = [],
   pub readonly permit: Permit? = none,  // The visit whose result hasn't arrived yet.
+  pub readonly canceled: List<Scan> = [],
 }
 
 pub Board is store.Row
 
 pub fn Board.new(route: RouteKey) -> Board { Board { route } }
 
-pub fn Board.has_ended(self, scan: Scan) -> Bool {
-  @reports.any(report => report.work.scan == scan)
-}
+fn Board.has_result(self, scan: Scan) -> Bool { @reports.any(report => report.work.scan == scan) }
+
+pub fn Board.has_ended(self, scan: Scan) -> Bool { @has_result(scan) or @canceled.has(scan) }
 
 pub fn Board.admit(edit self, scan: Scan, operations: List<Word>) {
   @permit = Permit { scan, operations, after: @reports.size }
@@ -56,4 +57,13 @@ pub fn Board.record(edit self, route: Route, work: Work, now: Moment) {
   }
 
   @reports.push(Report { work, at: now, permitted_after })
+}
+
+// Ends a visit in which nothing was done. The scan is kept even if it has no permit, since its
+// request for one may still be on the way.
+pub fn Board.cancel(edit self, scan: Scan) {
+  if @has_result(scan) { fail Refusal.conflict }
+  if @canceled.has(scan) { return }
+  if @permit?.scan == scan { @permit = none }
+  @canceled.push(scan)
 }

@@ -39,3 +39,28 @@ test "a pass without permission earns nothing, but a failure counts" {
   bench.sneak("place", :failed)
   expect bench.gap("place") == :failed
 }
+
+test "a canceled scan frees the board, and a late copy of its request doesn't take it again" {
+  var bench = Bench()
+  scan = bench.enter("smt")
+  bench.board.cancel(scan)
+  expect bench.ask_as(scan) fails :scan_ended
+
+  overtaken = bench.new_scan("smt")
+  bench.board.cancel(overtaken)
+  expect bench.ask_as(overtaken) fails :scan_ended
+
+  // A late copy of the cancellation leaves the next visit alone.
+  next = bench.enter("smt")
+  bench.board.cancel(scan)
+  expect bench.peek("oven") == :wait_for_result(next)
+}
+
+test "a result that follows its scan's cancellation is work without permission" {
+  var bench = Bench()
+  scan = bench.enter("smt")
+  bench.board.cancel(scan)
+  bench.report(scan, "place", :passed)
+  expect bench.gap("place") == :not_permitted
+  expect bench.board.cancel(scan) fails :conflict
+}

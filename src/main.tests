@@ -49,6 +49,18 @@ test "a station is told what to do, and what's missing" {
   })
 }
 
+test "anyone can free a board from a station that has died" {
+  with_server(() => {
+    expect send("ASK smt s1 AR1") == "PROCEED smt s1 AR1 place"
+    expect send("ASK smt s2 AR1") == "WAIT smt s2 AR1 result smt s1"
+    for _ in 0..2 {
+      expect send("CANCEL smt s1 AR1", "line lead") == "CANCELED smt s1 AR1"
+    }
+
+    expect send("ASK smt s2 AR1") == "PROCEED smt s2 AR1 place"
+  })
+}
+
 test "a result may be sent again, but not changed, even after a power failure" {
   with_server(() => {
     expect send("RESULT smt s1 AR1 place pass\n") == "RECORDED smt s1 AR1"

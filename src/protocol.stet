@@ -6,13 +6,13 @@ import ./progress
 import ./route { Route }
 import ./word { Word }
 
-pub type Action = ask | result(operation: Word, outcome: Outcome)
+pub type Action = ask | cancel | result(operation: Word, outcome: Outcome)
 
 pub data Request { scan: Scan, serial: Word, action: Action }
 
 // Anything else gets no reply, or two servers could answer each other's errors forever.
 pub fn is_request(datagram: [u8]) -> Bool {
-  datagram.words().first() is some(verb) and (verb == "ASK" or verb == "RESULT")
+  datagram.words().first() is some(verb) and (verb == "ASK" or verb == "RESULT" or verb == "CANCEL")
 }
 
 pub fn parse(datagram: [u8]) -> Request? {
@@ -20,6 +20,7 @@ pub fn parse(datagram: [u8]) -> Request? {
   [verb, station, id, serial, ..] = words[..] else return none
   action: Action = match (verb, words[4..]) {
     ("ASK", []) => :ask
+    ("CANCEL", []) => :cancel
     ("RESULT", [operation, "pass"]) => :result(try Word.of(operation), :passed)
     ("RESULT", [operation, "fail"]) => :result(try Word.of(operation), :failed)
     else => return none
@@ -42,6 +43,8 @@ pub fn answered(request: Request, answer: Answer) -> Text {
 }
 
 pub fn recorded(request: Request) -> Text { "RECORDED {request.subject()}\n" }
+
+pub fn canceled(request: Request) -> Text { "CANCELED {request.subject()}\n" }
 
 // The lines that follow every reply but an error.
 pub fn explanation(route: Route, board: Board) -> Text {

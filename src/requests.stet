@@ -13,6 +13,10 @@ pub fn run(edit state: State, request: Request, now: Moment) -> Text {
   var board = copy saved
   reply = match request.action {
     :ask => protocol.answered(request, gate.ask(edit board, route, request.scan))
+    :cancel => {
+      board.cancel(request.scan)
+      protocol.canceled(request)
+    }
     :result(operation, outcome) => {
       board.record(route, Work { scan: request.scan, operation, outcome }, now)
       protocol.recorded(request)
