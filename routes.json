@@ -3,6 +3,7 @@
     "name": "acme-router",
     "version": 1,
     "serial_prefix": "AR",
+    "quarantine": "review",
     "shipping": "dock",
     "steps": [
       {"name": "place", "station": "smt"},
@@ -11,6 +12,11 @@
       {"name": "circuit-test", "station": "ict"},
       {"name": "function-test", "station": "fct"},
       {"name": "pack", "station": "packing"}
+    ],
+    "repairs": [
+      {"name": "no-fault-found", "station": "rework", "voids": []},
+      {"name": "reflash", "station": "rework", "voids": ["function-test"]},
+      {"name": "replace-chip", "station": "rework", "voids": ["circuit-test", "function-test"]}
     ]
   }
 ]

@@ -10,7 +10,7 @@ pub type Answer =
   | wait_for_result(Scan)
   | go_to(station: Word, reason: Reason)
 
-pub type Reason = next_step | packed
+pub type Reason = next_step | needs_repair | no_repair | packed
 
 // Answers a scan. If it may proceed, the board is that station's until its result arrives.
 pub fn ask(edit board: Board, route: Route, scan: Scan) -> Answer {
@@ -29,8 +29,28 @@ fn decide(board: Board, route: Route, scan: Scan) -> Answer {
     return :wait_for_result(permit.scan)
   }
 
-  next = progress.next_step(route, board) else return :go_to(route.shipping, :packed)
+  operations = steps_at(board, route, scan.station) + repairs_at(route, scan.station)
+  if operations.is_empty() { directions(board, route) } else { :proceed(operations) }
+}
+
+fn steps_at(board: Board, route: Route, station: Word) -> List<Word> {
+  if progress.needs_repair(route, board) { return [] }
+  next = progress.next_step(route, board) else return []
   step = route.steps[next]
-  if step.station != scan.station { return :go_to(step.station, :next_step) }
-  :proceed([step.name])
+  if step.station == station { [step.name] } else { [] }
+}
+
+// A board may be repaired at any point, since damage isn't always found by a test.
+fn repairs_at(route: Route, station: Word) -> List<Word> {
+  route.repairs.filter(repair => repair.station == station).map(repair => repair.name)
+}
+
+fn directions(board: Board, route: Route) -> Answer {
+  if progress.needs_repair(route, board) {
+    repair = route.repairs.first() else return :go_to(route.quarantine, :no_repair)
+    return :go_to(repair.station, :needs_repair)
+  }
+
+  next = progress.next_step(route, board) else return :go_to(route.shipping, :packed)
+  :go_to(route.steps[next].station, :next_step)
 }

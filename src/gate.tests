@@ -64,3 +64,76 @@ test "a result that follows its scan's cancellation is work without permission" 
   expect bench.gap("place") == :not_permitted
   expect bench.board.cancel(scan) fails :conflict
 }
+
+// A board that only needs packing.
+fn tested() -> Bench {
+  var bench = Bench()
+  bench.pass(["place", "reflow-top", "reflow-bottom", "circuit-test", "function-test"])
+  bench
+}
+
+test "a repair voids just the tests that it affects" {
+  var bench = tested()
+  bench.pass(["no-fault-found"])
+  expect bench.peek("packing") == :proceed(["pack"])
+
+  bench.pass(["reflash"])
+  expect bench.gap("circuit-test") is none and bench.gap("function-test") == :voided("reflash")
+  expect bench.peek("packing") == :go_to("fct", :next_step)
+
+  bench.pass(["function-test", "replace-chip"])
+  expect bench.peek("fct") == :go_to("ict", :next_step)
+  bench.pass(["circuit-test", "function-test"])
+  expect bench.peek("packing") == :proceed(["pack"])
+}
+
+test "a board that fails goes to repair, and again if the repair fails" {
+  var bench = Bench()
+  bench.pass(["place", "reflow-top", "reflow-bottom", "circuit-test"])
+  bench.report(bench.enter("fct"), "function-test", :failed)
+  expect bench.peek("fct") == :go_to("rework", :needs_repair)
+
+  bench.report(bench.enter("rework"), "replace-chip", :failed)
+  expect bench.peek("ict") == :go_to("rework", :needs_repair)
+  expect bench.gap("circuit-test") == :voided("replace-chip")
+
+  bench.pass(["no-fault-found", "circuit-test"])
+  expect bench.peek("fct") == :proceed(["function-test"])
+}
+
+test "a board that fails on a route with no repairs goes to quarantine" {
+  var bench = Bench(Route { ..samples.router(), repairs: [] })
+  bench.report(bench.enter("smt"), "place", :failed)
+  expect bench.peek("smt") == :go_to("review", :no_repair)
+}
+
+test "a pass that arrives after a repair doesn't count if the test began before it" {
+  var bench = tested()
+  bench.pass(["reflash"])
+  scan = bench.enter("fct")
+  bench.sneak("reflash", :passed)
+  bench.report(scan, "function-test", :passed)
+  expect bench.gap("function-test") == :voided("reflash")
+  expect bench.peek("packing") == :go_to("fct", :next_step)
+}
+
+test "a board isn't packed while a repair's result is on its way" {
+  var bench = tested()
+  scan = bench.enter("rework")
+  expect bench.peek("packing") == :wait_for_result(scan)
+}
+
+test "a clearance for packing isn't repeated or honored after a repair" {
+  var bench = tested()
+  scan = bench.enter("packing")
+  bench.sneak("reflash", :passed)
+  expect bench.ask_as(scan) == :wait_for_result(scan)
+  bench.report(scan, "pack", :passed)
+  expect bench.gap("pack") == :voided("reflash")
+}
+
+test "any repair of a packed board means packing it again" {
+  var bench = tested()
+  bench.pass(["pack", "no-fault-found"])
+  expect bench.peek("dock") == :go_to("packing", :next_step)
+}

@@ -4,18 +4,19 @@ import ./route { Route, Step }
 import ./word { Word }
 
 // Why a step is still missing.
-pub type Gap = not_done | failed | not_permitted
+pub type Gap = not_done | failed | not_permitted | voided(repair: Word)
 
 pub data Missing { step: Step, gap: Gap }
 
 // Whether a report makes any earlier pass of this step worthless.
-fn spoils(report: Report, step: Word) -> Bool {
-  report.work.operation == step and report.work.outcome is :failed
+fn spoils(route: Route, report: Report, step: Word) -> Bool {
+  (report.work.operation == step and report.work.outcome is :failed)
+    or route.voids(report.work.operation, step)
 }
 
 // A pass counts from when it was permitted, and not from when its result arrived.
-pub fn has_passed(board: Board, step: Word) -> Bool {
-  spoiled_at = board.reports.find_last_where(report => spoils(report, step)) else -1
+pub fn has_passed(route: Route, board: Board, step: Word) -> Bool {
+  spoiled_at = board.reports.find_last_where(report => spoils(route, report, step)) else -1
   board.reports.any(report => {
     report.work.operation == step
       and report.work.outcome is :passed
@@ -24,20 +25,36 @@ pub fn has_passed(board: Board, step: Word) -> Bool {
   })
 }
 
-fn is_missing(board: Board, step: Step) -> Bool { not has_passed(board, step.name) }
+fn is_missing(route: Route, board: Board, step: Step) -> Bool {
+  not has_passed(route, board, step.name)
+}
 
 // Returns the position of the first step that's missing, or none if the board is packed.
 pub fn next_step(route: Route, board: Board) -> Size? {
-  route.steps.find_where(step => is_missing(board, step))
+  route.steps.find_where(step => is_missing(route, board, step))
 }
 
 pub fn missing_steps(route: Route, board: Board) -> List<Missing> {
   route.steps
-    .filter(step => is_missing(board, step))
-    .map(step => Missing { step, gap: gap(board, step.name) })
+    .filter(step => is_missing(route, board, step))
+    .map(step => Missing { step, gap: gap(route, board, step.name) })
 }
 
-fn gap(board: Board, step: Word) -> Gap {
-  latest = board.reports.last_where(report => report.work.operation == step) else return :not_done
-  if latest.work.outcome is :failed { :failed } else { :not_permitted }
+fn gap(route: Route, board: Board, step: Word) -> Gap {
+  if not board.reports.any(report => report.work.operation == step) { return :not_done }
+  for _, report in reverse board.reports {
+    if route.voids(report.work.operation, step) { return :voided(report.work.operation) }
+    if report.work.operation != step { continue }
+    if report.work.outcome is :failed { return :failed }
+    if report.permitted_after is none { return :not_permitted }
+  }
+
+  panic("a permitted pass is missing only if something has spoiled it")
+}
+
+// A board that has failed anything can't just be tried again until it passes.
+pub fn needs_repair(route: Route, board: Board) -> Bool {
+  failed_at =
+    board.reports.find_last_where(report => report.work.outcome is :failed) else return false
+  not board.reports[failed_at + 1..].any(report => route.is_repair(report.work.operation))
 }

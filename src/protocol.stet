@@ -2,7 +2,7 @@
 import ./board { Board, Outcome, Scan }
 import ./gate { Answer }
 import ./refusal { Refusal }
-import ./progress
+import ./progress { Gap }
 import ./route { Route }
 import ./word { Word }
 
@@ -50,10 +50,19 @@ pub fn canceled(request: Request) -> Text { "CANCELED {request.subject()}\n" }
 pub fn explanation(route: Route, board: Board) -> Text {
   var lines: Text = "route {route.name} {route.version}\n"
   for missing in progress.missing_steps(route, board) {
-    lines.add("missing {missing.step.name} {missing.step.station} {missing.gap.name}\n")
+    lines.add("missing {missing.step.name} {missing.step.station} {describe(missing.gap)}\n")
   }
 
   lines
+}
+
+fn describe(gap: Gap) -> Text {
+  match gap {
+    :not_done => "not_done"
+    :failed => "failed"
+    :not_permitted => "not_permitted"
+    :voided(repair) => "voided_by {repair}"
+  }
 }
 
 // `request` is none if it couldn't be read.

@@ -6,17 +6,31 @@ pub type Version = Int where it >= 1
 
 pub data Step { name: Word, station: Word }
 
+// `voids` names the steps that have to be passed again afterward. Packing always has to be.
+pub data Repair { name: Word, station: Word, voids: List<Word> }
+
 pub data Route {
   name: Word,
   version: Version,
   serial_prefix: Word,
+  quarantine: Word,   // The station for a board that can't be finished.
   shipping: Word,     // The station for a board that has been packed.
   steps: List<Step>,  // These are in order, and the last one is packing.
+  repairs: List<Repair>,
 }
   where steps.size > 0, "needs at least a packing step",
     every i in 0..steps.size {
       every j in 0..i { steps[i].name != steps[j].name }
-    }, "gives one name to two operations"
+    }, "gives one name to two steps",
+    every i in 0..repairs.size {
+      every j in 0..i { repairs[i].name != repairs[j].name }
+    }, "gives one name to two repairs",
+    every repair in repairs {
+      every step in steps { step.name != repair.name }
+    }, "gives one name to a step and a repair",
+    every repair in repairs {
+      every voided in repair.voids { steps.any(step => step.name == voided) }
+    }, "has a repair that voids an unknown step"
 
 pub Route is Json
 
@@ -24,4 +38,17 @@ pub data RouteKey is Ordered { name: Word, version: Version }
 
 pub fn Route.key(self) -> RouteKey { RouteKey { name: @name, version: @version } }
 
-pub fn Route.has_operation(self, name: Word) -> Bool { @steps.any(step => step.name == name) }
+pub fn Route.packing(self) -> read Step { @steps[@steps.size - 1] }
+
+pub fn Route.is_repair(self, name: Word) -> Bool { @repairs.any(repair => repair.name == name) }
+
+pub fn Route.has_operation(self, name: Word) -> Bool {
+  @steps.any(step => step.name == name) or @is_repair(name)
+}
+
+// Whether this operation is a repair that makes an earlier pass of the step worthless.
+pub fn Route.voids(self, operation: Word, step: Word) -> Bool {
+  @repairs.any(
+    repair => repair.name == operation and (repair.voids.has(step) or step == @packing().name)
+  )
+}

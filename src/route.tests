@@ -12,4 +12,8 @@ fn complaint(before: Str, after: Str) -> Text {
 expect complaint("acme-router", "路由器") == ""
 expect complaint("acme-router", "acme router").contains("no spaces")
 expect complaint(`"version": 1`, `"version": 0`).contains("version")
-expect complaint(`"name": "place"`, `"name": "pack"`).contains("one name to two operations")
+expect complaint(`"name": "place"`, `"name": "pack"`).contains("one name to two steps")
+expect complaint("reflash", "no-fault-found").contains("one name to two repairs")
+expect complaint("reflash", "place").contains("one name to a step and a repair")
+expect complaint(`["function-test"]`, `["function-tset"]`).contains("voids an unknown step")
+expect complaint(`, "voids": []`, "").contains("voids")

@@ -23,7 +23,9 @@ pub fn Bench.new_scan(edit self, station: Word) -> Scan {
 }
 
 fn Bench.station_for(self, operation: Word) -> Word {
-  @route.steps.first_where(step => step.name == operation)?.station else panic("no such operation")
+  @route.steps.first_where(step => step.name == operation)?.station
+    else @route.repairs.first_where(repair => repair.name == operation)?.station
+    else panic("no such operation")
 }
 
 pub fn Bench.ask_as(edit self, scan: Scan) -> Answer { gate.ask(edit @board, @route, scan) }
