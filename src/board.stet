@@ -32,6 +32,11 @@ pub Board is store.Row
 
 pub fn Board.new(route: RouteKey) -> Board { Board { route } }
 
+// Whether the board has been through this operation, however that went.
+pub fn Board.has_taken(self, operation: Word) -> Bool {
+  @reports.any(report => report.work.operation == operation)
+}
+
 fn Board.has_result(self, scan: Scan) -> Bool { @reports.any(report => report.work.scan == scan) }
 
 pub fn Board.has_ended(self, scan: Scan) -> Bool { @has_result(scan) or @canceled.has(scan) }

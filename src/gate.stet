@@ -36,8 +36,23 @@ fn decide(board: Board, route: Route, scan: Scan) -> Answer {
 fn steps_at(board: Board, route: Route, station: Word) -> List<Word> {
   if progress.needs_repair(route, board) { return [] }
   next = progress.next_step(route, board) else return []
-  step = route.steps[next]
-  if step.station == station { [step.name] } else { [] }
+  var names = List<Word>()
+  for at in 0..=next {
+    step = route.steps[at]
+    if step.station == station and (at == next or may_branch(board, route, at)) {
+      names.push(step.name)
+    }
+  }
+
+  names
+}
+
+// A branch is entered by its first step, and only until the board has gone past that.
+fn may_branch(board: Board, route: Route, at: Size) -> Bool {
+  step = route.steps[at]
+  not progress.is_required(route, board, step)
+    and route.steps[..at].all(earlier => earlier.branch != step.branch)
+    and route.steps[at + 1..].all(later => not progress.has_passed(route, board, later.name))
 }
 
 // A board may be repaired at any point, since damage isn't always found by a test.

@@ -137,3 +137,44 @@ test "any repair of a packed board means packing it again" {
   bench.pass(["pack", "no-fault-found"])
   expect bench.peek("dock") == :go_to("packing", :next_step)
 }
+
+// A board that has reached the audit branch.
+fn soldered() -> Bench {
+  var bench = Bench()
+  bench.pass(["place", "reflow-top", "reflow-bottom"])
+  bench
+}
+
+test "a branch can be entered only by its first step, at its place in the route" {
+  expect Bench().peek("xray") == :go_to("smt", :next_step)
+
+  var bench = soldered()
+  expect bench.peek("xray") == :proceed(["xray"])
+  expect bench.peek("microscope") == :go_to("ict", :next_step)
+
+  bench.board.cancel(bench.enter("xray"))
+  bench.pass(["circuit-test"])
+  expect bench.peek("xray") == :go_to("fct", :next_step)
+}
+
+test "a board that begins a branch has to finish it, and repeat what a repair voids there" {
+  var bench = soldered()
+  bench.pass(["xray"])
+  expect bench.peek("ict") == :go_to("microscope", :next_step)
+
+  bench.pass(["xray-review", "circuit-test", "function-test", "replace-chip"])
+  expect bench.peek("ict") == :go_to("xray", :next_step)
+}
+
+test "a failure in a branch that the board had skipped has to be put right" {
+  var bench = tested()
+  bench.sneak("xray-review", :failed)
+  bench.pass(["no-fault-found"])
+  expect bench.peek("packing") == :go_to("xray", :next_step)
+}
+
+test "a station that does both a branch and the next step may choose" {
+  var bench = soldered()
+  bench.route.steps[3].station = "ict"
+  expect bench.peek("ict") == :proceed(["xray", "circuit-test"])
+}

@@ -25,8 +25,13 @@ pub fn has_passed(route: Route, board: Board, step: Word) -> Bool {
   })
 }
 
+pub fn is_required(route: Route, board: Board, step: Step) -> Bool {
+  step.branch is none
+    or route.steps.any(other => { other.branch == step.branch and board.has_taken(other.name) })
+}
+
 fn is_missing(route: Route, board: Board, step: Step) -> Bool {
-  not has_passed(route, board, step.name)
+  is_required(route, board, step) and not has_passed(route, board, step.name)
 }
 
 // Returns the position of the first step that's missing, or none if the board is packed.
@@ -41,7 +46,7 @@ pub fn missing_steps(route: Route, board: Board) -> List<Missing> {
 }
 
 fn gap(route: Route, board: Board, step: Word) -> Gap {
-  if not board.reports.any(report => report.work.operation == step) { return :not_done }
+  if not board.has_taken(step) { return :not_done }
   for _, report in reverse board.reports {
     if route.voids(report.work.operation, step) { return :voided(report.work.operation) }
     if report.work.operation != step { continue }

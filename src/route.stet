@@ -4,7 +4,8 @@ import ./word { Word }
 
 pub type Version = Int where it >= 1
 
-pub data Step { name: Word, station: Word }
+// A board may skip a branch, but once it has taken any of its steps, it needs them all.
+pub data Step { name: Word, station: Word, branch: Word? = none }
 
 // `voids` names the steps that have to be passed again afterward. Packing always has to be.
 pub data Repair { name: Word, station: Word, voids: List<Word> }
@@ -19,6 +20,7 @@ pub data Route {
   repairs: List<Repair>,
 }
   where steps.size > 0, "needs at least a packing step",
+    steps[steps.size - 1].branch is none, "can't have its packing step in a branch",
     every i in 0..steps.size {
       every j in 0..i { steps[i].name != steps[j].name }
     }, "gives one name to two steps",

@@ -17,3 +17,4 @@ expect complaint("reflash", "no-fault-found").contains("one name to two repairs"
 expect complaint("reflash", "place").contains("one name to a step and a repair")
 expect complaint(`["function-test"]`, `["function-tset"]`).contains("voids an unknown step")
 expect complaint(`, "voids": []`, "").contains("voids")
+expect complaint(`"name": "pack"`, `"name": "pack", "branch": "b"`).contains("in a branch")
