@@ -3,12 +3,13 @@
     "name": "acme-router",
     "version": 1,
     "serial_prefix": "AR",
+    "max_oven_passes": 3,
     "quarantine": "review",
     "shipping": "dock",
     "steps": [
       {"name": "place", "station": "smt"},
-      {"name": "reflow-top", "station": "oven"},
-      {"name": "reflow-bottom", "station": "oven"},
+      {"name": "reflow-top", "station": "oven", "oven": true},
+      {"name": "reflow-bottom", "station": "oven", "oven": true},
       {"name": "xray", "station": "xray", "branch": "audit"},
       {"name": "xray-review", "station": "microscope", "branch": "audit"},
       {"name": "circuit-test", "station": "ict"},
@@ -18,7 +19,9 @@
     "repairs": [
       {"name": "no-fault-found", "station": "rework", "voids": []},
       {"name": "reflash", "station": "rework", "voids": ["function-test"]},
-      {"name": "replace-chip", "station": "rework", "voids": ["xray", "circuit-test", "function-test"]}
+      {"name": "replace-chip", "station": "rework", "voids": ["xray", "circuit-test", "function-test"]},
+      {"name": "reball", "station": "bga", "oven": true,
+       "voids": ["xray", "circuit-test", "function-test"]}
     ]
   }
 ]

@@ -2,7 +2,7 @@
 import ./board { Board, Scan }
 import ./progress
 import ./refusal { Refusal }
-import ./route { Route }
+import ./route { Repair, Route }
 import ./word { Word }
 
 pub type Answer =
@@ -10,7 +10,7 @@ pub type Answer =
   | wait_for_result(Scan)
   | go_to(station: Word, reason: Reason)
 
-pub type Reason = next_step | needs_repair | no_repair | packed
+pub type Reason = next_step | needs_repair | no_repair | oven_limit | packed
 
 // Answers a scan. If it may proceed, the board is that station's until its result arrives.
 pub fn ask(edit board: Board, route: Route, scan: Scan) -> Answer {
@@ -29,17 +29,21 @@ fn decide(board: Board, route: Route, scan: Scan) -> Answer {
     return :wait_for_result(permit.scan)
   }
 
-  operations = steps_at(board, route, scan.station) + repairs_at(route, scan.station)
-  if operations.is_empty() { directions(board, route) } else { :proceed(operations) }
+  spare = progress.spare_oven_passes(route, board)
+  if spare < 0 { return :go_to(route.quarantine, :oven_limit) }
+
+  operations =
+    steps_at(board, route, scan.station, spare) + repairs_at(board, route, scan.station, spare)
+  if operations.is_empty() { directions(board, route, spare) } else { :proceed(operations) }
 }
 
-fn steps_at(board: Board, route: Route, station: Word) -> List<Word> {
+fn steps_at(board: Board, route: Route, station: Word, spare: Size) -> List<Word> {
   if progress.needs_repair(route, board) { return [] }
   next = progress.next_step(route, board) else return []
   var names = List<Word>()
   for at in 0..=next {
     step = route.steps[at]
-    if step.station == station and (at == next or may_branch(board, route, at)) {
+    if step.station == station and (at == next or may_branch(board, route, at, spare)) {
       names.push(step.name)
     }
   }
@@ -48,21 +52,36 @@ fn steps_at(board: Board, route: Route, station: Word) -> List<Word> {
 }
 
 // A branch is entered by its first step, and only until the board has gone past that.
-fn may_branch(board: Board, route: Route, at: Size) -> Bool {
+fn may_branch(board: Board, route: Route, at: Size, spare: Size) -> Bool {
   step = route.steps[at]
   not progress.is_required(route, board, step)
     and route.steps[..at].all(earlier => earlier.branch != step.branch)
     and route.steps[at + 1..].all(later => not progress.has_passed(route, board, later.name))
+    and route.steps.count(other => other.oven and other.branch == step.branch) <= spare
 }
 
-// A board may be repaired at any point, since damage isn't always found by a test.
-fn repairs_at(route: Route, station: Word) -> List<Word> {
-  route.repairs.filter(repair => repair.station == station).map(repair => repair.name)
+fn repairs_at(board: Board, route: Route, station: Word, spare: Size) -> List<Word> {
+  route.repairs
+    .filter(repair => repair.station == station and may_repair(board, route, repair, spare))
+    .map(repair => repair.name)
 }
 
-fn directions(board: Board, route: Route) -> Answer {
+// A board may be repaired at any point, since damage isn't always found by a test. But it has to be
+// left with enough oven passes to finish.
+fn may_repair(board: Board, route: Route, repair: Repair, spare: Size) -> Bool {
+  repeated = route.steps.count(step => {
+    step.oven
+      and route.voids(repair.name, step.name)
+      and progress.has_passed(route, board, step.name)
+  })
+
+  repeated + (if repair.oven { 1 } else { 0 }) <= spare
+}
+
+fn directions(board: Board, route: Route, spare: Size) -> Answer {
   if progress.needs_repair(route, board) {
-    repair = route.repairs.first() else return :go_to(route.quarantine, :no_repair)
+    repair = route.repairs.first_where(repair => may_repair(board, route, repair, spare))
+      else return :go_to(route.quarantine, :no_repair)
     return :go_to(repair.station, :needs_repair)
   }
 

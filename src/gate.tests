@@ -178,3 +178,50 @@ test "a station that does both a branch and the next step may choose" {
   bench.route.steps[3].station = "ict"
   expect bench.peek("ict") == :proceed(["xray", "circuit-test"])
 }
+
+test "a repair in an oven uses a pass, and is refused when there are none left" {
+  var bench = soldered()
+  bench.pass(["reball"])
+  expect bench.peek("bga") == :go_to("ict", :next_step)
+
+  bench.route.repairs.reverse()
+  bench.report(bench.enter("ict"), "circuit-test", :failed)
+  expect bench.peek("bga") == :go_to("rework", :needs_repair)
+}
+
+test "a repair can't use a pass that a later step needs" {
+  var bench = Bench()
+  bench.pass(["place", "reball"])
+  expect bench.peek("bga") == :go_to("oven", :next_step)
+}
+
+test "a branch, or a repair that voids oven steps, needs enough passes for all of them" {
+  var bench = soldered()
+  bench.route.repairs[1].voids = ["reflow-top"]
+  bench.route.repairs[2].voids = ["reflow-top", "reflow-bottom"]
+  expect bench.peek("rework") == :proceed(["no-fault-found", "reflash"])
+
+  bench.route.steps[3].oven = true
+  expect bench.peek("xray") == :proceed(["xray"])
+  bench.route.steps[4].oven = true
+  expect bench.peek("xray") == :go_to("ict", :next_step)
+}
+
+test "a board goes to quarantine as soon as it can't be finished within the limit" {
+  var bench = Bench()
+  bench.pass(["place"])
+  bench.report(bench.enter("oven"), "reflow-top", :failed)
+  expect bench.peek("oven") == :go_to("rework", :needs_repair)
+
+  bench.pass(["no-fault-found"])
+  bench.report(bench.enter("oven"), "reflow-top", :failed)
+  for station in ["oven", "rework"] { expect bench.peek(station) == :go_to("review", :oven_limit) }
+}
+
+test "a board that was overheated without permission isn't packed" {
+  var bench = tested()
+  bench.sneak("reflow-top", :passed)
+  expect bench.peek("packing") == :proceed(["pack"])
+  bench.sneak("reflow-top", :passed)
+  expect bench.peek("packing") == :go_to("review", :oven_limit)
+}

@@ -39,6 +39,7 @@ test "a station is told what to do, and what's missing" {
     expect exchange("ASK fct s3 AR1") == """
       GOTO fct s3 AR1 oven next_step
       route acme-router 1
+      oven_passes 0 3
       missing reflow-top oven not_done
       missing reflow-bottom oven not_done
       missing circuit-test ict not_done
@@ -68,6 +69,19 @@ test "a result may be sent again, but not changed, even after a power failure" {
     start([])
     expect send("RESULT smt s1 AR1 place fail") == "ERROR smt s1 AR1 conflict"
     expect send("RESULT smt s1 AR1 place pass") == "RECORDED smt s1 AR1"
+  })
+}
+
+test "a result that's sent again is one oven pass, even from another port or after a restart" {
+  with_server(() => {
+    result = "RESULT oven s1 AR1 reflow-top pass"
+    first = exchange(result)
+    expect first.contains("\noven_passes 1 3\n")
+    expect exchange(result, "another port") == first
+    power_loss()
+    start([])
+    expect exchange(result) == first
+    expect exchange("RESULT oven s2 AR1 reflow-top pass").contains("\noven_passes 2 3\n")
   })
 }
 

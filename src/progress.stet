@@ -63,3 +63,14 @@ pub fn needs_repair(route: Route, board: Board) -> Bool {
     board.reports.find_last_where(report => report.work.outcome is :failed) else return false
   not board.reports[failed_at + 1..].any(report => route.is_repair(report.work.operation))
 }
+
+// A pass heats the board even if it fails, or had no permission.
+pub fn oven_passes(route: Route, board: Board) -> Size {
+  board.reports.count(report => route.is_oven(report.work.operation))
+}
+
+// How many oven passes would be left once the board was finished. It can't be, if that's negative.
+pub fn spare_oven_passes(route: Route, board: Board) -> Int {
+  needed = route.steps.count(step => step.oven and is_missing(route, board, step))
+  route.max_oven_passes - oven_passes(route, board) - needed
+}

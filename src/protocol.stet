@@ -49,6 +49,7 @@ pub fn canceled(request: Request) -> Text { "CANCELED {request.subject()}\n" }
 // The lines that follow every reply but an error.
 pub fn explanation(route: Route, board: Board) -> Text {
   var lines: Text = "route {route.name} {route.version}\n"
+  lines.add("oven_passes {progress.oven_passes(route, board)} {route.max_oven_passes}\n")
   for missing in progress.missing_steps(route, board) {
     lines.add("missing {missing.step.name} {missing.step.station} {describe(missing.gap)}\n")
   }

@@ -5,15 +5,16 @@ import ./word { Word }
 pub type Version = Int where it >= 1
 
 // A board may skip a branch, but once it has taken any of its steps, it needs them all.
-pub data Step { name: Word, station: Word, branch: Word? = none }
+pub data Step { name: Word, station: Word, branch: Word? = none, oven: Bool = false }
 
 // `voids` names the steps that have to be passed again afterward. Packing always has to be.
-pub data Repair { name: Word, station: Word, voids: List<Word> }
+pub data Repair { name: Word, station: Word, voids: List<Word>, oven: Bool = false }
 
 pub data Route {
   name: Word,
   version: Version,
   serial_prefix: Word,
+  max_oven_passes: Size,
   quarantine: Word,   // The station for a board that can't be finished.
   shipping: Word,     // The station for a board that has been packed.
   steps: List<Step>,  // These are in order, and the last one is packing.
@@ -32,7 +33,9 @@ pub data Route {
     }, "gives one name to a step and a repair",
     every repair in repairs {
       every voided in repair.voids { steps.any(step => step.name == voided) }
-    }, "has a repair that voids an unknown step"
+    }, "has a repair that voids an unknown step",
+    steps.count(step => step.oven and step.branch is none) <= max_oven_passes,
+    "needs more oven passes than it allows"
 
 pub Route is Json
 
@@ -46,6 +49,11 @@ pub fn Route.is_repair(self, name: Word) -> Bool { @repairs.any(repair => repair
 
 pub fn Route.has_operation(self, name: Word) -> Bool {
   @steps.any(step => step.name == name) or @is_repair(name)
+}
+
+pub fn Route.is_oven(self, name: Word) -> Bool {
+  @steps.any(step => step.oven and step.name == name)
+    or @repairs.any(repair => repair.oven and repair.name == name)
 }
 
 // Whether this operation is a repair that makes an earlier pass of the step worthless.

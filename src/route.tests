@@ -18,3 +18,4 @@ expect complaint("reflash", "place").contains("one name to a step and a repair")
 expect complaint(`["function-test"]`, `["function-tset"]`).contains("voids an unknown step")
 expect complaint(`, "voids": []`, "").contains("voids")
 expect complaint(`"name": "pack"`, `"name": "pack", "branch": "b"`).contains("in a branch")
+expect complaint(`"max_oven_passes": 3`, `"max_oven_passes": 1`).contains("more oven passes")
