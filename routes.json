@@ -8,8 +8,8 @@
     "shipping": "dock",
     "steps": [
       {"name": "place", "station": "smt"},
-      {"name": "reflow-top", "station": "oven", "oven": true},
-      {"name": "reflow-bottom", "station": "oven", "oven": true},
+      {"name": "reflow-top", "station": "oven", "oven": true, "cool_seconds": 120},
+      {"name": "reflow-bottom", "station": "oven", "oven": true, "cool_seconds": 120},
       {"name": "xray", "station": "xray", "branch": "audit"},
       {"name": "xray-review", "station": "microscope", "branch": "audit"},
       {"name": "circuit-test", "station": "ict"},
@@ -20,7 +20,7 @@
       {"name": "no-fault-found", "station": "rework", "voids": []},
       {"name": "reflash", "station": "rework", "voids": ["function-test"]},
       {"name": "replace-chip", "station": "rework", "voids": ["xray", "circuit-test", "function-test"]},
-      {"name": "reball", "station": "bga", "oven": true,
+      {"name": "reball", "station": "bga", "oven": true, "cool_seconds": 300,
        "voids": ["xray", "circuit-test", "function-test"]}
     ]
   }

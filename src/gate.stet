@@ -8,21 +8,22 @@ import ./word { Word }
 pub type Answer =
   | proceed(operations: List<Word>)  // The station may do any one of these.
   | wait_for_result(Scan)
+  | wait_to_cool(Duration)
   | go_to(station: Word, reason: Reason)
 
 pub type Reason = next_step | needs_repair | no_repair | oven_limit | packed
 
 // Answers a scan. If it may proceed, the board is that station's until its result arrives.
-pub fn ask(edit board: Board, route: Route, scan: Scan) -> Answer {
+pub fn ask(edit board: Board, route: Route, scan: Scan, now: Moment) -> Answer {
   // Otherwise a late copy of a request would begin a visit that no station will ever end.
   if board.has_ended(scan) { fail Refusal.scan_ended }
 
-  answer = decide(board, route, scan)
+  answer = decide(board, route, scan, now)
   if answer is :proceed(operations) { board.admit(scan, operations) }
   answer
 }
 
-fn decide(board: Board, route: Route, scan: Scan) -> Answer {
+fn decide(board: Board, route: Route, scan: Scan, now: Moment) -> Answer {
   // A result that's still on its way could change the answer. The same scan may ask again, unless
   // something has happened to the board since it was let in.
   if board.permit is some(permit) and (permit.scan != scan or permit.after != board.reports.size) {
@@ -34,7 +35,10 @@ fn decide(board: Board, route: Route, scan: Scan) -> Answer {
 
   operations =
     steps_at(board, route, scan.station, spare) + repairs_at(board, route, scan.station, spare)
-  if operations.is_empty() { directions(board, route, spare) } else { :proceed(operations) }
+  if operations.is_empty() { return directions(board, route, spare) }
+
+  cooling = progress.cooling_left(route, board, now)
+  if cooling > 0s { :wait_to_cool(cooling) } else { :proceed(operations) }
 }
 
 fn steps_at(board: Board, route: Route, station: Word, spare: Size) -> List<Word> {

@@ -225,3 +225,42 @@ test "a board that was overheated without permission isn't packed" {
   bench.sneak("reflow-top", :passed)
   expect bench.peek("packing") == :go_to("review", :oven_limit)
 }
+
+test "a board waits to cool, and a repeated result doesn't restart the wait" {
+  var bench = Bench()
+  bench.pass(["place"])
+  scan = bench.enter("oven")
+  bench.record(scan, "reflow-top", :passed)
+  expect bench.peek("oven") == :wait_to_cool(2m)
+  expect bench.peek("rework") == :wait_to_cool(2m)
+  expect bench.peek("ict") == :go_to("oven", :next_step)
+
+  bench.now += 2m - 1ms
+  bench.record(scan, "reflow-top", :passed)
+  expect bench.peek("oven") == :wait_to_cool(1ms)
+  bench.now += 1ms
+  expect bench.peek("oven") == :proceed(["reflow-bottom"])
+}
+
+test "a later, shorter wait doesn't cut a longer one short" {
+  var bench = Bench(Route { ..samples.router(), max_oven_passes: 9 })
+  bench.record(bench.new_scan("bga"), "reball", :passed)
+  bench.record(bench.new_scan("oven"), "reflow-top", :passed)
+  expect bench.peek("smt") == :wait_to_cool(5m)
+}
+
+test "a clock that's set back only holds up a board that has had to cool" {
+  var bench = Bench()
+  bench.pass(["place"])
+  bench.now -= 24h
+  bench.record(bench.enter("oven"), "reflow-top", :passed)
+  bench.now -= 1h
+  expect bench.peek("oven") == :wait_to_cool(62m)
+}
+
+test "an absurdly long wait doesn't wrap around" {
+  var bench = Bench()
+  bench.route.steps[0].cool_seconds = 1 << 55
+  bench.pass(["place"])
+  expect bench.peek("oven") is :wait_to_cool(time) and time > 1_000_000h
+}

@@ -1,7 +1,8 @@
 // These tests run the real main on a simulated network, disk and clock.
 import json
 import server/scenarios {
-  checkpoint, power_loss, run_command, send_sigterm, start, udp_connect_to, write_bytes, write_file,
+  checkpoint, power_loss, run_command, send_sigterm, start, udp_connect_to, wait, write_bytes,
+  write_file,
 }
 import ./route { Route }
 import ./samples
@@ -29,6 +30,12 @@ fn exchange(request: [u8], client: Str = "station") -> Text {
 
 // Returns just the reply's first line.
 fn send(request: Str, client: Str = "station") -> Text { exchange(request, client).cut('\n').0 }
+
+// Takes the board AR1 through one step.
+fn pass(station: Str, scan: Str, step: Str) {
+  expect send("ASK {station} {scan} AR1") == "PROCEED {station} {scan} AR1 {step}"
+  expect send("RESULT {station} {scan} AR1 {step} pass") == "RECORDED {station} {scan} AR1"
+}
 
 test "a station is told what to do, and what's missing" {
   with_server(() => {
@@ -75,6 +82,8 @@ test "a result may be sent again, but not changed, even after a power failure" {
 test "a result that's sent again is one oven pass, even from another port or after a restart" {
   with_server(() => {
     result = "RESULT oven s1 AR1 reflow-top pass"
+    expect exchange(result).contains("\noven_passes 1 3\ncooling 120\n")
+    wait(2m)
     first = exchange(result)
     expect first.contains("\noven_passes 1 3\n")
     expect exchange(result, "another port") == first
@@ -82,6 +91,20 @@ test "a result that's sent again is one oven pass, even from another port or aft
     start([])
     expect exchange(result) == first
     expect exchange("RESULT oven s2 AR1 reflow-top pass").contains("\noven_passes 2 3\n")
+  })
+}
+
+test "a board goes on cooling through a restart" {
+  with_server(() => {
+    pass("smt", "s1", "place")
+    pass("oven", "s2", "reflow-top")
+    expect send("ASK oven s3 AR1") == "WAIT oven s3 AR1 cooling 120"
+    power_loss()
+    start([])
+    wait(100s)
+    expect send("ASK oven s3 AR1").starts_with("WAIT oven s3 AR1 cooling ")
+    wait(20s)
+    expect send("ASK oven s3 AR1") == "PROCEED oven s3 AR1 reflow-bottom"
   })
 }
 

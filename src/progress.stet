@@ -74,3 +74,16 @@ pub fn spare_oven_passes(route: Route, board: Board) -> Int {
   needed = route.steps.count(step => step.oven and is_missing(route, board, step))
   route.max_oven_passes - oven_passes(route, board) - needed
 }
+
+// It's zero once the board has cooled.
+pub fn cooling_left(route: Route, board: Board, now: Moment) -> Duration {
+  var longest = 0s
+  for report in board.reports {
+    cooling_time = route.cooling_time(report.work.operation)
+
+    // If the clock is set back, a board that had nothing to cool from needn't wait for it.
+    if cooling_time > 0s { longest = max(longest, report.at + cooling_time - now) }
+  }
+
+  longest
+}

@@ -38,6 +38,7 @@ pub fn answered(request: Request, answer: Answer) -> Text {
   match answer {
     :proceed(operations) => "PROCEED {subject} {operations.join(" ")}\n"
     :wait_for_result(scan) => "WAIT {subject} result {scan.station} {scan.id}\n"
+    :wait_to_cool(time) => "WAIT {subject} cooling {whole_seconds(time)}\n"
     :go_to(station, reason) => "GOTO {subject} {station} {reason.name}\n"
   }
 }
@@ -47,15 +48,20 @@ pub fn recorded(request: Request) -> Text { "RECORDED {request.subject()}\n" }
 pub fn canceled(request: Request) -> Text { "CANCELED {request.subject()}\n" }
 
 // The lines that follow every reply but an error.
-pub fn explanation(route: Route, board: Board) -> Text {
+pub fn explanation(route: Route, board: Board, now: Moment) -> Text {
   var lines: Text = "route {route.name} {route.version}\n"
   lines.add("oven_passes {progress.oven_passes(route, board)} {route.max_oven_passes}\n")
+  cooling = progress.cooling_left(route, board, now)
+  if cooling > 0s { lines.add("cooling {whole_seconds(cooling)}\n") }
   for missing in progress.missing_steps(route, board) {
     lines.add("missing {missing.step.name} {missing.step.station} {describe(missing.gap)}\n")
   }
 
   lines
 }
+
+// Rounds up, so that a station that waits this long won't be early.
+fn whole_seconds(time: Duration) -> Int { time.micros().ceil_div(1_000_000) }
 
 fn describe(gap: Gap) -> Text {
   match gap {

@@ -12,7 +12,7 @@ pub fn run(edit state: State, request: Request, now: Moment) -> Text {
   route = state.catalog.route(saved.route)
   var board = copy saved
   reply = match request.action {
-    :ask => protocol.answered(request, gate.ask(edit board, route, request.scan))
+    :ask => protocol.answered(request, gate.ask(edit board, route, request.scan, now))
     :cancel => {
       board.cancel(request.scan)
       protocol.canceled(request)
@@ -24,7 +24,7 @@ pub fn run(edit state: State, request: Request, now: Moment) -> Text {
   }
 
   if board != saved { state.boards.put(request.serial, board) }
-  reply + protocol.explanation(route, board)
+  reply + protocol.explanation(route, board, now)
 }
 
 fn new_board(state: State, serial: Word) -> Board {

@@ -5,10 +5,22 @@ import ./word { Word }
 pub type Version = Int where it >= 1
 
 // A board may skip a branch, but once it has taken any of its steps, it needs them all.
-pub data Step { name: Word, station: Word, branch: Word? = none, oven: Bool = false }
+pub data Step {
+  name: Word,
+  station: Word,
+  branch: Word? = none,
+  oven: Bool = false,
+  cool_seconds: Size = 0,
+}
 
 // `voids` names the steps that have to be passed again afterward. Packing always has to be.
-pub data Repair { name: Word, station: Word, voids: List<Word>, oven: Bool = false }
+pub data Repair {
+  name: Word,
+  station: Word,
+  voids: List<Word>,
+  oven: Bool = false,
+  cool_seconds: Size = 0,
+}
 
 pub data Route {
   name: Word,
@@ -54,6 +66,14 @@ pub fn Route.has_operation(self, name: Word) -> Bool {
 pub fn Route.is_oven(self, name: Word) -> Bool {
   @steps.any(step => step.oven and step.name == name)
     or @repairs.any(repair => repair.oven and repair.name == name)
+}
+
+// How long a board has to rest after this operation.
+pub fn Route.cooling_time(self, name: Word) -> Duration {
+  seconds = @steps.first_where(step => step.name == name)?.cool_seconds
+    else @repairs.first_where(repair => repair.name == name)?.cool_seconds
+    else panic("a report is only accepted for one of the route's operations")
+  Duration.from_seconds(seconds)
 }
 
 // Whether this operation is a repair that makes an earlier pass of the step worthless.

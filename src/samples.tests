@@ -28,7 +28,7 @@ fn Bench.station_for(self, operation: Word) -> Word {
     else panic("no such operation")
 }
 
-pub fn Bench.ask_as(edit self, scan: Scan) -> Answer { gate.ask(edit @board, @route, scan) }
+pub fn Bench.ask_as(edit self, scan: Scan) -> Answer { gate.ask(edit @board, @route, scan, @now) }
 
 pub fn Bench.ask(edit self, station: Word) -> Answer { @ask_as(@new_scan(station)) }
 
@@ -45,8 +45,14 @@ pub fn Bench.enter(edit self, station: Word) -> Scan {
   scan
 }
 
-pub fn Bench.report(edit self, scan: Scan, operation: Word, outcome: Outcome) {
+pub fn Bench.record(edit self, scan: Scan, operation: Word, outcome: Outcome) {
   @board.record(@route, Work { scan, operation, outcome }, @now)
+}
+
+// Also gives the board time to cool.
+pub fn Bench.report(edit self, scan: Scan, operation: Word, outcome: Outcome) {
+  @record(scan, operation, outcome)
+  @now += 1h
 }
 
 pub fn Bench.pass(edit self, operations: [Word]) {
