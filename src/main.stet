@@ -19,7 +19,7 @@ data Options is cli.Cli {
   data: cli.File,       // the folder that holds the boards' histories
 }
 
-fn serve_until_stopped(address: net.Address) {
+fn serve_until_stopped(address: net.Address, routes_file: Path) {
   _serving = serving.begin()
   socket = net.listen_udp(address.host, address.port)
   Console.line("listening on {address}")
@@ -28,7 +28,10 @@ fn serve_until_stopped(address: net.Address) {
       talk.serve(socket)
       tasks.is_canceled()
     },
-    () => { _ = Signal.wait_for_term() },
+    () => tasks.cancel_when(
+      () => { _ = Signal.wait_for_term() },
+      () => publishing.follow(routes_file),
+    ),
   )
   if not was_told_to_stop { fail error.other("the socket failed") }
 }
@@ -42,7 +45,7 @@ fn main() {
   with saved_state.Store = saved_state_disk.open_in(database, options.data.path()) {
     database.upkeep().run(() => {
       publishing.publish(routes)
-      serve_until_stopped(options.listen)
+      serve_until_stopped(options.listen, options.routes.path())
     })
   }
 }

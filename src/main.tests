@@ -159,3 +159,31 @@ test "the server won't start with a bad routes file, or with a version that has 
     }
   })
 }
+
+test "a new version is taken up while the server runs, and only by new boards" {
+  with_server(() => {
+    expect send("ASK smt s1 AR1") == "PROCEED smt s1 AR1 place"
+    expect send("ASK ict s1 AR2") == "GOTO ict s1 AR2 smt next_step"  // This doesn't start AR2.
+    write_file("routes.json", routes_file(second_version()))
+    wait(15s)
+    expect send("ASK smt s1 AR1") == "PROCEED smt s1 AR1 place"
+    expect send("ASK smt s2 AR2") == "PROCEED smt s2 AR2 print"
+
+    write_file("routes.json", "[]")
+    wait(15s)
+    expect exchange("RESULT smt s2 AR2 print pass").contains("\nroute acme-router 2\n")
+    expect send("ASK smt s1 AR3") == "ERROR smt s1 AR3 unknown_serial"
+  })
+}
+
+test "a bad edit of the routes file is logged, and none of it is published" {
+  with_server(() => {
+    since = checkpoint()
+    other = Route { ..samples.router(), name: "other", serial_prefix: "B" }
+    write_file("routes.json", json.encode([other, Route { ..second_version(), version: 1 }]))
+    wait(15s)
+    expect since.was_logged("a version other than 1")
+    expect send("ASK smt s1 AR1") == "PROCEED smt s1 AR1 place"
+    expect send("ASK smt s1 B1") == "ERROR smt s1 B1 unknown_serial"
+  })
+}

@@ -17,3 +17,9 @@ pub fn publish(routes: [Route]) {
     fail settings.invalid("--routes", e.text())
   }
 }
+
+// Publishes the file whenever it changes, until it's canceled. A bad file is logged and ignored.
+pub fn follow(file: Path) {
+  // Publishing is part of the read, so that a failure to save is retried too.
+  settings.on_reload([file], 5s, _ => publish(read(file)), _ => {})
+}
