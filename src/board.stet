@@ -4,6 +4,9 @@ import ./refusal { Refusal }
 import ./route { Route, RouteKey }
 import ./word { Word }
 
+// Far more than any real board has. It keeps a faulty station from growing one row without end.
+pub const max_visits = 1_000
+
 // One visit to a station. The station picks the id, and puts it in every datagram of the visit.
 pub data Scan { station: Word, id: Word }
 
@@ -32,6 +35,8 @@ pub Board is store.Row
 
 pub fn Board.new(route: RouteKey) -> Board { Board { route } }
 
+pub fn Board.is_full(self) -> Bool { @reports.size + @canceled.size >= max_visits }
+
 // Whether the board has been through this operation, however that went.
 pub fn Board.has_taken(self, operation: Word) -> Bool {
   @reports.any(report => report.work.operation == operation)
@@ -54,6 +59,7 @@ pub fn Board.record(edit self, route: Route, work: Work, now: Moment) {
   }
 
   if not route.has_operation(work.operation) { fail Refusal.unknown_operation }
+  if @is_full() { fail Refusal.history_full }
 
   var permitted_after: Size? = none
   if @permit is some(permit) and permit.scan == work.scan {
@@ -69,6 +75,7 @@ pub fn Board.record(edit self, route: Route, work: Work, now: Moment) {
 pub fn Board.cancel(edit self, scan: Scan) {
   if @has_result(scan) { fail Refusal.conflict }
   if @canceled.has(scan) { return }
+  if @is_full() { fail Refusal.history_full }
   if @permit?.scan == scan { @permit = none }
   @canceled.push(scan)
 }

@@ -11,7 +11,7 @@ pub type Answer =
   | wait_to_cool(Duration)
   | go_to(station: Word, reason: Reason)
 
-pub type Reason = next_step | needs_repair | no_repair | oven_limit | packed
+pub type Reason = next_step | needs_repair | no_repair | oven_limit | history_full | packed
 
 // Answers a scan. If it may proceed, the board is that station's until its result arrives.
 pub fn ask(edit board: Board, route: Route, scan: Scan, now: Moment) -> Answer {
@@ -24,6 +24,9 @@ pub fn ask(edit board: Board, route: Route, scan: Scan, now: Moment) -> Answer {
 }
 
 fn decide(board: Board, route: Route, scan: Scan, now: Moment) -> Answer {
+  // Such a board may have had repairs that couldn't be recorded.
+  if board.is_full() { return :go_to(route.quarantine, :history_full) }
+
   // A result that's still on its way could change the answer. The same scan may ask again, unless
   // something has happened to the board since it was let in.
   if board.permit is some(permit) and (permit.scan != scan or permit.after != board.reports.size) {

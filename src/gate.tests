@@ -264,3 +264,14 @@ test "an absurdly long wait doesn't wrap around" {
   bench.pass(["place"])
   expect bench.peek("oven") is :wait_to_cool(time) and time > 1_000_000h
 }
+
+test "a board whose history is full goes to quarantine, since a repair could be missed" {
+  var bench = tested()
+  for _ in bench.board.reports.size..999 { bench.board.cancel(bench.new_scan("ict")) }
+  last = bench.enter("rework")
+  bench.report(last, "no-fault-found", :passed)
+  bench.report(last, "no-fault-found", :passed)
+  expect bench.sneak("reflash", :passed) fails :history_full
+  expect bench.board.cancel(bench.new_scan("ict")) fails :history_full
+  expect bench.peek("packing") == :go_to("review", :history_full)
+}

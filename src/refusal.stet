@@ -5,5 +5,6 @@ pub table Refusal   | advice: Str {
   unknown_operation | "The board's route has no such operation."
   scan_ended        | "This scan has ended. A new visit needs a new scan id."
   conflict          | "This scan already ended in another way."
+  history_full      | "This board has had too many visits, and belongs in quarantine."
   unavailable       | "The request may not have been saved. Send it again."
 }

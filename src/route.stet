@@ -2,6 +2,9 @@
 import json { Json }
 import ./word { Word }
 
+// With this many steps and repairs, the longest reply still fits in one datagram.
+pub const max_operations = 200
+
 pub type Version = Int where it >= 1
 
 // A board may skip a branch, but once it has taken any of its steps, it needs them all.
@@ -33,6 +36,7 @@ pub data Route {
   repairs: List<Repair>,
 }
   where steps.size > 0, "needs at least a packing step",
+    steps.size + repairs.size <= max_operations, "has more than 200 steps and repairs",
     steps[steps.size - 1].branch is none, "can't have its packing step in a branch",
     every i in 0..steps.size {
       every j in 0..i { steps[i].name != steps[j].name }

@@ -19,3 +19,12 @@ expect complaint(`["function-test"]`, `["function-tset"]`).contains("voids an un
 expect complaint(`, "voids": []`, "").contains("voids")
 expect complaint(`"name": "pack"`, `"name": "pack", "branch": "b"`).contains("in a branch")
 expect complaint(`"max_oven_passes": 3`, `"max_oven_passes": 1`).contains("more oven passes")
+
+// The sample has 12 steps and repairs.
+fn complaint_with_more_steps(count: Size) -> Text {
+  more = List.filled_by(count, i => `{"station": "smt", "name": "` + "{i}" + `"},`).join("")
+  complaint(`"steps": [`, `"steps": [` + more)
+}
+
+expect complaint_with_more_steps(188) == ""
+expect complaint_with_more_steps(189).contains("more than 200")
