@@ -41,11 +41,12 @@ fn serve_until_stopped(address: net.Address, routes_file: Path) {
 fn main() {
   system.private_file_modes()
   options = cli.read<Options>("gatekeeper")
-  routes = publishing.read(options.routes.path())
+  routes_file = options.routes.path()
+  routes = publishing.read(routes_file)
   with saved_state.Store = saved_state_disk.open_in(database, options.data.path()) {
     database.upkeep().run(() => {
       publishing.publish(routes)
-      serve_until_stopped(options.listen, options.routes.path())
+      serve_until_stopped(options.listen, routes_file)
     })
   }
 }
