@@ -29,13 +29,14 @@ pub type Board {
   pub readonly reports: List<Report> = [],
   pub readonly permit: Permit? = none,  // The visit whose result hasn't arrived yet.
   pub readonly canceled: List<Scan> = [],
+  pub readonly unclear: List<Scan> = [],  // Visits whose results have to be corrected.
 }
 
 pub Board is store.Row
 
 pub fn Board.new(route: RouteKey) -> Board { Board { route } }
 
-pub fn Board.is_full(self) -> Bool { @reports.size + @canceled.size >= max_visits }
+pub fn Board.is_full(self) -> Bool { @reports.size + @canceled.size + @unclear.size >= max_visits }
 
 // Whether the board has been through this operation, however that went.
 pub fn Board.has_taken(self, operation: Word) -> Bool {
@@ -52,14 +53,20 @@ pub fn Board.admit(edit self, scan: Scan, operations: List<Word>) {
 
 // Adds a result to the history, unless it's there already. Work that had no permission is added
 // too, since the board has been through it all the same.
-pub fn Board.record(edit self, route: Route, work: Work, now: Moment) {
+//
+// Returns false if the route has no such operation. That may have been a repair, so the visit stays
+// open until it's corrected or canceled.
+pub fn Board.record(edit self, route: Route, work: Work, now: Moment) -> Bool {
   if @reports.first_where(report => report.work.scan == work.scan) is some(earlier) {
     if earlier.work != work { fail Refusal.conflict }
-    return
+    return true
   }
 
-  if not route.has_operation(work.operation) { fail Refusal.unknown_operation }
   if @is_full() { fail Refusal.history_full }
+  if not route.has_operation(work.operation) {
+    @unclear.push_unique(work.scan)
+    return false
+  }
 
   var permitted_after: Size? = none
   if @permit is some(permit) and permit.scan == work.scan {
@@ -67,15 +74,18 @@ pub fn Board.record(edit self, route: Route, work: Work, now: Moment) {
     @permit = none
   }
 
+  @unclear.retain(scan => scan != work.scan)
   @reports.push(Report { work, at: now, permitted_after })
+  true
 }
 
 // Ends a visit in which nothing was done. The scan is kept even if it has no permit, since its
 // request for one may still be on the way.
 pub fn Board.cancel(edit self, scan: Scan) {
   if @has_result(scan) { fail Refusal.conflict }
-  if @canceled.has(scan) { return }
+  if @canceled.has(scan) and not @unclear.has(scan) { return }
   if @is_full() { fail Refusal.history_full }
   if @permit?.scan == scan { @permit = none }
-  @canceled.push(scan)
+  @unclear.retain(other => other != scan)
+  @canceled.push_unique(scan)
 }

@@ -33,6 +33,8 @@ fn decide(board: Board, route: Route, scan: Scan, now: Moment) -> Answer {
     return :wait_for_result(permit.scan)
   }
 
+  if board.unclear.first() is some(unclear) { return :wait_for_result(unclear) }
+
   spare = progress.spare_oven_passes(route, board)
   if spare < 0 { return :go_to(route.quarantine, :oven_limit) }
 

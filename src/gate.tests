@@ -275,3 +275,19 @@ test "a board whose history is full goes to quarantine, since a repair could be 
   expect bench.board.cancel(bench.new_scan("ict")) fails :history_full
   expect bench.peek("packing") == :go_to("review", :history_full)
 }
+
+test "a result that names an unknown operation holds the board until it's corrected or canceled" {
+  var bench = tested()
+  scan = bench.new_scan("rework")
+  misspelled = board.Work { scan, operation: "reflsah", outcome: :passed }
+  for _ in 0..2 {
+    expect not bench.board.record(bench.route, misspelled, bench.now)
+    expect bench.peek("packing") == :wait_for_result(scan)
+    bench.board.cancel(scan)
+    expect bench.peek("packing") == :proceed(["pack"])
+  }
+
+  expect not bench.board.record(bench.route, misspelled, bench.now)
+  bench.report(scan, "reflash", :passed)
+  expect bench.peek("packing") == :go_to("fct", :next_step)
+}

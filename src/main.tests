@@ -141,6 +141,7 @@ test "a board keeps its route version through a restart with a new one" {
     write_file("routes.json", routes_file(second_version()))
     start([])
     expect send("RESULT smt s2 AR1 print pass") == "ERROR smt s2 AR1 unknown_operation"
+    expect send("ASK smt s3 AR1") == "WAIT smt s3 AR1 result smt s2"
     expect send("RESULT smt s2 AR2 print pass") == "RECORDED smt s2 AR2"
     expect send("RESULT smt s2 ZZ1 print pass") == "ERROR smt s2 ZZ1 unknown_serial"
   })

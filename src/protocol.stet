@@ -47,7 +47,7 @@ pub fn recorded(request: Request) -> Text { "RECORDED {request.subject()}\n" }
 
 pub fn canceled(request: Request) -> Text { "CANCELED {request.subject()}\n" }
 
-// The lines that follow every reply but an error.
+// The lines that say where a board stands.
 pub fn explanation(route: Route, board: Board, now: Moment) -> Text {
   var lines: Text = "route {route.name} {route.version}\n"
   lines.add("oven_passes {progress.oven_passes(route, board)} {route.max_oven_passes}\n")

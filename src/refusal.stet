@@ -2,7 +2,7 @@
 pub table Refusal   | advice: Str {
   malformed         | "The request has the wrong form."
   unknown_serial    | "No route has a prefix that matches this serial number."
-  unknown_operation | "The board's route has no such operation."
+  unknown_operation | "The board's route has no such operation. Correct the result, or cancel it."
   scan_ended        | "This scan has ended. A new visit needs a new scan id."
   conflict          | "This scan already ended in another way."
   history_full      | "This board has had too many visits, and belongs in quarantine."

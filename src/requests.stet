@@ -18,8 +18,12 @@ pub fn run(edit state: State, request: Request, now: Moment) -> Text {
       protocol.canceled(request)
     }
     :result(operation, outcome) => {
-      board.record(route, Work { scan: request.scan, operation, outcome }, now)
-      protocol.recorded(request)
+      is_recorded = board.record(route, Work { scan: request.scan, operation, outcome }, now)
+      if is_recorded {
+        protocol.recorded(request)
+      } else {
+        protocol.refused(request, :unknown_operation)
+      }
     }
   }
 

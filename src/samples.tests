@@ -46,7 +46,8 @@ pub fn Bench.enter(edit self, station: Word) -> Scan {
 }
 
 pub fn Bench.record(edit self, scan: Scan, operation: Word, outcome: Outcome) {
-  @board.record(@route, Work { scan, operation, outcome }, @now)
+  is_recorded = @board.record(@route, Work { scan, operation, outcome }, @now)
+  expect is_recorded
 }
 
 // Also gives the board time to cool.
