@@ -31,6 +31,17 @@ pub type Board {
   pub readonly canceled: List<Scan> = [],
   pub readonly unclear: List<Scan> = [],  // Visits whose results have to be corrected.
 }
+  // No scan is in the history twice.
+  // allow(slow-guard): a history has at most `max_visits` reports, and usually about ten.
+  claim every i in 0..@reports.size {
+    every j in 0..i { @reports[i].work.scan != @reports[j].work.scan }
+  }
+
+  // Permission comes before the result.
+  claim every i, report in @reports {
+    if report.permitted_after is some(began) { began <= i }
+  }
+  claim if @permit is some(permit) { permit.after <= @reports.size }
 
 pub Board is store.Row
 
@@ -57,6 +68,31 @@ pub fn Board.admit(edit self, scan: Scan, operations: List<Word>) {
 // Returns false if the route has no such operation. That may have been a repair, so the visit stays
 // open until it's corrected or canceled.
 pub fn Board.record(edit self, route: Route, work: Work, now: Moment) -> Bool {
+  // A retransmission changes nothing, and a new result is added once, at the end.
+  claim if (old @reports).any(report => report.work.scan == work.scan) {
+    identical(self, old self)
+      and (succeeds and result) == (old @reports).any(report => report.work == work)
+  } else if succeeds and result {
+    @reports.size == old @reports.size + 1
+      and @reports[..old @reports.size] == old @reports
+      and @reports[old @reports.size].work == work
+      and @reports[old @reports.size].at == now
+  } else {
+    @reports == old @reports and (old @is_full() or not route.has_operation(work.operation))
+  }
+
+  // A result only counts as permitted if its own scan was let in for that operation.
+  claim if @reports.get(old @reports.size) is some(added) {
+    added.permitted_after
+      == if old @permit is some(permit)
+          and permit.scan == work.scan
+          and permit.operations.has(work.operation) {
+            some(permit.after)
+          } else {
+            none
+          }
+  }
+
   if @reports.first_where(report => report.work.scan == work.scan) is some(earlier) {
     if earlier.work != work { fail Refusal.conflict }
     return true

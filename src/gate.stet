@@ -3,6 +3,7 @@ import ./board { Board, Scan }
 import ./progress
 import ./refusal { Refusal }
 import ./route { Repair, Route }
+import ./terms
 import ./word { Word }
 
 pub type Answer =
@@ -15,6 +16,35 @@ pub type Reason = next_step | needs_repair | no_repair | oven_limit | history_fu
 
 // Answers a scan. If it may proceed, the board is that station's until its result arrives.
 pub fn ask(edit board: Board, route: Route, scan: Scan, now: Moment) -> Answer {
+  // No step is let in ahead of one that the board needs, and that includes packing.
+  claim if succeeds and result is :proceed(operations) {
+    every at in 0..route.steps.size {
+      if operations.has(route.steps[at].name) { terms.is_ready_for(route, old board, at) }
+    }
+  }
+
+  claim if succeeds and result is :proceed(operations) {
+    every operation in operations {
+      if terms.is_oven(route, operation) {
+        terms.oven_passes(route, old board) < route.max_oven_passes
+      }
+    }
+  }
+
+  claim if succeeds and result is :proceed(_) { terms.has_cooled(route, old board, now) }
+
+  // A board that's let in has no result outstanding elsewhere, and its permit dates from now.
+  claim if succeeds and result is :proceed(operations) {
+    (old board.permit is none or old board.permit?.scan == scan)
+      and board.unclear.is_empty()
+      and board.permit is some(permit)
+      and permit.scan == scan
+      and permit.operations == operations
+      and permit.after == board.reports.size
+  } else {
+    identical(board, old board)
+  }
+
   // Otherwise a late copy of a request would begin a visit that no station will ever end.
   if board.has_ended(scan) { fail Refusal.scan_ended }
 
@@ -24,6 +54,18 @@ pub fn ask(edit board: Board, route: Route, scan: Scan, now: Moment) -> Answer {
 }
 
 fn decide(board: Board, route: Route, scan: Scan, now: Moment) -> Answer {
+  claim if result is :proceed(operations) {
+    every at in 0..route.steps.size {
+      if operations.has(route.steps[at].name) { terms.is_ready_for(route, board, at) }
+    }
+  }
+
+  claim if result is :proceed(operations) {
+    every operation in operations {
+      if terms.is_oven(route, operation) { terms.oven_passes(route, board) < route.max_oven_passes }
+    }
+  }
+
   // Such a board may have had repairs that couldn't be recorded.
   if board.is_full() { return :go_to(route.quarantine, :history_full) }
 
@@ -47,6 +89,16 @@ fn decide(board: Board, route: Route, scan: Scan, now: Moment) -> Answer {
 }
 
 fn steps_at(board: Board, route: Route, station: Word, spare: Size) -> List<Word> {
+  claim every name in result {
+    any at in 0..route.steps.size {
+      route.steps[at].name == name
+        and terms.is_ready_for(route, board, at)
+        and (not route.steps[at].oven
+          or spare > 0
+          or progress.is_missing(route, board, route.steps[at]))
+    }
+  }
+
   if progress.needs_repair(route, board) { return [] }
   next = progress.next_step(route, board) else return []
   var names = List<Word>()
@@ -70,6 +122,10 @@ fn may_branch(board: Board, route: Route, at: Size, spare: Size) -> Bool {
 }
 
 fn repairs_at(board: Board, route: Route, station: Word, spare: Size) -> List<Word> {
+  claim every name in result {
+    any repair in route.repairs { repair.name == name and (not repair.oven or spare > 0) }
+  }
+
   route.repairs
     .filter(repair => repair.station == station and may_repair(board, route, repair, spare))
     .map(repair => repair.name)

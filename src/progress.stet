@@ -1,6 +1,7 @@
 // What a board's history means under its route.
 import ./board { Board, Report }
 import ./route { Route, Step }
+import ./terms
 import ./word { Word }
 
 // Why a step is still missing.
@@ -16,6 +17,8 @@ fn spoils(route: Route, report: Report, step: Word) -> Bool {
 
 // A pass counts from when it was permitted, and not from when its result arrived.
 pub fn has_passed(route: Route, board: Board, step: Word) -> Bool {
+  claim result == terms.has_passed(route, board, step)
+
   spoiled_at = board.reports.find_last_where(report => spoils(route, report, step)) else -1
   board.reports.any(report => {
     report.work.operation == step
@@ -26,16 +29,23 @@ pub fn has_passed(route: Route, board: Board, step: Word) -> Bool {
 }
 
 pub fn is_required(route: Route, board: Board, step: Step) -> Bool {
+  claim result == terms.is_required(route, board, step)
+
   step.branch is none
     or route.steps.any(other => { other.branch == step.branch and board.has_taken(other.name) })
 }
 
-fn is_missing(route: Route, board: Board, step: Step) -> Bool {
+pub fn is_missing(route: Route, board: Board, step: Step) -> Bool {
   is_required(route, board, step) and not has_passed(route, board, step.name)
 }
 
 // Returns the position of the first step that's missing, or none if the board is packed.
 pub fn next_step(route: Route, board: Board) -> Size? {
+  claim terms.is_ready_for(route, board, result else route.steps.size)
+  claim if result is some(at) {
+    at < route.steps.size and is_missing(route, board, route.steps[at])
+  }
+
   route.steps.find_where(step => is_missing(route, board, step))
 }
 
@@ -66,6 +76,8 @@ pub fn needs_repair(route: Route, board: Board) -> Bool {
 
 // A pass heats the board even if it fails, or had no permission.
 pub fn oven_passes(route: Route, board: Board) -> Size {
+  claim result == terms.oven_passes(route, board)
+
   board.reports.count(report => route.is_oven(report.work.operation))
 }
 
@@ -77,6 +89,8 @@ pub fn spare_oven_passes(route: Route, board: Board) -> Int {
 
 // It's zero once the board has cooled.
 pub fn cooling_left(route: Route, board: Board, now: Moment) -> Duration {
+  claim (result <= 0s) == terms.has_cooled(route, board, now)
+
   var longest = 0s
   for report in board.reports {
     cooling_time = route.cooling_time(report.work.operation)

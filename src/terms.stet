@@ -1,0 +1,68 @@
+// The spec's terms, for claims. They're worded apart from progress.stet, so that a slip there can't
+// change them too.
+import ./board { Board, Report }
+import ./route { Route, Step }
+import ./word { Word }
+
+pub spec fn is_required(route: Route, board: Board, step: Step) -> Bool {
+  step.branch is none or any other in route.steps {
+    other.branch == step.branch
+      and any report in board.reports { report.work.operation == other.name }
+  }
+}
+
+pub spec fn is_repair_affecting(route: Route, report: Report, step: Word) -> Bool {
+  any repair in route.repairs {
+    repair.name == report.work.operation
+      and (repair.voids.has(step) or step == route.steps[route.steps.size - 1].name)
+  }
+}
+
+pub spec fn is_failure_of(report: Report, step: Word) -> Bool {
+  report.work.operation == step and report.work.outcome is :failed
+}
+
+// The step has passed, and since it was permitted, it hasn't failed or been affected by a repair.
+pub spec fn has_passed(route: Route, board: Board, step: Word) -> Bool {
+  any pass in board.reports {
+    pass.work.operation == step
+      and pass.work.outcome is :passed
+      and pass.permitted_after is some(began)
+      and every i in began..board.reports.size {
+        not is_repair_affecting(route, board.reports[i], step)
+          and not is_failure_of(board.reports[i], step)
+      }
+  }
+}
+
+pub spec fn is_ready_for(route: Route, board: Board, at: Int) -> Bool {
+  every i in 0..route.steps.size {
+    if i < at and is_required(route, board, route.steps[i]) {
+      has_passed(route, board, route.steps[i].name)
+    }
+  }
+}
+
+pub spec fn is_oven(route: Route, operation: Word) -> Bool {
+  (any step in route.steps { step.name == operation and step.oven })
+    or any repair in route.repairs { repair.name == operation and repair.oven }
+}
+
+pub spec fn oven_passes(route: Route, board: Board) -> Int {
+  board.reports.count(report => is_oven(route, report.work.operation))
+}
+
+pub spec fn has_cooled(route: Route, board: Board, now: Moment) -> Bool {
+  every report in board.reports {
+    (every step in route.steps {
+      if step.name == report.work.operation { has_rested(report, step.cool_seconds, now) }
+    })
+      and every repair in route.repairs {
+        if repair.name == report.work.operation { has_rested(report, repair.cool_seconds, now) }
+      }
+  }
+}
+
+spec fn has_rested(report: Report, seconds: Size, now: Moment) -> Bool {
+  seconds == 0 or now >= report.at + Duration.from_seconds(seconds)
+}
