@@ -68,6 +68,8 @@ pub fn Board.admit(edit self, scan: Scan, operations: List<Word>) {
 // Returns false if the route has no such operation. That may have been a repair, so the visit stays
 // open until it's corrected or canceled.
 pub fn Board.record(edit self, route: Route, work: Work, now: Moment) -> Bool {
+  require route.key() == @route
+
   // A retransmission changes nothing, and a new result is added once, at the end.
   claim if (old @reports).any(report => report.work.scan == work.scan) {
     identical(self, old self)

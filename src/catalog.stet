@@ -24,14 +24,27 @@ pub PublishError is Shown {
   }
 }
 
+spec fn keeps_all(
+  before: store.Table<RouteKey, Route>,
+  after: store.Table<RouteKey, Route>,
+) -> Bool {
+  every key: RouteKey {
+    if before.row(key) is some(route) { after.row(key) == route }
+  }
+}
+
 // Makes these the routes that new boards start on. If it fails, discard the Catalog.
 pub fn Catalog.publish(edit self, routes: [Route]) {
+  claim keeps_all(old @versions, @versions)
+
   for prefix in @current.all().keys() {
     if not routes.any(route => route.serial_prefix == prefix) { @current.remove(prefix) }
   }
 
   var prefixes = Set<Word>()
   for route in routes {
+    invariant keeps_all(old @versions, @versions)
+
     if not prefixes.add(route.serial_prefix) {
       fail PublishError.shared_prefix(route.serial_prefix)
     }

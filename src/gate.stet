@@ -16,6 +16,8 @@ pub type Reason = next_step | needs_repair | no_repair | oven_limit | history_fu
 
 // Answers a scan. If it may proceed, the board is that station's until its result arrives.
 pub fn ask(edit board: Board, route: Route, scan: Scan, now: Moment) -> Answer {
+  require route.key() == board.route
+
   // No step is let in ahead of one that the board needs, and that includes packing.
   claim if succeeds and result is :proceed(operations) {
     every at in 0..route.steps.size {
@@ -32,6 +34,25 @@ pub fn ask(edit board: Board, route: Route, scan: Scan, now: Moment) -> Answer {
   }
 
   claim if succeeds and result is :proceed(_) { terms.has_cooled(route, old board, now) }
+
+  // The customer never gets a board with an untested repair, a known fault or too much heat.
+  claim if succeeds and result is :proceed(operations) and operations.has(route.packing().name) {
+    not terms.has_unrepaired_failure(route, old board)
+      and terms.oven_passes(route, old board) <= route.max_oven_passes
+      and every step in route.steps[..route.steps.size - 1] {
+        if terms.is_required(route, old board, step) {
+          terms.is_retested(route, old board, step.name)
+        }
+      }
+  }
+
+  // And a good board isn't turned away.
+  claim fails == old board.has_ended(scan)
+  claim if succeeds
+      and scan.station == route.packing().station
+      and terms.is_fit_to_pack(route, old board, now) {
+    result is :proceed(operations) and operations.has(route.packing().name)
+  }
 
   // A board that's let in has no result outstanding elsewhere, and its permit dates from now.
   claim if succeeds and result is :proceed(operations) {
@@ -66,6 +87,15 @@ fn decide(board: Board, route: Route, scan: Scan, now: Moment) -> Answer {
     }
   }
 
+  claim if result is :proceed(operations) and operations.has(route.packing().name) {
+    not terms.has_unrepaired_failure(route, board)
+      and terms.oven_passes(route, board) <= route.max_oven_passes
+  }
+
+  claim if scan.station == route.packing().station and terms.is_fit_to_pack(route, board, now) {
+    result is :proceed(operations) and operations.has(route.packing().name)
+  }
+
   // Such a board may have had repairs that couldn't be recorded.
   if board.is_full() { return :go_to(route.quarantine, :history_full) }
 
@@ -96,6 +126,14 @@ fn steps_at(board: Board, route: Route, station: Word, spare: Size) -> List<Word
         and (not route.steps[at].oven
           or spare > 0
           or progress.is_missing(route, board, route.steps[at]))
+    }
+  }
+
+  claim if terms.has_unrepaired_failure(route, board) {
+    result.is_empty()
+  } else {
+    if progress.next_step(route, board) is some(due) and route.steps[due].station == station {
+      result.has(route.steps[due].name)
     }
   }
 

@@ -69,6 +69,8 @@ fn gap(route: Route, board: Board, step: Word) -> Gap {
 
 // A board that has failed anything can't just be tried again until it passes.
 pub fn needs_repair(route: Route, board: Board) -> Bool {
+  claim result == terms.has_unrepaired_failure(route, board)
+
   failed_at =
     board.reports.find_last_where(report => report.work.outcome is :failed) else return false
   not board.reports[failed_at + 1..].any(report => route.is_repair(report.work.operation))

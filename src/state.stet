@@ -19,19 +19,25 @@ pub const database = saved_state.Database<State>.new()
 pub State is saved_state.Stored {
   fn rules(before: State, after: State, edit tx: saved_state.Tx) {
     versions_are_fixed = after.catalog.versions.all_old_rows(before.catalog.versions, _ => false)
-    tx.guard_rule("a published route version is never changed or removed", versions_are_fixed)
+    kept_versions_are_fixed =
+      tx.keeps_rule("a published route version is never changed or removed", versions_are_fixed)
+    proved require kept_versions_are_fixed
 
     boards_keep_routes = after.boards.all_changes(
       before.boards,
       (_, was, now) => was is none or now?.route == was?.route,
     )
-    tx.guard_rule("a board keeps the route version that it started with", boards_keep_routes)
+    kept_boards_keep_routes =
+      tx.keeps_rule("a board keeps the route version that it started with", boards_keep_routes)
+    proved require kept_boards_keep_routes
 
     history_only_grows = after.boards.all_changes(
       before.boards,
       (_, was, now) => was is not some(earlier) or (now is some(later) and extends(later, earlier)),
     )
-    tx.guard_rule("a result is never changed or removed", history_only_grows)
+    kept_history_only_grows =
+      tx.keeps_rule("a result is never changed or removed", history_only_grows)
+    proved require kept_history_only_grows
   }
 }
 

@@ -66,3 +66,35 @@ pub spec fn has_cooled(route: Route, board: Board, now: Moment) -> Bool {
 spec fn has_rested(report: Report, seconds: Size, now: Moment) -> Bool {
   seconds == 0 or now >= report.at + Duration.from_seconds(seconds)
 }
+
+pub spec fn has_unrepaired_failure(route: Route, board: Board) -> Bool {
+  any i in 0..board.reports.size {
+    board.reports[i].work.outcome is :failed and every j in i + 1..board.reports.size {
+      every repair in route.repairs { repair.name != board.reports[j].work.operation }
+    }
+  }
+}
+
+// The customer's view, which has no permits in it: no repair is the last word on a step it affects.
+pub spec fn is_retested(route: Route, board: Board, step: Word) -> Bool {
+  every i in 0..board.reports.size {
+    if is_repair_affecting(route, board.reports[i], step) {
+      any j in i + 1..board.reports.size {
+        board.reports[j].work.operation == step and board.reports[j].work.outcome is :passed
+      }
+    }
+  }
+}
+
+// Nothing stands between this board and packing.
+pub spec fn is_fit_to_pack(route: Route, board: Board, now: Moment) -> Bool {
+  is_ready_for(route, board, route.steps.size - 1)
+    and not has_passed(route, board, route.packing().name)
+    and not has_unrepaired_failure(route, board)
+    and oven_passes(route, board) + (if route.packing().oven { 1 } else { 0 })
+      <= route.max_oven_passes
+    and has_cooled(route, board, now)
+    and board.permit is none
+    and board.unclear.is_empty()
+    and not board.is_full()
+}
