@@ -1,0 +1,21 @@
+test "a request's words are read back, in any script" (station: Word, id: Word, serial: Word) {
+  scan = Scan { station, id }
+  expect parse("ASK {station} {id} {serial}\r\n") == Request { scan, serial, action: :ask }
+  expect parse("RESULT {station} {id} {serial} 回流焊 fail")
+    == Request { scan, serial, action: :result("回流焊", :failed) }
+}
+
+test "any bytes after a verb are read or refused" (rest: List<u8>) {
+  datagram = concat(["ASK ", rest])
+  expect is_request(datagram)
+  if parse(datagram) is some(request) { expect request.action is :ask }
+}
+
+expect parse("ASK smt s1") is none
+expect parse("ASK smt s1 AR1 AR2") is none
+expect parse("CANCEL smt s1 AR1 place") is none
+expect parse("ASK smt s1 AR\u{1b}1") is none
+expect parse(concat(["ASK smt s1 AR", [0xff]])) is none
+expect not is_request("ASKED smt s1 AR1") and not is_request("")
+
+expect whole_seconds(1ms) == 1 and whole_seconds(2s) == 2 and whole_seconds(2_001ms) == 3
