@@ -1,8 +1,9 @@
 // These tests run the real main on a simulated network, disk and clock.
 import json
+import tasks
 import server/scenarios {
-  checkpoint, power_loss, run_command, send_sigterm, start, udp_connect_to, wait, write_bytes,
-  write_file,
+  checkpoint, move_clock, power_loss, run_command, send_sigterm, set_disk_fault, start,
+  udp_connect_to, wait, write_bytes, write_file,
 }
 import ./route { Route }
 import ./samples
@@ -186,5 +187,76 @@ test "a bad edit of the routes file is logged, and none of it is published" {
     expect since.was_logged("a version other than 1")
     expect send("ASK smt s1 AR1") == "PROCEED smt s1 AR1 place"
     expect send("ASK smt s1 B1") == "ERROR smt s1 B1 unknown_serial"
+  })
+}
+
+test "when two machines scan a board at once, only one gets it" {
+  with_server(() => {
+    replies = simulate(only: [], () => tasks.map_index(3, i => send("ASK smt s{i} AR1", "smt-{i}")))
+    expect replies.count(reply => reply.starts_with("PROCEED")) == 1
+    expect replies.count(reply => reply.starts_with("WAIT")) == 2
+  })
+}
+
+test "when a repair and packing both scan a board at once, only one gets it" {
+  with_server(() => {
+    pass("smt", "s1", "place")
+    for step in ["reflow-top", "reflow-bottom"] {
+      pass("oven", step, step)
+      move_clock(2m)
+    }
+
+    pass("ict", "s2", "circuit-test")
+    pass("fct", "s3", "function-test")
+    replies = simulate(
+      only: [],
+      () => tasks.map(["packing", "rework"], station => send("ASK {station} s4 AR1", station)),
+    )
+    expect replies.map(reply => reply.cut(' ').0).sorted() == ["PROCEED", "WAIT"]
+  })
+}
+
+test "a result that can't be saved isn't confirmed, and can be sent again" {
+  with_server(() => {
+    result = "RESULT oven s1 AR1 reflow-top pass"
+    set_disk_fault(:full)
+    expect send(result) == "ERROR oven s1 AR1 unavailable"
+    set_disk_fault(:ok)
+    expect exchange("ASK office s2 AR1").contains("\noven_passes 0 3\n")
+    expect exchange(result).contains("\noven_passes 1 3\n")
+  })
+}
+
+// This runs many times, with a crash, a power loss or a bad disk at each write and sync in turn.
+test "whatever fails, copies of a result are one oven pass, and a confirmed one is kept" {
+  with_server(() => {
+    pass("smt", "s1", "place")
+    expect send("ASK oven s2 AR1") == "PROCEED oven s2 AR1 reflow-top"
+    result = "RESULT oven s2 AR1 reflow-top pass"
+    replies = simulate(() => tasks.map_index(2, i => send(result, "copy-{i}")))
+
+    power_loss()
+    start([])
+    standing = exchange("ASK office s3 AR1")
+    was_saved = standing.contains("\noven_passes 1 3\n")
+    is_awaited = standing.starts_with("WAIT office s3 AR1 result oven s2\n")
+    expect was_saved or (is_awaited and not replies.has("RECORDED oven s2 AR1"))
+
+    reply = exchange(result)
+    expect reply.starts_with("RECORDED") and reply.contains("\noven_passes 1 3\n")
+    expect not reply.contains("missing reflow-top")
+  })
+}
+
+test "whatever fails, a board that was let in stays with that station, on that route version" {
+  with_server(() => {
+    reply = simulate(() => send("ASK smt s1 AR1"))
+    power_loss()
+    write_file("routes.json", routes_file(second_version()))
+    start([])
+    standing = exchange("ASK smt s2 AR1", "another machine")
+    was_saved = standing.starts_with("WAIT smt s2 AR1 result smt s1\nroute acme-router 1\n")
+    was_dropped = standing.starts_with("PROCEED smt s2 AR1 print\nroute acme-router 2\n")
+    expect was_saved or (was_dropped and not reply.starts_with("PROCEED"))
   })
 }
