@@ -1,0 +1,127 @@
+#!/usr/bin/env python3
+"""Runs the built server on real sockets: a busy line, a kill, and the largest route and history."""
+import json
+import os
+import select
+import socket
+import subprocess
+import time
+from concurrent.futures import ThreadPoolExecutor
+
+PORT = int(os.environ["PORT"])
+BOARDS = int(os.environ.get("BOARDS", 400))
+
+
+def longest(word):
+    return word.ljust(64, "x")
+
+
+SMALL = {
+    "name": "small", "version": 1, "serial_prefix": "S", "max_oven_passes": 1,
+    "quarantine": "review", "shipping": "dock",
+    "steps": [
+        {"name": "reflow", "station": "oven", "oven": True},
+        {"name": "test", "station": "tester"},
+        {"name": "pack", "station": "packing"},
+    ],
+    "repairs": [{"name": "swap", "station": "rework", "voids": ["test"]}],
+}
+
+BENCH = longest("bench")
+STEPS = [longest(f"step{i}") for i in range(199)]
+REPAIR = longest("repair")
+
+# Its replies are the longest that there can be, once the repair has voided every step.
+LARGEST = {
+    **SMALL, "name": longest("largest"), "serial_prefix": "L",
+    "steps": [{"name": name, "station": BENCH} for name in STEPS],
+    "repairs": [{"name": REPAIR, "station": BENCH, "voids": STEPS}],
+}
+
+
+def start():
+    arguments = ["--listen", f"127.0.0.1:{PORT}", "--routes", "routes.json", "--data", "data"]
+    server = subprocess.Popen([os.environ["PROGRAM"], *arguments], stdout=subprocess.PIPE)
+    if not (select.select([server.stdout], [], [], 60)[0] and server.stdout.readline()):
+        server.kill()
+        raise SystemExit("the server didn't start")
+    return server
+
+
+def send(request, copies=1):
+    """Sends a request until it's answered, as a station does, and returns the reply's lines."""
+    with socket.socket(socket.AF_INET, socket.SOCK_DGRAM) as station:
+        station.connect(("127.0.0.1", PORT))
+        station.settimeout(2)
+        for _ in range(10):
+            for _ in range(copies):
+                station.send(request.encode())
+            try:
+                while True:
+                    lines = station.recv(65536).decode().splitlines()
+                    # A late reply can reach a new socket that has been given an old one's port.
+                    verb, *subject = lines[0].split()[:4]
+                    is_for_result = verb == "RECORDED"
+                    if subject == request.split()[1:4] and is_for_result == request.startswith("RESULT"):
+                        return lines
+            except TimeoutError:
+                pass
+    raise SystemExit(f"no reply to {request}")
+
+
+def visit(station, scan, serial, operation, copies=1):
+    answer = send(f"ASK {station} {scan} {serial}")[0].split()
+    assert answer[0] == "PROCEED" and operation in answer[4:], answer
+    reply = send(f"RESULT {station} {scan} {serial} {operation} pass", copies)
+    assert reply[0] == f"RECORDED {station} {scan} {serial}", reply
+
+
+def build_and_repair(serial):
+    visit("oven", "1", serial, "reflow", copies=3)
+    visit("tester", "2", serial, "test")
+    visit("rework", "3", serial, "swap")
+
+
+def retest_and_pack(serial):
+    assert send(f"ASK packing 4 {serial}") == [
+        f"GOTO packing 4 {serial} tester next_step",
+        "route small 1",
+        "oven_passes 1 1",
+        "missing test tester voided_by swap",
+        "missing pack packing not_done",
+    ]
+    visit("tester", "5", serial, "test")
+    visit("packing", "6", serial, "pack")
+
+
+def for_every_board(work):
+    began = time.monotonic()
+    with ThreadPoolExecutor(32) as stations:
+        list(stations.map(work, [f"S{i:07}" for i in range(BOARDS)]))
+    print(f"{work.__name__}: {BOARDS} boards in {time.monotonic() - began:.1f} s")
+
+
+def fill_history():
+    serial = longest("L")
+    for i, operation in enumerate(STEPS + [REPAIR] * (1000 - len(STEPS))):
+        visit(BENCH, longest(str(i)), serial, operation)
+    reply = send(f"ASK {BENCH} last {serial}")
+    assert reply[0].endswith(" review history_full"), reply[0]
+    assert reply[3:] == [f"missing {step} {BENCH} voided_by {REPAIR}" for step in STEPS]
+
+
+with open("routes.json", "w") as file:
+    json.dump([SMALL, LARGEST], file)
+
+server = start()
+try:
+    for_every_board(build_and_repair)
+    server.kill()
+    server.wait()
+    server = start()
+    for_every_board(retest_and_pack)
+    fill_history()
+    server.terminate()
+    assert server.wait(30) == 0
+finally:
+    server.kill()
