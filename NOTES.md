@@ -13,3 +13,19 @@
 4. A board is never let into an oven once it has had all its oven passes.
 5. A board is never let into a station before it has cooled, or ahead of a step that it still needs.
 6. A result that the server has confirmed is never lost.
+
+## Other rules
+- A board starts, and takes its route version, at its first PROCEED, result or cancellation. A scan that's turned away doesn't start it.
+- Every step outside a branch is required, whether or not it's a test. A step that has passed can't be repeated until it's voided.
+- A branch is entered by its first step, and only while no later step of the route stands as passed.
+- After any failure, a board needs a repair before its next step. To allow a plain retest, give the route a repair that voids nothing.
+- A board may be repaired without having failed. Every repair voids packing, and a failed repair still voids its steps.
+- GOTO names the station of the first repair in the route that the board can still have.
+- A failed oven pass counts. A branch or a repair is offered only if it leaves enough oven passes to finish, and a board that can't finish goes to quarantine at once.
+- Cooling runs from when a result first arrives, by the server's clock, so setting that clock forward shortens it.
+- A visit never times out, since its result may be a repair or an oven pass.
+- A result that arrives after its scan was canceled is work without permission. A second, different result for a scan is refused.
+- A result that names an operation outside the board's route holds the board until it's corrected or canceled, since it may have been a repair.
+- A route has at most 200 steps and repairs. A board with 1,000 visits goes to quarantine, and takes no more results.
+- A datagram that's over 1,024 bytes, or doesn't begin with a request's verb, gets no reply.
+- The server won't start with a bad routes file, and exits with 2.
