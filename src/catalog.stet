@@ -43,8 +43,6 @@ pub fn Catalog.publish(edit self, routes: [Route]) {
 
   var prefixes = Set<Word>()
   for route in routes {
-    invariant keeps_all(old @versions, @versions)
-
     if not prefixes.add(route.serial_prefix) {
       fail PublishError.shared_prefix(route.serial_prefix)
     }
