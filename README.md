@@ -50,7 +50,7 @@ These are about the decision for a scan, given the results that have reached the
 - A board is cleared for packing only if each required step has passed, on a permission that was given after the last repair affecting it. It also has no unrepaired failure, and isn't over its oven limit. A new scan at packing clears any board that meets all that and would stay within the limit, unless it's already packed, is still cooling, has a visit open or has a full history.
 - No step is let in ahead of an earlier one that the board needs. Nothing is let in while the board is cooling, or while another visit is open.
 - A board isn't let into an oven once it has had all its passes.
-- A retransmitted result changes nothing, and no scan is in a board's history twice.
+- Retransmitting a recorded result changes nothing, and no scan is in a board's history twice.
 - No change to the saved data alters a board's route version, a published version or a recorded result. That each request is judged by the board's own version is checked on every call.
 
 ## What's only tested
