@@ -2,6 +2,7 @@
 import server/store
 import ./refusal { Refusal }
 import ./route { Route, RouteKey }
+import ./terms
 import ./word { Word }
 
 // Far more than any real board has. It keeps a faulty station from growing one row without end.
@@ -47,7 +48,11 @@ pub Board is store.Row
 
 pub fn Board.new(route: RouteKey) -> Board { Board { route } }
 
-pub fn Board.is_full(self) -> Bool { @reports.size + @canceled.size + @unclear.size >= max_visits }
+pub fn Board.is_full(self) -> Bool {
+  claim result == terms.is_full(self)
+
+  @reports.size + @canceled.size + @unclear.size >= max_visits
+}
 
 // Whether the board has been through this operation, however that went.
 pub fn Board.has_taken(self, operation: Word) -> Bool {
@@ -56,7 +61,11 @@ pub fn Board.has_taken(self, operation: Word) -> Bool {
 
 fn Board.has_result(self, scan: Scan) -> Bool { @reports.any(report => report.work.scan == scan) }
 
-pub fn Board.has_ended(self, scan: Scan) -> Bool { @has_result(scan) or @canceled.has(scan) }
+pub fn Board.has_ended(self, scan: Scan) -> Bool {
+  claim result == terms.has_ended(self, scan)
+
+  @has_result(scan) or @canceled.has(scan)
+}
 
 pub fn Board.admit(edit self, scan: Scan, operations: List<Word>) {
   @permit = Permit { scan, operations, after: @reports.size }
@@ -95,6 +104,21 @@ pub fn Board.record(edit self, route: Route, work: Work, now: Moment) -> Bool {
           }
   }
 
+  // Another scan's missing result may be a repair, so this one mustn't end that visit.
+  claim terms.leaves_other_visits(old self, self, work.scan)
+  claim if fails { identical(self, old self) }
+
+  // A new result ends its own visit, unless its operation is unknown. Then it holds the board.
+  claim if not terms.has_result(old self, work.scan) {
+    if terms.is_full(old self) {
+      fails
+    } else if terms.is_operation(route, work.operation) {
+      succeeds and result and not terms.is_open(self, work.scan)
+    } else {
+      succeeds and not result and @unclear.has(work.scan) and @permit == old @permit
+    }
+  }
+
   if @reports.first_where(report => report.work.scan == work.scan) is some(earlier) {
     if earlier.work != work { fail Refusal.conflict }
     return true
@@ -120,6 +144,19 @@ pub fn Board.record(edit self, route: Route, work: Work, now: Moment) -> Bool {
 // Ends a visit in which nothing was done. The scan is kept even if it has no permit, since its
 // request for one may still be on the way.
 pub fn Board.cancel(edit self, scan: Scan) {
+  claim terms.leaves_other_visits(old self, self, scan) and @reports == old @reports
+  claim if fails { identical(self, old self) } else { @canceled.has(scan) }
+
+  // Work that has been reported can't be taken back. Any other visit can be ended.
+  claim if terms.has_result(old self, scan) {
+    fails
+  } else if not terms.is_full(old self) {
+    succeeds
+  }
+
+  claim if succeeds and not (old @canceled).has(scan) { not terms.is_open(self, scan) }
+  claim if succeeds { not @unclear.has(scan) }
+
   if @has_result(scan) { fail Refusal.conflict }
   if @canceled.has(scan) and not @unclear.has(scan) { return }
   if @is_full() { fail Refusal.history_full }

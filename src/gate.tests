@@ -291,3 +291,31 @@ test "a result that names an unknown operation holds the board until it's correc
   bench.report(scan, "reflash", :passed)
   expect bench.peek("packing") == :go_to("fct", :next_step)
 }
+
+test "ending one visit leaves another scan's visit open, and its hold in place" {
+  var bench = tested()
+  repairing = bench.enter("rework")
+  held = bench.new_scan("bga")
+  misspelled = board.Work { scan: held, operation: "rebal", outcome: :passed }
+  expect not bench.board.record(bench.route, misspelled, bench.now)
+
+  // These share a station or an id with each of those.
+  for other in [
+    bench.new_scan("rework"),
+    bench.new_scan("bga"),
+    Scan { station: "fct", id: repairing.id },
+    Scan { station: "fct", id: held.id },
+  ] {
+    bench.board.cancel(other)
+    bench.report(other, "function-test", :passed)
+  }
+
+  (first, second) = each((repairing, held), (held, repairing))
+  if each(true, false) {
+    bench.board.cancel(first)
+  } else {
+    bench.report(first, "reflash", :passed)
+  }
+
+  expect bench.peek("packing") == :wait_for_result(second)
+}

@@ -1,8 +1,41 @@
 // The spec's terms, for claims. They're worded apart from progress.stet, so that a slip there can't
 // change them too.
-import ./board { Board, Report }
+import ./board { Board, Report, Scan }
 import ./route { Route, Step }
 import ./word { Word }
+
+pub spec fn has_result(board: Board, scan: Scan) -> Bool {
+  any report in board.reports { report.work.scan == scan }
+}
+
+pub spec fn has_ended(board: Board, scan: Scan) -> Bool {
+  has_result(board, scan) or board.canceled.has(scan)
+}
+
+// The scan was let in, or has named an unknown operation, and what it did isn't known yet.
+pub spec fn is_open(board: Board, scan: Scan) -> Bool {
+  board.permit?.scan == scan or board.unclear.has(scan)
+}
+
+// Every scan but this one has the permit, the hold and the cancellation that it had.
+pub spec fn leaves_other_visits(before: Board, after: Board, scan: Scan) -> Bool {
+  (after.permit == before.permit or (before.permit?.scan == scan and after.permit is none))
+    and every other: Scan {
+      if other != scan {
+        after.unclear.has(other) == before.unclear.has(other)
+          and after.canceled.has(other) == before.canceled.has(other)
+      }
+    }
+}
+
+pub spec fn is_full(board: Board) -> Bool {
+  board.reports.size + board.canceled.size + board.unclear.size >= 1_000
+}
+
+pub spec fn is_operation(route: Route, name: Word) -> Bool {
+  (any step in route.steps { step.name == name })
+    or any repair in route.repairs { repair.name == name }
+}
 
 pub spec fn is_required(route: Route, board: Board, step: Step) -> Bool {
   step.branch is none or any other in route.steps {
