@@ -54,6 +54,8 @@ pub fn ask(edit board: Board, route: Route, scan: Scan, now: Moment) -> Answer {
     result is :proceed(operations) and operations.has(route.packing().name)
   }
 
+  claim if succeeds { result == decide(old board, route, scan, now) }
+
   // A board that's let in has no result outstanding elsewhere, and its permit dates from now.
   claim if succeeds and result is :proceed(operations) {
     (old board.permit is none or old board.permit?.scan == scan)
@@ -96,6 +98,16 @@ fn decide(board: Board, route: Route, scan: Scan, now: Moment) -> Answer {
     result is :proceed(operations) and operations.has(route.packing().name)
   }
 
+  // A scan is let in for all that the route offers at its station, and for nothing else.
+  claim if result is :proceed(operations) {
+    every operation: Word {
+      operations.has(operation) == terms.is_offered(route, board, scan.station, operation)
+    }
+  }
+
+  // Any other answer has a true reason. So a board that belongs here isn't turned away.
+  claim is_justified(result, route, board, scan, now)
+
   // Such a board may have had repairs that couldn't be recorded.
   if board.is_full() { return :go_to(route.quarantine, :history_full) }
 
@@ -114,11 +126,55 @@ fn decide(board: Board, route: Route, scan: Scan, now: Moment) -> Answer {
     steps_at(board, route, scan.station, spare) + repairs_at(board, route, scan.station, spare)
   if operations.is_empty() { return directions(board, route, spare) }
 
+  prove terms.is_offered(route, board, scan.station, operations[0])
   cooling = progress.cooling_left(route, board, now)
   if cooling > 0s { :wait_to_cool(cooling) } else { :proceed(operations) }
 }
 
+// When each answer is the right one. The cases don't overlap.
+spec fn is_justified(answer: Answer, route: Route, board: Board, scan: Scan, now: Moment) -> Bool {
+  belongs_here = any operation: Word { terms.is_offered(route, board, scan.station, operation) }
+  if terms.is_full(board) {
+    answer is :go_to(station, :history_full) and station == route.quarantine
+  } else if not terms.is_free_for(board, scan) {
+    answer is :wait_for_result(holder) and terms.is_open(board, holder)
+  } else if terms.passes_to_finish(route, board) > route.max_oven_passes {
+    answer is :go_to(station, :oven_limit) and station == route.quarantine
+  } else if not belongs_here {
+    are_directions_right(answer, route, board)
+  } else if not terms.has_cooled(route, board, now) {
+    answer is :wait_to_cool(_)
+  } else {
+    answer is :proceed(_)
+  }
+}
+
+spec fn are_directions_right(answer: Answer, route: Route, board: Board) -> Bool {
+  :go_to(station, reason) = answer else return false
+  if terms.has_unrepaired_failure(route, board) {
+    if every repair in route.repairs { not terms.can_afford(route, board, repair) } {
+      reason is :no_repair and station == route.quarantine
+    } else {
+      reason is :needs_repair and any repair in route.repairs {
+        repair.station == station and terms.can_afford(route, board, repair)
+      }
+    }
+  } else if terms.is_ready_for(route, board, route.steps.size) {
+    reason is :packed and station == route.shipping
+  } else {
+    reason is :next_step and any at in 0..route.steps.size {
+      terms.is_due(route, board, at) and route.steps[at].station == station
+    }
+  }
+}
+
 fn steps_at(board: Board, route: Route, station: Word, spare: Size) -> List<Word> {
+  proved require spare == route.max_oven_passes - terms.passes_to_finish(route, board)
+
+  claim every name: Word {
+    result.has(name) == terms.is_step_offered(route, board, station, name)
+  }
+
   claim every name in result {
     any at in 0..route.steps.size {
       route.steps[at].name == name
@@ -152,6 +208,10 @@ fn steps_at(board: Board, route: Route, station: Word, spare: Size) -> List<Word
 
 // A branch is entered by its first step, and only until the board has gone past that.
 fn may_branch(board: Board, route: Route, at: Size, spare: Size) -> Bool {
+  proved require spare == route.max_oven_passes - terms.passes_to_finish(route, board)
+  proved require terms.is_ready_for(route, board, at)
+  claim result == terms.can_begin_branch(route, board, at)
+
   step = route.steps[at]
   not progress.is_required(route, board, step)
     and route.steps[..at].all(earlier => earlier.branch != step.branch)
@@ -160,18 +220,33 @@ fn may_branch(board: Board, route: Route, at: Size, spare: Size) -> Bool {
 }
 
 fn repairs_at(board: Board, route: Route, station: Word, spare: Size) -> List<Word> {
+  proved require spare == route.max_oven_passes - terms.passes_to_finish(route, board)
+
+  claim every name: Word {
+    result.has(name) == terms.is_repair_offered(route, board, station, name)
+  }
+
   claim every name in result {
     any repair in route.repairs { repair.name == name and (not repair.oven or spare > 0) }
   }
 
-  route.repairs
-    .filter(repair => repair.station == station and may_repair(board, route, repair, spare))
-    .map(repair => repair.name)
+  var names = List<Word>()
+  for repair in route.repairs {
+    if repair.station == station and may_repair(board, route, repair, spare) {
+      names.push(repair.name)
+    }
+  }
+
+  names
 }
 
 // A board may be repaired at any point, since damage isn't always found by a test. But it has to be
 // left with enough oven passes to finish.
 fn may_repair(board: Board, route: Route, repair: Repair, spare: Size) -> Bool {
+  proved require spare == route.max_oven_passes - terms.passes_to_finish(route, board)
+  proved require route.repairs.has(repair)
+  claim result == terms.can_afford(route, board, repair)
+
   repeated = route.steps.count(step => {
     step.oven
       and route.voids(repair.name, step.name)
@@ -182,6 +257,9 @@ fn may_repair(board: Board, route: Route, repair: Repair, spare: Size) -> Bool {
 }
 
 fn directions(board: Board, route: Route, spare: Size) -> Answer {
+  proved require spare == route.max_oven_passes - terms.passes_to_finish(route, board)
+  claim are_directions_right(result, route, board)
+
   if progress.needs_repair(route, board) {
     repair = route.repairs.first_where(repair => may_repair(board, route, repair, spare))
       else return :go_to(route.quarantine, :no_repair)

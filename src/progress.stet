@@ -36,6 +36,8 @@ pub fn is_required(route: Route, board: Board, step: Step) -> Bool {
 }
 
 pub fn is_missing(route: Route, board: Board, step: Step) -> Bool {
+  claim result == terms.is_missing(route, board, step)
+
   is_required(route, board, step) and not has_passed(route, board, step.name)
 }
 
@@ -85,6 +87,8 @@ pub fn oven_passes(route: Route, board: Board) -> Size {
 
 // How many oven passes would be left once the board was finished. It can't be, if that's negative.
 pub fn spare_oven_passes(route: Route, board: Board) -> Int {
+  claim result == route.max_oven_passes - terms.passes_to_finish(route, board)
+
   needed = route.steps.count(step => step.oven and is_missing(route, board, step))
   route.max_oven_passes - oven_passes(route, board) - needed
 }

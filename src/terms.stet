@@ -1,7 +1,7 @@
 // The spec's terms, for claims. They're worded apart from progress.stet, so that a slip there can't
 // change them too.
 import ./board { Board, Report, Scan }
-import ./route { Route, Step }
+import ./route { Repair, Route, Step }
 import ./word { Word }
 
 pub spec fn has_result(board: Board, scan: Scan) -> Bool {
@@ -44,10 +44,13 @@ pub spec fn is_required(route: Route, board: Board, step: Step) -> Bool {
   }
 }
 
+pub spec fn is_voided_by(route: Route, repair: Repair, step: Word) -> Bool {
+  repair.voids.has(step) or step == route.steps[route.steps.size - 1].name
+}
+
 pub spec fn is_repair_affecting(route: Route, report: Report, step: Word) -> Bool {
   any repair in route.repairs {
-    repair.name == report.work.operation
-      and (repair.voids.has(step) or step == route.steps[route.steps.size - 1].name)
+    repair.name == report.work.operation and is_voided_by(route, repair, step)
   }
 }
 
@@ -130,4 +133,70 @@ pub spec fn is_fit_to_pack(route: Route, board: Board, now: Moment) -> Bool {
     and board.permit is none
     and board.unclear.is_empty()
     and not board.is_full()
+}
+
+pub spec fn is_missing(route: Route, board: Board, step: Step) -> Bool {
+  is_required(route, board, step) and not has_passed(route, board, step.name)
+}
+
+// The fewest oven passes that the board can have had by the time it's finished.
+pub spec fn passes_to_finish(route: Route, board: Board) -> Int {
+  oven_passes(route, board)
+    + route.steps.count(step => step.oven and is_missing(route, board, step))
+}
+
+// This is the first step that the board still needs.
+pub spec fn is_due(route: Route, board: Board, at: Int) -> Bool {
+  0 <= at < route.steps.size
+    and is_missing(route, board, route.steps[at])
+    and is_ready_for(route, board, at)
+}
+
+// This step opens a branch that the board has reached, hasn't gone past, and has the passes for.
+pub spec fn can_begin_branch(route: Route, board: Board, at: Int) -> Bool {
+  0 <= at < route.steps.size
+    and not is_required(route, board, route.steps[at])
+    and is_ready_for(route, board, at)
+    and (every i in 0..at { route.steps[i].branch != route.steps[at].branch })
+    and (every i in at + 1..route.steps.size { not has_passed(route, board, route.steps[i].name) })
+    and passes_to_finish(route, board)
+        + route.steps.count(step => step.oven and step.branch == route.steps[at].branch)
+      <= route.max_oven_passes
+}
+
+// The board has the passes for this repair, and for the oven steps that it would have to repeat.
+pub spec fn can_afford(route: Route, board: Board, repair: Repair) -> Bool {
+  repeated = route.steps.count(step => {
+    step.oven and is_voided_by(route, repair, step.name) and has_passed(route, board, step.name)
+  })
+
+  passes_to_finish(route, board) + repeated + (if repair.oven { 1 } else { 0 })
+    <= route.max_oven_passes
+}
+
+pub spec fn is_step_offered(route: Route, board: Board, station: Word, name: Word) -> Bool {
+  not has_unrepaired_failure(route, board) and any at in 0..route.steps.size {
+    route.steps[at].name == name
+      and route.steps[at].station == station
+      and (is_due(route, board, at) or can_begin_branch(route, board, at))
+  }
+}
+
+pub spec fn is_repair_offered(route: Route, board: Board, station: Word, name: Word) -> Bool {
+  any repair in route.repairs {
+    repair.name == name and repair.station == station and can_afford(route, board, repair)
+  }
+}
+
+// The route has this operation for the board at this station, once the board is free and cool.
+pub spec fn is_offered(route: Route, board: Board, station: Word, operation: Word) -> Bool {
+  is_step_offered(route, board, station, operation)
+    or is_repair_offered(route, board, station, operation)
+}
+
+// No result is outstanding. A scan may ask again, if nothing has been reported since it was let in.
+pub spec fn is_free_for(board: Board, scan: Scan) -> Bool {
+  board.unclear.is_empty()
+    and (board.permit is not some(permit)
+      or (permit.scan == scan and permit.after == board.reports.size))
 }
