@@ -5,3 +5,6 @@ limits src/main.stet
   may listen on $--listen
   may read $--routes, $BACKUP_SENT
   may edit $--data
+
+  // A pass counts only if it had a permit, so permits come from the gate alone.
+  only src/gate may use src/board.Board.admit

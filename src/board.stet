@@ -44,6 +44,11 @@ pub type Board {
   }
   claim if @permit is some(permit) { permit.after <= @reports.size }
 
+  // A full board may have had repairs that were refused, so it has to stay full.
+  claim every method {
+    if terms.is_full(old self) { identical(self, old self) }
+  }
+
 pub Board is store.Row
 
 pub fn Board.new(route: RouteKey) -> Board { Board { route } }
@@ -67,7 +72,11 @@ pub fn Board.has_ended(self, scan: Scan) -> Bool {
   @has_result(scan) or @canceled.has(scan)
 }
 
-pub fn Board.admit(edit self, scan: Scan, operations: List<Word>) {
+// A permit is what makes a pass count, so every caller has to prove that this one is safe to give.
+pub fn Board.admit(edit self, route: Route, scan: Scan, operations: List<Word>, _now: Moment) {
+  require route.key() == @route
+  proved require terms.is_safe_to_admit(route, self, scan, operations, _now)
+
   @permit = Permit { scan, operations, after: @reports.size }
 }
 

@@ -72,7 +72,7 @@ pub fn ask(edit board: Board, route: Route, scan: Scan, now: Moment) -> Answer {
   if board.has_ended(scan) { fail Refusal.scan_ended }
 
   answer = decide(board, route, scan, now)
-  if answer is :proceed(operations) { board.admit(scan, operations) }
+  if answer is :proceed(operations) { board.admit(route, scan, operations, now) }
   answer
 }
 

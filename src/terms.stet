@@ -200,3 +200,27 @@ pub spec fn is_free_for(board: Board, scan: Scan) -> Bool {
     and (board.permit is not some(permit)
       or (permit.scan == scan and permit.after == board.reports.size))
 }
+
+// Letting this scan in for any one of these operations breaks none of the rules in NOTES.md. It's
+// about the harm, and doesn't depend on what the route offers.
+pub spec fn is_safe_to_admit(
+  route: Route,
+  board: Board,
+  scan: Scan,
+  operations: [Word],
+  now: Moment,
+) -> Bool {
+  is_free_for(board, scan)
+    and not has_ended(board, scan)
+    and not is_full(board)
+    and has_cooled(route, board, now)
+    and oven_passes(route, board) <= route.max_oven_passes
+    and (every operation in operations {
+      if is_oven(route, operation) { oven_passes(route, board) < route.max_oven_passes }
+    })
+    and every at in 0..route.steps.size {
+      if operations.has(route.steps[at].name) {
+        is_ready_for(route, board, at) and not has_unrepaired_failure(route, board)
+      }
+    }
+}
