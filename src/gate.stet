@@ -76,7 +76,7 @@ pub fn ask(edit board: Board, route: Route, scan: Scan, now: Moment) -> Answer {
   answer
 }
 
-fn decide(board: Board, route: Route, scan: Scan, now: Moment) -> Answer {
+pub fn decide(board: Board, route: Route, scan: Scan, now: Moment) -> Answer {
   claim if result is :proceed(operations) {
     every at in 0..route.steps.size {
       if operations.has(route.steps[at].name) { terms.is_ready_for(route, board, at) }

@@ -1,13 +1,46 @@
 // Carries out one request on a draft of the State. Nothing here waits.
-import ./board { Board, Work }
+import ./board { Board, Scan, Work }
 import ./gate
 import ./protocol { Request }
 import ./refusal { Refusal }
+import ./route { Route }
 import ./state { State }
+import ./terms
 import ./word { Word }
 
 // Returns the reply.
 pub fn run(edit state: State, request: Request, now: Moment) -> Text {
+  // A request changes no other board, and one that fails changes nothing.
+  claim identical(state.catalog, old state.catalog)
+  claim state.boards.differs_only_at(old state.boards, request.serial)
+  claim if fails {
+    state.boards.row(request.serial) == (old state).boards.row(request.serial)
+  }
+
+  // The reply is true of that serial's saved board, on the route version that the board has.
+  claim if succeeds {
+    board_of(old state, request.serial) is some(before)
+      and board_of(state, request.serial) is some(after)
+      and after.route == before.route
+      and state.catalog.versions.row(before.route) is some(route)
+      and match request.action {
+        :ask => is_true_answer(result, request, route, before, after, now)
+        :cancel => is_true_cancellation(result, request.scan, before, after)
+        :result(operation, outcome) => is_true_receipt(
+          result,
+          Work { scan: request.scan, operation, outcome },
+          route,
+          before,
+          after,
+          now,
+        )
+      }
+  }
+
+  // And no other request is refused.
+  claim fails
+    == (board_of(old state, request.serial) is not some(board) or is_refused(request, board))
+
   saved = state.boards.get(request.serial) else new_board(state, request.serial)
   route = state.catalog.route(saved.route)
   var board = copy saved
@@ -33,4 +66,78 @@ pub fn run(edit state: State, request: Request, now: Moment) -> Text {
 
 fn new_board(state: State, serial: Word) -> Board {
   Board(state.catalog.route_for_new_board(serial) else fail Refusal.unknown_serial)
+}
+
+// The board that's saved under this serial, or else an untouched one on the route for new boards.
+spec fn board_of(state: State, serial: Word) -> Board? {
+  if state.boards.row(serial) is some(saved) { return saved }
+  Board(try state.catalog.route_for_new_board(serial))
+}
+
+// It's the gate's answer. If that says PROCEED, it's safe, and the scan's permit is saved.
+spec fn is_true_answer(
+  reply: Str,
+  request: Request,
+  route: Route,
+  before: Board,
+  after: Board,
+  now: Moment,
+) -> Bool {
+  answer = gate.decide(before, route, request.scan, now)
+  reply.starts_with(protocol.answered(request, answer))
+    and if reply.starts_with("PROCEED") {
+      answer is :proceed(operations)
+        and terms.is_safe_to_admit(route, before, request.scan, operations, now)
+        and terms.is_admitted(before, after, request.scan, operations)
+    } else {
+      answer is not :proceed(_) and after == before
+    }
+}
+
+spec fn is_true_cancellation(reply: Str, scan: Scan, before: Board, after: Board) -> Bool {
+  reply.starts_with("CANCELED")
+    and after.canceled.has(scan)
+    and after.reports == before.reports
+    and terms.leaves_other_visits(before, after, scan)
+}
+
+// RECORDED means that the work is in the saved history, and a retransmission changes nothing.
+spec fn is_true_receipt(
+  reply: Str,
+  work: Work,
+  route: Route,
+  before: Board,
+  after: Board,
+  now: Moment,
+) -> Bool {
+  terms.leaves_other_visits(before, after, work.scan)
+    and if terms.has_result(before, work.scan) {
+      reply.starts_with("RECORDED") and terms.has_work(before, work) and after == before
+    } else if terms.is_operation(route, work.operation) {
+      reply.starts_with("RECORDED")
+        and after.reports.size == before.reports.size + 1
+        and after.reports[..before.reports.size] == before.reports
+        and after.reports[before.reports.size].work == work
+        and after.reports[before.reports.size].at == now
+    } else {
+      reply.starts_with("ERROR")
+        and after.reports == before.reports
+        and after.unclear.has(work.scan)
+    }
+}
+
+spec fn is_refused(request: Request, board: Board) -> Bool {
+  scan = request.scan
+  match request.action {
+    :ask => terms.has_ended(board, scan)
+    :cancel => {
+      is_repeat = board.canceled.has(scan) and not board.unclear.has(scan)
+      terms.has_result(board, scan) or (terms.is_full(board) and not is_repeat)
+    }
+    :result(operation, outcome) => if terms.has_result(board, scan) {
+      not terms.has_work(board, Work { scan, operation, outcome })
+    } else {
+      terms.is_full(board)
+    }
+  }
 }

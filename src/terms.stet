@@ -1,11 +1,15 @@
 // The spec's terms, for claims. They're worded apart from progress.stet, so that a slip there can't
 // change them too.
-import ./board { Board, Report, Scan }
+import ./board { Board, Report, Scan, Work }
 import ./route { Repair, Route, Step }
 import ./word { Word }
 
 pub spec fn has_result(board: Board, scan: Scan) -> Bool {
   any report in board.reports { report.work.scan == scan }
+}
+
+pub spec fn has_work(board: Board, work: Work) -> Bool {
+  any report in board.reports { report.work == work }
 }
 
 pub spec fn has_ended(board: Board, scan: Scan) -> Bool {
@@ -26,6 +30,17 @@ pub spec fn leaves_other_visits(before: Board, after: Board, scan: Scan) -> Bool
           and after.canceled.has(other) == before.canceled.has(other)
       }
     }
+}
+
+// The scan has a permit for these operations, which dates from now, and nothing else has changed.
+pub spec fn is_admitted(before: Board, after: Board, scan: Scan, operations: [Word]) -> Bool {
+  after.permit is some(permit)
+    and permit.scan == scan
+    and permit.operations == operations
+    and permit.after == before.reports.size
+    and after.reports == before.reports
+    and after.canceled == before.canceled
+    and after.unclear == before.unclear
 }
 
 pub spec fn is_full(board: Board) -> Bool {
