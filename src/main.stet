@@ -13,6 +13,11 @@ import ./publishing
 import ./state { database }
 import ./talk
 
+// The claims in talk.stet cover every datagram that's sent, since there's no other way to send one.
+claim never uses Udp.reply except [talk.answer]
+claim never uses Udp.send
+claim never uses Udp.write
+
 data Options is cli.Cli {
   listen: net.Address,  // where stations send their requests
   routes: cli.File,     // the routes that new boards start on, as JSON

@@ -3,10 +3,11 @@ import error
 import net
 import tasks
 import server/rules
+import server/saved_state
 import ./protocol
 import ./refusal { Refusal }
 import ./requests
-import ./state { database }
+import ./state { State, database }
 
 // The longest request is about a third of this. A longer datagram is dropped.
 const max_datagram_size = 1_024
@@ -18,10 +19,7 @@ pub fn serve(socket: net.Socket) {
   tasks.workers<Datagram>(
     limits: tasks.request_limits,
     () => next_datagram(socket),
-    // If the reply is lost, the station sends its request again.
-    datagram => {
-      _ = Udp.reply(socket, datagram.sender, respond(datagram.bytes))
-    },
+    datagram => answer(socket, datagram),
   )
 }
 
@@ -34,12 +32,37 @@ fn next_datagram(socket: net.Socket) -> tasks.Next<Datagram> {
   }
 }
 
+fn answer(socket: net.Socket, datagram: Datagram) {
+  // The sender gets the reply to its own datagram, and nothing else is sent.
+  claim Udp.reply.calls.size == 1
+  claim never uses Udp except [Udp.reply]
+  claim before Udp.reply(_, to, sent) {
+    to == datagram.sender
+      and any respond(asked) returned reply { asked == datagram.bytes and sent == reply.bytes }
+  }
+
+  // If the reply is lost, the station sends its request again.
+  _ = Udp.reply(socket, datagram.sender, respond(datagram.bytes))
+}
+
 fn respond(datagram: [u8]) -> Text {
+  // Any reply but an error is what `run` made of this datagram, in a change that the store saved.
+  claim if not result.starts_with("ERROR") {
+    (any saved_state.Database<State>.change<Text>(_, _, _) returned saved { saved == result })
+      and any requests.run(_, request, _) returned reply {
+        reply == result and protocol.parse(datagram) == request
+      }
+  }
+
   request = protocol.parse(datagram) else return protocol.refused(none, :malformed)
-  database.change(
-    rules.no_caller(),
-    (state, tx) => requests.run(edit state, request, tx.now),
-  ) catch e {
+  database.change(rules.no_caller(), (state, tx) => {
+    // The state that `run` leaves is the one that's saved, and its time is the change's.
+    claim if succeeds {
+      any requests.run(left, _, now) returned _ { identical(left, state) and now == tx.now }
+    }
+
+    requests.run(edit state, request, tx.now)
+  }) catch e {
     match e {
       Refusal(refusal) => protocol.refused(request, refusal)
       error.Error(failure) => {
