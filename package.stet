@@ -8,3 +8,6 @@ limits src/main.stet
 
   // A pass counts only if it had a permit, so permits come from the gate alone.
   only src/gate may use src/board.Board.admit
+
+  // Every change has to be proved to keep the rules in src/state.stet.
+  nobody may use saved_state.Tx.skip_proof

@@ -3,6 +3,7 @@ import server/saved_state
 import server/store
 import ./board { Board }
 import ./catalog { Catalog }
+import ./terms
 import ./word { Word }
 
 pub type State {
@@ -38,9 +39,62 @@ pub State is saved_state.Stored {
     kept_history_only_grows =
       tx.keeps_rule("a result is never changed or removed", history_only_grows)
     proved require kept_history_only_grows
+
+    visits_stay_open = after.boards.all_changes(
+      before.boards,
+      (_, was, now) => was is not some(earlier)
+        or (now is some(later) and keeps_visits(later, earlier)),
+    )
+    kept_visits_stay_open =
+      tx.keeps_rule("a visit stays open until its own result or cancellation", visits_stay_open)
+    proved require kept_visits_stay_open
+
+    work_had_permits = after.boards.all_changes(
+      before.boards,
+      (_, was, now) => now is not some(later) or had_permits(later, was),
+    )
+    kept_work_had_permits =
+      tx.keeps_rule("work counts as permitted only if its permit was saved", work_had_permits)
+    proved require kept_work_had_permits
+
+    // This one is only proved, since it's in the spec's terms, which don't run.
+    if not tx.skips_proof {
+      proved require gives_only_safe_permits(before, after, tx.now)
+    }
   }
 }
 
 fn extends(later: Board, earlier: Board) -> Bool {
   later.reports.first_items(earlier.reports.size) == earlier.reports
+}
+
+fn keeps_visits(later: Board, earlier: Board) -> Bool {
+  (earlier.permit is not some(permit)
+      or later.permit?.scan == permit.scan
+      or later.has_ended(permit.scan))
+    and earlier.unclear.all(scan => later.unclear.has(scan) or later.has_ended(scan))
+}
+
+fn had_permits(later: Board, earlier: Board?) -> Bool {
+  known = earlier?.reports.size else 0
+  every at in known..later.reports.size {
+    report = later.reports[at]
+    report.permitted_after is none
+      or (earlier?.permit is some(permit)
+        and permit.scan == report.work.scan
+        and permit.operations.has(report.work.operation)
+        and report.permitted_after == permit.after)
+  }
+}
+
+// Each new permit is safe for the board that it's saved with, on that board's own route version.
+spec fn gives_only_safe_permits(before: State, after: State, now: Moment) -> Bool {
+  every serial: Word {
+    if after.boards.row(serial) is some(board)
+        and board.permit is some(permit)
+        and before.boards.row(serial)?.permit != permit {
+      after.catalog.versions.row(board.route) is some(route)
+        and terms.is_safe_to_admit(route, board, permit.scan, permit.operations, now)
+    }
+  }
 }
