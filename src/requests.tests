@@ -1,45 +1,37 @@
 // Runs boards through a careless factory on a bad network, and compares the server's replies with
-// what has physically happened to each board. The model only sees datagrams, and has its own copy
-// of the sample route's rules.
+// what has physically happened to each board. The model only sees datagrams and a route's fields,
+// and calls none of the server's code.
 import random
+import ./route { Repair, Step }
 import ./samples
-
-const stations: List<Word> = [
-  "smt", "oven", "xray", "microscope", "ict", "fct", "packing", "rework", "bga",
-]
-
-const steps: List<Text> = [
-  "place", "reflow-top", "reflow-bottom", "xray", "xray-review", "circuit-test", "function-test",
-  "pack",
-]
-
-const repairs: List<Text> = ["no-fault-found", "reflash", "replace-chip", "reball"]
-
-table voided_by(repair: Str) -> List<Text> {
-  "reflash"                  => ["function-test", "pack"]
-  "replace-chip" or "reball" => ["xray", "circuit-test", "function-test", "pack"]
-  else                       => ["pack"]
-}
-
-table heat_lasts(operation: Str) -> Duration {
-  "reflow-top" or "reflow-bottom" => 2m
-  "reball"                        => 5m
-  else                            => 0s
-}
 
 // The board itself.
 data Truth {
+  route: Route,
   good_steps: List<Text> = [],
-  is_audited: Bool = false,
+  branches: List<Word> = [],  // Those that it has begun.
   is_faulty: Bool = false,
   oven_passes: Int = 0,
   cool_at: Moment = Moment.epoch(),
+  has_oven_step_voided: Bool = false,
 }
 
 fn Truth.undergo(edit self, operation: Text, has_passed: Bool, is_permitted: Bool, now: Moment) {
-  if repairs.has(operation) {
-    @good_steps.retain(step => not voided_by(operation).has(step))
+  for repair in @route.repairs.filter(repair => repair.name == operation) {
+    if @route.steps.any(
+      step => step.oven and repair.voids.has(step.name) and @good_steps.has(step.name)
+    ) {
+      @has_oven_step_voided = true
+    }
+
+    @good_steps.retain(step => step != "pack" and not repair.voids.any(voided => voided == step))
     @is_faulty = false
+    @heat(repair.oven, repair.cool_seconds, now)
+  }
+
+  for step in @route.steps.filter(step => step.name == operation) {
+    if step.branch is some(branch) { @branches.push_unique(branch) }
+    @heat(step.oven, step.cool_seconds, now)
   }
 
   if not has_passed {
@@ -48,41 +40,72 @@ fn Truth.undergo(edit self, operation: Text, has_passed: Bool, is_permitted: Boo
   } else if is_permitted {
     @good_steps.push(operation)
   }
+}
 
-  if operation.starts_with("xray") { @is_audited = true }
-  if heat_lasts(operation) > 0s {
-    @oven_passes += 1
-    @cool_at = max(@cool_at, now + heat_lasts(operation))
+fn Truth.heat(edit self, is_oven: Bool, cool_seconds: Size, now: Moment) {
+  if is_oven { @oven_passes += 1 }
+  @cool_at = max(@cool_at, now + Duration.from_seconds(cool_seconds))
+}
+
+fn Truth.after_passing(self, operation: Text) -> Truth {
+  var later = copy self
+  later.undergo(operation, true, true, Moment.epoch())
+  later
+}
+
+fn Truth.missing(self) -> List<Step> {
+  @route.steps.filter(step => {
+    (step.branch is not some(branch) or @branches.has(branch)) and not @good_steps.has(step.name)
+  })
+}
+
+// Tries it, with every operation passing.
+fn Truth.can_be_finished(self) -> Bool {
+  if @is_faulty {
+    return @route.repairs.any(repair => @after_passing(repair.name).can_be_finished())
+  }
+
+  if @missing().first() is some(step) { return @after_passing(step.name).can_be_finished() }
+  @oven_passes <= @route.max_oven_passes
+}
+
+fn Truth.expect_fit_for(self, operation: Text, station: Word, now: Moment) {
+  expect now >= @cool_at
+  expect @after_passing(operation).can_be_finished()
+  if @route.steps.find_where(step => step.name == operation) is some(at) {
+    expect @route.steps[at].station == station
+    expect not @is_faulty and not @good_steps.has(operation)
+    expect not @missing().any(step => @route.steps[..at].has(step))
+  } else {
+    expect @route.repairs.any(repair => repair.name == operation and repair.station == station)
   }
 }
 
-fn Truth.missing(self) -> List<Text> {
-  steps.filter(step => (@is_audited or not step.starts_with("xray")) and not @good_steps.has(step))
-}
-
-fn Truth.expect_fit_for(self, operation: Text, now: Moment) {
-  expect now >= @cool_at
-  expect @oven_passes + (if heat_lasts(operation) > 0s { 1 } else { 0 }) <= 3
-  if steps.find(operation) is some(at) {
-    expect not @is_faulty
-    expect not @missing().any(step => steps[..at].has(step))
+fn Truth.expect_belongs_at(self, station: Text) {
+  if not @can_be_finished() {
+    expect station == "review"
+  } else if @is_faulty {
+    repair = @route.repairs.first_where(repair => @after_passing(repair.name).can_be_finished())
+    expect repair is some(first) and first.station == station
+  } else {
+    expect station == (@missing().first()?.station else "dock")
   }
 }
 
 data Factory {
   state: State,
   rng: random.Rng,
-  truth: Truth = Truth {},
+  truth: Truth,
   now: Moment = Moment.epoch(),
   sent: List<Text> = [],  // The network may deliver any of these again, at any time.
   lost: List<Text> = [],  // Results that haven't reached the server yet.
   scans: Int = 0,
 }
 
-fn Factory.new(seed: Int) -> Factory {
+fn Factory.new(route: Route, seed: Int) -> Factory {
   var state = State {}
-  state.catalog.publish([samples.router()])
-  Factory { state, rng: random.new(seed) }
+  state.catalog.publish([route])
+  Factory { state, rng: random.new(seed), truth: Truth { route } }
 }
 
 fn Factory.pick(edit self, choices: [Text]) -> Text { choices[@rng.below(choices.size)] }
@@ -96,7 +119,12 @@ fn Factory.deliver(edit self, datagram: Text) -> List<List<Text>> {
 
   // A station that has already done a scan's work ignores another reply to it.
   if lines[0][0] == "PROCEED" and @lost.all(result => not is_same_scan(result, datagram)) {
-    for operation in lines[0][4..] { @truth.expect_fit_for(operation, @now) }
+    for operation in lines[0][4..] { @truth.expect_fit_for(operation, request.scan.station, @now) }
+  }
+
+  if lines[0][0] == "GOTO" {
+    @truth.expect_belongs_at(lines[0][4])
+    expect lines[0][4] != request.scan.station or lines[0][4] is "review" | "dock"
   }
 
   lines
@@ -124,8 +152,9 @@ fn Factory.retransmit_results(edit self) {
   for result in replace(edit @lost, []) { expect @deliver(result)[0][0] == "RECORDED" }
 }
 
-// Scans the board, and does as the reply says. Returns the station to try next.
-fn Factory.visit(edit self, station: Text, failure_percent: Int) -> Text {
+// Scans the board, and does as the reply says. Returns the station to try next. A careful station
+// does the first operation that it's offered, and the board passes.
+fn Factory.visit(edit self, station: Text, is_careful: Bool) -> Text {
   scan = @new_scan(station)
   answer = @deliver("ASK {scan}")[0]
   match answer[..] {
@@ -139,7 +168,8 @@ fn Factory.visit(edit self, station: Text, failure_percent: Int) -> Text {
       @retransmit_results()
     }
     ["PROCEED", ..] => {
-      @lost.push(@work(scan, @pick(answer[4..]), @rng.below(100) >= failure_percent, true))
+      operation = if is_careful { answer[4] } else { @pick(answer[4..]) }
+      @lost.push(@work(scan, operation, is_careful or @rng.below(10) > 0, true))
       return "office"  // A repair station would take the board again.
     }
     else => panic("an unexpected answer")
@@ -151,43 +181,108 @@ fn Factory.visit(edit self, station: Text, failure_percent: Int) -> Text {
 fn Factory.expect_explanation_is_true(edit self) {
   @retransmit_results()
   lines = @deliver("ASK {@new_scan("office")}")
-  expect lines.has(["oven_passes", "{@truth.oven_passes}", "3"])
-  expect lines.filter(line => line[0] == "missing").map(line => line[1]) == @truth.missing()
+  expect lines.has(["oven_passes", "{@truth.oven_passes}", "{@truth.route.max_oven_passes}"])
+  expect lines.filter(line => line[0] == "missing").map(line => line[1])
+    == @truth.missing().map(step => Text(step.name))
 }
 
-// Returns the station where the board ends up.
-fn make_board(seed: Int) -> Text {
-  var factory = Factory(seed), station: Text = "smt"
+// Returns the board as it leaves the factory.
+fn make_board(route: Route, seed: Int) -> Truth {
+  stations: List<Text> =
+    route.steps.map(step => Text(step.station)) + route.repairs.map(repair => Text(repair.station))
+  operations: List<Text> =
+    route.steps.map(step => Text(step.name)) + route.repairs.map(repair => Text(repair.name))
+  var factory = Factory(route, seed), station = stations[0]
   for _ in 0..80 {
     match factory.rng.below(40) {
-      0..=7 => _ = factory.visit(stations[factory.rng.below(stations.size)], 10)
+      0..=7 => _ = factory.visit(factory.pick(stations), is_careful: false)
       8..=15 => if not factory.sent.is_empty() {
         _ = factory.deliver(factory.pick(copy factory.sent))
       }
       16 => {
         factory.expect_explanation_is_true()
-        operation = factory.pick(steps + repairs)
+        operation = factory.pick(operations)
         _ = factory.deliver(
           factory.work(factory.new_scan("rogue"), operation, factory.rng.below(4) > 0, false)
         )
       }
-      else => station = factory.visit(station, 10)
+      else => station = factory.visit(station, is_careful: false)
     }
   }
 
-  // Once everyone behaves, the directions alone get the board out of the factory.
+  // Once everyone behaves, the directions alone get the board out of the factory, and they lose no
+  // board that could have been finished.
   factory.expect_explanation_is_true()
-  for _ in 0..60 { station = factory.visit(station, 0) }
+  could_be_finished = factory.truth.can_be_finished()
+  for _ in 0..60 { station = factory.visit(station, is_careful: true) }
   factory.expect_explanation_is_true()
 
-  truth = factory.truth
-  passes_needed = truth.oven_passes + truth.missing().count(step => heat_lasts(step) > 0s)
-  expect station == if passes_needed > 3 { "review" } else { "dock" }
-  if station == "dock" { expect truth.missing().is_empty() and not truth.is_faulty }
-  station
+  expect station == if could_be_finished { "dock" } else { "review" }
+  expect factory.truth.is_shipped() == could_be_finished
+  factory.truth
+}
+
+fn Truth.is_shipped(self) -> Bool {
+  @missing().is_empty() and not @is_faulty and @oven_passes <= @route.max_oven_passes
 }
 
 test "the server's word is true of the real board, whatever the factory and the network do" {
-  endings = List.filled_by(300, seed => make_board(seed))
-  expect endings.count(station => station == "dock") > 150 and endings.has("review")
+  route = samples.router()
+  boards = List.filled_by(300, seed => make_board(route, seed))
+  expect 150 < boards.count(board => board.is_shipped()) < 300
+}
+
+// Any step may be in an oven or a branch, branches may interleave, a repair may void anything, and
+// steps and repairs share stations.
+fn random_route(seed: Int) -> Route {
+  stations: List<Word> = ["north", "south", "east", "west"]
+  branches: List<Word?> = [none, none, "a", "b"]
+  waits: List<Size> = [0, 0, 60, 300]
+
+  var rng = random.new(seed), steps = List<Step>(), repairs = List<Repair>()
+  last = rng.below(8)
+  for at in 0..=last {
+    steps.push(Step {
+      name: if at == last { "pack" } else { "step-{at}" },
+      station: stations[rng.below(4)],
+      branch: if at == last { none } else { branches[rng.below(4)] },
+      oven: rng.below(3) == 0,
+      cool_seconds: waits[rng.below(4)],
+    })
+  }
+
+  for at in 0..rng.below(4) {
+    var voids = List<Word>()
+    for step in steps {
+      if rng.below(3) == 0 { voids.push(step.name) }
+    }
+
+    repairs.push(Repair {
+      name: "repair-{at}",
+      station: if rng.below(3) == 0 { stations[rng.below(4)] } else { "rework" },
+      voids,
+      oven: rng.below(3) == 0,
+      cool_seconds: waits[rng.below(4)],
+    })
+  }
+
+  max_oven_passes = steps.count(step => step.oven and step.branch is none) + rng.below(5)
+  Route { ..samples.router(), max_oven_passes, steps, repairs }
+}
+
+test "the server's word is true on any route" (route_seed: Int, seed: Int) {
+  _ = make_board(random_route(route_seed), seed)
+}
+
+test "it's true with two branches, ovens in branches, and repairs that void oven steps" {
+  boards = List.filled_by(400, seed => make_board(random_route(seed), seed + 1_000))
+  shipped = boards.filter(board => board.is_shipped())
+  expect 150 < shipped.size < 350
+  expect shipped.count(board => board.branches.size == 2) >= 5
+  expect shipped.count(board => board.has_used_oven_in_branch()) >= 20
+  expect shipped.count(board => board.has_oven_step_voided) >= 20
+}
+
+fn Truth.has_used_oven_in_branch(self) -> Bool {
+  @route.steps.any(step => step.oven and step.branch is not none and @good_steps.has(step.name))
 }
