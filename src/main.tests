@@ -121,6 +121,13 @@ test "a malformed request gets an error, and any other datagram gets nothing" {
   })
 }
 
+test "a datagram of over 1,024 bytes is dropped, and not cut short" {
+  with_server(() => {
+    expect exchange("RESULT smt s1 AR1 place fail".pad_end(1_025)) == ""
+    expect send("ASK smt s1 AR1".pad_end(1_024)) == "PROCEED smt s1 AR1 place"
+  })
+}
+
 test "the server stops promptly when it's told to" {
   with_server(() => {
     since = checkpoint()
@@ -258,5 +265,48 @@ test "whatever fails, a board that was let in stays with that station, on that r
     was_saved = standing.starts_with("WAIT smt s2 AR1 result smt s1\nroute acme-router 1\n")
     was_dropped = standing.starts_with("PROCEED smt s2 AR1 print\nroute acme-router 2\n")
     expect was_saved or (was_dropped and not reply.starts_with("PROCEED"))
+  })
+}
+
+test "whatever fails, a board stays held once its station has been told of an unknown operation" {
+  with_server(() => {
+    reply = simulate(() => send("RESULT rework s1 AR1 reflsah pass"))
+    power_loss()
+    start([])
+    standing = send("ASK smt s2 AR1", "another machine")
+    was_saved = standing == "WAIT smt s2 AR1 result rework s1"
+    was_dropped = standing == "PROCEED smt s2 AR1 place"
+    expect was_saved or (was_dropped and not reply.ends_with("unknown_operation"))
+  })
+}
+
+test "whatever fails, a confirmed cancellation is kept" {
+  with_server(() => {
+    expect send("ASK smt s1 AR1") == "PROCEED smt s1 AR1 place"
+    reply = simulate(() => send("CANCEL smt s1 AR1"))
+    power_loss()
+    start([])
+    late_copy = send("ASK smt s1 AR1", "another port")
+    was_saved = late_copy == "ERROR smt s1 AR1 scan_ended"
+    was_dropped = late_copy == "PROCEED smt s1 AR1 place"
+    expect was_saved or (was_dropped and not reply.starts_with("CANCELED"))
+  })
+}
+
+test "when a result races its own cancellation, the work is recorded either way" {
+  with_server(() => {
+    pass("smt", "s1", "place")
+    expect send("ASK oven s2 AR1") == "PROCEED oven s2 AR1 reflow-top"
+    requests: List<Text> = ["RESULT oven s2 AR1 reflow-top pass", "CANCEL oven s2 AR1"]
+    replies = simulate(only: [], () => tasks.map_index(2, i => send(requests[i], "sender-{i}")))
+    expect replies[0] == "RECORDED oven s2 AR1"
+
+    standing = exchange("ASK office s3 AR1")
+    expect standing.contains("\noven_passes 1 3\n")
+    if replies[1] == "CANCELED oven s2 AR1" {
+      expect standing.contains("\nmissing reflow-top oven not_permitted\n")
+    } else {
+      expect replies[1] == "ERROR oven s2 AR1 conflict" and not standing.contains("reflow-top")
+    }
   })
 }

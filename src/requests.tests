@@ -148,6 +148,13 @@ fn Factory.work(
   "RESULT {scan} {operation} {if has_passed { "pass" } else { "fail" }}"
 }
 
+// The station misspells this result's operation. The right one has yet to reach the server.
+fn Factory.misspell(edit self, result: Text) {
+  words = result.words().list()
+  answer = @deliver("{words[..4].join(" ")} typo {words[5]}")[0]
+  expect answer[0] == "ERROR" and answer[4] == "unknown_operation"
+}
+
 fn Factory.retransmit_results(edit self) {
   for result in replace(edit @lost, []) { expect @deliver(result)[0][0] == "RECORDED" }
 }
@@ -169,7 +176,9 @@ fn Factory.visit(edit self, station: Text, is_careful: Bool) -> Text {
     }
     ["PROCEED", ..] => {
       operation = if is_careful { answer[4] } else { @pick(answer[4..]) }
-      @lost.push(@work(scan, operation, is_careful or @rng.below(10) > 0, true))
+      result = @work(scan, operation, is_careful or @rng.below(10) > 0, true)
+      if not is_careful and @rng.below(10) == 0 { @misspell(result) }
+      @lost.push(result)
       return "office"  // A repair station would take the board again.
     }
     else => panic("an unexpected answer")
@@ -202,9 +211,17 @@ fn make_board(route: Route, seed: Int) -> Truth {
       16 => {
         factory.expect_explanation_is_true()
         operation = factory.pick(operations)
-        _ = factory.deliver(
-          factory.work(factory.new_scan("rogue"), operation, factory.rng.below(4) > 0, false)
-        )
+        result = factory.work(factory.new_scan("rogue"), operation, factory.rng.below(4) > 0, false)
+        if factory.rng.below(2) == 0 {
+          _ = factory.deliver(result)
+        } else {
+          factory.misspell(result)
+          factory.lost.push(result)
+        }
+      }
+      17 => _ = factory.deliver("CANCEL {factory.new_scan(factory.pick(stations))}")
+      18 => if factory.state.boards.has("AR1") {
+        factory.state.catalog.publish([Route { ..random_route(seed), version: 2 }])
       }
       else => station = factory.visit(station, is_careful: false)
     }
