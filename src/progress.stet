@@ -52,6 +52,9 @@ pub fn next_step(route: Route, board: Board) -> Size? {
 }
 
 pub fn missing_steps(route: Route, board: Board) -> List<Missing> {
+  claim result.map(missing => missing.step)
+    == route.steps.filter(step => terms.is_missing(route, board, step))
+
   route.steps
     .filter(step => is_missing(route, board, step))
     .map(step => Missing { step, gap: gap(route, board, step.name) })
