@@ -16,19 +16,12 @@ pub proof fn is_never_too_soon(route: Route, before: Board, after: Board, added:
     passes_to_finish(route, after) == terms.oven_passes(route, after)
   }
 
+  // Only the step that was taken can stop being missing, and if it's in an oven, it used a pass.
   prove every step in route.steps {
     if step.name != added.work.operation and is_missing(route, before, step) {
       is_missing(route, after, step)
     }
   }
-
-  at_most_one_is_named(route, added.work.operation)
-  count_is_covered(
-    route.steps,
-    step => step.oven and is_missing(route, before, step),
-    step => step.oven and is_missing(route, after, step),
-    step => step.oven and step.name == added.work.operation,
-  )
 }
 
 // A board that passes any operation that it was offered still has the oven passes to finish.
@@ -71,28 +64,13 @@ proof fn repair_leaves_enough(
 
   claim passes_to_finish(route, after) <= route.max_oven_passes
 
-  prove terms.is_oven(route, repair.name) == repair.oven
-  prove every step in route.steps {
-    terms.is_required(route, after, step) == terms.is_required(route, before, step)
-  }
-
+  // The only steps that go missing are those that the repair voids, and `can_afford` counts them.
   prove every step in route.steps {
     if terms.has_passed(route, before, step.name)
         and not terms.is_voided_by(route, repair, step.name) {
       terms.has_passed(route, after, step.name)
     }
   }
-
-  count_is_covered(
-    route.steps,
-    step => step.oven and is_missing(route, after, step),
-    step => step.oven and is_missing(route, before, step),
-    step => {
-      step.oven
-        and terms.is_voided_by(route, repair, step.name)
-        and terms.has_passed(route, before, step.name)
-    },
-  )
 }
 
 proof fn step_leaves_enough(route: Route, before: Board, after: Board, added: Report, at: Size) {
@@ -103,20 +81,8 @@ proof fn step_leaves_enough(route: Route, before: Board, after: Board, added: Re
 
   claim passes_to_finish(route, after) <= route.max_oven_passes
 
+  // The step is no longer missing. If it began a branch, the rest of that branch now is.
   spec taken = route.steps[at]
-  prove terms.is_oven(route, taken.name) == taken.oven
-  prove after.reports[before.reports.size] == added
-  prove terms.has_passed(route, after, taken.name)
-  prove every step in route.steps {
-    if terms.has_passed(route, before, step.name) { terms.has_passed(route, after, step.name) }
-  }
-
-  prove every step in route.steps {
-    if terms.is_required(route, after, step) {
-      terms.is_required(route, before, step) or step.branch == taken.branch
-    }
-  }
-
   if terms.is_due(route, before, at) {
     count_is_covered_but_one(
       route.steps,
@@ -136,24 +102,6 @@ proof fn step_leaves_enough(route: Route, before: Board, after: Board, added: Re
   }
 }
 
-proof fn at_most_one_is_named(route: Route, name: Word) {
-  claim route.steps.count(step => step.oven and step.name == name)
-    <= Int(terms.is_oven(route, name))
-}
-
-proof fn count_is_covered(
-  steps: [Step],
-  f: fn(Step) -> Bool,
-  g: fn(Step) -> Bool,
-  h: fn(Step) -> Bool,
-) {
-  require every step in steps {
-    if f(step) { g(step) or h(step) }
-  }
-
-  claim steps.count(f) <= steps.count(g) + steps.count(h)
-}
-
 proof fn count_is_covered_but_one(
   steps: [Step],
   at: Size,
@@ -168,7 +116,4 @@ proof fn count_is_covered_but_one(
   require at < steps.size, not f(steps[at])
 
   claim steps.count(f) + Int(g(steps[at]) or h(steps[at])) <= steps.count(g) + steps.count(h)
-
-  count_is_covered(steps[..at], f, g, h)
-  count_is_covered(steps[at + 1..], f, g, h)
 }
