@@ -5,6 +5,8 @@
 - **What is an optional branch?** Here it's a group of steps that a board may skip, but has to finish once it has begun. A variant that must have extra steps gets a route of its own.
 - **Can a board leave quarantine?** The spec has no waiver for a board that's out of oven passes, so there is none.
 - **What if a station works on a board without permission?** The spec doesn't say. Here the harm counts (an oven pass, a repair, a failure), and a pass earns nothing.
+- **Should a conflicting result hold the board?** Today it's refused and changes nothing. So if a station reports `no-fault-found` and then tries to correct that to `reflash`, the board can be packed without a retest, unless the station sends the repair under a new scan id.
+- **Should a CANCEL be able to lift a hold that came after it?** If a scan is canceled and then reports an unknown operation, a late copy of that CANCEL lifts the hold, since it looks just like a new one. The board is then free until the corrected result arrives.
 
 ## Rules that must always hold
 1. A board is never cleared for packing until every required test has passed since the last repair affecting it.
@@ -13,6 +15,8 @@
 4. A board is never let into an oven once it has had all its oven passes.
 5. A board is never let into a station before it has cooled, or ahead of a step that it still needs.
 6. A result that the server has confirmed is never lost.
+7. A visit, or its hold for an unknown operation, is never ended by another scan.
+8. A board is never quarantined for its oven limit while it could still be finished.
 
 ## Other rules
 - A board starts, and takes its route version, at its first PROCEED, result or cancellation. A scan that's turned away doesn't start it.

@@ -46,12 +46,42 @@ The other lines, which most errors leave out, give the board's route and version
 To change a route, give it a new `version`. The server rereads the file within about ten seconds. If anything in it is wrong, it logs why and keeps the routes that it had. The data folder keeps the old versions, for the boards that are on them.
 
 ## What's proved
-These are about the decision for a scan, given the results that have reached the server.
-- A board is cleared for packing only if each required step has passed, on a permission that was given after the last repair affecting it. It also has no unrepaired failure, and isn't over its oven limit. A new scan at packing clears any board that meets all that and would stay within the limit, unless it's already packed, is still cooling, has a visit open or has a full history.
+These hold for every route and every history. They're about the results that have reached the server, so they can't cover work that no station reports, or a result that was refused with `conflict` (see NOTES.md).
+
+**A board isn't let in too soon.**
+- It's cleared for packing only if each required step has passed, on a permission that was given after the last repair affecting it. It also has no unrepaired failure, and isn't over its oven limit.
 - No step is let in ahead of an earlier one that the board needs. Nothing is let in while the board is cooling, or while another visit is open.
 - A board isn't let into an oven once it has had all its passes.
+
+**A good board isn't turned away.**
+- A new scan is let in for exactly what the route has for the board at that station: its next step, a branch that it can begin, and the repairs that it has the oven passes for. The exceptions are a board that's cooling, has a visit open, has a full history or can't be finished within its oven limit.
+- The reason in each WAIT and GOTO is true. GOTO names the station of the next step, of a repair that the board can have, of shipping or of quarantine, as its reason says.
+- `oven_limit` is given only to a board that no further results could finish within the limit. Passing an operation that was offered never puts a board in that position.
+
+**Results and visits are kept straight.**
 - Retransmitting a recorded result changes nothing, and no scan is in a board's history twice.
-- No change to the saved data alters a board's route version, a published version or a recorded result. That each request is judged by the board's own version is checked on every call.
+- A RESULT or a CANCEL leaves every other scan's open visit, and its hold for an unknown operation, in place. A board with a full history stays full.
+
+**The replies are true of the saved board.**
+- The reply to an ASK is the gate's answer for that serial's saved board, on the board's route version, and a PROCEED's permit is saved. RECORDED means that the result is in that board's saved history, and CANCELED that the cancellation is saved. No request changes another board.
+- A request that can be read and saved gets an ERROR only for an unknown serial or operation, a scan that has ended, a conflict or a full history.
+- The server sends nothing but replies, each to the request's sender. It sends one that isn't an ERROR only after the store has reported the change as saved.
+
+**Every change to the saved data keeps these rules,** including one that's added later.
+- It doesn't alter a board's route version, a published version or a recorded result.
+- It doesn't drop an open visit or a hold, unless that scan has a result or a cancellation.
+- It counts work as permitted only if its permit had been saved.
+- It gives a permit only if the board isn't let in too soon, as above.
+
+The proofs take the word of Stet's store that it keeps what it has reported as saved. They cover the calls that return, and don't rule out a panic, which would end that request with nothing saved and no reply.
+
+## What's checked as it runs
+The first three rules about changes are also checked at each write. That the route saved under a board's version really has that name and version is checked at each ASK and RESULT. A route's own rules, such as that no name is used twice, are checked when it's read.
 
 ## What's only tested
-Reading requests and writing replies, the station that GOTO names, the list of what's missing, when a branch or a repair is offered, CANCEL, choosing a new board's route, and reloading routes. So is the rule that nothing confirmed is lost, with simulated crashes, power failures and bad disks. One test compares the replies with a model of the physical board, while datagrams are delayed and repeated and stations misbehave.
+- Reading a request, and writing a reply beyond its first word. That includes the names on a PROCEED's line, which word an ERROR has, and the seconds left to cool. Which steps are missing is proved, but their lines and the `why` on each are only tested.
+- That GOTO picks the first of the repairs that a board can have.
+- Choosing a new board's route, and reloading routes.
+- That nothing confirmed is lost, with simulated crashes, power failures and bad disks, and stations that race each other.
+
+src/requests.tests also compares the replies with a model of the physical board, while datagrams are delayed and repeated and stations misbehave. It uses the sample route and hundreds of generated ones, with several branches, ovens in branches, and repairs that void oven steps.
