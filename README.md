@@ -65,7 +65,7 @@ These hold for every route and every history. They're about the results that hav
 **The replies are true of the saved board.**
 - The reply to an ASK is the gate's answer for that serial's saved board, on the board's route version, and a PROCEED's permit is saved. RECORDED means that the result is in that board's saved history, and CANCELED that the cancellation is saved. No request changes another board.
 - A request that can be read and saved gets an ERROR only for an unknown serial or operation, a scan that has ended, a conflict or a full history.
-- The server sends nothing but replies, each to the request's sender. It sends one that isn't an ERROR only after the store has reported the change as saved.
+- The server sends nothing but replies. It sends one that isn't an ERROR only after the store has reported the change as saved.
 
 **Every change to the saved data keeps these rules,** including one that's added later.
 - It doesn't alter a board's route version, a published version or a recorded result.
@@ -79,7 +79,7 @@ The proofs take the word of Stet's store that it keeps what it has reported as s
 The first three rules about changes are also checked at each write. That the route saved under a board's version really has that name and version is checked at each ASK and RESULT. A route's own rules, such as that no name is used twice, are checked when it's read.
 
 ## What's only tested
-- Reading a request, and writing a reply beyond its first word. That includes the names on a PROCEED's line, which word an ERROR has, and the seconds left to cool. Which steps are missing is proved, but their lines and the `why` on each are only tested.
+- Receiving and reading a request, and writing a reply beyond its first word. That includes the names on a PROCEED's line, which word an ERROR has, and the seconds left to cool. Which steps are missing is proved, but their lines and the `why` on each are only tested.
 - That GOTO picks the first of the repairs that a board can have.
 - Choosing a new board's route, and reloading routes.
 - That nothing confirmed is lost, with simulated crashes, power failures and bad disks, and stations that race each other.

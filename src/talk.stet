@@ -54,11 +54,19 @@ fn respond(datagram: [u8]) -> Text {
       }
   }
 
+  // And a request that can be read is always tried. Only a failed change replaces its reply.
+  claim if protocol.parse(datagram) is not none {
+    saved_state.Database<State>.change<Text> failed _
+      or any saved_state.Database<State>.change<Text>(_, _, _) returned saved { saved == result }
+  }
+
   request = protocol.parse(datagram) else return protocol.refused(none, :malformed)
   database.change(rules.no_caller(), (state, tx) => {
     // The state that `run` leaves is the one that's saved, and its time is the change's.
     claim if succeeds {
       any requests.run(left, _, now) returned _ { identical(left, state) and now == tx.now }
+    } else {
+      requests.run failed _
     }
 
     requests.run(edit state, request, tx.now)
