@@ -30,7 +30,8 @@ pub type Board {
   pub readonly reports: List<Report> = [],
   pub readonly permit: Permit? = none,  // The visit whose result hasn't arrived yet.
   pub readonly canceled: List<Scan> = [],
-  pub readonly unclear: List<Scan> = [],  // Visits whose results have to be corrected.
+  // Results that couldn't be recorded. Each holds the board.
+  pub readonly unclear: List<Work> = [],
 }
   // No scan is in the history twice.
   // allow(slow-guard): a history has at most `max_visits` reports, and usually about ten.
@@ -49,7 +50,21 @@ pub type Board {
     if terms.is_full(old self) { identical(self, old self) }
   }
 
-pub Board is store.Row
+pub Board is store.Row {
+  version = 2
+
+  fn upgrade(take old: BoardV1) -> Board {
+    // A hold's result wasn't saved, so it's shown as `? fail`.
+    unclear = old.unclear.map(scan => Work { scan, operation: "?", outcome: :failed })
+    Board {
+      route: old.route,
+      reports: old.reports,
+      permit: old.permit,
+      canceled: old.canceled,
+      unclear,
+    }
+  }
+}
 
 pub fn Board.new(route: RouteKey) -> Board { Board { route } }
 
@@ -65,6 +80,8 @@ pub fn Board.has_taken(self, operation: Word) -> Bool {
 }
 
 fn Board.has_result(self, scan: Scan) -> Bool { @reports.any(report => report.work.scan == scan) }
+
+fn Board.is_held_by(self, scan: Scan) -> Bool { @unclear.any(held => held.scan == scan) }
 
 pub fn Board.has_ended(self, scan: Scan) -> Bool {
   claim result == terms.has_ended(self, scan)
@@ -124,7 +141,7 @@ pub fn Board.record(edit self, route: Route, work: Work, now: Moment) -> Bool {
     } else if terms.is_operation(route, work.operation) {
       succeeds and result and not terms.is_open(self, work.scan)
     } else {
-      succeeds and not result and @unclear.has(work.scan) and @permit == old @permit
+      succeeds and not result and @unclear.has(work) and @permit == old @permit
     }
   }
 
@@ -135,7 +152,7 @@ pub fn Board.record(edit self, route: Route, work: Work, now: Moment) -> Bool {
 
   if @is_full() { fail Refusal.history_full }
   if not route.has_operation(work.operation) {
-    @unclear.push_unique(work.scan)
+    @unclear.push_unique(work)
     return false
   }
 
@@ -145,7 +162,7 @@ pub fn Board.record(edit self, route: Route, work: Work, now: Moment) -> Bool {
     @permit = none
   }
 
-  @unclear.retain(scan => scan != work.scan)
+  @unclear.retain(held => held.scan != work.scan)
   @reports.push(Report { work, at: now, permitted_after })
   true
 }
@@ -164,12 +181,32 @@ pub fn Board.cancel(edit self, scan: Scan) {
   }
 
   claim if succeeds and not (old @canceled).has(scan) { not terms.is_open(self, scan) }
-  claim if succeeds { not @unclear.has(scan) }
+  claim if succeeds { not terms.is_held_by(self, scan) }
 
   if @has_result(scan) { fail Refusal.conflict }
-  if @canceled.has(scan) and not @unclear.has(scan) { return }
+  if @canceled.has(scan) and not @is_held_by(scan) { return }
   if @is_full() { fail Refusal.history_full }
   if @permit?.scan == scan { @permit = none }
-  @unclear.retain(other => other != scan)
+  @unclear.retain(held => held.scan != scan)
   @canceled.push_unique(scan)
 }
+
+// A Board as it was first saved, when a hold kept only its scan.
+type BoardV1 {
+  route: RouteKey,
+  reports: List<Report> = [],
+  permit: Permit? = none,
+  canceled: List<Scan> = [],
+  unclear: List<Scan> = [],
+}
+  // allow(slow-guard): as for Board.
+  claim every i in 0..@reports.size {
+    every j in 0..i { @reports[i].work.scan != @reports[j].work.scan }
+  }
+
+  claim every i, report in @reports {
+    if report.permitted_after is some(began) { began <= i }
+  }
+  claim if @permit is some(permit) { permit.after <= @reports.size }
+
+pub BoardV1 is store.Row

@@ -117,7 +117,7 @@ pub fn decide(board: Board, route: Route, scan: Scan, now: Moment) -> Answer {
     return :wait_for_result(permit.scan)
   }
 
-  if board.unclear.first() is some(unclear) { return :wait_for_result(unclear) }
+  if board.unclear.first() is some(held) { return :wait_for_result(held.scan) }
 
   spare = progress.spare_oven_passes(route, board)
   if spare < 0 { return :go_to(route.quarantine, :oven_limit) }

@@ -70,6 +70,16 @@ test "anyone can free a board from a station that has died" {
   })
 }
 
+test "a reply shows the first result that holds the board" {
+  with_server(() => {
+    expect send("RESULT rework s1 AR1 reflsah fail") == "ERROR rework s1 AR1 unknown_operation"
+    expect send("RESULT bga s2 AR1 rebal pass") == "ERROR bga s2 AR1 unknown_operation"
+    expect exchange("ASK smt s3 AR1").contains("\nheld rework s1 reflsah fail\nmissing ")
+    expect exchange("RESULT rework s1 AR1 reflash fail").contains("\nheld bga s2 rebal pass\n")
+    expect not exchange("RESULT bga s2 AR1 reball pass").contains("\nheld ")
+  })
+}
+
 test "a result may be sent again, but not changed, even after a power failure" {
   with_server(() => {
     expect send("RESULT smt s1 AR1 place pass\n") == "RECORDED smt s1 AR1"

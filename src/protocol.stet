@@ -53,6 +53,13 @@ pub fn explanation(route: Route, board: Board, now: Moment) -> Text {
   lines.add("oven_passes {progress.oven_passes(route, board)} {route.max_oven_passes}\n")
   cooling = progress.cooling_left(route, board, now)
   if cooling > 0s { lines.add("cooling {whole_seconds(cooling)}\n") }
+
+  // There may be more holds than would fit in a datagram.
+  if board.unclear.first() is some(held) {
+    outcome = if held.outcome is :passed { "pass" } else { "fail" }
+    lines.add("held {held.scan.station} {held.scan.id} {held.operation} {outcome}\n")
+  }
+
   for missing in progress.missing_steps(route, board) {
     lines.add("missing {missing.step.name} {missing.step.station} {describe(missing.gap)}\n")
   }

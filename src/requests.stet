@@ -120,9 +120,7 @@ spec fn is_true_receipt(
         and after.reports[before.reports.size].work == work
         and after.reports[before.reports.size].at == now
     } else {
-      reply.starts_with("ERROR")
-        and after.reports == before.reports
-        and after.unclear.has(work.scan)
+      reply.starts_with("ERROR") and after.reports == before.reports and after.unclear.has(work)
     }
 }
 
@@ -131,7 +129,7 @@ spec fn is_refused(request: Request, board: Board) -> Bool {
   match request.action {
     :ask => terms.has_ended(board, scan)
     :cancel => {
-      is_repeat = board.canceled.has(scan) and not board.unclear.has(scan)
+      is_repeat = board.canceled.has(scan) and not terms.is_held_by(board, scan)
       terms.has_result(board, scan) or (terms.is_full(board) and not is_repeat)
     }
     :result(operation, outcome) => if terms.has_result(board, scan) {

@@ -16,19 +16,23 @@ pub spec fn has_ended(board: Board, scan: Scan) -> Bool {
   has_result(board, scan) or board.canceled.has(scan)
 }
 
-// The scan was let in, or has named an unknown operation, and what it did isn't known yet.
-pub spec fn is_open(board: Board, scan: Scan) -> Bool {
-  board.permit?.scan == scan or board.unclear.has(scan)
+pub spec fn is_held_by(board: Board, scan: Scan) -> Bool {
+  any held in board.unclear { held.scan == scan }
 }
 
-// Every scan but this one has the permit, the hold and the cancellation that it had.
+// The scan was let in, or has named an unknown operation, and what it did isn't known yet.
+pub spec fn is_open(board: Board, scan: Scan) -> Bool {
+  board.permit?.scan == scan or is_held_by(board, scan)
+}
+
+// Every scan but this one has the permit, the holds and the cancellation that it had.
 pub spec fn leaves_other_visits(before: Board, after: Board, scan: Scan) -> Bool {
   (after.permit == before.permit or (before.permit?.scan == scan and after.permit is none))
-    and every other: Scan {
-      if other != scan {
-        after.unclear.has(other) == before.unclear.has(other)
-          and after.canceled.has(other) == before.canceled.has(other)
-      }
+    and (every other: Scan {
+      if other != scan { after.canceled.has(other) == before.canceled.has(other) }
+    })
+    and every work: Work {
+      if work.scan != scan { after.unclear.has(work) == before.unclear.has(work) }
     }
 }
 
