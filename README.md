@@ -24,8 +24,11 @@ Each request is one datagram of words. A word is 1 to 64 bytes of UTF-8. For eac
     ASK station scan serial
     RESULT station scan serial operation pass|fail
     CANCEL station scan serial
+    WITHDRAW station scan serial operation pass|fail
 
 Send a request again until it's answered. After PROCEED, do one of the operations once, and send RESULT. If nothing was done, send CANCEL. **No other scan is let in until one of those arrives.**
+
+A result that names an operation outside the board's route holds the board, since it may have been a repair. Send the right result for that scan, or WITHDRAW the wrong one, word for word.
 
 A reply's first line is a verb, the request's `station scan serial`, and then:
 
@@ -35,7 +38,7 @@ A reply's first line is a verb, the request's `station scan serial`, and then:
 | WAIT | `cooling seconds` | Ask again then. |
 | WAIT | `result station scan` | That visit hasn't ended. If its machine has died, find out what it did, and send its RESULT or CANCEL for it. |
 | GOTO | `station reason` | The reason is `next_step`, `needs_repair` or `packed`, or for quarantine, `oven_limit`, `no_repair` or `history_full`. |
-| RECORDED, CANCELED | | It's on disk. |
+| RECORDED, CANCELED, WITHDRAWN | | It's on disk. |
 | ERROR | a word from src/refusal.stet | The next line explains it. Only `unavailable` is worth sending again. A malformed request is named `- - -`. |
 
 The other lines, which most errors leave out, give the board's route and version, its oven passes and their limit, `cooling seconds` if it's hot, `held station scan operation pass|fail` for the first result that holds it, and `missing step station why` for each step that it still needs. The why is `not_done`, `failed`, `not_permitted` or `voided_by repair`.

@@ -31,6 +31,7 @@ pub type Board {
   pub readonly permit: Permit? = none,  // The visit whose result hasn't arrived yet.
   pub readonly canceled: List<Scan> = [],
   // Results that couldn't be recorded. Each holds the board.
+  pub readonly dismissed: List<Work> = [],  // Those that no longer do. A late copy is ignored.
   pub readonly unclear: List<Work> = [],
 }
   // No scan is in the history twice.
@@ -71,7 +72,7 @@ pub fn Board.new(route: RouteKey) -> Board { Board { route } }
 pub fn Board.is_full(self) -> Bool {
   claim result == terms.is_full(self)
 
-  @reports.size + @canceled.size + @unclear.size >= max_visits
+  @reports.size + @canceled.size + @unclear.size + @dismissed.size >= max_visits
 }
 
 // Whether the board has been through this operation, however that went.
@@ -115,7 +116,10 @@ pub fn Board.record(edit self, route: Route, work: Work, now: Moment) -> Bool {
       and @reports[old @reports.size].work == work
       and @reports[old @reports.size].at == now
   } else {
-    @reports == old @reports and (old @is_full() or not route.has_operation(work.operation))
+    @reports == old @reports
+      and (old @is_full()
+        or terms.has_refused(old self, work)
+        or not route.has_operation(work.operation))
   }
 
   // A result only counts as permitted if its own scan was let in for that operation.
@@ -134,9 +138,13 @@ pub fn Board.record(edit self, route: Route, work: Work, now: Moment) -> Bool {
   claim terms.leaves_other_visits(old self, self, work.scan)
   claim if fails { identical(self, old self) }
 
+  claim if terms.has_refused(old self, work) { identical(self, old self) }
+
   // A new result ends its own visit, unless its operation is unknown. Then it holds the board.
   claim if not terms.has_result(old self, work.scan) {
-    if terms.is_full(old self) {
+    if terms.has_refused(old self, work) {
+      succeeds and not result
+    } else if terms.is_full(old self) {
       fails
     } else if terms.is_operation(route, work.operation) {
       succeeds and result and not terms.is_open(self, work.scan)
@@ -150,9 +158,10 @@ pub fn Board.record(edit self, route: Route, work: Work, now: Moment) -> Bool {
     return true
   }
 
+  if @unclear.has(work) or @dismissed.has(work) { return false }
   if @is_full() { fail Refusal.history_full }
   if not route.has_operation(work.operation) {
-    @unclear.push_unique(work)
+    @unclear.push(work)
     return false
   }
 
@@ -189,6 +198,28 @@ pub fn Board.cancel(edit self, scan: Scan) {
   if @permit?.scan == scan { @permit = none }
   @unclear.retain(held => held.scan != scan)
   @canceled.push_unique(scan)
+}
+
+// Takes back a result that holds the board. It's named in full, so that a late copy of this request
+// can't lift any other hold.
+pub fn Board.withdraw(edit self, work: Work) {
+  claim terms.leaves_all_but(old self, self, work)
+  claim if fails {
+    identical(self, old self)
+  } else {
+    @dismissed.has(work) and not @unclear.has(work)
+  }
+
+  claim succeeds == terms.can_withdraw(old self, work)
+
+  if not @unclear.has(work) {
+    if @dismissed.has(work) { return }
+    fail Refusal.not_held
+  }
+
+  if @is_full() { fail Refusal.history_full }
+  @unclear.retain(held => held != work)
+  @dismissed.push(work)
 }
 
 // A Board as it was first saved, when a hold kept only its scan.

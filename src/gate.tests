@@ -292,6 +292,23 @@ test "a result that names an unknown operation holds the board until it's correc
   expect bench.peek("packing") == :go_to("fct", :next_step)
 }
 
+test "a withdrawal leaves its scan's permit, and can't make room in a full history" {
+  var bench = Bench()
+  scan = bench.enter("smt")
+  misspelled = board.Work { scan, operation: "plaec", outcome: :passed }
+  expect not bench.board.record(bench.route, misspelled, bench.now)
+  bench.board.withdraw(misspelled)
+  expect bench.peek("smt") == :wait_for_result(scan)
+  bench.report(scan, "place", :passed)
+  expect bench.gap("place") is none
+
+  for _ in 2..999 { bench.board.cancel(bench.new_scan("ict")) }
+  last = board.Work { ..misspelled, scan: bench.new_scan("smt") }
+  expect not bench.board.record(bench.route, last, bench.now)
+  expect bench.board.withdraw(last) fails :history_full
+  expect bench.peek("oven") == :go_to("review", :history_full)
+}
+
 test "ending one visit leaves another scan's visit open, and its hold in place" {
   var bench = tested()
   repairing = bench.enter("rework")

@@ -80,6 +80,25 @@ test "a reply shows the first result that holds the board" {
   })
 }
 
+test "a withdrawal lifts the one hold that it names, and a late copy of the result is ignored" {
+  with_server(() => {
+    (first, second) = ("rework s1 AR1 reflsah fail", "rework s1 AR1 reflsah pass")
+    expect send("RESULT {first}") == "ERROR rework s1 AR1 unknown_operation"
+    expect send("WITHDRAW {second}") == "ERROR rework s1 AR1 not_held"
+    expect send("RESULT {second}") == "ERROR rework s1 AR1 unknown_operation"
+    for _ in 0..2 {
+      expect send("WITHDRAW {first}") == "WITHDRAWN rework s1 AR1"
+      expect send("ASK smt s2 AR1") == "WAIT smt s2 AR1 result rework s1"
+    }
+
+    expect send("WITHDRAW {second}") == "WITHDRAWN rework s1 AR1"
+    power_loss()
+    start([])
+    expect send("RESULT {first}") == "ERROR rework s1 AR1 unknown_operation"
+    expect send("ASK smt s2 AR1") == "PROCEED smt s2 AR1 place"
+  })
+}
+
 test "a result may be sent again, but not changed, even after a power failure" {
   with_server(() => {
     expect send("RESULT smt s1 AR1 place pass\n") == "RECORDED smt s1 AR1"

@@ -6,13 +6,18 @@ import ./progress { Gap }
 import ./route { Route }
 import ./word { Word }
 
-pub type Action = ask | cancel | result(operation: Word, outcome: Outcome)
+pub type Action =
+  | ask
+  | cancel
+  | result(operation: Word, outcome: Outcome)
+  | withdraw(operation: Word, outcome: Outcome)
 
 pub data Request { scan: Scan, serial: Word, action: Action }
 
 // Anything else gets no reply, or two servers could answer each other's errors forever.
 pub fn is_request(datagram: [u8]) -> Bool {
-  datagram.words().first() is some(verb) and (verb == "ASK" or verb == "RESULT" or verb == "CANCEL")
+  datagram.words().first() is some(verb)
+    and (verb == "ASK" or verb == "RESULT" or verb == "CANCEL" or verb == "WITHDRAW")
 }
 
 pub fn parse(datagram: [u8]) -> Request? {
@@ -23,6 +28,8 @@ pub fn parse(datagram: [u8]) -> Request? {
     ("CANCEL", []) => :cancel
     ("RESULT", [operation, "pass"]) => :result(try Word.of(operation), :passed)
     ("RESULT", [operation, "fail"]) => :result(try Word.of(operation), :failed)
+    ("WITHDRAW", [operation, "pass"]) => :withdraw(try Word.of(operation), :passed)
+    ("WITHDRAW", [operation, "fail"]) => :withdraw(try Word.of(operation), :failed)
     else => return none
   }
 
@@ -46,6 +53,8 @@ pub fn answered(request: Request, answer: Answer) -> Text {
 pub fn recorded(request: Request) -> Text { "RECORDED {request.subject()}\n" }
 
 pub fn canceled(request: Request) -> Text { "CANCELED {request.subject()}\n" }
+
+pub fn withdrawn(request: Request) -> Text { "WITHDRAWN {request.subject()}\n" }
 
 // The lines that say where a board stands.
 pub fn explanation(route: Route, board: Board, now: Moment) -> Text {

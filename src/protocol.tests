@@ -3,6 +3,8 @@ test "a request's words are read back, in any script" (station: Word, id: Word, 
   expect parse("ASK {station} {id} {serial}\r\n") == Request { scan, serial, action: :ask }
   expect parse("RESULT {station} {id} {serial} 回流焊 fail")
     == Request { scan, serial, action: :result("回流焊", :failed) }
+  expect parse("WITHDRAW {station} {id} {serial} 回流焊 pass")
+    == Request { scan, serial, action: :withdraw("回流焊", :passed) }
 }
 
 test "any bytes after a verb are read or refused" (rest: List<u8>) {
@@ -14,6 +16,7 @@ test "any bytes after a verb are read or refused" (rest: List<u8>) {
 expect parse("ASK smt s1") is none
 expect parse("ASK smt s1 AR1 AR2") is none
 expect parse("CANCEL smt s1 AR1 place") is none
+expect parse("WITHDRAW smt s1 AR1") is none
 expect parse("ASK smt s1 AR\u{1b}1") is none
 expect parse(concat(["ASK smt s1 AR", [0xff]])) is none
 expect not is_request("ASKED smt s1 AR1") and not is_request("")

@@ -2,9 +2,10 @@
 pub table Refusal   | advice: Str {
   malformed         | "The request has the wrong form."
   unknown_serial    | "No route has a prefix that matches this serial number."
-  unknown_operation | "The board's route has no such operation. Correct the result, or cancel it."
+  unknown_operation | "The board's route has no such operation. Correct the result, or withdraw it."
   scan_ended        | "This scan has ended. A new visit needs a new scan id."
   conflict          | "This scan already ended in another way."
+  not_held          | "No such result holds this board."
   history_full      | "This board has had too many visits, and belongs in quarantine."
   unavailable       | "The request may not have been saved. Send it again."
 }

@@ -34,6 +34,8 @@ pub fn run(edit state: State, request: Request, now: Moment) -> Text {
           after,
           now,
         )
+        :withdraw(operation, outcome) =>
+          is_true_withdrawal(result, Work { scan: request.scan, operation, outcome }, before, after)
       }
   }
 
@@ -57,6 +59,10 @@ pub fn run(edit state: State, request: Request, now: Moment) -> Text {
       } else {
         protocol.refused(request, :unknown_operation)
       }
+    }
+    :withdraw(operation, outcome) => {
+      board.withdraw(Work { scan: request.scan, operation, outcome })
+      protocol.withdrawn(request)
     }
   }
 
@@ -101,6 +107,13 @@ spec fn is_true_cancellation(reply: Str, scan: Scan, before: Board, after: Board
     and terms.leaves_other_visits(before, after, scan)
 }
 
+spec fn is_true_withdrawal(reply: Str, work: Work, before: Board, after: Board) -> Bool {
+  reply.starts_with("WITHDRAWN")
+    and after.dismissed.has(work)
+    and not after.unclear.has(work)
+    and terms.leaves_all_but(before, after, work)
+}
+
 // RECORDED means that the work is in the saved history, and a retransmission changes nothing.
 spec fn is_true_receipt(
   reply: Str,
@@ -113,6 +126,8 @@ spec fn is_true_receipt(
   terms.leaves_other_visits(before, after, work.scan)
     and if terms.has_result(before, work.scan) {
       reply.starts_with("RECORDED") and terms.has_work(before, work) and after == before
+    } else if terms.has_refused(before, work) {
+      reply.starts_with("ERROR") and after == before
     } else if terms.is_operation(route, work.operation) {
       reply.starts_with("RECORDED")
         and after.reports.size == before.reports.size + 1
@@ -135,7 +150,9 @@ spec fn is_refused(request: Request, board: Board) -> Bool {
     :result(operation, outcome) => if terms.has_result(board, scan) {
       not terms.has_work(board, Work { scan, operation, outcome })
     } else {
-      terms.is_full(board)
+      terms.is_full(board) and not terms.has_refused(board, Work { scan, operation, outcome })
     }
+    :withdraw(operation, outcome) =>
+      not terms.can_withdraw(board, Work { scan, operation, outcome })
   }
 }

@@ -72,7 +72,9 @@ fn keeps_visits(later: Board, earlier: Board) -> Bool {
   (earlier.permit is not some(permit)
       or later.permit?.scan == permit.scan
       or later.has_ended(permit.scan))
-    and earlier.unclear.all(held => later.unclear.has(held) or later.has_ended(held.scan))
+    and earlier.unclear.all(
+      held => later.unclear.has(held) or later.dismissed.has(held) or later.has_ended(held.scan)
+    )
 }
 
 fn had_permits(later: Board, earlier: Board?) -> Bool {

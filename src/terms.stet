@@ -16,6 +16,15 @@ pub spec fn has_ended(board: Board, scan: Scan) -> Bool {
   has_result(board, scan) or board.canceled.has(scan)
 }
 
+// This result has arrived before, and couldn't be recorded.
+pub spec fn has_refused(board: Board, work: Work) -> Bool {
+  board.unclear.has(work) or board.dismissed.has(work)
+}
+
+pub spec fn can_withdraw(board: Board, work: Work) -> Bool {
+  if board.unclear.has(work) { not is_full(board) } else { board.dismissed.has(work) }
+}
+
 pub spec fn is_held_by(board: Board, scan: Scan) -> Bool {
   any held in board.unclear { held.scan == scan }
 }
@@ -36,6 +45,16 @@ pub spec fn leaves_other_visits(before: Board, after: Board, scan: Scan) -> Bool
     }
 }
 
+// Nothing about the board has changed, except whether this one result holds it.
+pub spec fn leaves_all_but(before: Board, after: Board, work: Work) -> Bool {
+  after.reports == before.reports
+    and after.permit == before.permit
+    and after.canceled == before.canceled
+    and every other: Work {
+      if other != work { after.unclear.has(other) == before.unclear.has(other) }
+    }
+}
+
 // The scan has a permit for these operations, which dates from now, and nothing else has changed.
 pub spec fn is_admitted(before: Board, after: Board, scan: Scan, operations: [Word]) -> Bool {
   after.permit is some(permit)
@@ -45,10 +64,11 @@ pub spec fn is_admitted(before: Board, after: Board, scan: Scan, operations: [Wo
     and after.reports == before.reports
     and after.canceled == before.canceled
     and after.unclear == before.unclear
+    and after.dismissed == before.dismissed
 }
 
 pub spec fn is_full(board: Board) -> Bool {
-  board.reports.size + board.canceled.size + board.unclear.size >= 1_000
+  board.reports.size + board.canceled.size + board.unclear.size + board.dismissed.size >= 1_000
 }
 
 pub spec fn is_operation(route: Route, name: Word) -> Bool {
