@@ -38,6 +38,18 @@ fn pass(station: Str, scan: Str, step: Str) {
   expect send("RESULT {station} {scan} AR1 {step} pass") == "RECORDED {station} {scan} AR1"
 }
 
+// Takes the board AR1 through all but packing.
+fn pass_every_test() {
+  pass("smt", "s1", "place")
+  for step in ["reflow-top", "reflow-bottom"] {
+    pass("oven", step, step)
+    move_clock(2m)
+  }
+
+  pass("ict", "s2", "circuit-test")
+  pass("fct", "s3", "function-test")
+}
+
 test "a station is told what to do, and what's missing" {
   with_server(() => {
     expect send("ASK smt s1 AR1") == "PROCEED smt s1 AR1 place"
@@ -236,14 +248,7 @@ test "when two machines scan a board at once, only one gets it" {
 
 test "when a repair and packing both scan a board at once, only one gets it" {
   with_server(() => {
-    pass("smt", "s1", "place")
-    for step in ["reflow-top", "reflow-bottom"] {
-      pass("oven", step, step)
-      move_clock(2m)
-    }
-
-    pass("ict", "s2", "circuit-test")
-    pass("fct", "s3", "function-test")
+    pass_every_test()
     replies = simulate(
       only: [],
       () => tasks.map(["packing", "rework"], station => send("ASK {station} s4 AR1", station)),
@@ -337,5 +342,22 @@ test "when a result races its own cancellation, the work is recorded either way"
     } else {
       expect replies[1] == "ERROR oven s2 AR1 conflict" and not standing.contains("reflow-top")
     }
+  })
+}
+
+test "a cancellation that was sent before a repair doesn't get the board packed" {
+  with_server(() => {
+    pass_every_test()
+    expect send("ASK rework s4 AR1").starts_with("PROCEED")
+
+    // The line lead takes the station for dead. The first copy of that request may be lost.
+    cancel = "CANCEL rework s4 AR1"
+    if each(true, false) { expect send(cancel, "line lead") == "CANCELED rework s4 AR1" }
+    expect send("RESULT rework s4 AR1 replace_chip pass") == "ERROR rework s4 AR1 unknown_operation"
+    _ = send(cancel, "line lead")
+    expect send("ASK packing s5 AR1") == "WAIT packing s5 AR1 result rework s4"
+
+    expect send("RESULT rework s4 AR1 replace-chip pass") == "RECORDED rework s4 AR1"
+    expect send("ASK packing s5 AR1") == "GOTO packing s5 AR1 ict next_step"
   })
 }
