@@ -80,7 +80,9 @@ pub fn Board.has_taken(self, operation: Word) -> Bool {
   @reports.any(report => report.work.operation == operation)
 }
 
-fn Board.has_result(self, scan: Scan) -> Bool { @reports.any(report => report.work.scan == scan) }
+pub fn Board.has_result(self, scan: Scan) -> Bool {
+  @reports.any(report => report.work.scan == scan)
+}
 
 fn Board.is_held_by(self, scan: Scan) -> Bool { @unclear.any(held => held.scan == scan) }
 

@@ -100,10 +100,12 @@ spec fn is_true_answer(
     }
 }
 
+// A cancellation may have been sent before any result, so it lifts no hold.
 spec fn is_true_cancellation(reply: Str, scan: Scan, before: Board, after: Board) -> Bool {
   reply.starts_with("CANCELED")
     and after.canceled.has(scan)
     and after.reports == before.reports
+    and after.unclear == before.unclear
     and terms.leaves_other_visits(before, after, scan)
 }
 

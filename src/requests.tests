@@ -211,11 +211,16 @@ fn make_board(route: Route, seed: Int) -> Truth {
       16 => {
         factory.expect_explanation_is_true()
         operation = factory.pick(operations)
-        result = factory.work(factory.new_scan("rogue"), operation, factory.rng.below(4) > 0, false)
+        scan = factory.new_scan("rogue")
+        result = factory.work(scan, operation, factory.rng.below(4) > 0, false)
         if factory.rng.below(2) == 0 {
           _ = factory.deliver(result)
         } else {
+          // Somebody has canceled this scan. That may arrive before the result, after it, or both.
+          cancel = "CANCEL {scan}"
+          if factory.rng.below(3) == 0 { _ = factory.deliver(cancel) }
           factory.misspell(result)
+          if factory.rng.below(3) == 0 { _ = factory.deliver(cancel) }
           factory.lost.push(result)
         }
       }

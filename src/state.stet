@@ -49,6 +49,14 @@ pub State is saved_state.Stored {
       tx.keeps_rule("a visit stays open until its own result or cancellation", visits_stay_open)
     proved require kept_visits_stay_open
 
+    holds_stay = after.boards.all_changes(
+      before.boards,
+      (_, was, now) => was is not some(earlier)
+        or (now is some(later) and keeps_holds(later, earlier)),
+    )
+    kept_holds_stay = tx.keeps_rule("a hold stays until it's corrected or withdrawn", holds_stay)
+    proved require kept_holds_stay
+
     work_had_permits = after.boards.all_changes(
       before.boards,
       (_, was, now) => now is not some(later) or had_permits(later, was),
@@ -69,12 +77,18 @@ fn extends(later: Board, earlier: Board) -> Bool {
 }
 
 fn keeps_visits(later: Board, earlier: Board) -> Bool {
-  (earlier.permit is not some(permit)
-      or later.permit?.scan == permit.scan
-      or later.has_ended(permit.scan))
-    and earlier.unclear.all(
-      held => later.unclear.has(held) or later.dismissed.has(held) or later.has_ended(held.scan)
-    )
+  earlier.permit is not some(permit)
+    or later.permit?.scan == permit.scan
+    or later.has_ended(permit.scan)
+}
+
+// A scan's first recorded result is taken to correct any that were refused before it.
+fn keeps_holds(later: Board, earlier: Board) -> Bool {
+  earlier.unclear.all(held => {
+    later.unclear.has(held)
+      or later.dismissed.has(held)
+      or (later.has_result(held.scan) and not earlier.has_result(held.scan))
+  })
 }
 
 fn had_permits(later: Board, earlier: Board?) -> Bool {

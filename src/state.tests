@@ -53,7 +53,13 @@ test "an open visit or a hold can't be dropped, or ended by another scan" {
   var other = Bench()
   scan = other.new_scan("ict")
   if each(true, false) { other.board.cancel(scan) } else { other.report(scan, "place", :passed) }
-  expect broken_by(each(admitted(), held.board), other.board).contains("stays open")
+  expect broken_by(admitted(), other.board).contains("stays open")
+  expect broken_by(held.board, other.board).contains("a hold stays")
+
+  // Nor does a hold end with its own scan's cancellation.
+  var canceled = Bench()
+  canceled.board.cancel(misspelled.scan)
+  expect broken_by(held.board, canceled.board).contains("a hold stays")
 }
 
 test "a pass can't bring its own permit, or use one that was saved for something else" {
