@@ -6,7 +6,6 @@
 - **Can a board leave quarantine?** The spec has no waiver for a board that's out of oven passes, so there is none.
 - **What if a station works on a board without permission?** The spec doesn't say. Here the harm counts (an oven pass, a repair, a failure), and a pass earns nothing.
 - **Should a conflicting result hold the board?** Today it's refused and changes nothing. So if a station reports `no-fault-found` and then tries to correct that to `reflash`, the board can be packed without a retest, unless the station sends the repair under a new scan id.
-- **Should a CANCEL be able to lift a hold that came after it?** If a scan is canceled and then reports an unknown operation, a late copy of that CANCEL lifts the hold, since it looks just like a new one. The board is then free until the corrected result arrives.
 
 ## Rules that must always hold
 1. A board is never cleared for packing until every required test has passed since the last repair affecting it.
@@ -15,7 +14,7 @@
 4. A board is never let into an oven once it has had all its oven passes.
 5. A board is never let into a station before it has cooled, or ahead of a step that it still needs.
 6. A result that the server has confirmed is never lost.
-7. A visit, or its hold for an unknown operation, is never ended by another scan.
+7. A visit is never ended by another scan, and a hold ends only when its result is corrected or withdrawn.
 8. A board is never quarantined for its oven limit while it could still be finished.
 
 ## Other rules
@@ -29,7 +28,7 @@
 - Cooling runs from when a result first arrives, by the server's clock, so setting that clock forward shortens it.
 - A visit never times out, since its result may be a repair or an oven pass.
 - A result that arrives after its scan was canceled is work without permission. A second, different result for a scan is refused.
-- A result that names an operation outside the board's route holds the board until it's corrected or canceled, since it may have been a repair.
+- A withdrawn result stays withdrawn, however often it's sent again. Withdrawing it doesn't end a visit that had a PROCEED.
 - A route has at most 200 steps and repairs. A board with 1,000 visits goes to quarantine, and takes no more results.
 - A datagram that's over 1,024 bytes, or doesn't begin with a request's verb, gets no reply.
 - The server won't start with a bad routes file, and exits with 2.

@@ -84,8 +84,6 @@ pub fn Board.has_result(self, scan: Scan) -> Bool {
   @reports.any(report => report.work.scan == scan)
 }
 
-fn Board.is_held_by(self, scan: Scan) -> Bool { @unclear.any(held => held.scan == scan) }
-
 pub fn Board.has_ended(self, scan: Scan) -> Bool {
   claim result == terms.has_ended(self, scan)
 
@@ -104,7 +102,7 @@ pub fn Board.admit(edit self, route: Route, scan: Scan, operations: List<Word>, 
 // too, since the board has been through it all the same.
 //
 // Returns false if the route has no such operation. That may have been a repair, so the visit stays
-// open until it's corrected or canceled.
+// open until it's corrected or withdrawn.
 pub fn Board.record(edit self, route: Route, work: Work, now: Moment) -> Bool {
   require route.key() == @route
 
@@ -181,25 +179,26 @@ pub fn Board.record(edit self, route: Route, work: Work, now: Moment) -> Bool {
 // Ends a visit in which nothing was done. The scan is kept even if it has no permit, since its
 // request for one may still be on the way.
 pub fn Board.cancel(edit self, scan: Scan) {
-  claim terms.leaves_other_visits(old self, self, scan) and @reports == old @reports
+  claim terms.leaves_other_visits(old self, self, scan)
+  claim @reports == old @reports and @unclear == old @unclear
   claim if fails { identical(self, old self) } else { @canceled.has(scan) }
 
-  // Work that has been reported can't be taken back. Any other visit can be ended.
-  claim if terms.has_result(old self, scan) {
+  // This may have been sent before the scan's result, so it can't take that back. Any other visit
+  // can be ended.
+  claim if terms.has_result(old self, scan) or terms.is_held_by(old self, scan) {
     fails
   } else if not terms.is_full(old self) {
     succeeds
   }
 
   claim if succeeds and not (old @canceled).has(scan) { not terms.is_open(self, scan) }
-  claim if succeeds { not terms.is_held_by(self, scan) }
 
   if @has_result(scan) { fail Refusal.conflict }
-  if @canceled.has(scan) and not @is_held_by(scan) { return }
+  if @unclear.any(held => held.scan == scan) { fail Refusal.held }
+  if @canceled.has(scan) { return }
   if @is_full() { fail Refusal.history_full }
   if @permit?.scan == scan { @permit = none }
-  @unclear.retain(held => held.scan != scan)
-  @canceled.push_unique(scan)
+  @canceled.push(scan)
 }
 
 // Takes back a result that holds the board. It's named in full, so that a late copy of this request

@@ -276,13 +276,18 @@ test "a board whose history is full goes to quarantine, since a repair could be 
   expect bench.peek("packing") == :go_to("review", :history_full)
 }
 
-test "a result that names an unknown operation holds the board until it's corrected or canceled" {
+test "a result that names an unknown operation holds the board until it's corrected or withdrawn" {
   var bench = tested()
   scan = bench.new_scan("rework")
   misspelled = board.Work { scan, operation: "reflsah", outcome: :passed }
-  for _ in 0..2 {
-    expect not bench.board.record(bench.route, misspelled, bench.now)
+  for work in [
+    board.Work { ..misspelled, operation: "refalsh" },
+    board.Work { ..misspelled, outcome: :failed },
+  ] {
+    expect not bench.board.record(bench.route, work, bench.now)
+    expect bench.board.cancel(scan) fails :held
     expect bench.peek("packing") == :wait_for_result(scan)
+    bench.board.withdraw(work)
     bench.board.cancel(scan)
     expect bench.peek("packing") == :proceed(["pack"])
   }
@@ -329,6 +334,7 @@ test "ending one visit leaves another scan's visit open, and its hold in place" 
 
   (first, second) = each((repairing, held), (held, repairing))
   if each(true, false) {
+    if first == held { bench.board.withdraw(misspelled) }
     bench.board.cancel(first)
   } else {
     bench.report(first, "reflash", :passed)

@@ -354,7 +354,7 @@ test "a cancellation that was sent before a repair doesn't get the board packed"
     cancel = "CANCEL rework s4 AR1"
     if each(true, false) { expect send(cancel, "line lead") == "CANCELED rework s4 AR1" }
     expect send("RESULT rework s4 AR1 replace_chip pass") == "ERROR rework s4 AR1 unknown_operation"
-    _ = send(cancel, "line lead")
+    expect send(cancel, "line lead") == "ERROR rework s4 AR1 held"
     expect send("ASK packing s5 AR1") == "WAIT packing s5 AR1 result rework s4"
 
     expect send("RESULT rework s4 AR1 replace-chip pass") == "RECORDED rework s4 AR1"

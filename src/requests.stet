@@ -145,10 +145,9 @@ spec fn is_refused(request: Request, board: Board) -> Bool {
   scan = request.scan
   match request.action {
     :ask => terms.has_ended(board, scan)
-    :cancel => {
-      is_repeat = board.canceled.has(scan) and not terms.is_held_by(board, scan)
-      terms.has_result(board, scan) or (terms.is_full(board) and not is_repeat)
-    }
+    :cancel => terms.has_result(board, scan)
+      or terms.is_held_by(board, scan)
+      or (terms.is_full(board) and not board.canceled.has(scan))
     :result(operation, outcome) => if terms.has_result(board, scan) {
       not terms.has_work(board, Work { scan, operation, outcome })
     } else {
