@@ -361,3 +361,22 @@ test "a cancellation that was sent before a repair doesn't get the board packed"
     expect send("ASK packing s5 AR1") == "GOTO packing s5 AR1 ict next_step"
   })
 }
+
+test "a repair or a failure that's reported under a used scan id doesn't get the board packed" {
+  with_server(() => {
+    pass_every_test()
+    expect send("ASK rework s4 AR1").starts_with("PROCEED")
+    expect send("RESULT rework s4 AR1 reflash pass") == "RECORDED rework s4 AR1"
+    pass("fct", "s5", "function-test")
+
+    (scan, work) = each(
+      ("rework s4", "replace-chip pass"),
+      ("rework s4", "replace_chip pass"),
+      ("fct s5", "function-test fail"),
+    )
+    expect send("RESULT {scan} AR1 {work}") == "ERROR {scan} AR1 conflict"
+    power_loss()
+    start([])
+    expect send("ASK packing s6 AR1") == "WAIT packing s6 AR1 result {scan}"
+  })
+}
