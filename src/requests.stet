@@ -39,6 +39,13 @@ pub fn run(edit state: State, request: Request, now: Moment) -> Text {
       }
   }
 
+  // No result is passed over, whatever the reply is, since it may be a repair or a failure.
+  claim if request.action is :result(operation, outcome)
+      and board_of(old state, request.serial) is some(before) {
+    board_of(state, request.serial) is some(after)
+      and is_heeded(Work { scan: request.scan, operation, outcome }, before, after)
+  }
+
   // And no other request is refused.
   claim fails
     == (board_of(old state, request.serial) is not some(board) or is_refused(request, board))
@@ -139,6 +146,14 @@ spec fn is_true_receipt(
     } else {
       reply.starts_with("ERROR") and after.reports == before.reports and after.unclear.has(work)
     }
+}
+
+// It's in the history, or nothing will be let in, or it's a copy of one that has been dealt with.
+spec fn is_heeded(work: Work, before: Board, after: Board) -> Bool {
+  terms.has_work(after, work)
+    or after.unclear.has(work)
+    or terms.is_full(after)
+    or before.dismissed.has(work)
 }
 
 spec fn is_refused(request: Request, board: Board) -> Bool {

@@ -98,7 +98,7 @@ data Factory {
   truth: Truth,
   now: Moment = Moment.epoch(),
   sent: List<Text> = [],  // The network may deliver any of these again, at any time.
-  lost: List<Text> = [],  // Results that haven't reached the server yet.
+  lost: List<Text> = [],  // Results and withdrawals that haven't reached the server yet.
   scans: Int = 0,
 }
 
@@ -156,7 +156,26 @@ fn Factory.misspell(edit self, result: Text) {
 }
 
 fn Factory.retransmit_results(edit self) {
-  for result in replace(edit @lost, []) { expect @deliver(result)[0][0] == "RECORDED" }
+  for request in replace(edit @lost, []) {
+    expect @deliver(request)[0][0]
+      == if request.starts_with("RESULT") { "RECORDED" } else { "WITHDRAWN" }
+  }
+}
+
+// A station does more work, and reports it under a scan that already has a result. It puts that
+// right later, with a new scan and a withdrawal.
+fn Factory.reuse_scan(edit self, operation: Text, has_passed: Bool) {
+  @retransmit_results()
+  results = @sent.filter(datagram => datagram.starts_with("RESULT"))
+  if results.is_empty() { return }
+  scan = @pick(results).words().list()[1..4].join(" ")
+  name = @pick([operation, "typo"])
+  work = "{scan} {name} {if has_passed { "pass" } else { "fail" }}"
+  if results.has("RESULT {work}") { return }  // No server could tell this from a retransmission.
+
+  @lost = [@work(@new_scan("rogue"), operation, has_passed, false), "WITHDRAW {work}"]
+  answer = @deliver("RESULT {work}")[0]
+  expect answer[0] == "ERROR" and answer[4] == "conflict"
 }
 
 // Scans the board, and does as the reply says. Returns the station to try next. A careful station
@@ -228,6 +247,7 @@ fn make_board(route: Route, seed: Int) -> Truth {
       18 => if factory.state.boards.has("AR1") {
         factory.state.catalog.publish([Route { ..random_route(seed), version: 2 }])
       }
+      19 => factory.reuse_scan(factory.pick(operations), factory.rng.below(4) > 0)
       else => station = factory.visit(station, is_careful: false)
     }
   }
