@@ -5,7 +5,6 @@
 - **What is an optional branch?** Here it's a group of steps that a board may skip, but has to finish once it has begun. A variant that must have extra steps gets a route of its own.
 - **Can a board leave quarantine?** The spec has no waiver for a board that's out of oven passes, so there is none.
 - **What if a station works on a board without permission?** The spec doesn't say. Here the harm counts (an oven pass, a repair, a failure), and a pass earns nothing.
-- **Should a conflicting result hold the board?** Today it's refused and changes nothing. So if a station reports `no-fault-found` and then tries to correct that to `reflash`, the board can be packed without a retest, unless the station sends the repair under a new scan id.
 
 ## Rules that must always hold
 1. A board is never cleared for packing until every required test has passed since the last repair affecting it.
@@ -15,7 +14,8 @@
 5. A board is never let into a station before it has cooled, or ahead of a step that it still needs.
 6. A result that the server has confirmed is never lost.
 7. A visit is never ended by another scan, and a hold ends only when its result is corrected or withdrawn.
-8. A board is never quarantined for its oven limit while it could still be finished.
+8. A result that can be read is never passed over. It's recorded, or it holds the board.
+9. A board is never quarantined for its oven limit while it could still be finished.
 
 ## Other rules
 - A board starts, and takes its route version, at its first PROCEED, result or cancellation. A scan that's turned away doesn't start it.
@@ -27,8 +27,8 @@
 - A failed oven pass counts. A branch or a repair is offered only if it leaves enough oven passes to finish, and a board that can't finish goes to quarantine at once.
 - Cooling runs from when a result first arrives, by the server's clock, so setting that clock forward shortens it.
 - A visit never times out, since its result may be a repair or an oven pass.
-- A result that arrives after its scan was canceled is work without permission. A second, different result for a scan is refused.
-- A withdrawn result stays withdrawn, however often it's sent again. Withdrawing it doesn't end a visit that had a PROCEED.
-- A route has at most 200 steps and repairs. A board with 1,000 visits goes to quarantine, and takes no more results.
+- A result that arrives after its scan was canceled is work without permission.
+- A result that has been corrected or withdrawn never holds the board again. Withdrawing one doesn't end a visit that had a PROCEED.
+- A route has at most 200 steps and repairs. A board with 1,000 results and cancellations, counting refused results, goes to quarantine, and takes no more results.
 - A datagram that's over 1,024 bytes, or doesn't begin with a request's verb, gets no reply.
 - The server won't start with a bad routes file, and exits with 2.

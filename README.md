@@ -28,7 +28,9 @@ Each request is one datagram of words. A word is 1 to 64 bytes of UTF-8. For eac
 
 Send a request again until it's answered. After PROCEED, do one of the operations once, and send RESULT. If nothing was done, send CANCEL. **No other scan is let in until one of those arrives.**
 
-A result that names an operation outside the board's route holds the board, since it may have been a repair. Send the right result for that scan, or WITHDRAW the wrong one, word for word. CANCEL doesn't lift a hold.
+A result that can't be recorded may have been a repair, so it **holds the board**. CANCEL doesn't lift a hold.
+- After `unknown_operation`, send the right result for that scan, or WITHDRAW the wrong one, word for word.
+- After `conflict`, which is a second, different result for a scan, WITHDRAW that result. If the work was really done, first send it under a new scan id.
 
 A reply's first line is a verb, the request's `station scan serial`, and then:
 

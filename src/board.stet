@@ -101,25 +101,26 @@ pub fn Board.admit(edit self, route: Route, scan: Scan, operations: List<Word>, 
 // Adds a result to the history, unless it's there already. Work that had no permission is added
 // too, since the board has been through it all the same.
 //
-// Returns false if the route has no such operation. That may have been a repair, so the visit stays
-// open until it's corrected or withdrawn.
+// Returns false if the route has no such operation, or the scan already has another result. Either
+// may have been a repair, so it holds the board until it's corrected or withdrawn.
 pub fn Board.record(edit self, route: Route, work: Work, now: Moment) -> Bool {
   require route.key() == @route
 
-  // A retransmission changes nothing, and a new result is added once, at the end.
-  claim if (old @reports).any(report => report.work.scan == work.scan) {
-    identical(self, old self)
-      and (succeeds and result) == (old @reports).any(report => report.work == work)
-  } else if succeeds and result {
-    @reports.size == old @reports.size + 1
+  // A retransmission changes nothing. A new result is added once, at the end, or holds the board.
+  claim if terms.has_work(old self, work) or terms.has_refused(old self, work) {
+    identical(self, old self) and succeeds and result == terms.has_work(old self, work)
+  } else if terms.is_full(old self) {
+    identical(self, old self) and fails
+  } else if terms.can_record(route, old self, work) {
+    succeeds
+      and result
+      and @reports.size == old @reports.size + 1
       and @reports[..old @reports.size] == old @reports
       and @reports[old @reports.size].work == work
       and @reports[old @reports.size].at == now
+      and not terms.is_open(self, work.scan)
   } else {
-    @reports == old @reports
-      and (old @is_full()
-        or terms.has_refused(old self, work)
-        or not route.has_operation(work.operation))
+    succeeds and not result and @unclear.has(work) and terms.leaves_all_but(old self, self, work)
   }
 
   // A result only counts as permitted if its own scan was let in for that operation.
@@ -136,31 +137,11 @@ pub fn Board.record(edit self, route: Route, work: Work, now: Moment) -> Bool {
 
   // Another scan's missing result may be a repair, so this one mustn't end that visit.
   claim terms.leaves_other_visits(old self, self, work.scan)
-  claim if fails { identical(self, old self) }
 
-  claim if terms.has_refused(old self, work) { identical(self, old self) }
-
-  // A new result ends its own visit, unless its operation is unknown. Then it holds the board.
-  claim if not terms.has_result(old self, work.scan) {
-    if terms.has_refused(old self, work) {
-      succeeds and not result
-    } else if terms.is_full(old self) {
-      fails
-    } else if terms.is_operation(route, work.operation) {
-      succeeds and result and not terms.is_open(self, work.scan)
-    } else {
-      succeeds and not result and @unclear.has(work) and @permit == old @permit
-    }
-  }
-
-  if @reports.first_where(report => report.work.scan == work.scan) is some(earlier) {
-    if earlier.work != work { fail Refusal.conflict }
-    return true
-  }
-
+  if @reports.any(report => report.work == work) { return true }
   if @unclear.has(work) or @dismissed.has(work) { return false }
   if @is_full() { fail Refusal.history_full }
-  if not route.has_operation(work.operation) {
+  if @has_result(work.scan) or not route.has_operation(work.operation) {
     @unclear.push(work)
     return false
   }
@@ -171,6 +152,8 @@ pub fn Board.record(edit self, route: Route, work: Work, now: Moment) -> Bool {
     @permit = none
   }
 
+  // This corrects whatever the scan reported before.
+  @dismissed.append(@unclear.filter(held => held.scan == work.scan))
   @unclear.retain(held => held.scan != work.scan)
   @reports.push(Report { work, at: now, permitted_after })
   true

@@ -297,6 +297,34 @@ test "a result that names an unknown operation holds the board until it's correc
   expect bench.peek("packing") == :go_to("fct", :next_step)
 }
 
+test "a second result for a scan holds the board until it's withdrawn, and is no oven pass" {
+  var bench = Bench()
+  bench.pass(["place"])
+  scan = bench.enter("oven")
+  bench.report(scan, "reflow-top", :passed)
+  second = board.Work { scan, operation: "reflow-top", outcome: :failed }
+  expect not bench.board.record(bench.route, second, bench.now)
+
+  bench.record(scan, "reflow-top", :passed)
+  expect bench.board.cancel(scan) fails :conflict
+  expect bench.peek("oven") == :wait_for_result(scan)
+
+  bench.board.withdraw(second)
+  expect not bench.board.record(bench.route, second, bench.now)
+  expect bench.peek("oven") == :proceed(["reflow-bottom"])
+  expect progress.oven_passes(bench.route, bench.board) == 1
+}
+
+test "a late copy of a result that has been corrected doesn't hold the board again" {
+  var bench = Bench()
+  scan = bench.enter("smt")
+  misspelled = board.Work { scan, operation: "plaec", outcome: :passed }
+  expect not bench.board.record(bench.route, misspelled, bench.now)
+  bench.report(scan, "place", :passed)
+  expect not bench.board.record(bench.route, misspelled, bench.now)
+  expect bench.peek("oven") == :proceed(["reflow-top"])
+}
+
 test "a withdrawal leaves its scan's permit, and can't make room in a full history" {
   var bench = Bench()
   scan = bench.enter("smt")

@@ -4,7 +4,7 @@ pub table Refusal   | advice: Str {
   unknown_serial    | "No route has a prefix that matches this serial number."
   unknown_operation | "The board's route has no such operation. Correct the result, or withdraw it."
   scan_ended        | "This scan has ended. A new visit needs a new scan id."
-  conflict          | "This scan already ended in another way."
+  conflict          | "This scan already has a result. Any other needs a new scan id."
   held              | "This scan's result holds the board. Correct it, or withdraw it."
   not_held          | "No such result holds this board."
   history_full      | "This board has had too many visits, and belongs in quarantine."

@@ -63,6 +63,8 @@ pub fn run(edit state: State, request: Request, now: Moment) -> Text {
       is_recorded = board.record(route, Work { scan: request.scan, operation, outcome }, now)
       if is_recorded {
         protocol.recorded(request)
+      } else if board.has_result(request.scan) {
+        protocol.refused(request, :conflict)
       } else {
         protocol.refused(request, :unknown_operation)
       }
@@ -133,18 +135,20 @@ spec fn is_true_receipt(
   now: Moment,
 ) -> Bool {
   terms.leaves_other_visits(before, after, work.scan)
-    and if terms.has_result(before, work.scan) {
-      reply.starts_with("RECORDED") and terms.has_work(before, work) and after == before
+    and if terms.has_work(before, work) {
+      reply.starts_with("RECORDED") and after == before
     } else if terms.has_refused(before, work) {
       reply.starts_with("ERROR") and after == before
-    } else if terms.is_operation(route, work.operation) {
+    } else if terms.can_record(route, before, work) {
       reply.starts_with("RECORDED")
         and after.reports.size == before.reports.size + 1
         and after.reports[..before.reports.size] == before.reports
         and after.reports[before.reports.size].work == work
         and after.reports[before.reports.size].at == now
     } else {
-      reply.starts_with("ERROR") and after.reports == before.reports and after.unclear.has(work)
+      reply.starts_with("ERROR")
+        and after.unclear.has(work)
+        and terms.leaves_all_but(before, after, work)
     }
 }
 
@@ -163,10 +167,11 @@ spec fn is_refused(request: Request, board: Board) -> Bool {
     :cancel => terms.has_result(board, scan)
       or terms.is_held_by(board, scan)
       or (terms.is_full(board) and not board.canceled.has(scan))
-    :result(operation, outcome) => if terms.has_result(board, scan) {
-      not terms.has_work(board, Work { scan, operation, outcome })
-    } else {
-      terms.is_full(board) and not terms.has_refused(board, Work { scan, operation, outcome })
+    :result(operation, outcome) => {
+      work = Work { scan, operation, outcome }
+      terms.is_full(board)
+        and not terms.has_work(board, work)
+        and not terms.has_refused(board, work)
     }
     :withdraw(operation, outcome) =>
       not terms.can_withdraw(board, Work { scan, operation, outcome })

@@ -82,13 +82,10 @@ fn keeps_visits(later: Board, earlier: Board) -> Bool {
     or later.has_ended(permit.scan)
 }
 
-// A scan's first recorded result is taken to correct any that were refused before it.
+// If a dismissed result were forgotten, a late copy of it would hold the board again.
 fn keeps_holds(later: Board, earlier: Board) -> Bool {
-  earlier.unclear.all(held => {
-    later.unclear.has(held)
-      or later.dismissed.has(held)
-      or (later.has_result(held.scan) and not earlier.has_result(held.scan))
-  })
+  earlier.unclear.all(held => later.unclear.has(held) or later.dismissed.has(held))
+    and later.dismissed.first_items(earlier.dismissed.size) == earlier.dismissed
 }
 
 fn had_permits(later: Board, earlier: Board?) -> Bool {

@@ -62,6 +62,16 @@ test "an open visit or a hold can't be dropped, or ended by another scan" {
   expect broken_by(held.board, canceled.board).contains("a hold stays")
 }
 
+test "a withdrawn result can't be forgotten" {
+  var bench = Bench()
+  misspelled = Work { scan: bench.new_scan("rework"), operation: "reflsah", outcome: :passed }
+  expect not bench.board.record(bench.route, misspelled, bench.now)
+  held = bench.board
+  bench.board.withdraw(misspelled)
+  expect broken_by(held, bench.board) == ""
+  expect broken_by(bench.board, Bench().board).contains("a hold stays")
+}
+
 test "a pass can't bring its own permit, or use one that was saved for something else" {
   expect broken_by(none, placed()).contains("permit was saved")
 

@@ -29,7 +29,7 @@ pub spec fn is_held_by(board: Board, scan: Scan) -> Bool {
   any held in board.unclear { held.scan == scan }
 }
 
-// The scan was let in, or has named an unknown operation, and what it did isn't known yet.
+// The scan was let in, or has a result that holds the board, and what it did isn't known yet.
 pub spec fn is_open(board: Board, scan: Scan) -> Bool {
   board.permit?.scan == scan or is_held_by(board, scan)
 }
@@ -74,6 +74,11 @@ pub spec fn is_full(board: Board) -> Bool {
 pub spec fn is_operation(route: Route, name: Word) -> Bool {
   (any step in route.steps { step.name == name })
     or any repair in route.repairs { repair.name == name }
+}
+
+// A scan has one result, which has to be one of the route's operations.
+pub spec fn can_record(route: Route, board: Board, work: Work) -> Bool {
+  is_operation(route, work.operation) and not has_result(board, work.scan)
 }
 
 pub spec fn is_required(route: Route, board: Board, step: Step) -> Bool {
