@@ -380,3 +380,20 @@ test "a repair or a failure that's reported under a used scan id doesn't get the
     expect send("ASK packing s6 AR1") == "WAIT packing s6 AR1 result {scan}"
   })
 }
+
+test "when a misspelled result races a cancellation and a withdrawal of another, the board is held" {
+  with_server(() => {
+    expect send("ASK rework s1 AR1").starts_with("PROCEED")
+    expect send("RESULT rework s1 AR1 refalsh pass") == "ERROR rework s1 AR1 unknown_operation"
+    requests: List<Text> = [
+      "RESULT rework s1 AR1 reflsah pass",
+      "CANCEL rework s1 AR1",
+      "WITHDRAW rework s1 AR1 refalsh pass",
+    ]
+    _ = simulate(only: [], () => tasks.map_index(3, i => send(requests[i], "sender-{i}")))
+
+    standing = exchange("ASK smt s2 AR1")
+    expect standing.starts_with("WAIT smt s2 AR1 result rework s1\n")
+    expect standing.contains("\nheld rework s1 reflsah pass\n")
+  })
+}

@@ -8,7 +8,7 @@ test "a request's words are read back, in any script" (station: Word, id: Word, 
 }
 
 test "any bytes after a verb are read or refused" (rest: List<u8>) {
-  datagram = concat(["ASK ", rest])
+  datagram = concat([each("ASK ", "ASK smt s1 AR"), rest])
   expect is_request(datagram)
   if parse(datagram) is some(request) { expect request.action is :ask }
 }
