@@ -30,9 +30,11 @@ pub type Board {
   pub readonly reports: List<Report> = [],
   pub readonly permit: Permit? = none,  // The visit whose result hasn't arrived yet.
   pub readonly canceled: List<Scan> = [],
-  // Results that couldn't be recorded. Each holds the board.
-  pub readonly dismissed: List<Work> = [],  // Those that no longer do. A late copy is ignored.
+
+  // Results that couldn't be recorded. Each holds the board until it's corrected or withdrawn, and
+  // is then dismissed, so that a late copy of it is ignored.
   pub readonly unclear: List<Work> = [],
+  pub readonly dismissed: List<Work> = [],
 }
   // No scan is in the history twice.
   // allow(slow-guard): a history has at most `max_visits` reports, and usually about ten.
