@@ -38,7 +38,7 @@ A reply's first line is a verb, the request's `station scan serial`, and then:
 |-|-|-|
 | PROCEED | `operation…` | Do any one of these. |
 | WAIT | `cooling seconds` | Ask again then. |
-| WAIT | `result station scan` | That visit hasn't ended. If its machine has died, find out what it did, and send its RESULT or CANCEL for it. |
+| WAIT | `result station scan` | That visit hasn't ended. If its machine has died, find out what it did, and send its RESULT or CANCEL for it. If there's a `held` line, correct or withdraw that result. |
 | GOTO | `station reason` | The reason is `next_step`, `needs_repair` or `packed`, or for quarantine, `oven_limit`, `no_repair` or `history_full`. |
 | RECORDED, CANCELED, WITHDRAWN | | It's on disk. |
 | ERROR | a word from src/refusal.stet | The next line explains it. Only `unavailable` is worth sending again. A malformed request is named `- - -`. |
@@ -51,42 +51,45 @@ The other lines, which most errors leave out, give the board's route and version
 To change a route, give it a new `version`. The server rereads the file within about ten seconds. If anything in it is wrong, it logs why and keeps the routes that it had. The data folder keeps the old versions, for the boards that are on them.
 
 ## What's proved
-These hold for every route and every history. They're about the results that have reached the server, so they can't cover work that no station reports, or a result that was refused with `conflict` (see NOTES.md).
+These hold for every route and every history. They're about the results that the server has read and saved. So they can't cover work that no station reports, or a result that got `malformed`, `unknown_serial` or `unavailable`. They also take a station's word when it corrects or withdraws a result.
 
 **A board isn't let in too soon.**
 - It's cleared for packing only if each required step has passed, on a permission that was given after the last repair affecting it. It also has no unrepaired failure, and isn't over its oven limit.
-- No step is let in ahead of an earlier one that the board needs. Nothing is let in while the board is cooling, or while another visit is open.
+- No step is let in ahead of an earlier one that the board needs. Nothing is let in while the board is cooling, while another visit is open, or while a result holds it.
 - A board isn't let into an oven once it has had all its passes.
 
 **A good board isn't turned away.**
-- A new scan is let in for exactly what the route has for the board at that station: its next step, a branch that it can begin, and the repairs that it has the oven passes for. The exceptions are a board that's cooling, has a visit open, has a full history or can't be finished within its oven limit.
+- A new scan is let in for exactly what the route has for the board at that station: its next step, a branch that it can begin, and the repairs that it has the oven passes for. The exceptions are a board that's cooling, has a visit open, is held, has a full history or can't be finished within its oven limit.
 - The reason in each WAIT and GOTO is true. GOTO names the station of the next step, of a repair that the board can have, of shipping or of quarantine, as its reason says.
 - `oven_limit` is given only to a board that no further results could finish within the limit. Passing an operation that was offered never puts a board in that position.
 
 **Results and visits are kept straight.**
-- Retransmitting a recorded result changes nothing, and no scan is in a board's history twice.
-- A RESULT or a CANCEL leaves every other scan's open visit, and its hold for an unknown operation, in place. A board with a full history stays full.
+- A new result is recorded or holds the board, unless the board's history is full. A full history stays full.
+- Retransmitting a result changes nothing, whether it was recorded, holds the board, or has been corrected or withdrawn. No scan is in a board's history twice.
+- A hold is lifted only by a WITHDRAW of that very result, or by its scan's first recorded result.
+- No request ends another scan's visit.
 
 **The replies are true of the saved board.**
-- The reply to an ASK is the gate's answer for that serial's saved board, on the board's route version, and a PROCEED's permit is saved. RECORDED means that the result is in that board's saved history, and CANCELED that the cancellation is saved. No request changes another board.
-- A request that can be read and saved gets an ERROR only for an unknown serial or operation, a scan that has ended, a conflict or a full history.
+- The reply to an ASK is the gate's answer for that serial's saved board, on the board's route version, and a PROCEED's permit is saved. RECORDED means that the result is in that board's saved history, and CANCELED and WITHDRAWN that those are saved. No request changes another board.
+- A request that can be read and saved gets an ERROR only for an unknown serial or operation, a scan that has ended, a conflict, a full history, a CANCEL of a scan that holds the board, or a WITHDRAW of a result that never did.
 - The server sends nothing but replies. It sends one that isn't an ERROR only after the store has reported the change as saved.
 
 **Every change to the saved data keeps these rules,** including one that's added later.
 - It doesn't alter a board's route version, a published version or a recorded result.
-- It doesn't drop an open visit or a hold, unless that scan has a result or a cancellation.
+- It doesn't drop an open visit, unless that scan has a result or a cancellation.
+- It doesn't forget a result that has held the board.
 - It counts work as permitted only if its permit had been saved.
 - It gives a permit only if the board isn't let in too soon, as above.
 
 The proofs take the word of Stet's store that it keeps what it has reported as saved. They cover the calls that return, and don't rule out a panic, which would end that request with nothing saved and no reply.
 
 ## What's checked as it runs
-The first three rules about changes are also checked at each write. That the route saved under a board's version really has that name and version is checked at each ASK and RESULT. A route's own rules, such as that no name is used twice, are checked when it's read.
+The first four rules about changes are also checked at each write. That the route saved under a board's version really has that name and version is checked at each ASK and RESULT. A route's own rules, such as that no name is used twice, are checked when it's read.
 
 ## What's only tested
-- Receiving and reading a request, and writing a reply beyond its first word. That includes the names on a PROCEED's line, which word an ERROR has, and the seconds left to cool. Which steps are missing is proved, but their lines and the `why` on each are only tested.
+- Receiving and reading a request, and writing a reply beyond its first word. That includes the names on a PROCEED's line, which word an ERROR has, the seconds left to cool and the `held` line. Which steps are missing is proved, but their lines and the `why` on each are only tested.
 - That GOTO picks the first of the repairs that a board can have.
-- Choosing a new board's route, and reloading routes.
+- Choosing a new board's route, reloading routes, and reading boards that an earlier build saved.
 - That nothing confirmed is lost, with simulated crashes, power failures and bad disks, and stations that race each other.
 
 src/requests.tests also compares the replies with a model of the physical board, while datagrams are delayed and repeated and stations misbehave. It uses the sample route and hundreds of generated ones, with several branches, ovens in branches, and repairs that void oven steps.
