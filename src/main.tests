@@ -26,28 +26,29 @@ fn with_server(scenario: fn()) {
 // Sends one datagram, and returns the reply, which is empty if there wasn't one.
 fn exchange(request: [u8], client: Str = "station") -> Text {
   udp_connect_to(client, 8090)
-  write_bytes(client, request, 10s).bytes().utf8_lossy()
+  write_bytes(client, request, 10s).bytes().utf8() else panic("a reply is always UTF-8")
 }
 
 // Returns just the reply's first line.
-fn send(request: Str, client: Str = "station") -> Text { exchange(request, client).cut('\n').0 }
+fn send(request: [u8], client: Str = "station") -> Text { exchange(request, client).cut('\n').0 }
 
-// Takes the board AR1 through one step.
-fn pass(station: Str, scan: Str, step: Str) {
-  expect send("ASK {station} {scan} AR1") == "PROCEED {station} {scan} AR1 {step}"
-  expect send("RESULT {station} {scan} AR1 {step} pass") == "RECORDED {station} {scan} AR1"
+// Takes a board through one step.
+fn pass(station: Str, scan: Str, step: Str, serial: Str = "AR1") {
+  subject = "{station} {scan} {serial}"
+  expect send("ASK {subject}") == "PROCEED {subject} {step}"
+  expect send("RESULT {subject} {step} pass") == "RECORDED {subject}"
 }
 
-// Takes the board AR1 through all but packing.
-fn pass_every_test() {
-  pass("smt", "s1", "place")
+// Takes a board through all but packing.
+fn pass_every_test(serial: Str = "AR1") {
+  pass("smt", "s1", "place", serial)
   for step in ["reflow-top", "reflow-bottom"] {
-    pass("oven", step, step)
+    pass("oven", step, step, serial)
     move_clock(2m)
   }
 
-  pass("ict", "s2", "circuit-test")
-  pass("fct", "s3", "function-test")
+  pass("ict", "s2", "circuit-test", serial)
+  pass("fct", "s3", "function-test", serial)
 }
 
 test "a station is told what to do, and what's missing" {
@@ -395,5 +396,82 @@ test "when a misspelled result races a cancellation and a withdrawal of another,
     standing = exchange("ASK smt s2 AR1")
     expect standing.starts_with("WAIT smt s2 AR1 result rework s1\n")
     expect standing.contains("\nheld rework s1 reflsah pass\n")
+  })
+}
+
+// Returns what follows `held` on that line of a reply.
+fn held_line(reply: Str) -> Text? {
+  Text(try reply.lines().filter_map(line => line.strip_prefix("held ")).first())
+}
+
+// Returns the request that withdraws what a reply's `held` line shows.
+fn withdrawal(reply: Str, serial: Str) -> Text {
+  line = held_line(reply) else panic("the board is held")
+  words = line.words().list()
+  "WITHDRAW {words[..2].join(" ")} {serial} {words[2..].join(" ")}"
+}
+
+test "a malformed result holds the board until it's corrected" {
+  with_server(() => {
+    pass_every_test("AR101")
+    malformed = "RESULT rework m1 AR101 replace-chip PASS"
+    expect exchange(malformed) == """
+      ERROR rework m1 AR101 malformed
+      The request has the wrong form.
+      route acme-router {samples.router().version}
+      oven_passes 2 3
+      held rework m1 replace-chip PASS
+      missing pack packing not_done
+
+      """
+
+    power_loss()
+    start([])
+    expect send("ASK packing p1 AR101") == "WAIT packing p1 AR101 result rework m1"
+    expect send("CANCEL rework m1 AR101") == "ERROR rework m1 AR101 held"
+    expect send("RESULT rework m1 AR101 replace-chip pass") == "RECORDED rework m1 AR101"
+
+    reply = exchange(malformed)
+    expect reply.starts_with("ERROR rework m1 AR101 malformed\n") and held_line(reply) is none
+    expect send("ASK packing p1 AR101") == "GOTO packing p1 AR101 ict next_step"
+  })
+}
+
+test "a malformed result can be withdrawn, and a different one is a new hold" {
+  with_server(() => {
+    pass_every_test("AR102")
+    expect held_line(exchange("RESULT rework m2 AR102 reflash")) == "rework m2 reflash"
+    expect send("WITHDRAW rework m2 AR102 reflash") == "WITHDRAWN rework m2 AR102"
+    expect send("RESULT rework m2 AR102 replace-chip done") == "ERROR rework m2 AR102 malformed"
+
+    reply = exchange("WITHDRAW rework m2 AR102 reflash")
+    expect reply.starts_with("WITHDRAWN rework m2 AR102\n")
+    expect held_line(reply) == "rework m2 replace-chip done"
+    expect send("WITHDRAW rework m2 AR102 replace-chip done") == "WITHDRAWN rework m2 AR102"
+    expect send("ASK packing p2 AR102") == "PROCEED packing p2 AR102 pack"
+  })
+}
+
+test "a result that isn't text holds the board, and one that names no board changes nothing" {
+  with_server(() => {
+    pass_every_test("AR103")
+    expect exchange("RESULT rework AR103 reflash pass")
+      == "ERROR - - - malformed\nThe request has the wrong form.\n"
+
+    results = [
+      ("rework m3", concat([[0xbb, 0xbb, 0xd0, 0xbe, 0xc6, 0xac], " pass"])),
+      ("rework m4", List.filled(900, u8(0xff))),
+    ]
+    for (scan, rest) in results {
+      expect send(concat(["RESULT {scan} AR103 ", rest])) == "ERROR {scan} AR103 malformed"
+    }
+
+    for (scan, _) in results {
+      reply = exchange("ASK packing p3 AR103")
+      expect reply.starts_with("WAIT packing p3 AR103 result {scan}\n")
+      expect send(withdrawal(reply, "AR103")) == "WITHDRAWN {scan} AR103"
+    }
+
+    expect send("ASK packing p3 AR103") == "PROCEED packing p3 AR103 pack"
   })
 }
