@@ -20,7 +20,29 @@ pub fn is_request(datagram: [u8]) -> Bool {
     and (verb == "ASK" or verb == "RESULT" or verb == "CANCEL" or verb == "WITHDRAW")
 }
 
+// The datagram begins as a RESULT of this scan for this serial, whatever comes after that.
+spec fn is_result_for(datagram: [u8], scan: Scan, serial: Word) -> Bool {
+  words = datagram.words().list()
+  words.size >= 4
+    and words[0] == "RESULT"
+    and words[1] == scan.station.bytes
+    and words[2] == scan.id.bytes
+    and words[3] == serial.bytes
+}
+
 pub fn parse(datagram: [u8]) -> Request? {
+  // A result that names a board always reaches it, since it may be a repair.
+  claim every scan: Scan {
+    every serial: Word {
+      if is_result_for(datagram, scan, serial) {
+        result is some(request)
+          and request.scan == scan
+          and request.serial == serial
+          and request.action is :result(_, _)
+      }
+    }
+  }
+
   words = (try datagram.utf8()).words().list()
   [verb, station, id, serial, ..] = words[..] else return none
   action: Action = match (verb, words[4..]) {

@@ -113,7 +113,7 @@ fn Factory.pick(edit self, choices: [Text]) -> Text { choices[@rng.below(choices
 // Returns the reply's lines, as words.
 fn Factory.deliver(edit self, datagram: Text) -> List<List<Text>> {
   @sent.push_unique(datagram)
-  request = protocol.parse(datagram) else panic("the factory sends only valid requests")
+  request = protocol.parse(datagram) else panic("all of the factory's requests name a board")
   reply = run(edit @state, request, @now) catch e { protocol.refused(request, e) }
   lines = reply.lines().map(line => line.words().map(word => Text(word)))
 
@@ -148,11 +148,15 @@ fn Factory.work(
   "RESULT {scan} {operation} {if has_passed { "pass" } else { "fail" }}"
 }
 
-// The station misspells this result's operation. The right one has yet to reach the server.
+// The station gets this result wrong after its serial. The right one has yet to reach the server.
 fn Factory.misspell(edit self, result: Text) {
   words = result.words().list()
-  answer = @deliver("{words[..4].join(" ")} typo {words[5]}")[0]
-  expect answer[0] == "ERROR" and answer[4] == "unknown_operation"
+  (operation, outcome) = (words[4], words[5])
+  typo = "typo {outcome}"
+  rest = @pick([typo, typo, "", operation, "{operation} DONE", "{operation} {outcome} \u{1b}"])
+  answer = @deliver("{words[..4].join(" ")} {rest}")[0]
+  expect answer[0] == "ERROR"
+  expect answer[4] == if rest == typo { "unknown_operation" } else { "malformed" }
 }
 
 fn Factory.retransmit_results(edit self) {
@@ -327,4 +331,58 @@ test "it's true with two branches, ovens in branches, and repairs that void oven
 
 fn Truth.has_used_oven_in_branch(self) -> Bool {
   @route.steps.any(step => step.oven and step.branch is not none and @good_steps.has(step.name))
+}
+
+// What a faulty station might put after a result's serial.
+type Piece = operation | outcome | space | text(Text) | bytes(List<u8>) | run(u8, u8)
+
+fn spelled(pieces: [Piece]) -> List<u8> {
+  pieces.flat_map(piece => match piece {
+    :operation => copy " reflsah".bytes
+    :outcome => copy " pass".bytes
+    :space => copy " ".bytes
+    :text(text) => copy text.bytes
+    :bytes(bytes) => copy bytes
+    :run(byte, length) => List.filled(4 * Int(length), byte)
+  })
+}
+
+fn reply_to(edit state: State, datagram: [u8]) -> Text {
+  request = protocol.parse(datagram) else return protocol.refused(none, :malformed)
+  run(edit state, request, Moment.epoch()) catch e { protocol.refused(request, e) }
+}
+
+// Returns the words that the reply's `held` line has after its scan.
+fn held_words(reply: Str) -> Text? {
+  line = try reply.lines().first_where(line => line.starts_with("held "))
+  line.words().list()[3..].join(" ")
+}
+
+test "however a result ends, it holds the board until the words that are shown for it are withdrawn" (
+  first: List<Piece>,
+  second: List<Piece>,
+) {
+  var state = State {}
+  state.catalog.publish([samples.router()])
+  subject = "{"s".repeat(64)} {"i".repeat(64)} AR{"1".repeat(62)}"
+
+  // Each is different from those before it, or else a copy. Later ones imitate what was shown.
+  var rests: List<List<u8>> = [spelled(first), spelled(second)], seen = List<List<u8>>()
+  for at in 0..4 {
+    rest = rests.get(at) else break
+    words = rest.words().list().join(" ")
+    reply = reply_to(edit state, concat(["RESULT {subject} ", rest]))
+    if reply.starts_with("RECORDED") { return }
+    expect reply.starts_with("ERROR {subject} ")
+    expect (held_words(reply) is none) == seen.has(words)
+    seen.push(words)
+
+    shown = held_words(reply) else continue
+    expect reply_to(edit state, "ASK smt s1 AR{"1".repeat(62)}").starts_with("WAIT")
+    withdrawal = "WITHDRAW {subject} {shown}\r\n"
+    expect withdrawal.size <= 1_024 and shown.bytes.all(byte => byte >= ' ' and byte != 0x7f)
+    withdrawn = reply_to(edit state, withdrawal)
+    expect withdrawn.starts_with("WITHDRAWN") and held_words(withdrawn) is none
+    rests.push(shown.into_bytes())
+  }
 }
