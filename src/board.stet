@@ -16,6 +16,14 @@ pub type Outcome = passed | failed
 // What a station says that it did.
 pub data Work { scan: Scan, operation: Word, outcome: Outcome }
 
+// What a result says after its serial. One that has the wrong form is kept as printable words.
+pub type Account = work(operation: Word, outcome: Outcome) | malformed(words: Text)
+
+// A result that couldn't be recorded.
+pub data Hold { scan: Scan, account: Account }
+
+pub fn Work.as_hold(self) -> Hold { Hold { scan: @scan, account: :work(@operation, @outcome) } }
+
 // Permission for a scan to do one of these operations, given after that many reports.
 pub data Permit { scan: Scan, operations: List<Word>, after: Size }
 
@@ -33,8 +41,8 @@ pub type Board {
 
   // Results that couldn't be recorded. Each holds the board until it's corrected or withdrawn, and
   // is then dismissed, so that a late copy of it is ignored.
-  pub readonly unclear: List<Work> = [],
-  pub readonly dismissed: List<Work> = [],
+  pub readonly unclear: List<Hold> = [],
+  pub readonly dismissed: List<Hold> = [],
 }
   // No scan is in the history twice.
   // allow(slow-guard): a history has at most `max_visits` reports, and usually about ten.
@@ -54,17 +62,16 @@ pub type Board {
   }
 
 pub Board is store.Row {
-  version = 2
+  version = 3
 
-  fn upgrade(take old: BoardV1) -> Board {
-    // A hold's result wasn't saved, so it's shown as `? fail`.
-    unclear = old.unclear.map(scan => Work { scan, operation: "?", outcome: :failed })
+  fn upgrade(take old: BoardV2) -> Board {
     Board {
       route: old.route,
       reports: old.reports,
       permit: old.permit,
       canceled: old.canceled,
-      unclear,
+      unclear: old.unclear.map(work => work.as_hold()),
+      dismissed: old.dismissed.map(work => work.as_hold()),
     }
   }
 }
@@ -92,6 +99,8 @@ pub fn Board.has_ended(self, scan: Scan) -> Bool {
   @has_result(scan) or @canceled.has(scan)
 }
 
+fn Board.has_refused(self, hold: Hold) -> Bool { @unclear.has(hold) or @dismissed.has(hold) }
+
 // A permit is what makes a pass count, so every caller has to prove that this one is safe to give.
 pub fn Board.admit(edit self, route: Route, scan: Scan, operations: List<Word>, _now: Moment) {
   require route.key() == @route
@@ -109,7 +118,7 @@ pub fn Board.record(edit self, route: Route, work: Work, now: Moment) -> Bool {
   require route.key() == @route
 
   // A retransmission changes nothing. A new result is added once, at the end, or holds the board.
-  claim if terms.has_work(old self, work) or terms.has_refused(old self, work) {
+  claim if terms.has_work(old self, work) or terms.has_refused(old self, work.as_hold()) {
     identical(self, old self) and succeeds and result == terms.has_work(old self, work)
   } else if terms.is_full(old self) {
     identical(self, old self) and fails
@@ -122,7 +131,7 @@ pub fn Board.record(edit self, route: Route, work: Work, now: Moment) -> Bool {
       and @reports[old @reports.size].at == now
       and not terms.is_open(self, work.scan)
   } else {
-    succeeds and not result and @unclear.has(work) and terms.leaves_all_but(old self, self, work)
+    succeeds and not result and terms.adds_hold(old self, self, work.as_hold())
   }
 
   // A result only counts as permitted if its own scan was let in for that operation.
@@ -141,13 +150,13 @@ pub fn Board.record(edit self, route: Route, work: Work, now: Moment) -> Bool {
   claim terms.leaves_other_visits(old self, self, work.scan)
 
   if @reports.any(report => report.work == work) { return true }
-  if @unclear.has(work) or @dismissed.has(work) { return false }
-  if @is_full() { fail Refusal.history_full }
-  if @has_result(work.scan) or not route.has_operation(work.operation) {
-    @unclear.push(work)
+  hold = work.as_hold()
+  if @has_refused(hold) or @has_result(work.scan) or not route.has_operation(work.operation) {
+    @refuse(hold)
     return false
   }
 
+  if @is_full() { fail Refusal.history_full }
   var permitted_after: Size? = none
   if @permit is some(permit) and permit.scan == work.scan {
     if permit.operations.has(work.operation) { permitted_after = permit.after }
@@ -159,6 +168,21 @@ pub fn Board.record(edit self, route: Route, work: Work, now: Moment) -> Bool {
   @unclear.retain(held => held.scan != work.scan)
   @reports.push(Report { work, at: now, permitted_after })
   true
+}
+
+// Holds the board for a result that can't be recorded, unless that has arrived before.
+pub fn Board.refuse(edit self, hold: Hold) {
+  claim if terms.has_refused(old self, hold) {
+    identical(self, old self) and succeeds
+  } else if terms.is_full(old self) {
+    identical(self, old self) and fails
+  } else {
+    succeeds and terms.adds_hold(old self, self, hold)
+  }
+
+  if @has_refused(hold) { return }
+  if @is_full() { fail Refusal.history_full }
+  @unclear.push(hold)
 }
 
 // Ends a visit in which nothing was done. The scan is kept even if it has no permit, since its
@@ -188,24 +212,59 @@ pub fn Board.cancel(edit self, scan: Scan) {
 
 // Takes back a result that holds the board. It's named in full, so that a late copy of this request
 // can't lift any other hold.
-pub fn Board.withdraw(edit self, work: Work) {
-  claim terms.leaves_all_but(old self, self, work)
+pub fn Board.withdraw(edit self, hold: Hold) {
+  claim terms.leaves_all_but(old self, self, hold)
   claim if fails {
     identical(self, old self)
   } else {
-    @dismissed.has(work) and not @unclear.has(work)
+    @dismissed.has(hold) and not @unclear.has(hold)
   }
 
-  claim succeeds == terms.can_withdraw(old self, work)
+  claim succeeds == terms.can_withdraw(old self, hold)
 
-  if not @unclear.has(work) {
-    if @dismissed.has(work) { return }
+  if not @unclear.has(hold) {
+    if @dismissed.has(hold) { return }
     fail Refusal.not_held
   }
 
   if @is_full() { fail Refusal.history_full }
-  @unclear.retain(held => held != work)
-  @dismissed.push(work)
+  @unclear.retain(held => held != hold)
+  @dismissed.push(hold)
+}
+
+// A Board as it was saved when only a well-formed result could hold it.
+type BoardV2 {
+  route: RouteKey,
+  reports: List<Report> = [],
+  permit: Permit? = none,
+  canceled: List<Scan> = [],
+  unclear: List<Work> = [],
+  dismissed: List<Work> = [],
+}
+  // allow(slow-guard): as for Board.
+  claim every i in 0..@reports.size {
+    every j in 0..i { @reports[i].work.scan != @reports[j].work.scan }
+  }
+
+  claim every i, report in @reports {
+    if report.permitted_after is some(began) { began <= i }
+  }
+  claim if @permit is some(permit) { permit.after <= @reports.size }
+
+pub BoardV2 is store.Row {
+  version = 2
+
+  fn upgrade(take old: BoardV1) -> BoardV2 {
+    // A hold's result wasn't saved, so it's shown as `? fail`.
+    unclear = old.unclear.map(scan => Work { scan, operation: "?", outcome: :failed })
+    BoardV2 {
+      route: old.route,
+      reports: old.reports,
+      permit: old.permit,
+      canceled: old.canceled,
+      unclear,
+    }
+  }
 }
 
 // A Board as it was first saved, when a hold kept only its scan.

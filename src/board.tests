@@ -20,5 +20,31 @@ test "a board that was saved in the first layout keeps its history, its visits a
     edit saved,
   )
   expect bytes.read_row<Board>(saved)
-    == Board { ..was, unclear: [Work { scan: held, operation: "?", outcome: :failed }] }
+    == Board { ..was, unclear: [Hold { scan: held, account: :work("?", :failed) }] }
+}
+
+test "a board that was saved in the second layout keeps its history, its visits and its holds" {
+  var bench = Bench()
+  bench.pass(["place"])
+  bench.board.cancel(bench.new_scan("oven"))
+  _ = bench.enter("oven")
+  held = Work { scan: bench.new_scan("rework"), operation: "reflsah", outcome: :passed }
+  withdrawn = Work { ..held, outcome: :failed }
+  for work in [held, withdrawn] { expect not bench.board.record(bench.route, work, bench.now) }
+  bench.board.withdraw(withdrawn.as_hold())
+
+  was = bench.board
+  var saved = List<u8>()
+  bytes.write_row(
+    BoardV2 {
+      route: was.route,
+      reports: was.reports,
+      permit: was.permit,
+      canceled: was.canceled,
+      unclear: [held],
+      dismissed: [withdrawn],
+    },
+    edit saved,
+  )
+  expect bytes.read_row<Board>(saved) == was
 }

@@ -287,7 +287,7 @@ test "a result that names an unknown operation holds the board until it's correc
     expect not bench.board.record(bench.route, work, bench.now)
     expect bench.board.cancel(scan) fails :held
     expect bench.peek("packing") == :wait_for_result(scan)
-    bench.board.withdraw(work)
+    bench.board.withdraw(work.as_hold())
     bench.board.cancel(scan)
     expect bench.peek("packing") == :proceed(["pack"])
   }
@@ -309,7 +309,7 @@ test "a second result for a scan holds the board until it's withdrawn, and is no
   expect bench.board.cancel(scan) fails :conflict
   expect bench.peek("oven") == :wait_for_result(scan)
 
-  bench.board.withdraw(second)
+  bench.board.withdraw(second.as_hold())
   expect not bench.board.record(bench.route, second, bench.now)
   expect bench.peek("oven") == :proceed(["reflow-bottom"])
   expect progress.oven_passes(bench.route, bench.board) == 1
@@ -330,7 +330,7 @@ test "a withdrawal leaves its scan's permit, and can't make room in a full histo
   scan = bench.enter("smt")
   misspelled = board.Work { scan, operation: "plaec", outcome: :passed }
   expect not bench.board.record(bench.route, misspelled, bench.now)
-  bench.board.withdraw(misspelled)
+  bench.board.withdraw(misspelled.as_hold())
   expect bench.peek("smt") == :wait_for_result(scan)
   bench.report(scan, "place", :passed)
   expect bench.gap("place") is none
@@ -338,7 +338,7 @@ test "a withdrawal leaves its scan's permit, and can't make room in a full histo
   for _ in 2..999 { bench.board.cancel(bench.new_scan("ict")) }
   last = board.Work { ..misspelled, scan: bench.new_scan("smt") }
   expect not bench.board.record(bench.route, last, bench.now)
-  expect bench.board.withdraw(last) fails :history_full
+  expect bench.board.withdraw(last.as_hold()) fails :history_full
   expect bench.peek("oven") == :go_to("review", :history_full)
 }
 
@@ -362,11 +362,25 @@ test "ending one visit leaves another scan's visit open, and its hold in place" 
 
   (first, second) = each((repairing, held), (held, repairing))
   if each(true, false) {
-    if first == held { bench.board.withdraw(misspelled) }
+    if first == held { bench.board.withdraw(misspelled.as_hold()) }
     bench.board.cancel(first)
   } else {
     bench.report(first, "reflash", :passed)
   }
 
   expect bench.peek("packing") == :wait_for_result(second)
+}
+
+test "a malformed result counts once toward a full history" {
+  var bench = tested()
+  for _ in bench.board.reports.size..998 { bench.board.cancel(bench.new_scan("ict")) }
+  first = board.Hold { scan: bench.new_scan("rework"), account: :malformed("reflash") }
+  for _ in 0..2 { bench.board.refuse(first) }
+  expect bench.peek("packing") == :wait_for_result(first.scan)
+
+  bench.board.withdraw(first)
+  bench.board.refuse(board.Hold { ..first, account: :malformed("reflash done") })
+  expect bench.peek("packing") == :go_to("review", :history_full)
+  bench.board.refuse(first)
+  expect bench.board.refuse(board.Hold { ..first, account: :malformed("") }) fails :history_full
 }

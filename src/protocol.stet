@@ -1,16 +1,12 @@
 // Reads requests and writes replies. README.md describes both.
-import ./board { Board, Outcome, Scan }
+import ./board { Account, Board, Outcome, Scan }
 import ./gate { Answer }
 import ./refusal { Refusal }
 import ./progress { Gap }
 import ./route { Route }
 import ./word { Word }
 
-pub type Action =
-  | ask
-  | cancel
-  | result(operation: Word, outcome: Outcome)
-  | withdraw(operation: Word, outcome: Outcome)
+pub type Action = ask | cancel | result(operation: Word, outcome: Outcome) | withdraw(Account)
 
 pub data Request { scan: Scan, serial: Word, action: Action }
 
@@ -50,8 +46,8 @@ pub fn parse(datagram: [u8]) -> Request? {
     ("CANCEL", []) => :cancel
     ("RESULT", [operation, "pass"]) => :result(try Word.of(operation), :passed)
     ("RESULT", [operation, "fail"]) => :result(try Word.of(operation), :failed)
-    ("WITHDRAW", [operation, "pass"]) => :withdraw(try Word.of(operation), :passed)
-    ("WITHDRAW", [operation, "fail"]) => :withdraw(try Word.of(operation), :failed)
+    ("WITHDRAW", [operation, "pass"]) => :withdraw(:work(try Word.of(operation), :passed))
+    ("WITHDRAW", [operation, "fail"]) => :withdraw(:work(try Word.of(operation), :failed))
     else => return none
   }
 
@@ -87,8 +83,8 @@ pub fn explanation(route: Route, board: Board, now: Moment) -> Text {
 
   // There may be more holds than would fit in a datagram.
   if board.unclear.first() is some(held) {
-    outcome = if held.outcome is :passed { "pass" } else { "fail" }
-    lines.add("held {held.scan.station} {held.scan.id} {held.operation} {outcome}\n")
+    line = "held {held.scan.station} {held.scan.id} {spell(held.account)}"
+    lines.add("{line.trim_end()}\n")
   }
 
   for missing in progress.missing_steps(route, board) {
@@ -100,6 +96,14 @@ pub fn explanation(route: Route, board: Board, now: Moment) -> Text {
 
 // Rounds up, so that a station that waits this long won't be early.
 fn whole_seconds(time: Duration) -> Int { time.micros().ceil_div(1_000_000) }
+
+fn spell(account: Account) -> Text {
+  match account {
+    :work(operation, :passed) => "{operation} pass"
+    :work(operation, :failed) => "{operation} fail"
+    :malformed(words) => words
+  }
+}
 
 fn describe(gap: Gap) -> Text {
   match gap {

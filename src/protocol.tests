@@ -4,7 +4,7 @@ test "a request's words are read back, in any script" (station: Word, id: Word, 
   expect parse("RESULT {station} {id} {serial} 回流焊 fail")
     == Request { scan, serial, action: :result("回流焊", :failed) }
   expect parse("WITHDRAW {station} {id} {serial} 回流焊 pass")
-    == Request { scan, serial, action: :withdraw("回流焊", :passed) }
+    == Request { scan, serial, action: :withdraw(:work("回流焊", :passed)) }
 }
 
 test "any bytes after a verb are read or refused" (rest: List<u8>) {

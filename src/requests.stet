@@ -1,5 +1,5 @@
 // Carries out one request on a draft of the State. Nothing here waits.
-import ./board { Board, Scan, Work }
+import ./board { Board, Hold, Scan, Work }
 import ./gate
 import ./protocol { Request }
 import ./refusal { Refusal }
@@ -34,8 +34,8 @@ pub fn run(edit state: State, request: Request, now: Moment) -> Text {
           after,
           now,
         )
-        :withdraw(operation, outcome) =>
-          is_true_withdrawal(result, Work { scan: request.scan, operation, outcome }, before, after)
+        :withdraw(account) =>
+          is_true_withdrawal(result, Hold { scan: request.scan, account }, before, after)
       }
   }
 
@@ -69,8 +69,8 @@ pub fn run(edit state: State, request: Request, now: Moment) -> Text {
         protocol.refused(request, :unknown_operation)
       }
     }
-    :withdraw(operation, outcome) => {
-      board.withdraw(Work { scan: request.scan, operation, outcome })
+    :withdraw(account) => {
+      board.withdraw(Hold { scan: request.scan, account })
       protocol.withdrawn(request)
     }
   }
@@ -118,11 +118,11 @@ spec fn is_true_cancellation(reply: Str, scan: Scan, before: Board, after: Board
     and terms.leaves_other_visits(before, after, scan)
 }
 
-spec fn is_true_withdrawal(reply: Str, work: Work, before: Board, after: Board) -> Bool {
+spec fn is_true_withdrawal(reply: Str, hold: Hold, before: Board, after: Board) -> Bool {
   reply.starts_with("WITHDRAWN")
-    and after.dismissed.has(work)
-    and not after.unclear.has(work)
-    and terms.leaves_all_but(before, after, work)
+    and after.dismissed.has(hold)
+    and not after.unclear.has(hold)
+    and terms.leaves_all_but(before, after, hold)
 }
 
 // RECORDED means that the work is in the saved history, and a retransmission changes nothing.
@@ -137,7 +137,7 @@ spec fn is_true_receipt(
   terms.leaves_other_visits(before, after, work.scan)
     and if terms.has_work(before, work) {
       reply.starts_with("RECORDED") and after == before
-    } else if terms.has_refused(before, work) {
+    } else if terms.has_refused(before, work.as_hold()) {
       reply.starts_with("ERROR") and after == before
     } else if terms.can_record(route, before, work) {
       reply.starts_with("RECORDED")
@@ -146,18 +146,16 @@ spec fn is_true_receipt(
         and after.reports[before.reports.size].work == work
         and after.reports[before.reports.size].at == now
     } else {
-      reply.starts_with("ERROR")
-        and after.unclear.has(work)
-        and terms.leaves_all_but(before, after, work)
+      reply.starts_with("ERROR") and terms.adds_hold(before, after, work.as_hold())
     }
 }
 
 // It's in the history, or nothing will be let in, or it's a copy of one that has been dealt with.
 spec fn is_heeded(work: Work, before: Board, after: Board) -> Bool {
   terms.has_work(after, work)
-    or after.unclear.has(work)
+    or after.unclear.has(work.as_hold())
     or terms.is_full(after)
-    or before.dismissed.has(work)
+    or before.dismissed.has(work.as_hold())
 }
 
 spec fn is_refused(request: Request, board: Board) -> Bool {
@@ -171,9 +169,8 @@ spec fn is_refused(request: Request, board: Board) -> Bool {
       work = Work { scan, operation, outcome }
       terms.is_full(board)
         and not terms.has_work(board, work)
-        and not terms.has_refused(board, work)
+        and not terms.has_refused(board, work.as_hold())
     }
-    :withdraw(operation, outcome) =>
-      not terms.can_withdraw(board, Work { scan, operation, outcome })
+    :withdraw(account) => not terms.can_withdraw(board, Hold { scan, account })
   }
 }

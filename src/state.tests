@@ -67,7 +67,7 @@ test "a withdrawn result can't be forgotten" {
   misspelled = Work { scan: bench.new_scan("rework"), operation: "reflsah", outcome: :passed }
   expect not bench.board.record(bench.route, misspelled, bench.now)
   held = bench.board
-  bench.board.withdraw(misspelled)
+  bench.board.withdraw(misspelled.as_hold())
   expect broken_by(held, bench.board) == ""
   expect broken_by(bench.board, Bench().board).contains("a hold stays")
 }

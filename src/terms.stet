@@ -1,6 +1,6 @@
 // The spec's terms, for claims. They're worded apart from progress.stet, so that a slip there can't
 // change them too.
-import ./board { Board, Report, Scan, Work }
+import ./board { Board, Hold, Report, Scan, Work }
 import ./route { Repair, Route, Step }
 import ./word { Word }
 
@@ -17,12 +17,12 @@ pub spec fn has_ended(board: Board, scan: Scan) -> Bool {
 }
 
 // This result has arrived before, and couldn't be recorded.
-pub spec fn has_refused(board: Board, work: Work) -> Bool {
-  board.unclear.has(work) or board.dismissed.has(work)
+pub spec fn has_refused(board: Board, hold: Hold) -> Bool {
+  board.unclear.has(hold) or board.dismissed.has(hold)
 }
 
-pub spec fn can_withdraw(board: Board, work: Work) -> Bool {
-  if board.unclear.has(work) { not is_full(board) } else { board.dismissed.has(work) }
+pub spec fn can_withdraw(board: Board, hold: Hold) -> Bool {
+  if board.unclear.has(hold) { not is_full(board) } else { board.dismissed.has(hold) }
 }
 
 pub spec fn is_held_by(board: Board, scan: Scan) -> Bool {
@@ -40,19 +40,23 @@ pub spec fn leaves_other_visits(before: Board, after: Board, scan: Scan) -> Bool
     and (every other: Scan {
       if other != scan { after.canceled.has(other) == before.canceled.has(other) }
     })
-    and every work: Work {
-      if work.scan != scan { after.unclear.has(work) == before.unclear.has(work) }
+    and every hold: Hold {
+      if hold.scan != scan { after.unclear.has(hold) == before.unclear.has(hold) }
     }
 }
 
 // Nothing about the board has changed, except whether this one result holds it.
-pub spec fn leaves_all_but(before: Board, after: Board, work: Work) -> Bool {
+pub spec fn leaves_all_but(before: Board, after: Board, hold: Hold) -> Bool {
   after.reports == before.reports
     and after.permit == before.permit
     and after.canceled == before.canceled
-    and every other: Work {
-      if other != work { after.unclear.has(other) == before.unclear.has(other) }
+    and every other: Hold {
+      if other != hold { after.unclear.has(other) == before.unclear.has(other) }
     }
+}
+
+pub spec fn adds_hold(before: Board, after: Board, hold: Hold) -> Bool {
+  after.unclear.has(hold) and leaves_all_but(before, after, hold)
 }
 
 // The scan has a permit for these operations, which dates from now, and nothing else has changed.
