@@ -5,7 +5,6 @@
 - **What is an optional branch?** Here it's a group of steps that a board may skip, but has to finish once it has begun. A variant that must have extra steps gets a route of its own.
 - **Can a board leave quarantine?** The spec has no waiver for a board that's out of oven passes, so there is none.
 - **What if a station works on a board without permission?** The spec doesn't say. Here the harm counts (an oven pass, a repair, a failure), and a pass earns nothing. A repair does count as one, so it clears a failure, and the failed step still has to be passed.
-- **Should a malformed RESULT hold the board?** Today it changes nothing, since the server can't be sure which board it means. A visit that had a PROCEED stays open, but a repair that had none and is reported as `replace-chip PASS` leaves the board free to be packed. The alternative is to hold whichever board the fourth word names.
 - **Should a GOTO end its scan?** Today it isn't saved. So a copy of that ASK which arrives once the board is due there gets a PROCEED that nobody reads, and the board waits for a CANCEL. The alternative is a write for every scan that's turned away, and a new scan id after each GOTO.
 - **Should a serial number have a fixed form?** Today any word with a route's prefix is a board. A misread serial, or one with a full-width space after it, is a new board, and a repair that's reported for it doesn't touch the real one.
 - **Should extra heat void tests?** Today only a repair voids them. A tested board that goes through an oven step without permission can still be packed, if it's within its limit.
@@ -18,7 +17,7 @@
 5. A board is never let into a station before it has cooled, or ahead of a step that it still needs.
 6. A result that the server has confirmed is never lost.
 7. A visit is never ended by another scan, and a hold ends only when its result is corrected or withdrawn.
-8. A new result for a board is never passed over. It's recorded or it holds the board, unless the history is full.
+8. A RESULT that names a board is never passed over, however the rest is written. It's recorded or it holds the board, unless the history is full.
 9. A board is never quarantined for its oven limit while it could still be finished.
 
 ## Other rules
@@ -33,6 +32,7 @@
 - A visit never times out, since its result may be a repair or an oven pass.
 - A result that arrives after its scan was canceled is work without permission.
 - A result that has been corrected or withdrawn never holds the board again. Withdrawing one doesn't end a visit that had a PROCEED.
+- Two malformed results for a scan are copies if they have the same words, however those are spaced.
 - A hold from a build that had no WITHDRAW is shown, and withdrawn, as `? fail`.
 - A route has at most 200 steps and repairs. A board with 1,000 results and cancellations, counting refused results, goes to quarantine, and takes no more results.
 - A datagram that's over 1,024 bytes, or doesn't begin with a request's verb, gets no reply.

@@ -24,13 +24,15 @@ Each request is one datagram of words. A word is 1 to 64 bytes of UTF-8. For eac
     ASK station scan serial
     RESULT station scan serial operation pass|fail
     CANCEL station scan serial
-    WITHDRAW station scan serial operation pass|fail
+    WITHDRAW station scan serial words…
 
 Send a request again until it's answered. After PROCEED, do one of the operations once, and send RESULT. If nothing was done, send CANCEL. **No other scan is let in until one of those arrives.**
 
 A result that can't be recorded may have been a repair, so it **holds the board**. CANCEL doesn't lift a hold.
-- After `unknown_operation`, send the right result for that scan, or WITHDRAW the wrong one, word for word.
+- After `unknown_operation` or `malformed`, send the right result for that scan, or WITHDRAW the wrong one.
 - After `conflict`, which is a second, different result for a scan, WITHDRAW that result. If the work was really done, first send it under a new scan id.
+
+A WITHDRAW ends with the words that the `held` line has after its station and scan, which are those that followed the result's serial. A word that isn't printable text is shown percent-encoded, as in `%FF#sha256:a810…`, with a digest that tells it from any other. So is one that contains `#sha256:`. Words that would take over 800 bytes are cut short, and end in a digest too.
 
 A reply's first line is a verb, the request's `station scan serial`, and then:
 
@@ -41,9 +43,9 @@ A reply's first line is a verb, the request's `station scan serial`, and then:
 | WAIT | `result station scan` | That visit hasn't ended. If its machine has died, find out what it did, and send its RESULT or CANCEL for it. If there's a `held` line, correct or withdraw that result. |
 | GOTO | `station reason` | The reason is `next_step`, `needs_repair` or `packed`, or for quarantine, `oven_limit`, `no_repair` or `history_full`. |
 | RECORDED, CANCELED, WITHDRAWN | | It's on disk. |
-| ERROR | a word from src/refusal.stet | The next line explains it. Only `unavailable` is worth sending again. A malformed request is named `- - -`. |
+| ERROR | a word from src/refusal.stet | The next line explains it. Only `unavailable` is worth sending again. A malformed request is named `- - -` and changes nothing, unless it's a RESULT whose station and scan can be read, and whose serial has a board or a route. |
 
-The other lines, which most errors leave out, give the board's route and version, its oven passes and their limit, `cooling seconds` if it's hot, `held station scan operation pass|fail` for the first result that holds it, and `missing step station why` for each step that it still needs. The why is `not_done`, `failed`, `not_permitted` or `voided_by repair`.
+The other lines, which most errors leave out, give the board's route and version, its oven passes and their limit, `cooling seconds` if it's hot, `held station scan words…` for the first result that holds it, and `missing step station why` for each step that it still needs. The why is `not_done`, `failed`, `not_permitted` or `voided_by repair`.
 
 ## Routes
 [routes.json](routes.json) is an example with every field. A new board gets the route with the longest `serial_prefix` that matches. The last step is packing. A step or a repair may have `oven` and `cool_seconds`, a step may be in an optional `branch`, and a repair lists the steps that it `voids`. `quarantine` and `shipping` name the stations for boards that can't be finished and boards that are packed.
@@ -51,7 +53,7 @@ The other lines, which most errors leave out, give the board's route and version
 To change a route, give it a new `version`. The server rereads the file within about ten seconds. If anything in it is wrong, it logs why and keeps the routes that it had. The data folder keeps the old versions, for the boards that are on them.
 
 ## What's proved
-These hold for every route and every history. They're about the results that the server has read and saved. So they can't cover work that no station reports, or a result that got `malformed`, `unknown_serial` or `unavailable`. They also take a station's word when it corrects or withdraws a result.
+These hold for every route and every history. They're about the results that the server has read and saved. So they can't cover work that no station reports, or a result that got `- - - malformed`, `unknown_serial` or `unavailable`. They also take a station's word when it corrects or withdraws a result.
 
 **A board isn't let in too soon.**
 - It's cleared for packing only if each required step has passed, on a permission that was given after the last repair affecting it. It also has no unrepaired failure, and isn't over its oven limit.
@@ -64,6 +66,7 @@ These hold for every route and every history. They're about the results that the
 - `oven_limit` is given only to a board that no further results could finish within the limit. Passing an operation that was offered never puts a board in that position.
 
 **Results and visits are kept straight.**
+- A RESULT is read as one for the station, scan and serial that it begins with, whatever bytes follow.
 - A new result is recorded or holds the board, unless the board's history is full. A full history stays full.
 - Retransmitting a result changes nothing, whether it was recorded, holds the board, or has been corrected or withdrawn. No scan is in a board's history twice.
 - A hold is lifted only by a WITHDRAW of that very result, or by its scan's first recorded result.
@@ -71,7 +74,7 @@ These hold for every route and every history. They're about the results that the
 
 **The replies are true of the saved board.**
 - The reply to an ASK is the gate's answer for that serial's saved board, on the board's route version, and a PROCEED's permit is saved. RECORDED means that the result is in that board's saved history, and CANCELED and WITHDRAWN that those are saved. No request changes another board.
-- A request that can be read and saved gets an ERROR only for an unknown serial or operation, a scan that has ended, a conflict, a full history, a CANCEL of a scan that holds the board, or a WITHDRAW of a result that never did.
+- A request that can be read and saved gets an ERROR only for an unknown serial or operation, a malformed result, a scan that has ended, a conflict, a full history, a CANCEL of a scan that holds the board, or a WITHDRAW of a result that never did.
 - The server sends nothing but replies. It sends one that isn't an ERROR only after the store has reported the change as saved.
 
 **Every change to the saved data keeps these rules,** including one that's added later.
@@ -87,7 +90,8 @@ The proofs take the word of Stet's store that it keeps what it has reported as s
 The first four rules about changes are also checked at each write. That the route saved under a board's version really has that name and version is checked at each ASK and RESULT. A route's own rules, such as that no name is used twice, are checked when it's read.
 
 ## What's only tested
-- Receiving and reading a request, and writing a reply beyond its first word. That includes the names on a PROCEED's line, which word an ERROR has, the seconds left to cool and the `held` line. Which steps are missing is proved, but their lines and the `why` on each are only tested.
+- That two different malformed results are never taken for copies, and that each can be withdrawn by its `held` line.
+- Receiving a request, reading the rest of it, and writing a reply beyond its first word. That includes the names on a PROCEED's line, which word an ERROR has, the seconds left to cool and the `held` line. Which steps are missing is proved, but their lines and the `why` on each are only tested.
 - That GOTO picks the first of the repairs that a board can have.
 - Choosing a new board's route, reloading routes, and reading boards that an earlier build saved.
 - That nothing confirmed is lost, with simulated crashes, power failures and bad disks, and stations that race each other.

@@ -153,13 +153,19 @@ test "a board goes on cooling through a restart" {
 
 test "a malformed request gets an error, and any other datagram gets nothing" {
   with_server(() => {
-    for request in ["RESULT", "RESULT smt s1 AR1 place", "RESULT smt s1 AR1 place maybe"] {
+    for request in ["RESULT", "RESULT smt s1", "ASK smt s1 AR1 place", "CANCEL smt s1 AR1 place"] {
       expect send(request) == "ERROR - - - malformed"
+    }
+
+    for rest in ["place", "place maybe"] {
+      expect send("RESULT smt s1 ZZ1 {rest}") == "ERROR - - - malformed"
+      expect send("RESULT smt s1 AR2 {rest}") == "ERROR smt s1 AR2 malformed"
     }
 
     expect send("RESULT smt s1 {"9".repeat(65)} place pass") == "ERROR - - - malformed"
     expect exchange("ERROR - - - malformed") == ""
     expect exchange([0, 1, 0xff]) == ""
+    expect send("ASK smt s1 AR1") == "PROCEED smt s1 AR1 place"
   })
 }
 
@@ -303,15 +309,16 @@ test "whatever fails, a board that was let in stays with that station, on that r
   })
 }
 
-test "whatever fails, a board stays held once its station has been told of an unknown operation" {
+test "whatever fails, a board stays held once its station has been told of its mistake" {
+  (rest, refusal) = each(("reflsah pass", "unknown_operation"), ("reflash PASS", "malformed"))
   with_server(() => {
-    reply = simulate(() => send("RESULT rework s1 AR1 reflsah pass"))
+    reply = simulate(() => send("RESULT rework s1 AR1 {rest}"))
     power_loss()
     start([])
     standing = send("ASK smt s2 AR1", "another machine")
     was_saved = standing == "WAIT smt s2 AR1 result rework s1"
     was_dropped = standing == "PROCEED smt s2 AR1 place"
-    expect was_saved or (was_dropped and not reply.ends_with("unknown_operation"))
+    expect was_saved or (was_dropped and not reply.ends_with(refusal))
   })
 }
 

@@ -1,12 +1,13 @@
 // Reads requests and writes replies. README.md describes both.
-import ./board { Account, Board, Outcome, Scan }
+import ./board { Account, Board, Scan }
 import ./gate { Answer }
+import ./printable
 import ./refusal { Refusal }
 import ./progress { Gap }
 import ./route { Route }
 import ./word { Word }
 
-pub type Action = ask | cancel | result(operation: Word, outcome: Outcome) | withdraw(Account)
+pub type Action = ask | cancel | result(Account) | withdraw(Account)
 
 pub data Request { scan: Scan, serial: Word, action: Action }
 
@@ -34,25 +35,35 @@ pub fn parse(datagram: [u8]) -> Request? {
         result is some(request)
           and request.scan == scan
           and request.serial == serial
-          and request.action is :result(_, _)
+          and request.action is :result(_)
       }
     }
   }
 
-  words = (try datagram.utf8()).words().list()
+  words = datagram.words().list()
   [verb, station, id, serial, ..] = words[..] else return none
-  action: Action = match (verb, words[4..]) {
-    ("ASK", []) => :ask
-    ("CANCEL", []) => :cancel
-    ("RESULT", [operation, "pass"]) => :result(try Word.of(operation), :passed)
-    ("RESULT", [operation, "fail"]) => :result(try Word.of(operation), :failed)
-    ("WITHDRAW", [operation, "pass"]) => :withdraw(:work(try Word.of(operation), :passed))
-    ("WITHDRAW", [operation, "fail"]) => :withdraw(:work(try Word.of(operation), :failed))
+  rest = words[4..]
+  action: Action = match try verb.utf8() {
+    "ASK" if rest.is_empty() => :ask
+    "CANCEL" if rest.is_empty() => :cancel
+    "RESULT" => :result(read_work(rest) else :malformed(printable.show(rest)))
+    "WITHDRAW" => :withdraw(read_work(rest) else :malformed(try rest.join(" ").into_text()))
     else => return none
   }
 
-  scan = Scan { station: try Word.of(station), id: try Word.of(id) }
-  Request { scan, serial: try Word.of(serial), action }
+  scan = Scan { station: try read_word(station), id: try read_word(id) }
+  Request { scan, serial: try read_word(serial), action }
+}
+
+fn read_word(bytes: [u8]) -> Word? { Word.of(try bytes.utf8()) }
+
+fn read_work(words: [[u8]]) -> Account? {
+  [operation, outcome] = words else return none
+  match try outcome.utf8() {
+    "pass" => :work(try read_word(operation), :passed)
+    "fail" => :work(try read_word(operation), :failed)
+    else => none
+  }
 }
 
 // A reply repeats these words, so that a station can tell it from a late reply to another request.
@@ -116,6 +127,16 @@ fn describe(gap: Gap) -> Text {
 
 // `request` is none if it couldn't be read.
 pub fn refused(request: Request?, refusal: Refusal) -> Text {
-  subject = request?.subject() else "- - -"
+  match request {
+    none => error_reply("- - -", refusal)
+
+    // If its fourth word names no board, a malformed result may have no serial at all.
+    some(known) if refusal is :unknown_serial and known.action is :result(:malformed(_)) =>
+      error_reply("- - -", :malformed)
+    some(known) => error_reply(known.subject(), refusal)
+  }
+}
+
+fn error_reply(subject: Str, refusal: Refusal) -> Text {
   "ERROR {subject} {refusal.name}\n{refusal.advice}\n"
 }

@@ -2,7 +2,7 @@ test "a request's words are read back, in any script" (station: Word, id: Word, 
   scan = Scan { station, id }
   expect parse("ASK {station} {id} {serial}\r\n") == Request { scan, serial, action: :ask }
   expect parse("RESULT {station} {id} {serial} 回流焊 fail")
-    == Request { scan, serial, action: :result("回流焊", :failed) }
+    == Request { scan, serial, action: :result(:work("回流焊", :failed)) }
   expect parse("WITHDRAW {station} {id} {serial} 回流焊 pass")
     == Request { scan, serial, action: :withdraw(:work("回流焊", :passed)) }
 }
@@ -16,7 +16,9 @@ test "any bytes after a verb are read or refused" (rest: List<u8>) {
 expect parse("ASK smt s1") is none
 expect parse("ASK smt s1 AR1 AR2") is none
 expect parse("CANCEL smt s1 AR1 place") is none
-expect parse("WITHDRAW smt s1 AR1") is none
+expect parse("WITHDRAW smt s1") is none and parse("RESULT smt s1") is none
+expect parse("WITHDRAW smt s1 AR1")?.action == :withdraw(:malformed(""))
+expect parse(concat(["WITHDRAW smt s1 AR1 ", [0xff], " pass"])) is none
 expect parse("ASK smt s1 AR\u{1b}1") is none
 expect parse(concat(["ASK smt s1 AR", [0xff]])) is none
 expect not is_request("ASKED smt s1 AR1") and not is_request("")

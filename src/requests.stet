@@ -26,7 +26,13 @@ pub fn run(edit state: State, request: Request, now: Moment) -> Text {
       and match request.action {
         :ask => is_true_answer(result, request, route, before, after, now)
         :cancel => is_true_cancellation(result, request.scan, before, after)
-        :result(operation, outcome) => is_true_receipt(
+        :result(:malformed(words)) => is_true_refusal(
+          result,
+          Hold { scan: request.scan, account: :malformed(words) },
+          before,
+          after,
+        )
+        :result(:work(operation, outcome)) => is_true_receipt(
           result,
           Work { scan: request.scan, operation, outcome },
           route,
@@ -40,10 +46,10 @@ pub fn run(edit state: State, request: Request, now: Moment) -> Text {
   }
 
   // No result is passed over, whatever the reply is, since it may be a repair or a failure.
-  claim if request.action is :result(operation, outcome)
+  claim if request.action is :result(account)
       and board_of(old state, request.serial) is some(before) {
     board_of(state, request.serial) is some(after)
-      and is_heeded(Work { scan: request.scan, operation, outcome }, before, after)
+      and is_heeded(Hold { scan: request.scan, account }, before, after)
   }
 
   // And no other request is refused.
@@ -59,7 +65,11 @@ pub fn run(edit state: State, request: Request, now: Moment) -> Text {
       board.cancel(request.scan)
       protocol.canceled(request)
     }
-    :result(operation, outcome) => {
+    :result(:malformed(words)) => {
+      board.refuse(Hold { scan: request.scan, account: :malformed(words) })
+      protocol.refused(request, :malformed)
+    }
+    :result(:work(operation, outcome)) => {
       is_recorded = board.record(route, Work { scan: request.scan, operation, outcome }, now)
       if is_recorded {
         protocol.recorded(request)
@@ -134,28 +144,42 @@ spec fn is_true_receipt(
   after: Board,
   now: Moment,
 ) -> Bool {
+  hold = work.as_hold()
   terms.leaves_other_visits(before, after, work.scan)
     and if terms.has_work(before, work) {
       reply.starts_with("RECORDED") and after == before
-    } else if terms.has_refused(before, work.as_hold()) {
-      reply.starts_with("ERROR") and after == before
-    } else if terms.can_record(route, before, work) {
+    } else if terms.can_record(route, before, work) and not terms.has_refused(before, hold) {
       reply.starts_with("RECORDED")
         and after.reports.size == before.reports.size + 1
         and after.reports[..before.reports.size] == before.reports
         and after.reports[before.reports.size].work == work
         and after.reports[before.reports.size].at == now
     } else {
-      reply.starts_with("ERROR") and terms.adds_hold(before, after, work.as_hold())
+      is_true_refusal(reply, hold, before, after)
+    }
+}
+
+// A result that can't be recorded holds the board, and a retransmission changes nothing.
+spec fn is_true_refusal(reply: Str, hold: Hold, before: Board, after: Board) -> Bool {
+  reply.starts_with("ERROR")
+    and if terms.has_refused(before, hold) {
+      after == before
+    } else {
+      terms.adds_hold(before, after, hold)
     }
 }
 
 // It's in the history, or nothing will be let in, or it's a copy of one that has been dealt with.
-spec fn is_heeded(work: Work, before: Board, after: Board) -> Bool {
-  terms.has_work(after, work)
-    or after.unclear.has(work.as_hold())
+spec fn is_heeded(hold: Hold, before: Board, after: Board) -> Bool {
+  is_in_history(after, hold)
+    or after.unclear.has(hold)
     or terms.is_full(after)
-    or before.dismissed.has(work.as_hold())
+    or before.dismissed.has(hold)
+}
+
+spec fn is_in_history(board: Board, hold: Hold) -> Bool {
+  hold.account is :work(operation, outcome)
+    and terms.has_work(board, Work { scan: hold.scan, operation, outcome })
 }
 
 spec fn is_refused(request: Request, board: Board) -> Bool {
@@ -165,11 +189,9 @@ spec fn is_refused(request: Request, board: Board) -> Bool {
     :cancel => terms.has_result(board, scan)
       or terms.is_held_by(board, scan)
       or (terms.is_full(board) and not board.canceled.has(scan))
-    :result(operation, outcome) => {
-      work = Work { scan, operation, outcome }
-      terms.is_full(board)
-        and not terms.has_work(board, work)
-        and not terms.has_refused(board, work.as_hold())
+    :result(account) => {
+      hold = Hold { scan, account }
+      terms.is_full(board) and not is_in_history(board, hold) and not terms.has_refused(board, hold)
     }
     :withdraw(account) => not terms.can_withdraw(board, Hold { scan, account })
   }
