@@ -482,3 +482,14 @@ test "a result that isn't text holds the board, and one that names no board chan
     expect send("ASK packing p3 AR103") == "PROCEED packing p3 AR103 pack"
   })
 }
+
+test "a result holds the board even if its extra words take it over 1,024 bytes" {
+  notes = " note".repeat(each(200, 13_000))
+  with_server(() => {
+    pass_every_test()
+    reply = exchange("RESULT rework m1 AR1 replace-chip pass{notes}")
+    expect send("ASK packing p1 AR1") == "WAIT packing p1 AR1 result rework m1"
+    expect reply.starts_with("ERROR rework m1 AR1 malformed\n")
+    expect send(withdrawal(reply, "AR1")) == "WITHDRAWN rework m1 AR1"
+  })
+}
