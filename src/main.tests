@@ -493,3 +493,12 @@ test "a result holds the board even if its extra words take it over 1,024 bytes"
     expect send(withdrawal(reply, "AR1")) == "WITHDRAWN rework m1 AR1"
   })
 }
+
+test "a result of any size that UDP can carry is recorded or holds the board" (size: u16) {
+  with_server(() => {
+    size_sent = min(Int(size), 65_507)
+    expect send("RESULT smt s1 AR1 place pass".pad_end(size_sent)) == "RECORDED smt s1 AR1"
+    expect send("RESULT smt s2 AR1 x".pad_end(size_sent, 'x')) == "ERROR smt s2 AR1 malformed"
+    expect send("ASK oven s3 AR1") == "WAIT oven s3 AR1 result smt s2"
+  })
+}
