@@ -35,5 +35,5 @@
 - Two malformed results for a scan are copies if they have the same words, however those are spaced.
 - A hold from a build that had no WITHDRAW is shown, and withdrawn, as `? fail`.
 - A route has at most 200 steps and repairs. A board with 1,000 results and cancellations, counting refused results, goes to quarantine, and takes no more results.
-- A datagram that's over 1,024 bytes, or doesn't begin with a request's verb, gets no reply.
+- A datagram that doesn't begin with a request's verb gets no reply. Nor does one that's over 1,024 bytes, unless it's a RESULT whose station, scan and serial can be read.
 - The server won't start with a bad routes file, and exits with 2.

@@ -66,7 +66,7 @@ These hold for every route and every history. They're about the results that the
 - `oven_limit` is given only to a board that no further results could finish within the limit. Passing an operation that was offered never puts a board in that position.
 
 **Results and visits are kept straight.**
-- A RESULT is read as one for the station, scan and serial that it begins with, whatever bytes follow.
+- A RESULT is read as one for the station, scan and serial that it begins with, whatever bytes follow, and however many.
 - A new result is recorded or holds the board, unless the board's history is full. A full history stays full.
 - Retransmitting a result changes nothing, whether it was recorded, holds the board, or has been corrected or withdrawn. No scan is in a board's history twice.
 - A hold is lifted only by a WITHDRAW of that very result, or by its scan's first recorded result.

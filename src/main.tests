@@ -169,9 +169,12 @@ test "a malformed request gets an error, and any other datagram gets nothing" {
   })
 }
 
-test "a datagram of over 1,024 bytes is dropped, and not cut short" {
+test "a datagram of over 1,024 bytes is dropped, and not cut short, unless it's a result" {
   with_server(() => {
-    expect exchange("RESULT smt s1 AR1 place fail".pad_end(1_025)) == ""
+    for request in ["ASK smt s2 AR1", "CANCEL smt s1 AR1", "WITHDRAW smt s1 AR1", "RESULT smt s1"] {
+      expect exchange(request.pad_end(1_025)) == ""
+    }
+
     expect send("ASK smt s1 AR1".pad_end(1_024)) == "PROCEED smt s1 AR1 place"
   })
 }

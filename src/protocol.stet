@@ -11,8 +11,22 @@ pub type Action = ask | cancel | result(Account) | withdraw(Account)
 
 pub data Request { scan: Scan, serial: Word, action: Action }
 
+const max_request_size = 1_024
+
+// A result may be a repair, so it's never dropped for its size.
+pub fn gets_reply(datagram: [u8]) -> Bool {
+  claim every scan: Scan {
+    every serial: Word {
+      if is_result_for(datagram, scan, serial) { result }
+    }
+  }
+
+  is_request(datagram)
+    and (datagram.size <= max_request_size or parse(datagram)?.action is some(:result(_)))
+}
+
 // Anything else gets no reply, or two servers could answer each other's errors forever.
-pub fn is_request(datagram: [u8]) -> Bool {
+fn is_request(datagram: [u8]) -> Bool {
   datagram.words().first() is some(verb)
     and (verb == "ASK" or verb == "RESULT" or verb == "CANCEL" or verb == "WITHDRAW")
 }

@@ -9,8 +9,8 @@ import ./refusal { Refusal }
 import ./requests
 import ./state { State, database }
 
-// The longest request is about a third of this. A longer datagram is dropped.
-const max_datagram_size = 1_024
+// UDP can't carry more, so the socket drops nothing for its size.
+const max_datagram_size = 65_535
 
 data Datagram { sender: net.Peer, bytes: List<u8> }
 
@@ -26,7 +26,7 @@ pub fn serve(socket: net.Socket) {
 fn next_datagram(socket: net.Socket) -> tasks.Next<Datagram> {
   var bytes = List<u8>()
   match Udp.receive(socket, edit bytes, max_datagram_size) {
-    :ok(_, sender) if protocol.is_request(bytes) => :ok(Datagram { sender, bytes })
+    :ok(_, sender) if protocol.gets_reply(bytes) => :ok(Datagram { sender, bytes })
     :ok(_, _) | :refused | :timed_out => :not_yet
     :closed | :canceled | :malformed => :done
   }
