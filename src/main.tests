@@ -505,3 +505,17 @@ test "a result of any size that UDP can carry is recorded or holds the board" (s
     expect send("ASK oven s3 AR1") == "WAIT oven s3 AR1 result smt s2"
   })
 }
+
+test "no repair is offered to a board that has no recorded result, as when a serial is misread" {
+  with_server(() => {
+    ask = "ASK rework r4 AR1O4"
+    expect send(ask) == "GOTO rework r4 AR1O4 smt next_step"
+    expect send("ASK smt s4 AR1O4") == "PROCEED smt s4 AR1O4 place"
+    expect send("CANCEL smt s4 AR1O4") == "CANCELED smt s4 AR1O4"
+    expect send(ask) == "GOTO rework r4 AR1O4 smt next_step"
+
+    pass("smt", "s5", "place", "AR1O4")
+    expect send(ask) == "PROCEED rework r4 AR1O4 no-fault-found reflash replace-chip"
+    expect send("RESULT rework r6 AR1O6 reflash pass") == "RECORDED rework r6 AR1O6"
+  })
+}
