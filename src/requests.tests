@@ -10,6 +10,7 @@ data Truth {
   route: Route,
   good_steps: List<Text> = [],
   branches: List<Word> = [],  // Those that it has begun.
+  has_been_worked_on: Bool = false,
   is_faulty: Bool = false,
   oven_passes: Int = 0,
   cool_at: Moment = Moment.epoch(),
@@ -17,6 +18,7 @@ data Truth {
 }
 
 fn Truth.undergo(edit self, operation: Text, has_passed: Bool, is_permitted: Bool, now: Moment) {
+  @has_been_worked_on = true
   for repair in @route.repairs.filter(repair => repair.name == operation) {
     if @route.steps.any(
       step => step.oven and repair.voids.has(step.name) and @good_steps.has(step.name)
@@ -77,6 +79,7 @@ fn Truth.expect_fit_for(self, operation: Text, station: Word, now: Moment) {
     expect not @is_faulty and not @good_steps.has(operation)
     expect not @missing().any(step => @route.steps[..at].has(step))
   } else {
+    expect @has_been_worked_on
     expect @route.repairs.any(repair => repair.name == operation and repair.station == station)
   }
 }

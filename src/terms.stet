@@ -230,8 +230,11 @@ pub spec fn is_step_offered(route: Route, board: Board, station: Word, name: Wor
   }
 }
 
+// Until some work on it has been recorded, a serial may be a misreading of another board's.
+pub spec fn is_known_to_exist(board: Board) -> Bool { board.reports.size > 0 }
+
 pub spec fn is_repair_offered(route: Route, board: Board, station: Word, name: Word) -> Bool {
-  any repair in route.repairs {
+  is_known_to_exist(board) and any repair in route.repairs {
     repair.name == name and repair.station == station and can_afford(route, board, repair)
   }
 }
@@ -265,6 +268,9 @@ pub spec fn is_safe_to_admit(
     and oven_passes(route, board) <= route.max_oven_passes
     and (every operation in operations {
       if is_oven(route, operation) { oven_passes(route, board) < route.max_oven_passes }
+    })
+    and (every repair in route.repairs {
+      if operations.has(repair.name) { is_known_to_exist(board) }
     })
     and every at in 0..route.steps.size {
       if operations.has(route.steps[at].name) {
