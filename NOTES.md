@@ -25,7 +25,7 @@
 - Every step outside a branch is required, whether or not it's a test. A step that has passed can't be repeated until it's voided.
 - A branch is entered by its first step, and only while no later step of the route stands as passed.
 - After any failure, a board needs a repair before its next step. To allow a plain retest, give the route a repair that voids nothing.
-- A board may be repaired without having failed. Every repair voids packing, and a failed repair still voids its steps.
+- A board may be repaired without having failed, but no repair is offered until it has a recorded result. Every repair voids packing, and a failed repair still voids its steps.
 - GOTO names the station of the first repair in the route that the board can still have.
 - A failed oven pass counts. A branch or a repair is offered only if it leaves enough oven passes to finish, and a board that can't finish goes to quarantine at once.
 - Cooling runs from when a result first arrives, by the server's clock, so setting that clock forward shortens it.

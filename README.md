@@ -47,6 +47,9 @@ A reply's first line is a verb, the request's `station scan serial`, and then:
 
 The other lines, which most errors leave out, give the board's route and version, its oven passes and their limit, `cooling seconds` if it's hot, `held station scan words…` for the first result that holds it, and `missing step station why` for each step that it still needs. The why is `not_done`, `failed`, `not_permitted` or `voided_by repair`.
 
+### Serial numbers
+A serial has no fixed form, so any word with a route's prefix is a board. No repair is offered to a board that has no recorded result, so a bench that misreads a serial gets a GOTO, and should scan again. **A misreading that names another real board, or comes with no ASK, can't be caught.**
+
 ## Routes
 [routes.json](routes.json) is an example with every field. A new board gets the route with the longest `serial_prefix` that matches. The last step is packing. A step or a repair may have `oven` and `cool_seconds`, a step may be in an optional `branch`, and a repair lists the steps that it `voids`. `quarantine` and `shipping` name the stations for boards that can't be finished and boards that are packed.
 
@@ -58,10 +61,10 @@ These hold for every route and every history. They're about the results that the
 **A board isn't let in too soon.**
 - It's cleared for packing only if each required step has passed, on a permission that was given after the last repair affecting it. It also has no unrepaired failure, and isn't over its oven limit.
 - No step is let in ahead of an earlier one that the board needs. Nothing is let in while the board is cooling, while another visit is open, or while a result holds it.
-- A board isn't let into an oven once it has had all its passes.
+- A board isn't let into an oven once it has had all its passes, or in for a repair before it has a recorded result.
 
 **A good board isn't turned away.**
-- A new scan is let in for exactly what the route has for the board at that station: its next step, a branch that it can begin, and the repairs that it has the oven passes for. The exceptions are a board that's cooling, has a visit open, is held, has a full history or can't be finished within its oven limit.
+- A new scan is let in for exactly what the route has for the board at that station: its next step, a branch that it can begin, and, once it has a recorded result, the repairs that it has the oven passes for. The exceptions are a board that's cooling, has a visit open, is held, has a full history or can't be finished within its oven limit.
 - The reason in each WAIT and GOTO is true. GOTO names the station of the next step, of a repair that the board can have, of shipping or of quarantine, as its reason says.
 - `oven_limit` is given only to a board that no further results could finish within the limit. Passing an operation that was offered never puts a board in that position.
 

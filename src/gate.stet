@@ -230,6 +230,9 @@ fn repairs_at(board: Board, route: Route, station: Word, spare: Size) -> List<Wo
     any repair in route.repairs { repair.name == name and (not repair.oven or spare > 0) }
   }
 
+  // The serial may be a misreading, and the real board would then keep its tests.
+  if board.reports.is_empty() { return [] }
+
   var names = List<Word>()
   for repair in route.repairs {
     if repair.station == station and may_repair(board, route, repair, spare) {
@@ -240,8 +243,8 @@ fn repairs_at(board: Board, route: Route, station: Word, spare: Size) -> List<Wo
   names
 }
 
-// A board may be repaired at any point, since damage isn't always found by a test. But it has to be
-// left with enough oven passes to finish.
+// A board may be repaired without failing, since damage isn't always found by a test. But it has to
+// be left with enough oven passes to finish.
 fn may_repair(board: Board, route: Route, repair: Repair, spare: Size) -> Bool {
   proved require spare == route.max_oven_passes - terms.passes_to_finish(route, board)
   proved require route.repairs.has(repair)

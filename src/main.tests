@@ -394,6 +394,7 @@ test "a repair or a failure that's reported under a used scan id doesn't get the
 
 test "when a misspelled result races a cancellation and a withdrawal of another, the board is held" {
   with_server(() => {
+    pass("smt", "s0", "place")
     expect send("ASK rework s1 AR1").starts_with("PROCEED")
     expect send("RESULT rework s1 AR1 refalsh pass") == "ERROR rework s1 AR1 unknown_operation"
     requests: List<Text> = [
