@@ -520,3 +520,14 @@ test "no repair is offered to a board that has no recorded result, as when a ser
     expect send("RESULT rework r6 AR1O6 reflash pass") == "RECORDED rework r6 AR1O6"
   })
 }
+
+test "a repair reaches its board when the serial has a full-width space after it" {
+  with_server(() => {
+    pass_every_test("AR105")
+    reply = exchange("RESULT rework r5 AR105\u{3000} replace-chip pass")
+    expect reply.starts_with("RECORDED rework r5 AR105\u{3000}\n")
+    expect reply.contains("\noven_passes 2 3\n")
+    expect exchange("RESULT rework r5 AR105 replace-chip pass") == reply.replace("\u{3000}", "")
+    expect send("ASK packing p5 AR105") == "GOTO packing p5 AR105 ict next_step"
+  })
+}
