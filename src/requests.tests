@@ -113,12 +113,18 @@ fn Factory.new(route: Route, seed: Int) -> Factory {
 
 fn Factory.pick(edit self, choices: [Text]) -> Text { choices[@rng.below(choices.size)] }
 
+// Some scanners put full-width spaces around a serial, and may put more than a word has room for.
+fn Factory.padding(edit self) -> Text { "\u{3000}".repeat([0, 0, 0, 1, 2, 22][@rng.below(6)]) }
+
 // Returns the reply's lines, as words.
 fn Factory.deliver(edit self, datagram: Text) -> List<List<Text>> {
   @sent.push_unique(datagram)
-  request = protocol.parse(datagram) else panic("all of the factory's requests name a board")
+  var sent = datagram.words().map(word => Text(word))
+  sent[3] = "{@padding()}{sent[3]}{@padding()}"
+  request = protocol.parse(sent.join(" ")) else panic("all of the factory's requests name a board")
   reply = run(edit @state, request, @now) catch e { protocol.refused(request, e) }
   lines = reply.lines().map(line => line.words().map(word => Text(word)))
+  expect lines[0][1..4] == sent[1..4]
 
   // A station that has already done a scan's work ignores another reply to it.
   if lines[0][0] == "PROCEED" and @lost.all(result => not is_same_scan(result, datagram)) {
