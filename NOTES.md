@@ -6,7 +6,6 @@
 - **Can a board leave quarantine?** The spec has no waiver for a board that's out of oven passes, so there is none.
 - **What if a station works on a board without permission?** The spec doesn't say. Here the harm counts (an oven pass, a repair, a failure), and a pass earns nothing. A repair does count as one, so it clears a failure, and the failed step still has to be passed.
 - **Should a GOTO end its scan?** Today it isn't saved. So a copy of that ASK which arrives once the board is due there gets a PROCEED that nobody reads, and the board waits for a CANCEL. The alternative is a write for every scan that's turned away, and a new scan id after each GOTO.
-- **Should a serial number have a fixed form?** Today any word with a route's prefix is a board. A misread serial, or one with a full-width space after it, is a new board, and a repair that's reported for it doesn't touch the real one.
 - **Should extra heat void tests?** Today only a repair voids them. A tested board that goes through an oven step without permission can still be packed, if it's within its limit.
 
 ## Rules that must always hold
@@ -33,6 +32,7 @@
 - A result that arrives after its scan was canceled is work without permission.
 - A result that has been corrected or withdrawn never holds the board again. Withdrawing one doesn't end a visit that had a PROCEED.
 - Two malformed results for a scan are copies if they have the same words, however those are spaced.
+- Full-width spaces around a serial don't count toward its 64 bytes. One inside a serial is part of it, and doesn't separate words.
 - A hold from a build that had no WITHDRAW is shown, and withdrawn, as `? fail`.
 - A route has at most 200 steps and repairs. A board with 1,000 results and cancellations, counting refused results, goes to quarantine, and takes no more results.
 - A datagram that doesn't begin with a request's verb gets no reply. Nor does one that's over 1,024 bytes, unless it's a RESULT whose station, scan and serial can be read.

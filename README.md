@@ -48,7 +48,7 @@ A reply's first line is a verb, the request's `station scan serial`, and then:
 The other lines, which most errors leave out, give the board's route and version, its oven passes and their limit, `cooling seconds` if it's hot, `held station scan words…` for the first result that holds it, and `missing step station why` for each step that it still needs. The why is `not_done`, `failed`, `not_permitted` or `voided_by repair`.
 
 ### Serial numbers
-A serial has no fixed form, so any word with a route's prefix is a board. No repair is offered to a board that has no recorded result, so a bench that misreads a serial gets a GOTO, and should scan again. **A misreading that names another real board, or comes with no ASK, can't be caught.**
+A serial has no fixed form, so any word with a route's prefix is a board. Full-width spaces (U+3000) at either end of a serial are ignored in finding the board, and the reply repeats the serial as it was sent. No repair is offered to a board that has no recorded result, so a bench that misreads a serial gets a GOTO, and should scan again. **A misreading that names another real board, or comes with no ASK, can't be caught.**
 
 ## Routes
 [routes.json](routes.json) is an example with every field. A new board gets the route with the longest `serial_prefix` that matches. The last step is packing. A step or a repair may have `oven` and `cool_seconds`, a step may be in an optional `branch`, and a repair lists the steps that it `voids`. `quarantine` and `shipping` name the stations for boards that can't be finished and boards that are packed.

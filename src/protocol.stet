@@ -5,11 +5,13 @@ import ./printable
 import ./refusal { Refusal }
 import ./progress { Gap }
 import ./route { Route }
+import ./serials
 import ./word { Word }
 
 pub type Action = ask | cancel | result(Account) | withdraw(Account)
 
-pub data Request { scan: Scan, serial: Word, action: Action }
+// `serial` finds the board, and the reply repeats `serial_as_sent`.
+pub data Request { scan: Scan, serial: Word, serial_as_sent: Text, action: Action }
 
 const max_request_size = 1_024
 
@@ -38,7 +40,8 @@ spec fn is_result_for(datagram: [u8], scan: Scan, serial: Word) -> Bool {
     and words[0] == "RESULT"
     and words[1] == scan.station.bytes
     and words[2] == scan.id.bytes
-    and words[3] == serial.bytes
+    and words[3].utf8() is some(sent)
+    and serials.unpadded(sent) == serial
 }
 
 pub fn parse(datagram: [u8]) -> Request? {
@@ -66,7 +69,8 @@ pub fn parse(datagram: [u8]) -> Request? {
   }
 
   scan = Scan { station: try read_word(station), id: try read_word(id) }
-  Request { scan, serial: try read_word(serial), action }
+  serial_as_sent = try serial.utf8()
+  Request { scan, serial: try Word.of(serials.unpadded(serial_as_sent)), serial_as_sent, action }
 }
 
 fn read_word(bytes: [u8]) -> Word? { Word.of(try bytes.utf8()) }
@@ -81,7 +85,7 @@ fn read_work(words: [[u8]]) -> Account? {
 }
 
 // A reply repeats these words, so that a station can tell it from a late reply to another request.
-fn Request.subject(self) -> Text { "{@scan.station} {@scan.id} {@serial}" }
+fn Request.subject(self) -> Text { "{@scan.station} {@scan.id} {@serial_as_sent}" }
 
 pub fn answered(request: Request, answer: Answer) -> Text {
   subject = request.subject()

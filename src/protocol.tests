@@ -1,10 +1,12 @@
-test "a request's words are read back, in any script" (station: Word, id: Word, serial: Word) {
-  scan = Scan { station, id }
-  expect parse("ASK {station} {id} {serial}\r\n") == Request { scan, serial, action: :ask }
-  expect parse("RESULT {station} {id} {serial} 回流焊 fail")
-    == Request { scan, serial, action: :result(:work("回流焊", :failed)) }
-  expect parse("WITHDRAW {station} {id} {serial} 回流焊 pass")
-    == Request { scan, serial, action: :withdraw(:work("回流焊", :passed)) }
+test "a request's words are read back, in any script" (station: Word, id: Word, name: Word) {
+  serial: Word = Word.of(serials.unpadded(name)) else return
+  sent = each(Text(serial), "\u{3000}{serial}\u{3000}\u{3000}")
+  ask = Request { scan: Scan { station, id }, serial, serial_as_sent: sent, action: :ask }
+  expect parse("ASK {station} {id} {sent}\r\n") == ask
+  expect parse("RESULT {station} {id} {sent} 回流焊 fail")
+    == Request { ..ask, action: :result(:work("回流焊", :failed)) }
+  expect parse("WITHDRAW {station} {id} {sent} 回流焊 pass")
+    == Request { ..ask, action: :withdraw(:work("回流焊", :passed)) }
 }
 
 test "any bytes after a verb are read or refused" (rest: List<u8>) {
@@ -13,7 +15,10 @@ test "any bytes after a verb are read or refused" (rest: List<u8>) {
   if parse(datagram) is some(request) { expect request.action is :ask }
 }
 
-expect parse("ASK smt s1") is none
+expect parse("ASK smt s1") is none and parse("ASK smt s1 \u{3000}") is none
+expect parse("ASK smt s1 \u{3000}A\u{3000}R\u{3000}")?.serial == "A\u{3000}R"
+expect parse("ASK smt s1 {"9".repeat(64)}\u{3000}")?.serial == "9".repeat(64)
+expect parse("ASK smt s1 {"9".repeat(65)}\u{3000}") is none
 expect parse("ASK smt s1 AR1 AR2") is none
 expect parse("CANCEL smt s1 AR1 place") is none
 expect parse("WITHDRAW smt s1") is none and parse("RESULT smt s1") is none
