@@ -33,6 +33,7 @@
 - A result that has been corrected or withdrawn never holds the board again. Withdrawing one doesn't end a visit that had a PROCEED.
 - Two malformed results for a scan are copies if they have the same words, however those are spaced.
 - Full-width spaces around a serial don't count toward its 64 bytes. One inside a serial is part of it, and doesn't separate words.
+- A board that an earlier build saved under a serial with full-width spaces after it is found by its plain serial. If it was saved under several spellings, the least padded is the board. The others' holds hold it, and so do their results, shown as `replace-chip pass misfiled`, until each is sent again or withdrawn.
 - A hold from a build that had no WITHDRAW is shown, and withdrawn, as `? fail`.
 - A route has at most 200 steps and repairs. A board with 1,000 results and cancellations, counting refused results, goes to quarantine, and takes no more results.
 - A datagram that doesn't begin with a request's verb gets no reply. Nor does one that's over 1,024 bytes, unless it's a RESULT whose station, scan and serial can be read.

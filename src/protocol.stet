@@ -126,7 +126,7 @@ pub fn explanation(route: Route, board: Board, now: Moment) -> Text {
 // Rounds up, so that a station that waits this long won't be early.
 fn whole_seconds(time: Duration) -> Int { time.micros().ceil_div(1_000_000) }
 
-fn spell(account: Account) -> Text {
+pub fn spell(account: Account) -> Text {
   match account {
     :work(operation, :passed) => "{operation} pass"
     :work(operation, :failed) => "{operation} fail"

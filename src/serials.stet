@@ -1,6 +1,6 @@
 // A station may put full-width spaces around a serial number. They're no part of the board's name.
 
-const wide_space: Str = "\u{3000}"
+pub const wide_space: Str = "\u{3000}"
 
 pub fn unpadded(sent: Str) -> Str {
   claim not result.starts_with(wide_space) and not result.ends_with(wide_space)

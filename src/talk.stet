@@ -4,7 +4,8 @@ import net
 import tasks
 import server/rules
 import server/saved_state
-import ./protocol
+import ./misfiled
+import ./protocol { Request }
 import ./refusal { Refusal }
 import ./requests
 import ./state { State, database }
@@ -50,7 +51,11 @@ fn respond(datagram: [u8]) -> Text {
   claim if not result.starts_with("ERROR") {
     (any saved_state.Database<State>.change<Text>(_, _, _) returned saved { saved == result })
       and any requests.run(_, request, _) returned reply {
-        reply == result and protocol.parse(datagram) == request
+        reply == result
+          and protocol.parse(datagram) is some(parsed)
+          and any misfiled.gather(_, serial) returned key {
+            serial == parsed.serial and request == Request { ..parsed, serial: key }
+          }
       }
   }
 
@@ -69,7 +74,8 @@ fn respond(datagram: [u8]) -> Text {
       requests.run failed _
     }
 
-    requests.run(edit state, request, tx.now)
+    serial = misfiled.gather(edit state, request.serial)
+    requests.run(edit state, Request { ..request, serial }, tx.now)
   }) catch e {
     match e {
       Refusal(refusal) => protocol.refused(request, refusal)

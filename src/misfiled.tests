@@ -1,0 +1,58 @@
+import ./requests
+import ./samples { Bench }
+
+fn state_with(boards: [(Word, Board)]) -> State {
+  var state = State {}
+  state.catalog.publish([samples.router()])
+  for (key, board) in boards { state.boards.put(key, board) }
+  state
+}
+
+// Does as talk.stet does, once every board has cooled.
+fn exchange(edit state: State, datagram: Str) -> Text {
+  var request = protocol.parse(datagram) else panic("it's a request")
+  request.serial = gather(edit state, request.serial)
+  requests.run(edit state, request, Moment.epoch() + 24h)
+}
+
+fn tested() -> Board {
+  var bench = Bench()
+  bench.pass(["place", "reflow-top", "reflow-bottom", "circuit-test", "function-test"])
+  bench.board
+}
+
+test "a board that was only ever saved with padding keeps its history, however it's named now" {
+  var state = state_with([("AR1\u{3000}\u{3000}", tested())])
+  serial = each("AR1", "AR1\u{3000}", "AR1\u{3000}\u{3000}")
+  expect exchange(edit state, "ASK packing p1 {serial}").starts_with("PROCEED")
+  expect exchange(edit state, "ASK packing p2 AR1").starts_with("WAIT packing p2 AR1 result")
+  expect state.boards.size() == 1
+}
+
+test "a longer serial is another board" {
+  var state = state_with([(each<Word>("AR1\u{3000}2", "AR12\u{3000}"), tested())])
+  expect exchange(edit state, "ASK packing p1 AR1").starts_with("GOTO packing p1 AR1 smt")
+}
+
+test "a repair and a hold that were saved with padding hold the real board until they're settled" {
+  var stray = Bench()
+  stray.report(board.Scan { station: "rework", id: "r1" }, "replace-chip", :passed)
+  stray.board.refuse(Hold { scan: stray.new_scan("bga"), account: :work("rebal", :passed) })
+  var state = state_with([(each<Word>("AR1", "AR1\u{3000}"), tested())])
+  state.boards.put("AR1\u{3000}\u{3000}", stray.board)
+
+  expect exchange(edit state, "ASK packing p1 AR1").contains("\nheld bga s1 rebal pass\n")
+  expect exchange(edit state, "WITHDRAW bga s1 AR1 rebal pass")
+    .contains("\nheld rework r1 replace-chip pass misfiled\n")
+  (request, answer) = each(
+    ("RESULT rework r1 AR1 replace-chip pass", "GOTO packing p1 AR1 ict next_step\n"),
+    ("WITHDRAW rework r1 AR1 replace-chip pass misfiled", "PROCEED packing p1 AR1 pack\n"),
+  )
+  _ = exchange(edit state, request)
+  expect exchange(edit state, "ASK packing p1 AR1").starts_with(answer)
+}
+
+test "a result that was saved under both spellings doesn't hold the board" {
+  var state = state_with([("AR1", tested()), ("AR1\u{3000}", tested())])
+  expect exchange(edit state, "ASK packing p1 AR1").starts_with("PROCEED")
+}
