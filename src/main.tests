@@ -39,8 +39,8 @@ fn pass(station: Str, scan: Str, step: Str, serial: Str = "AR1") {
   expect send("RESULT {subject} {step} pass") == "RECORDED {subject}"
 }
 
-// Takes a board through all but packing.
-fn pass_every_test(serial: Str = "AR1") {
+// Takes a new board as far as its first test.
+fn pass_circuit_test(serial: Str) {
   pass("smt", "s1", "place", serial)
   for step in ["reflow-top", "reflow-bottom"] {
     pass("oven", step, step, serial)
@@ -48,6 +48,11 @@ fn pass_every_test(serial: Str = "AR1") {
   }
 
   pass("ict", "s2", "circuit-test", serial)
+}
+
+// Takes a board through all but packing.
+fn pass_every_test(serial: Str = "AR1") {
+  pass_circuit_test(serial)
   pass("fct", "s3", "function-test", serial)
 }
 
@@ -529,5 +534,41 @@ test "a repair reaches its board when the serial has a full-width space after it
     expect reply.contains("\noven_passes 2 3\n")
     expect exchange("RESULT rework r5 AR105 replace-chip pass") == reply.replace("\u{3000}", "")
     expect send("ASK packing p5 AR105") == "GOTO packing p5 AR105 ict next_step"
+  })
+}
+
+test "a tested board that's reflowed needs its tests again" {
+  with_server(() => {
+    pass_every_test("AR106")
+    result = "RESULT oven h6 AR106 reflow-top pass"
+    reply = exchange(result)
+    expect reply.starts_with("RECORDED oven h6 AR106\n") and reply.contains("\noven_passes 3 3\n")
+    expect reply.lines().filter(line => line.starts_with("missing ")) == [
+      "missing circuit-test ict voided_by reflow-top",
+      "missing function-test fct voided_by reflow-top",
+      "missing pack packing not_done",
+    ]
+    expect send("ASK packing p6 AR106") == "GOTO packing p6 AR106 ict next_step"
+
+    move_clock(2m)
+    pass("ict", "t6", "circuit-test", "AR106")
+    pass("fct", "f6", "function-test", "AR106")
+    expect exchange(result).contains("\noven_passes 3 3\n")
+    expect send("ASK packing p6 AR106") == "PROCEED packing p6 AR106 pack"
+  })
+}
+
+test "a reflow voids a failed board's tests, and doesn't clear its failure" {
+  with_server(() => {
+    pass_circuit_test("AR107")
+    expect send("ASK fct s3 AR107") == "PROCEED fct s3 AR107 function-test"
+    expect send("RESULT fct s3 AR107 function-test fail") == "RECORDED fct s3 AR107"
+    expect send("RESULT oven h7 AR107 reflow-bottom pass") == "RECORDED oven h7 AR107"
+    move_clock(2m)
+    expect send("ASK ict t7 AR107") == "GOTO ict t7 AR107 rework needs_repair"
+
+    expect send("ASK rework r7 AR107").starts_with("PROCEED")
+    expect send("RESULT rework r7 AR107 no-fault-found pass") == "RECORDED rework r7 AR107"
+    expect send("ASK fct f7 AR107") == "GOTO fct f7 AR107 ict next_step"
   })
 }
