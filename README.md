@@ -9,7 +9,7 @@ Then, in bash, scan a new board at the wrong station:
     $ exec 3<> /dev/udp/127.0.0.1/7400
     $ echo ASK ict scan-1 AR0001 >&3; dd bs=64k count=1 status=none <&3
     GOTO ict scan-1 AR0001 smt next_step
-    route acme-router 1
+    route acme-router 2
     oven_passes 0 3
     missing place smt not_done
     missing reflow-top oven not_done
@@ -51,7 +51,7 @@ The other lines, which most errors leave out, give the board's route and version
 A serial has no fixed form, so any word with a route's prefix is a board. Full-width spaces (U+3000) at either end of a serial are ignored in finding the board, and the reply repeats the serial as it was sent. No repair is offered to a board that has no recorded result, so a bench that misreads a serial gets a GOTO, and should scan again. **A misreading that names another real board, or comes with no ASK, can't be caught.**
 
 ## Routes
-[routes.json](routes.json) is an example with every field. A new board gets the route with the longest `serial_prefix` that matches. The last step is packing. A step or a repair may have `oven` and `cool_seconds`, a step may be in an optional `branch`, and a repair lists the steps that it `voids`. `quarantine` and `shipping` name the stations for boards that can't be finished and boards that are packed.
+[routes.json](routes.json) is an example with every field. A new board gets the route with the longest `serial_prefix` that matches. The last step is packing. A step or a repair may have `oven` and `cool_seconds`, a step may be in an optional `branch`, and a repair lists the steps that it `voids`. An oven step may have `voids` too, which lists only later steps that aren't oven steps. `quarantine` and `shipping` name the stations for boards that can't be finished and boards that are packed.
 
 To change a route, give it a new `version`. The server rereads the file within about ten seconds. If anything in it is wrong, it logs why and keeps the routes that it had. The data folder keeps the old versions, for the boards that are on them.
 

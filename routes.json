@@ -1,15 +1,17 @@
 [
   {
     "name": "acme-router",
-    "version": 1,
+    "version": 2,
     "serial_prefix": "AR",
     "max_oven_passes": 3,
     "quarantine": "review",
     "shipping": "dock",
     "steps": [
       {"name": "place", "station": "smt"},
-      {"name": "reflow-top", "station": "oven", "oven": true, "cool_seconds": 120},
-      {"name": "reflow-bottom", "station": "oven", "oven": true, "cool_seconds": 120},
+      {"name": "reflow-top", "station": "oven", "oven": true, "cool_seconds": 120,
+       "voids": ["xray", "xray-review", "circuit-test", "function-test"]},
+      {"name": "reflow-bottom", "station": "oven", "oven": true, "cool_seconds": 120,
+       "voids": ["xray", "xray-review", "circuit-test", "function-test"]},
       {"name": "xray", "station": "xray", "branch": "audit"},
       {"name": "xray-review", "station": "microscope", "branch": "audit"},
       {"name": "circuit-test", "station": "ict"},

@@ -139,8 +139,8 @@ test "any repair of a packed board means packing it again" {
 }
 
 // A board that has reached the audit branch.
-fn soldered() -> Bench {
-  var bench = Bench()
+fn soldered(route: Route = samples.router()) -> Bench {
+  var bench = Bench(route)
   bench.pass(["place", "reflow-top", "reflow-bottom"])
   bench
 }
@@ -196,7 +196,7 @@ test "a repair can't use a pass that a later step needs" {
 }
 
 test "a branch, or a repair that voids oven steps, needs enough passes for all of them" {
-  var bench = soldered()
+  var bench = soldered(samples.first_router())
   bench.route.repairs[1].voids = ["reflow-top"]
   bench.route.repairs[2].voids = ["reflow-top", "reflow-bottom"]
   expect bench.peek("rework") == :proceed(["no-fault-found", "reflash"])

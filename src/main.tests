@@ -64,7 +64,7 @@ test "a station is told what to do, and what's missing" {
     expect send("ASK smt s1 AR1") == "ERROR smt s1 AR1 scan_ended"
     expect exchange("ASK fct s3 AR1") == """
       GOTO fct s3 AR1 oven next_step
-      route acme-router 1
+      route acme-router 2
       oven_passes 0 3
       missing reflow-top oven not_done
       missing reflow-bottom oven not_done
@@ -192,8 +192,8 @@ test "the server stops promptly when it's told to" {
   })
 }
 
-fn second_version() -> Route {
-  var route = Route { ..samples.router(), version: 2 }
+fn next_version() -> Route {
+  var route = Route { ..samples.router(), version: 3 }
   route.steps[0].name = "print"
   route
 }
@@ -202,7 +202,7 @@ test "a board keeps its route version through a restart with a new one" {
   with_server(() => {
     expect send("RESULT smt s1 AR1 place pass") == "RECORDED smt s1 AR1"
     send_sigterm()
-    write_file("routes.json", routes_file(second_version()))
+    write_file("routes.json", routes_file(next_version()))
     start([])
     expect send("RESULT smt s2 AR1 print pass") == "ERROR smt s2 AR1 unknown_operation"
     expect send("ASK smt s3 AR1") == "WAIT smt s3 AR1 result smt s2"
@@ -215,7 +215,7 @@ test "the server won't start with a bad routes file, or with a version that has 
   with_server(() => {
     send_sigterm()
     for (file, complaint) in [
-      (routes_file(Route { ..second_version(), version: 1 }), "a version other than 1"),
+      (routes_file(Route { ..next_version(), version: 2 }), "a version other than 2"),
       (routes_file().replace("station", "staton"), "staton"),
     ] {
       write_file("routes.json", file)
@@ -229,14 +229,14 @@ test "a new version is taken up while the server runs, and only by new boards" {
   with_server(() => {
     expect send("ASK smt s1 AR1") == "PROCEED smt s1 AR1 place"
     expect send("ASK ict s1 AR2") == "GOTO ict s1 AR2 smt next_step"  // This doesn't start AR2.
-    write_file("routes.json", routes_file(second_version()))
+    write_file("routes.json", routes_file(next_version()))
     wait(15s)
     expect send("ASK smt s1 AR1") == "PROCEED smt s1 AR1 place"
     expect send("ASK smt s2 AR2") == "PROCEED smt s2 AR2 print"
 
     write_file("routes.json", "[]")
     wait(15s)
-    expect exchange("RESULT smt s2 AR2 print pass").contains("\nroute acme-router 2\n")
+    expect exchange("RESULT smt s2 AR2 print pass").contains("\nroute acme-router 3\n")
     expect send("ASK smt s1 AR3") == "ERROR smt s1 AR3 unknown_serial"
   })
 }
@@ -245,9 +245,9 @@ test "a bad edit of the routes file is logged, and none of it is published" {
   with_server(() => {
     since = checkpoint()
     other = Route { ..samples.router(), name: "other", serial_prefix: "B" }
-    write_file("routes.json", json.encode([other, Route { ..second_version(), version: 1 }]))
+    write_file("routes.json", json.encode([other, Route { ..next_version(), version: 2 }]))
     wait(15s)
-    expect since.was_logged("a version other than 1")
+    expect since.was_logged("a version other than 2")
     expect send("ASK smt s1 AR1") == "PROCEED smt s1 AR1 place"
     expect send("ASK smt s1 B1") == "ERROR smt s1 B1 unknown_serial"
   })
@@ -308,11 +308,11 @@ test "whatever fails, a board that was let in stays with that station, on that r
   with_server(() => {
     reply = simulate(() => send("ASK smt s1 AR1"))
     power_loss()
-    write_file("routes.json", routes_file(second_version()))
+    write_file("routes.json", routes_file(next_version()))
     start([])
     standing = exchange("ASK smt s2 AR1", "another machine")
-    was_saved = standing.starts_with("WAIT smt s2 AR1 result smt s1\nroute acme-router 1\n")
-    was_dropped = standing.starts_with("PROCEED smt s2 AR1 print\nroute acme-router 2\n")
+    was_saved = standing.starts_with("WAIT smt s2 AR1 result smt s1\nroute acme-router 2\n")
+    was_dropped = standing.starts_with("PROCEED smt s2 AR1 print\nroute acme-router 3\n")
     expect was_saved or (was_dropped and not reply.starts_with("PROCEED"))
   })
 }
@@ -434,7 +434,7 @@ test "a malformed result holds the board until it's corrected" {
     expect exchange(malformed) == """
       ERROR rework m1 AR101 malformed
       The request has the wrong form.
-      route acme-router {samples.router().version}
+      route acme-router 2
       oven_passes 2 3
       held rework m1 replace-chip PASS
       missing pack packing not_done
@@ -570,5 +570,23 @@ test "a reflow voids a failed board's tests, and doesn't clear its failure" {
     expect send("ASK rework r7 AR107").starts_with("PROCEED")
     expect send("RESULT rework r7 AR107 no-fault-found pass") == "RECORDED rework r7 AR107"
     expect send("ASK fct f7 AR107") == "GOTO fct f7 AR107 ict next_step"
+  })
+}
+
+test "the server won't start if a step voids what it may not" {
+  with_server(() => {
+    send_sigterm()
+    for (step, voided) in [
+      ("reflow-top", "reflow-bottom"),
+      ("reflow-top", "place"),
+      ("reflow-top", "burn-in"),
+      ("circuit-test", "function-test"),
+    ] {
+      route = Route { ..samples.first_router(), version: 3 }
+      name = "\"name\":\"{step}\""
+      write_file("routes.json", routes_file(route).replace(name, "{name},\"voids\":[\"{voided}\"]"))
+      result = run_command(arguments)
+      expect result.exit_code == 2 and result.stderr.contains("an oven step")
+    }
   })
 }

@@ -14,6 +14,7 @@ pub data Step {
   branch: Word? = none,
   oven: Bool = false,
   cool_seconds: Size = 0,
+  voids: List<Word>? = none,  // As for a repair. Without it, the step doesn't even void packing.
 }
 
 // `voids` names the steps that have to be passed again afterward. Packing always has to be.
@@ -50,6 +51,15 @@ pub data Route {
     every repair in repairs {
       every voided in repair.voids { steps.any(step => step.name == voided) }
     }, "has a repair that voids an unknown step",
+    every step in steps { step.oven or step.voids is none },
+    "has `voids` on a step that isn't an oven step",
+    every at, step in steps {
+      if step.voids is some(names) {
+        every voided in names {
+          steps[at + 1..].any(later => later.name == voided and not later.oven)
+        }
+      }
+    }, "has an oven step that voids something other than a later step that isn't an oven step",
     steps.count(step => step.oven and step.branch is none) <= max_oven_passes,
     "needs more oven passes than it allows"
 

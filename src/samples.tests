@@ -3,7 +3,7 @@ import json
 import ./board { Board, Outcome, Scan, Work }
 import ./gate { Answer }
 import ./progress { Gap }
-import ./route { Route }
+import ./route { Route, Step }
 import ./word { Word }
 
 pub const routes_json: Str = embed "../routes.json"
@@ -11,6 +11,12 @@ pub const routes_json: Str = embed "../routes.json"
 pub fn router() -> Route {
   routes = json.try_decode<List<Route>>(routes_json) else panic("the sample is valid")
   routes[0]
+}
+
+// The sample as it was before oven steps could void anything.
+pub fn first_router() -> Route {
+  steps = router().steps.map(step => Step { ..step, voids: none })
+  Route { ..router(), version: 1, steps }
 }
 
 pub data Bench { route: Route, board: Board, now: Moment = Moment.epoch(), scans: Int = 0 }
