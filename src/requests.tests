@@ -15,6 +15,7 @@ data Truth {
   oven_passes: Int = 0,
   cool_at: Moment = Moment.epoch(),
   has_oven_step_voided: Bool = false,
+  has_been_reflowed: Bool = false,  // An oven step has voided a step that it had passed.
 }
 
 fn Truth.undergo(edit self, operation: Text, has_passed: Bool, is_permitted: Bool, now: Moment) {
@@ -33,6 +34,11 @@ fn Truth.undergo(edit self, operation: Text, has_passed: Bool, is_permitted: Boo
 
   for step in @route.steps.filter(step => step.name == operation) {
     if step.branch is some(branch) { @branches.push_unique(branch) }
+    if step.voids is some(voids) and operation != "pack" {
+      if @good_steps.any(good => voids.any(voided => voided == good)) { @has_been_reflowed = true }
+      @good_steps.retain(good => good != "pack" and not voids.any(voided => voided == good))
+    }
+
     @heat(step.oven, step.cool_seconds, now)
   }
 
@@ -287,8 +293,8 @@ test "the server's word is true of the real board, whatever the factory and the 
   expect 150 < boards.count(board => board.is_shipped()) < 300
 }
 
-// Any step may be in an oven or a branch, branches may interleave, a repair may void anything, and
-// steps and repairs share stations.
+// Any step may be in an oven or a branch, branches may interleave, a repair may void anything, an
+// oven step may void what it's allowed to, and steps and repairs share stations.
 fn random_route(seed: Int) -> Route {
   stations: List<Word> = ["north", "south", "east", "west"]
   branches: List<Word?> = [none, none, "a", "b"]
@@ -322,6 +328,16 @@ fn random_route(seed: Int) -> Route {
   }
 
   max_oven_passes = steps.count(step => step.oven and step.branch is none) + rng.below(5)
+  for at in 0..=last {
+    if not steps[at].oven or rng.below(3) == 0 { continue }
+    var voids = List<Word>()
+    for later in steps[at + 1..] {
+      if not later.oven and rng.below(3) > 0 { voids.push(later.name) }
+    }
+
+    steps[at].voids = voids
+  }
+
   Route { ..samples.router(), max_oven_passes, steps, repairs }
 }
 
@@ -336,6 +352,7 @@ test "it's true with two branches, ovens in branches, and repairs that void oven
   expect shipped.count(board => board.branches.size == 2) >= 5
   expect shipped.count(board => board.has_used_oven_in_branch()) >= 20
   expect shipped.count(board => board.has_oven_step_voided) >= 20
+  expect shipped.count(board => board.has_been_reflowed) >= 10
 }
 
 fn Truth.has_used_oven_in_branch(self) -> Bool {

@@ -96,24 +96,35 @@ pub spec fn is_voided_by(route: Route, repair: Repair, step: Word) -> Bool {
   repair.voids.has(step) or step == route.steps[route.steps.size - 1].name
 }
 
-pub spec fn is_repair_affecting(route: Route, report: Report, step: Word) -> Bool {
-  any repair in route.repairs {
+// Packing may itself be an oven step with `voids`, and doesn't undo its own pass.
+pub spec fn is_voided_by_oven(route: Route, oven: Step, step: Word) -> Bool {
+  oven.voids is some(names)
+    and step != oven.name
+    and (names.has(step) or step == route.steps[route.steps.size - 1].name)
+}
+
+// The report is of a repair or an oven pass that voids this step, whatever its outcome.
+pub spec fn is_affecting(route: Route, report: Report, step: Word) -> Bool {
+  (any repair in route.repairs {
     repair.name == report.work.operation and is_voided_by(route, repair, step)
-  }
+  })
+    or any oven in route.steps {
+      oven.name == report.work.operation and is_voided_by_oven(route, oven, step)
+    }
 }
 
 pub spec fn is_failure_of(report: Report, step: Word) -> Bool {
   report.work.operation == step and report.work.outcome is :failed
 }
 
-// The step has passed, and since it was permitted, it hasn't failed or been affected by a repair.
+// The step has passed, and since it was permitted, it hasn't failed or been voided.
 pub spec fn has_passed(route: Route, board: Board, step: Word) -> Bool {
   any pass in board.reports {
     pass.work.operation == step
       and pass.work.outcome is :passed
       and pass.permitted_after is some(began)
       and every i in began..board.reports.size {
-        not is_repair_affecting(route, board.reports[i], step)
+        not is_affecting(route, board.reports[i], step)
           and not is_failure_of(board.reports[i], step)
       }
   }
@@ -159,10 +170,10 @@ pub spec fn has_unrepaired_failure(route: Route, board: Board) -> Bool {
   }
 }
 
-// The customer's view, which has no permits in it: no repair is the last word on a step it affects.
+// The customer's view, which has no permits in it: whatever voids a step is followed by its pass.
 pub spec fn is_retested(route: Route, board: Board, step: Word) -> Bool {
   every i in 0..board.reports.size {
-    if is_repair_affecting(route, board.reports[i], step) {
+    if is_affecting(route, board.reports[i], step) {
       any j in i + 1..board.reports.size {
         board.reports[j].work.operation == step and board.reports[j].work.outcome is :passed
       }
