@@ -6,10 +6,9 @@
 - **Can a board leave quarantine?** The spec has no waiver for a board that's out of oven passes, so there is none.
 - **What if a station works on a board without permission?** The spec doesn't say. Here the harm counts (an oven pass, a repair, a failure), and a pass earns nothing. A repair does count as one, so it clears a failure, and the failed step still has to be passed.
 - **Should a GOTO end its scan?** Today it isn't saved. So a copy of that ASK which arrives once the board is due there gets a PROCEED that nobody reads, and the board waits for a CANCEL. The alternative is a write for every scan that's turned away, and a new scan id after each GOTO.
-- **Should extra heat void tests?** Today only a repair voids them. A tested board that goes through an oven step without permission can still be packed, if it's within its limit.
 
 ## Rules that must always hold
-1. A board is never cleared for packing until every required test has passed since the last repair affecting it.
+1. A board is never cleared for packing until every required test has passed since the last repair or oven pass that voids it.
 2. A retransmitted result never counts as another oven pass.
 3. Each board keeps the route version that it started with.
 4. A board is never let into an oven once it has had all its oven passes.
@@ -25,6 +24,7 @@
 - A branch is entered by its first step, and only while no later step of the route stands as passed.
 - After any failure, a board needs a repair before its next step. To allow a plain retest, give the route a repair that voids nothing.
 - A board may be repaired without having failed, but no repair is offered until it has a recorded result. Every repair voids packing, and a failed repair still voids its steps.
+- An oven step with an empty `voids` still voids packing. Packing never voids itself, even if it's an oven step with `voids`. If packing is an oven step, a board needs a pass for it as soon as it's missing a step that will void it.
 - GOTO names the station of the first repair in the route that the board can still have.
 - A failed oven pass counts. A branch or a repair is offered only if it leaves enough oven passes to finish, and a board that can't finish goes to quarantine at once.
 - Cooling runs from when a result first arrives, by the server's clock, so setting that clock forward shortens it.

@@ -1,5 +1,5 @@
 # Assembly Station Gatekeeper
-A UDP server that tells a factory station whether a scanned board belongs there. It checks the customer's route, with its optional branches, cooling waits and limit on oven passes, and tracks which tests each repair has made worthless. It has no sign-in, so keep it on the factory's own network.
+A UDP server that tells a factory station whether a scanned board belongs there. It checks the customer's route, with its optional branches, cooling waits and limit on oven passes, and tracks which tests each repair or oven pass has made worthless. It has no sign-in, so keep it on the factory's own network.
 
     stet build
     tmp/main --listen 127.0.0.1:7400 --routes routes.json --data data
@@ -45,13 +45,13 @@ A reply's first line is a verb, the request's `station scan serial`, and then:
 | RECORDED, CANCELED, WITHDRAWN | | It's on disk. |
 | ERROR | a word from src/refusal.stet | The next line explains it. Only `unavailable` is worth sending again. A malformed request is named `- - -` and changes nothing, unless it's a RESULT whose station and scan can be read, and whose serial has a board or a route. |
 
-The other lines, which most errors leave out, give the board's route and version, its oven passes and their limit, `cooling seconds` if it's hot, `held station scan words…` for the first result that holds it, and `missing step station why` for each step that it still needs. The why is `not_done`, `failed`, `not_permitted` or `voided_by repair`.
+The other lines, which most errors leave out, give the board's route and version, its oven passes and their limit, `cooling seconds` if it's hot, `held station scan words…` for the first result that holds it, and `missing step station why` for each step that it still needs. The why is `not_done`, `failed`, `not_permitted` or `voided_by operation`.
 
 ### Serial numbers
 A serial has no fixed form, so any word with a route's prefix is a board. Full-width spaces (U+3000) at either end of a serial are ignored in finding the board, and the reply repeats the serial as it was sent. No repair is offered to a board that has no recorded result, so a bench that misreads a serial gets a GOTO, and should scan again. **A misreading that names another real board, or comes with no ASK, can't be caught.**
 
 ## Routes
-[routes.json](routes.json) is an example with every field. A new board gets the route with the longest `serial_prefix` that matches. The last step is packing. A step or a repair may have `oven` and `cool_seconds`, a step may be in an optional `branch`, and a repair lists the steps that it `voids`. An oven step may have `voids` too, which lists only later steps that aren't oven steps. `quarantine` and `shipping` name the stations for boards that can't be finished and boards that are packed.
+[routes.json](routes.json) is an example with every field. A new board gets the route with the longest `serial_prefix` that matches. The last step is packing. A step or a repair may have `oven` and `cool_seconds`, a step may be in an optional `branch`, and a repair lists the steps that it `voids`. An oven step may have `voids` too, which lists only later steps that aren't oven steps. Each result of that step, pass or fail, permitted or not, then voids those steps and packing as a repair does, but doesn't clear a failure. `quarantine` and `shipping` name the stations for boards that can't be finished and boards that are packed.
 
 To change a route, give it a new `version`. The server rereads the file within about ten seconds. If anything in it is wrong, it logs why and keeps the routes that it had. The data folder keeps the old versions, for the boards that are on them.
 
@@ -59,7 +59,7 @@ To change a route, give it a new `version`. The server rereads the file within a
 These hold for every route and every history. They're about the results that the server has read and saved. So they can't cover work that no station reports, or a result that got `- - - malformed`, `unknown_serial` or `unavailable`. They also take a station's word when it corrects or withdraws a result.
 
 **A board isn't let in too soon.**
-- It's cleared for packing only if each required step has passed, on a permission that was given after the last repair affecting it. It also has no unrepaired failure, and isn't over its oven limit.
+- It's cleared for packing only if each required step has passed, on a permission that was given after the last repair or oven pass that voids it. It also has no unrepaired failure, and isn't over its oven limit.
 - No step is let in ahead of an earlier one that the board needs. Nothing is let in while the board is cooling, while another visit is open, or while a result holds it.
 - A board isn't let into an oven once it has had all its passes, or in for a repair before it has a recorded result.
 
@@ -99,4 +99,4 @@ The first four rules about changes are also checked at each write. That the rout
 - Choosing a new board's route, reloading routes, and reading boards that an earlier build saved.
 - That nothing confirmed is lost, with simulated crashes, power failures and bad disks, and stations that race each other.
 
-src/requests.tests also compares the replies with a model of the physical board, while datagrams are delayed and repeated and stations misbehave. It uses the sample route and hundreds of generated ones, with several branches, ovens in branches, and repairs that void oven steps.
+src/requests.tests also compares the replies with a model of the physical board, while datagrams are delayed and repeated and stations misbehave. It uses the sample route and hundreds of generated ones, with several branches, ovens in branches, oven steps that void later steps, and repairs that void oven steps.

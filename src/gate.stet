@@ -35,7 +35,8 @@ pub fn ask(edit board: Board, route: Route, scan: Scan, now: Moment) -> Answer {
 
   claim if succeeds and result is :proceed(_) { terms.has_cooled(route, old board, now) }
 
-  // The customer never gets a board with an untested repair, a known fault or too much heat.
+  // The customer never gets a board with an untested repair or reflow, a known fault or too much
+  // heat.
   claim if succeeds and result is :proceed(operations) and operations.has(route.packing().name) {
     not terms.has_unrepaired_failure(route, old board)
       and terms.oven_passes(route, old board) <= route.max_oven_passes
@@ -252,8 +253,9 @@ fn may_repair(board: Board, route: Route, repair: Repair, spare: Size) -> Bool {
 
   repeated = route.steps.count(step => {
     step.oven
-      and route.voids(repair.name, step.name)
+      and route.repair_voids(repair, step.name)
       and progress.has_passed(route, board, step.name)
+      and not progress.needs_oven_pass(route, board, step)
   })
 
   repeated + (if repair.oven { 1 } else { 0 }) <= spare

@@ -66,8 +66,8 @@ test "a result that follows its scan's cancellation is work without permission" 
 }
 
 // A board that only needs packing.
-fn tested() -> Bench {
-  var bench = Bench()
+fn tested(route: Route = samples.router()) -> Bench {
+  var bench = Bench(route)
   bench.pass(["place", "reflow-top", "reflow-bottom", "circuit-test", "function-test"])
   bench
 }
@@ -219,11 +219,55 @@ test "a board goes to quarantine as soon as it can't be finished within the limi
 }
 
 test "a board that was overheated without permission isn't packed" {
-  var bench = tested()
+  var bench = tested(samples.first_router())
   bench.sneak("reflow-top", :passed)
   expect bench.peek("packing") == :proceed(["pack"])
   bench.sneak("reflow-top", :passed)
   expect bench.peek("packing") == :go_to("review", :oven_limit)
+}
+
+test "an oven step's result voids its steps and packing, even if it failed" {
+  var bench = soldered()
+  bench.pass(["xray", "xray-review", "circuit-test", "function-test", "pack"])
+  bench.sneak("reflow-bottom", each(:passed, :failed))
+  for step in ["xray", "xray-review", "circuit-test", "function-test", "pack"] {
+    expect bench.gap(step) == :voided("reflow-bottom")
+  }
+
+  expect bench.gap("place") is none and bench.gap("reflow-top") is none
+}
+
+test "an oven step with an empty `voids` voids just packing, and one with none voids nothing" {
+  var bench = tested(Route { ..samples.first_router(), max_oven_passes: 4 })
+  bench.route.steps[1].voids = some([])
+  bench.pass(["pack"])
+  bench.sneak("reflow-bottom", :passed)
+  expect bench.peek("dock") == :go_to("dock", :packed)
+  bench.sneak("reflow-top", :passed)
+  expect bench.peek("packing") == :proceed(["pack"])
+}
+
+test "a board can be packed in an oven whose step has `voids`" {
+  var bench = tested()
+  bench.route.steps[7].oven = true
+  bench.route.steps[7].voids = some([])
+  bench.pass(["pack"])
+  expect bench.peek("dock") == :go_to("dock", :packed)
+}
+
+test "an oven step that will void packing needs the pass to pack again, if packing takes one" {
+  max_oven_passes = each(4, 5)
+  var bench = tested(Route { ..samples.first_router(), max_oven_passes })
+  for at in [3, 7] { bench.route.steps[at].oven = true }
+  bench.route.steps[3].voids = some([])
+  bench.pass(["pack"])
+  bench.sneak("xray-review", :passed)
+  if max_oven_passes == 4 {
+    expect bench.peek("xray") == :go_to("review", :oven_limit)
+  } else {
+    // A repair voids packing too, but that pass is only needed once.
+    bench.pass(["no-fault-found", "xray", "xray-review", "pack"])
+  }
 }
 
 test "a board waits to cool, and a repeated result doesn't restart the wait" {

@@ -590,3 +590,17 @@ test "the server won't start if a step voids what it may not" {
     }
   })
 }
+
+test "a board that started on a version without `voids` keeps its tests after a reflow" {
+  with_server(() => {
+    write_file("routes.json", routes_file(samples.first_router()))
+    wait(15s)
+    pass_every_test()
+    send_sigterm()
+    write_file("routes.json", routes_file())
+    start([])
+    expect send("RESULT oven h6 AR1 reflow-top pass") == "RECORDED oven h6 AR1"
+    move_clock(2m)
+    expect send("ASK packing p6 AR1") == "PROCEED packing p6 AR1 pack"
+  })
+}

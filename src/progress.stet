@@ -5,21 +5,22 @@ import ./terms
 import ./word { Word }
 
 // Why a step is still missing.
-pub type Gap = not_done | failed | not_permitted | voided(repair: Word)
+pub type Gap = not_done | failed | not_permitted | voided(by: Word)
 
 pub data Missing { step: Step, gap: Gap }
 
 // Whether a report makes any earlier pass of this step worthless.
-fn spoils(route: Route, report: Report, step: Word) -> Bool {
+fn spoils(report: Report, step: Word, voiders: [Word]) -> Bool {
   (report.work.operation == step and report.work.outcome is :failed)
-    or route.voids(report.work.operation, step)
+    or voiders.has(report.work.operation)
 }
 
 // A pass counts from when it was permitted, and not from when its result arrived.
 pub fn has_passed(route: Route, board: Board, step: Word) -> Bool {
   claim result == terms.has_passed(route, board, step)
 
-  spoiled_at = board.reports.find_last_where(report => spoils(route, report, step)) else -1
+  voiders = route.voiders(step)
+  spoiled_at = board.reports.find_last_where(report => spoils(report, step, voiders)) else -1
   board.reports.any(report => {
     report.work.operation == step
       and report.work.outcome is :passed
@@ -62,8 +63,9 @@ pub fn missing_steps(route: Route, board: Board) -> List<Missing> {
 
 fn gap(route: Route, board: Board, step: Word) -> Gap {
   if not board.has_taken(step) { return :not_done }
+  voiders = route.voiders(step)
   for _, report in reverse board.reports {
-    if route.voids(report.work.operation, step) { return :voided(report.work.operation) }
+    if voiders.has(report.work.operation) { return :voided(report.work.operation) }
     if report.work.operation != step { continue }
     if report.work.outcome is :failed { return :failed }
     if report.permitted_after is none { return :not_permitted }
@@ -88,11 +90,23 @@ pub fn oven_passes(route: Route, board: Board) -> Size {
   board.reports.count(report => route.is_oven(report.work.operation))
 }
 
+// Whether the board has yet to go through an oven for this step. It may have passed it, if it's
+// packing, and still need a step that will void it.
+pub fn needs_oven_pass(route: Route, board: Board, step: Step) -> Bool {
+  claim result == terms.needs_oven_pass(route, board, step)
+
+  step.oven
+    and (is_missing(route, board, step)
+      or route.steps.any(
+        other => route.step_voids(other, step.name) and is_missing(route, board, other)
+      ))
+}
+
 // How many oven passes would be left once the board was finished. It can't be, if that's negative.
 pub fn spare_oven_passes(route: Route, board: Board) -> Int {
   claim result == route.max_oven_passes - terms.passes_to_finish(route, board)
 
-  needed = route.steps.count(step => step.oven and is_missing(route, board, step))
+  needed = route.steps.count(step => needs_oven_pass(route, board, step))
   route.max_oven_passes - oven_passes(route, board) - needed
 }
 

@@ -139,7 +139,7 @@ fn describe(gap: Gap) -> Text {
     :not_done => "not_done"
     :failed => "failed"
     :not_permitted => "not_permitted"
-    :voided(repair) => "voided_by {repair}"
+    :voided(operation) => "voided_by {operation}"
   }
 }
 

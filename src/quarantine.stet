@@ -3,7 +3,7 @@
 // them.
 import ./board { Board, Report }
 import ./route { Repair, Route, Step }
-import ./terms { is_missing, passes_to_finish }
+import ./terms { is_missing, needs_oven_pass, passes_to_finish }
 import ./word { Word }
 
 // No result lowers that number, and for a finished board it's just the oven passes that it has had.
@@ -87,16 +87,16 @@ proof fn step_leaves_enough(route: Route, before: Board, after: Board, added: Re
     count_is_covered_but_one(
       route.steps,
       at,
-      step => step.oven and is_missing(route, after, step),
-      step => step.oven and is_missing(route, before, step),
+      step => needs_oven_pass(route, after, step),
+      step => needs_oven_pass(route, before, step),
       _ => false,
     )
   } else {
     count_is_covered_but_one(
       route.steps,
       at,
-      step => step.oven and is_missing(route, after, step),
-      step => step.oven and is_missing(route, before, step),
+      step => needs_oven_pass(route, after, step),
+      step => needs_oven_pass(route, before, step),
       step => step.oven and step.branch == taken.branch,
     )
   }

@@ -1,5 +1,6 @@
 // A customer's route: the steps that a board has to take, as the routes file gives them.
 import json { Json }
+import ./terms
 import ./word { Word }
 
 // With this many steps and repairs, the longest reply still fits in one datagram.
@@ -90,9 +91,27 @@ pub fn Route.cooling_time(self, name: Word) -> Duration {
   Duration.from_seconds(seconds)
 }
 
-// Whether this operation is a repair that makes an earlier pass of the step worthless.
-pub fn Route.voids(self, operation: Word, step: Word) -> Bool {
-  @repairs.any(
-    repair => repair.name == operation and (repair.voids.has(step) or step == @packing().name)
-  )
+// The repairs and oven steps that make an earlier pass of this step worthless.
+pub fn Route.voiders(self, step: Word) -> List<Word> {
+  claim every name: Word { result.has(name) == terms.voids(self, name, step) }
+
+  var names = List<Word>()
+  for repair in @repairs {
+    if @repair_voids(repair, step) { names.push(repair.name) }
+  }
+
+  for oven in @steps {
+    if @step_voids(oven, step) { names.push(oven.name) }
+  }
+
+  names
+}
+
+pub fn Route.repair_voids(self, repair: Repair, step: Word) -> Bool {
+  repair.voids.has(step) or step == @packing().name
+}
+
+// Packing may itself be an oven step with `voids`, and could never be passed if it voided itself.
+pub fn Route.step_voids(self, oven: Step, step: Word) -> Bool {
+  oven.voids is some(names) and step != oven.name and (names.has(step) or step == @packing().name)
 }

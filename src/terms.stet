@@ -103,13 +103,13 @@ pub spec fn is_voided_by_oven(route: Route, oven: Step, step: Word) -> Bool {
     and (names.has(step) or step == route.steps[route.steps.size - 1].name)
 }
 
-// The report is of a repair or an oven pass that voids this step, whatever its outcome.
-pub spec fn is_affecting(route: Route, report: Report, step: Word) -> Bool {
+// The operation is a repair or an oven step that voids this step.
+pub spec fn voids(route: Route, operation: Word, step: Word) -> Bool {
   (any repair in route.repairs {
-    repair.name == report.work.operation and is_voided_by(route, repair, step)
+    repair.name == operation and is_voided_by(route, repair, step)
   })
     or any oven in route.steps {
-      oven.name == report.work.operation and is_voided_by_oven(route, oven, step)
+      oven.name == operation and is_voided_by_oven(route, oven, step)
     }
 }
 
@@ -124,7 +124,7 @@ pub spec fn has_passed(route: Route, board: Board, step: Word) -> Bool {
       and pass.work.outcome is :passed
       and pass.permitted_after is some(began)
       and every i in began..board.reports.size {
-        not is_affecting(route, board.reports[i], step)
+        not voids(route, board.reports[i].work.operation, step)
           and not is_failure_of(board.reports[i], step)
       }
   }
@@ -173,7 +173,7 @@ pub spec fn has_unrepaired_failure(route: Route, board: Board) -> Bool {
 // The customer's view, which has no permits in it: whatever voids a step is followed by its pass.
 pub spec fn is_retested(route: Route, board: Board, step: Word) -> Bool {
   every i in 0..board.reports.size {
-    if is_affecting(route, board.reports[i], step) {
+    if voids(route, board.reports[i].work.operation, step) {
       any j in i + 1..board.reports.size {
         board.reports[j].work.operation == step and board.reports[j].work.outcome is :passed
       }
@@ -198,10 +198,17 @@ pub spec fn is_missing(route: Route, board: Board, step: Step) -> Bool {
   is_required(route, board, step) and not has_passed(route, board, step.name)
 }
 
+// It's an oven step that's missing, or that a missing step is going to void.
+pub spec fn needs_oven_pass(route: Route, board: Board, step: Step) -> Bool {
+  step.oven
+    and (is_missing(route, board, step) or any other in route.steps {
+      is_missing(route, board, other) and is_voided_by_oven(route, other, step.name)
+    })
+}
+
 // The fewest oven passes that the board can have had by the time it's finished.
 pub spec fn passes_to_finish(route: Route, board: Board) -> Int {
-  oven_passes(route, board)
-    + route.steps.count(step => step.oven and is_missing(route, board, step))
+  oven_passes(route, board) + route.steps.count(step => needs_oven_pass(route, board, step))
 }
 
 // This is the first step that the board still needs.
@@ -226,7 +233,10 @@ pub spec fn can_begin_branch(route: Route, board: Board, at: Int) -> Bool {
 // The board has the passes for this repair, and for the oven steps that it would have to repeat.
 pub spec fn can_afford(route: Route, board: Board, repair: Repair) -> Bool {
   repeated = route.steps.count(step => {
-    step.oven and is_voided_by(route, repair, step.name) and has_passed(route, board, step.name)
+    step.oven
+      and is_voided_by(route, repair, step.name)
+      and has_passed(route, board, step.name)
+      and not needs_oven_pass(route, board, step)
   })
 
   passes_to_finish(route, board) + repeated + (if repair.oven { 1 } else { 0 })
