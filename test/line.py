@@ -1,5 +1,5 @@
 #!/usr/bin/env python3
-"""Runs the built server on real sockets: a busy line, a kill, and the largest route and history."""
+"""Runs the built server on real sockets: a busy line, a kill, and the largest routes and histories."""
 import json
 import os
 import select
@@ -38,6 +38,15 @@ LARGEST = {
     "repairs": [{"name": REPAIR, "station": BENCH, "voids": STEPS}],
 }
 
+# Each of its ovens voids every test.
+HOTTEST = {
+    **SMALL, "name": "hottest", "serial_prefix": "H", "max_oven_passes": 101, "repairs": [],
+    "steps": [
+        *({"name": name, "station": BENCH, "oven": True, "voids": STEPS[100:]} for name in STEPS[:100]),
+        *({"name": name, "station": BENCH} for name in STEPS[100:]),
+    ],
+}
+
 
 def start():
     arguments = ["--listen", f"127.0.0.1:{PORT}", "--routes", "routes.json", "--data", "data"]
@@ -55,13 +64,13 @@ def send(request, copies=1):
         station.settimeout(2)
         for _ in range(10):
             for _ in range(copies):
-                station.send(request.encode())
+                station.send(request.encode(errors="surrogateescape"))
             try:
                 while True:
                     lines = station.recv(65536).decode().splitlines()
                     # A late reply can reach a new socket that has been given an old one's port.
                     verb, *subject = lines[0].split()[:4]
-                    is_for_result = verb == "RECORDED"
+                    is_for_result = verb in ("RECORDED", "ERROR")
                     if subject == request.split()[1:4] and is_for_result == request.startswith("RESULT"):
                         return lines
             except TimeoutError:
@@ -110,8 +119,30 @@ def fill_history():
     assert reply[3:] == [f"missing {step} {BENCH} voided_by {REPAIR}" for step in STEPS]
 
 
+def reflow_everything():
+    for i, step in enumerate(STEPS):
+        visit(BENCH, str(i), "H1", step)
+    reply = send(f"RESULT {BENCH} again H1 {STEPS[0]} pass")
+    assert reply[3:] == [f"missing {step} {BENCH} voided_by {STEPS[0]}" for step in STEPS[100:]]
+
+
+def fill_with_holds():
+    """Each is too long to show whole. The first has as many words as UDP can carry."""
+    subject = f"{BENCH} {longest('scan')} {longest('L2')}"
+    request = f"RESULT {subject} "
+    reply = send(request + "\udcff " * ((65507 - len(request)) // 2))
+    withdrawal = f"WITHDRAW {subject} {reply[4].split(' ', 3)[3]}"
+    assert len(withdrawal.encode()) <= 1024
+    assert send(withdrawal)[0] == f"WITHDRAWN {subject}"
+
+    for i in range(999):
+        reply = send(request + str(i).rjust(900, "\udcff"))
+        assert reply[0] == f"ERROR {subject} malformed", reply[0]
+    assert send(request)[0] == f"ERROR {subject} history_full"
+
+
 with open("routes.json", "w") as file:
-    json.dump([SMALL, LARGEST], file)
+    json.dump([SMALL, LARGEST, HOTTEST], file)
 
 server = start()
 try:
@@ -121,6 +152,8 @@ try:
     server = start()
     for_every_board(retest_and_pack)
     fill_history()
+    reflow_everything()
+    fill_with_holds()
     server.terminate()
     assert server.wait(30) == 0
 finally:
