@@ -1,11 +1,7 @@
 # Notes
 
 ## Open questions
-- **Who may report?** The spec has no sign-in, so anyone who can reach the port can speak for any station. The server is meant for the factory's own network.
-- **What is an optional branch?** Here it's a group of steps that a board may skip, but has to finish once it has begun. A variant that must have extra steps gets a route of its own.
-- **Can a board leave quarantine?** The spec has no waiver for a board that's out of oven passes, so there is none.
-- **What if a station works on a board without permission?** The spec doesn't say. Here the harm counts (an oven pass, a repair, a failure), and a pass earns nothing. A repair does count as one, so it clears a failure, and the failed step still has to be passed.
-- **Should a GOTO end its scan?** Today it isn't saved. So a copy of that ASK which arrives once the board is due there gets a PROCEED that nobody reads, and the board waits for a CANCEL. The alternative is a write for every scan that's turned away, and a new scan id after each GOTO.
+- **Should a full-width space separate words?** Today one inside a serial is part of it. So `AR105 replace-chip pass`, typed with U+3000 in place of its first space, holds a new board named for both words, and AR105 keeps its tests. The station does get `malformed`.
 
 ## Rules that must always hold
 1. A board is never cleared for packing until every required test has passed since the last repair or oven pass that voids it.
@@ -17,9 +13,15 @@
 7. A visit is never ended by another scan, and a hold ends only when its result is corrected or withdrawn.
 8. A RESULT that names a board is never passed over, however the rest is written. It's recorded or it holds the board, unless the history is full.
 9. A board is never quarantined for its oven limit while it could still be finished.
+10. Boards and route versions that an earlier build saved still open, with their history and holds.
 
 ## Other rules
-- A board starts, and takes its route version, at its first PROCEED, result or cancellation. A scan that's turned away doesn't start it.
+- There is no sign-in, so anyone who can reach the port can speak for any station.
+- A branch may be skipped, and has to be finished once begun. A variant that must have extra steps gets a route of its own.
+- Work without permission does its harm (an oven pass, what it voids, a failure), and a pass earns nothing. A repair without permission still clears a failure, and the failed step still has to be passed.
+- Nothing lets a board out of quarantine.
+- A GOTO doesn't end its scan.
+- A board starts, and takes its route version, at its first PROCEED, result or cancellation, even if that result is refused and holds it. A scan that's turned away doesn't start it.
 - Every step outside a branch is required, whether or not it's a test. A step that has passed can't be repeated until it's voided.
 - A branch is entered by its first step, and only while no later step of the route stands as passed.
 - After any failure, a board needs a repair before its next step. To allow a plain retest, give the route a repair that voids nothing.
@@ -32,7 +34,7 @@
 - A result that arrives after its scan was canceled is work without permission.
 - A result that has been corrected or withdrawn never holds the board again. Withdrawing one doesn't end a visit that had a PROCEED.
 - Two malformed results for a scan are copies if they have the same words, however those are spaced.
-- Full-width spaces around a serial don't count toward its 64 bytes. One inside a serial is part of it, and doesn't separate words.
+- Full-width spaces around a serial don't count toward its 64 bytes.
 - A board that an earlier build saved under a serial with full-width spaces after it is found by its plain serial. If it was saved under several spellings, the least padded is the board. The others' holds hold it, and so do their results, shown as `replace-chip pass misfiled`, until each is sent again or withdrawn.
 - A hold from a build that had no WITHDRAW is shown, and withdrawn, as `? fail`.
 - A route has at most 200 steps and repairs. A board with 1,000 results and cancellations, counting refused results, goes to quarantine, and takes no more results.

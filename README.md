@@ -19,7 +19,7 @@ Then, in bash, scan a new board at the wrong station:
     missing pack packing not_done
 
 ## The protocol
-Each request is one datagram of words. A word is 1 to 64 bytes of UTF-8. For each visit, the station makes up a scan id that it has never used for that board. Machines that do the same job share a station's name, so they should put their own names in their ids.
+Each request is one datagram of words. A name or an id is 1 to 64 bytes of UTF-8. For each visit, the station makes up a scan id that it has never used for that board. Machines that do the same job share a station's name, so they should put their own names in their ids.
 
     ASK station scan serial
     RESULT station scan serial operation pass|fail
@@ -28,11 +28,13 @@ Each request is one datagram of words. A word is 1 to 64 bytes of UTF-8. For eac
 
 Send a request again until it's answered. After PROCEED, do one of the operations once, and send RESULT. If nothing was done, send CANCEL. **No other scan is let in until one of those arrives.**
 
+A GOTO doesn't end its scan, so a late copy of that ASK can take the board once it's due there. A station can CANCEL the scan to guard against that.
+
 A result that can't be recorded may have been a repair, so it **holds the board**. CANCEL doesn't lift a hold.
 - After `unknown_operation` or `malformed`, send the right result for that scan, or WITHDRAW the wrong one.
 - After `conflict`, which is a second, different result for a scan, WITHDRAW that result. If the work was really done, first send it under a new scan id.
 
-A WITHDRAW ends with the words that the `held` line has after its station and scan, which are those that followed the result's serial. A word that isn't printable text is shown percent-encoded, as in `%FF#sha256:a810…`, with a digest that tells it from any other. So is one that contains `#sha256:`. Words that would take over 800 bytes are cut short, and end in a digest too.
+A WITHDRAW ends with the words that the `held` line has after its station and scan, which are those that followed the result's serial. A word that isn't printable text is shown percent-encoded, as in `%FF#sha256:a810…`, with a digest that tells it from any other. So is one that contains `#sha256:`. Words that would take over 800 bytes are cut short, and end in a digest too, so they always fit in a WITHDRAW's 1,024 bytes.
 
 A reply's first line is a verb, the request's `station scan serial`, and then:
 
@@ -56,7 +58,7 @@ A serial has no fixed form, so any word with a route's prefix is a board. Full-w
 To change a route, give it a new `version`. The server rereads the file within about ten seconds. If anything in it is wrong, it logs why and keeps the routes that it had. The data folder keeps the old versions, for the boards that are on them.
 
 ## What's proved
-These hold for every route and every history. They're about the results that the server has read and saved. So they can't cover work that no station reports, or a result that got `- - - malformed`, `unknown_serial` or `unavailable`. They also take a station's word when it corrects or withdraws a result.
+These hold for every route and every history. They're about the results that the server has read and saved, once those that an earlier build misfiled (see NOTES.md) have been added as holds. So they can't cover work that no station reports, or a result that got `- - - malformed`, `unknown_serial` or `unavailable`. They also take a station's word when it corrects or withdraws a result.
 
 **A board isn't let in too soon.**
 - It's cleared for packing only if each required step has passed, on a permission that was given after the last repair or oven pass that voids it. It also has no unrepaired failure, and isn't over its oven limit.
@@ -95,8 +97,9 @@ The first four rules about changes are also checked at each write. That the rout
 ## What's only tested
 - That two different malformed results are never taken for copies, and that each can be withdrawn by its `held` line.
 - Receiving a request, reading the rest of it, and writing a reply beyond its first word. That includes the names on a PROCEED's line, which word an ERROR has, the seconds left to cool and the `held` line. Which steps are missing is proved, but their lines and the `why` on each are only tested.
+- Taking the full-width spaces off a serial. It's proved only that none is left at either end, and that a serial with none is unchanged.
 - That GOTO picks the first of the repairs that a board can have.
-- Choosing a new board's route, reloading routes, and reading boards that an earlier build saved.
+- Choosing a new board's route, reloading routes, and reading boards that an earlier build saved. That includes finding those that it saved under a padded serial, and which of their results hold the real board.
 - That nothing confirmed is lost, with simulated crashes, power failures and bad disks, and stations that race each other.
 
 src/requests.tests also compares the replies with a model of the physical board, while datagrams are delayed and repeated and stations misbehave. It uses the sample route and hundreds of generated ones, with several branches, ovens in branches, oven steps that void later steps, and repairs that void oven steps.
