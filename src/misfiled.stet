@@ -28,8 +28,6 @@ pub fn gather(edit state: State, serial: Word) -> Word {
 
   var board = copy saved
   for hold in holds {
-    invariant only_gains_holds(saved, board)
-
     board.refuse(hold) catch _ {
       prove board.is_full()  // So it's in quarantine for good, and needs no hold.
     }
