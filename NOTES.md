@@ -1,7 +1,7 @@
 # Notes
 
 ## Open questions
-- **Should a full-width space separate words?** Today one inside a serial is part of it. So `AR105 replace-chip pass`, typed with U+3000 in place of its first space, holds a new board named for both words, and AR105 keeps its tests. The station does get `malformed`.
+- **Should a decision whose `seen` is too high be refused for good?** The ticket says that a refusal changes nothing, so today it's forgotten. If a reviewer types 10 for 9 and gets `stale`, and a STOP then becomes entry 10, a late copy of that RELEASE lifts a stop that nobody has seen. It can't happen if `seen` is always copied from a LOOK.
 
 ## Rules that must always hold
 1. A board is never cleared for packing until every required test has passed since the last repair or oven pass that voids it.
@@ -14,14 +14,22 @@
 8. A RESULT that names a board is never passed over, however the rest is written. It's recorded or it holds the board, unless the history is full.
 9. A board is never quarantined for its oven limit while it could still be finished.
 10. Boards and route versions that an earlier build saved still open, with their history and holds.
+11. A stopped board is let in nowhere until it's released by a reviewer who has seen that stop, however requests are repeated or delayed.
+12. A scrapped board is never let in again.
+13. A release never gets a board past a test, a hold or its oven limit.
 
 ## Other rules
 - There is no sign-in, so anyone who can reach the port can speak for any station.
 - A branch may be skipped, and has to be finished once begun. A variant that must have extra steps gets a route of its own.
 - Work without permission does its harm (an oven pass, what it voids, a failure), and a pass earns nothing. A repair without permission still clears a failure, and the failed step still has to be passed.
-- Nothing lets a board out of quarantine.
+- A board is stopped by any station's STOP, and by each recorded failure of a step from its `max_failures` on. Nothing resets that count.
+- Only the quarantine station of the board's own route version may RELEASE or SCRAP it, only if it's stopped, and only with `seen` equal to its total of entries. A full board may be scrapped without being stopped.
+- A RELEASE lifts stops alone. Nothing lets out a board that's in quarantine for another reason.
+- A stop doesn't end an open visit, so that visit's result still counts as permitted. An ASK for a scan that has ended gets `scan_ended`, even if the board is stopped or scrapped.
+- A STOP, RELEASE or SCRAP for a serial that has no board gets `not_started`, even if no route matches it. A LOOK for a serial with neither gets `unknown_serial`.
+- `from` and `seen` are digits alone, of any length. `09` is the same as `9`, so it makes a copy and not a conflict.
 - A GOTO doesn't end its scan.
-- A board starts, and takes its route version, at its first PROCEED, result or cancellation, even if that result is refused and holds it. A scan that's turned away doesn't start it.
+- A board starts, and takes its route version, at its first PROCEED, result or cancellation, even if that result is refused and holds it. A scan that's turned away doesn't start it, and nor does a LOOK.
 - Every step outside a branch is required, whether or not it's a test. A step that has passed can't be repeated until it's voided.
 - A branch is entered by its first step, and only while no later step of the route stands as passed.
 - After any failure, a board needs a repair before its next step. To allow a plain retest, give the route a repair that voids nothing.
@@ -37,6 +45,6 @@
 - Full-width spaces around a serial don't count toward its 64 bytes.
 - A board that an earlier build saved under a serial with full-width spaces after it is found by its plain serial. If it was saved under several spellings, the least padded is the board. The others' holds hold it, and so do their results, shown as `replace-chip pass misfiled`, until each is sent again or withdrawn.
 - A hold from a build that had no WITHDRAW is shown, and withdrawn, as `? fail`.
-- A route has at most 200 steps and repairs. A board with 1,000 results and cancellations, counting refused results, goes to quarantine, and takes no more results.
+- A route has at most 200 steps and repairs. A board with 1,000 results, cancellations, STOPs and RELEASEs, counting refused results, goes to quarantine, and takes no more of them. So a board that's full and stopped can't be released. A SCRAP doesn't count.
 - A datagram that doesn't begin with a request's verb gets no reply. Nor does one that's over 1,024 bytes, unless it's a RESULT whose station, scan and serial can be read.
 - The server won't start with a bad routes file, and exits with 2.
