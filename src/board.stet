@@ -33,6 +33,13 @@ pub data Report {
   permitted_after: Size?,  // Its permit's `after`, or none if the work had no permission.
 }
 
+// What quality staff ask for.
+pub type Instruction = stop(reason: Word)
+
+// An instruction that was accepted, after that many reports. Its scan has nothing to do with any
+// visit's.
+pub data Ruling { scan: Scan, instruction: Instruction, at: Moment, after: Size }
+
 pub type Board {
   pub readonly route: RouteKey,
   pub readonly reports: List<Report> = [],
@@ -43,6 +50,8 @@ pub type Board {
   // is then dismissed, so that a late copy of it is ignored.
   pub readonly unclear: List<Hold> = [],
   pub readonly dismissed: List<Hold> = [],
+
+  pub readonly rulings: List<Ruling> = [],
 }
   // No scan is in the history twice.
   // allow(slow-guard): a history has at most `max_visits` reports, and usually about ten.
@@ -55,6 +64,13 @@ pub type Board {
     if report.permitted_after is some(began) { began <= i }
   }
   claim if @permit is some(permit) { permit.after <= @reports.size }
+
+  // The rulings are in order, and each has its place among the reports.
+  // allow(slow-guard): as for the reports.
+  claim every i in 0..@rulings.size {
+    @rulings[i].after <= @reports.size
+      and every j in 0..i { @rulings[j].after <= @rulings[i].after }
+  }
 
   // A full board may have had repairs that were refused, so it has to stay full.
   claim every method {
@@ -81,7 +97,7 @@ pub fn Board.new(route: RouteKey) -> Board { Board { route } }
 pub fn Board.is_full(self) -> Bool {
   claim result == terms.is_full(self)
 
-  @reports.size + @canceled.size + @unclear.size + @dismissed.size >= max_visits
+  @reports.size + @canceled.size + @unclear.size + @dismissed.size + @rulings.size >= max_visits
 }
 
 // Whether the board has been through this operation, however that went.
@@ -230,6 +246,12 @@ pub fn Board.withdraw(edit self, hold: Hold) {
   if @is_full() { fail Refusal.history_full }
   @unclear.retain(held => held != hold)
   @dismissed.push(hold)
+}
+
+pub fn Board.add_ruling(edit self, scan: Scan, instruction: Instruction, now: Moment) {
+  proved require not terms.is_full(self)
+
+  @rulings.push(Ruling { scan, instruction, at: now, after: @reports.size })
 }
 
 // A Board as it was saved when only a well-formed result could hold it.

@@ -2,6 +2,7 @@
 import ./board { Board, Scan }
 import ./progress
 import ./refusal { Refusal }
+import ./review
 import ./route { Repair, Route }
 import ./terms
 import ./word { Word }
@@ -12,7 +13,14 @@ pub type Answer =
   | wait_to_cool(Duration)
   | go_to(station: Word, reason: Reason)
 
-pub type Reason = next_step | needs_repair | no_repair | oven_limit | history_full | packed
+pub type Reason =
+  | next_step
+  | needs_repair
+  | no_repair
+  | oven_limit
+  | history_full
+  | packed
+  | stopped
 
 // Answers a scan. If it may proceed, the board is that station's until its result arrives.
 pub fn ask(edit board: Board, route: Route, scan: Scan, now: Moment) -> Answer {
@@ -109,6 +117,8 @@ pub fn decide(board: Board, route: Route, scan: Scan, now: Moment) -> Answer {
   // Any other answer has a true reason. So a board that belongs here isn't turned away.
   claim is_justified(result, route, board, scan, now)
 
+  if review.earliest_stop(board) is not none { return :go_to(route.quarantine, :stopped) }
+
   // Such a board may have had repairs that couldn't be recorded.
   if board.is_full() { return :go_to(route.quarantine, :history_full) }
 
@@ -135,7 +145,9 @@ pub fn decide(board: Board, route: Route, scan: Scan, now: Moment) -> Answer {
 // When each answer is the right one. The cases don't overlap.
 spec fn is_justified(answer: Answer, route: Route, board: Board, scan: Scan, now: Moment) -> Bool {
   belongs_here = any operation: Word { terms.is_offered(route, board, scan.station, operation) }
-  if terms.is_full(board) {
+  if terms.is_stopped(board) {
+    answer is :go_to(station, :stopped) and station == route.quarantine
+  } else if terms.is_full(board) {
     answer is :go_to(station, :history_full) and station == route.quarantine
   } else if not terms.is_free_for(board, scan) {
     answer is :wait_for_result(holder) and terms.is_open(board, holder)

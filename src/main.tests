@@ -604,3 +604,59 @@ test "a board that started on a version without `voids` keeps its tests after a 
     expect send("ASK packing p6 AR1") == "PROCEED packing p6 AR1 pack"
   })
 }
+
+test "a stopped board goes to quarantine, even if it's hot, held and in another's visit" {
+  with_server(() => {
+    pass("smt", "s1", "place")
+    expect send("ASK oven s2 AR1") == "PROCEED oven s2 AR1 reflow-top"
+    expect send("RESULT bga s3 AR1 reball pass") == "RECORDED bga s3 AR1"
+    expect send("RESULT bga s4 AR1 rebal pass") == "ERROR bga s4 AR1 unknown_operation"
+    expect exchange("STOP qa q1 AR1 bad-reel").starts_with("""
+      STOPPED qa q1 AR1
+      route acme-router 2
+      oven_passes 1 3
+      stopped request bad-reel
+      cooling 300
+      held bga s4 rebal pass
+      missing reflow-top oven not_done
+      """)
+
+    expect exchange("STOP qa q2 AR1 dropped").contains("\nstopped request bad-reel\n")
+    for scan in ["oven s2", "rework s5", "review s6"] {
+      expect send("ASK {scan} AR1") == "GOTO {scan} AR1 review stopped"
+    }
+
+    expect send("WITHDRAW bga s4 AR1 rebal pass") == "WITHDRAWN bga s4 AR1"
+    expect send("CANCEL oven s2 AR1") == "CANCELED oven s2 AR1"
+    expect send("ASK oven s2 AR1") == "ERROR oven s2 AR1 scan_ended"
+  })
+}
+
+test "a stop needs a board that has started, and doesn't share its scan id with a visit" {
+  with_server(() => {
+    for serial in ["AR1", "ZZ1"] {
+      expect send("STOP smt s1 {serial} bad-reel") == "ERROR smt s1 {serial} not_started"
+    }
+
+    expect send("ASK smt s1 AR1") == "PROCEED smt s1 AR1 place"
+    expect send("STOP smt s1 AR1 bad-reel") == "STOPPED smt s1 AR1"
+    reply = exchange("RESULT smt s1 AR1 place pass")
+    expect reply.starts_with("RECORDED smt s1 AR1\n") and not reply.contains("missing place")
+    expect send("STOP smt s1 AR1 bad-reel") == "STOPPED smt s1 AR1"
+    expect exchange("STOP smt s1 AR1 dropped")
+      == "ERROR smt s1 AR1 conflict\nThis scan already has another STOP, RELEASE or SCRAP.\n"
+  })
+}
+
+test "whatever fails, a confirmed stop is kept" {
+  with_server(() => {
+    pass("smt", "s1", "place")
+    reply = simulate(() => send("STOP qa q1 AR1 bad-reel"))
+    power_loss()
+    start([])
+    standing = send("ASK oven s2 AR1", "another machine")
+    was_saved = standing == "GOTO oven s2 AR1 review stopped"
+    was_dropped = standing == "PROCEED oven s2 AR1 reflow-top"
+    expect was_saved or (was_dropped and not reply.starts_with("STOPPED"))
+  })
+}

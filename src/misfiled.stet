@@ -57,5 +57,6 @@ spec fn only_gains_holds(before: Board, after: Board) -> Bool {
     and after.permit == before.permit
     and after.canceled == before.canceled
     and after.dismissed == before.dismissed
+    and after.rulings == before.rulings
     and every hold in before.unclear { after.unclear.has(hold) }
 }

@@ -1,19 +1,22 @@
 // Reads requests and writes replies. README.md describes both.
-import ./board { Account, Board, Scan }
+import ./board { Account, Board, Instruction, Scan }
 import ./gate { Answer }
 import ./printable
 import ./refusal { Refusal }
 import ./progress { Gap }
+import ./review
 import ./route { Route }
 import ./serials
 import ./word { Word }
 
-pub type Action = ask | cancel | result(Account) | withdraw(Account)
+pub type Action = ask | cancel | result(Account) | withdraw(Account) | instruct(Instruction)
 
 // `serial` finds the board, and the reply repeats `serial_as_sent`.
 pub data Request { scan: Scan, serial: Word, serial_as_sent: Text, action: Action }
 
 const max_request_size = 1_024
+
+const verbs: List<Text> = ["ASK", "RESULT", "CANCEL", "WITHDRAW", "STOP"]
 
 // A result may be a repair, so it's never dropped for its size.
 pub fn gets_reply(datagram: [u8]) -> Bool {
@@ -29,8 +32,7 @@ pub fn gets_reply(datagram: [u8]) -> Bool {
 
 // Anything else gets no reply, or two servers could answer each other's errors forever.
 fn is_request(datagram: [u8]) -> Bool {
-  datagram.words().first() is some(verb)
-    and (verb == "ASK" or verb == "RESULT" or verb == "CANCEL" or verb == "WITHDRAW")
+  datagram.words().first() is some(first) and verbs.any(verb => first == verb.bytes)
 }
 
 // The datagram begins as a RESULT of this scan for this serial, whatever comes after that.
@@ -65,6 +67,7 @@ pub fn parse(datagram: [u8]) -> Request? {
     "CANCEL" if rest.is_empty() => :cancel
     "RESULT" => :result(read_work(rest) else :malformed(printable.show(rest)))
     "WITHDRAW" => :withdraw(read_work(rest) else :malformed(try rest.join(" ").into_text()))
+    "STOP" if rest is [reason] => :instruct(:stop(try read_word(reason)))
     else => return none
   }
 
@@ -103,10 +106,20 @@ pub fn canceled(request: Request) -> Text { "CANCELED {request.subject()}\n" }
 
 pub fn withdrawn(request: Request) -> Text { "WITHDRAWN {request.subject()}\n" }
 
+pub fn accepted(request: Request, instruction: Instruction) -> Text {
+  match instruction {
+    :stop(_) => "STOPPED {request.subject()}\n"
+  }
+}
+
 // The lines that say where a board stands.
 pub fn explanation(route: Route, board: Board, now: Moment) -> Text {
   var lines: Text = "route {route.name} {route.version}\n"
   lines.add("oven_passes {progress.oven_passes(route, board)} {route.max_oven_passes}\n")
+  if review.earliest_stop(board) is some(:request(reason)) {
+    lines.add("stopped request {reason}\n")
+  }
+
   cooling = progress.cooling_left(route, board, now)
   if cooling > 0s { lines.add("cooling {whole_seconds(cooling)}\n") }
 
@@ -151,6 +164,8 @@ pub fn refused(request: Request?, refusal: Refusal) -> Text {
     // If its fourth word names no board, a malformed result may have no serial at all.
     some(known) if refusal is :unknown_serial and known.action is :result(:malformed(_)) =>
       error_reply("- - -", :malformed)
+    some(known) if refusal is :conflict and known.action is :instruct(_) =>
+      "ERROR {known.subject()} conflict\nThis scan already has another STOP, RELEASE or SCRAP.\n"
     some(known) => error_reply(known.subject(), refusal)
   }
 }

@@ -29,3 +29,6 @@ expect parse(concat(["ASK smt s1 AR", [0xff]])) is none
 expect not is_request("ASKED smt s1 AR1") and not is_request("")
 
 expect whole_seconds(1ms) == 1 and whole_seconds(2s) == 2 and whole_seconds(2_001ms) == 3
+
+expect parse("STOP qa q1 AR1 料盘\u{3000}不良")?.action == :instruct(:stop("料盘\u{3000}不良"))
+expect parse("STOP qa q1 AR1") is none and parse("STOP qa q1 AR1 bad reel") is none

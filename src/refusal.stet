@@ -7,6 +7,7 @@ pub table Refusal   | advice: Str {
   conflict          | "This scan already has a result. Any other needs a new scan id."
   held              | "This scan's result holds the board. Correct it, or withdraw it."
   not_held          | "No such result holds this board."
+  not_started       | "This board hasn't started its route. Check its serial number."
   history_full      | "This board has had too many visits, and belongs in quarantine."
   unavailable       | "The request may not have been saved. Send it again."
 }

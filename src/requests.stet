@@ -1,8 +1,9 @@
 // Carries out one request on a draft of the State. Nothing here waits.
-import ./board { Board, Hold, Scan, Work }
+import ./board { Board, Hold, Instruction, Scan, Work }
 import ./gate
 import ./protocol { Request }
 import ./refusal { Refusal }
+import ./review
 import ./route { Route }
 import ./state { State }
 import ./terms
@@ -23,6 +24,7 @@ pub fn run(edit state: State, request: Request, now: Moment) -> Text {
       and board_of(state, request.serial) is some(after)
       and after.route == before.route
       and state.catalog.versions.row(before.route) is some(route)
+      and (request.action is :instruct(_) or after.rulings == before.rulings)
       and match request.action {
         :ask => is_true_answer(result, request, route, before, after, now)
         :cancel => is_true_cancellation(result, request.scan, before, after)
@@ -42,6 +44,8 @@ pub fn run(edit state: State, request: Request, now: Moment) -> Text {
         )
         :withdraw(account) =>
           is_true_withdrawal(result, Hold { scan: request.scan, account }, before, after)
+        :instruct(instruction) =>
+          is_true_acceptance(result, request, instruction, before, after, now)
       }
   }
 
@@ -54,7 +58,12 @@ pub fn run(edit state: State, request: Request, now: Moment) -> Text {
 
   // And no other request is refused.
   claim fails
-    == (board_of(old state, request.serial) is not some(board) or is_refused(request, board))
+    == (board_of(old state, request.serial) is not some(board)
+      or is_refused(old state, request, board))
+
+  if request.action is :instruct(_) and not state.boards.has(request.serial) {
+    fail Refusal.not_started
+  }
 
   saved = state.boards.get(request.serial) else new_board(state, request.serial)
   route = state.catalog.route(saved.route)
@@ -82,6 +91,10 @@ pub fn run(edit state: State, request: Request, now: Moment) -> Text {
     :withdraw(account) => {
       board.withdraw(Hold { scan: request.scan, account })
       protocol.withdrawn(request)
+    }
+    :instruct(instruction) => {
+      review.instruct(edit board, request.scan, instruction, now)
+      protocol.accepted(request, instruction)
     }
   }
 
@@ -169,6 +182,27 @@ spec fn is_true_refusal(reply: Str, hold: Hold, before: Board, after: Board) -> 
     }
 }
 
+// The instruction is in the saved history, and a copy of it changes nothing.
+spec fn is_true_acceptance(
+  reply: Str,
+  request: Request,
+  instruction: Instruction,
+  before: Board,
+  after: Board,
+  now: Moment,
+) -> Bool {
+  has_right_verb = match instruction {
+    :stop(_) => reply.starts_with("STOPPED")
+  }
+
+  has_right_verb
+    and if terms.has_accepted(before, request.scan, instruction) {
+      after == before
+    } else {
+      terms.adds_ruling(before, after, request.scan, instruction, now)
+    }
+}
+
 // It's in the history, or nothing will be let in, or it's a copy of one that has been dealt with.
 spec fn is_heeded(hold: Hold, before: Board, after: Board) -> Bool {
   is_in_history(after, hold)
@@ -182,7 +216,7 @@ spec fn is_in_history(board: Board, hold: Hold) -> Bool {
     and terms.has_work(board, Work { scan: hold.scan, operation, outcome })
 }
 
-spec fn is_refused(request: Request, board: Board) -> Bool {
+spec fn is_refused(state: State, request: Request, board: Board) -> Bool {
   scan = request.scan
   match request.action {
     :ask => terms.has_ended(board, scan)
@@ -194,5 +228,8 @@ spec fn is_refused(request: Request, board: Board) -> Bool {
       terms.is_full(board) and not is_in_history(board, hold) and not terms.has_refused(board, hold)
     }
     :withdraw(account) => not terms.can_withdraw(board, Hold { scan, account })
+    :instruct(instruction) => state.boards.row(request.serial) is none
+      or (not terms.has_accepted(board, scan, instruction)
+        and terms.objection(board, scan) is not none)
   }
 }

@@ -40,6 +40,14 @@ pub State is saved_state.Stored {
       tx.keeps_rule("a result is never changed or removed", history_only_grows)
     proved require kept_history_only_grows
 
+    rulings_stay = after.boards.all_changes(
+      before.boards,
+      (_, was, now) => was is not some(earlier)
+        or (now is some(later) and keeps_rulings(later, earlier)),
+    )
+    kept_rulings_stay = tx.keeps_rule("a stop or a decision is never undone", rulings_stay)
+    proved require kept_rulings_stay
+
     visits_stay_open = after.boards.all_changes(
       before.boards,
       (_, was, now) => was is not some(earlier)
@@ -74,6 +82,10 @@ pub State is saved_state.Stored {
 
 fn extends(later: Board, earlier: Board) -> Bool {
   later.reports.first_items(earlier.reports.size) == earlier.reports
+}
+
+fn keeps_rulings(later: Board, earlier: Board) -> Bool {
+  later.rulings.first_items(earlier.rulings.size) == earlier.rulings
 }
 
 fn keeps_visits(later: Board, earlier: Board) -> Bool {

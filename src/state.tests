@@ -1,6 +1,7 @@
 // These break each rule in `State.rules` on purpose. No request does, so nothing else would notice
 // if a rule were weakened.
 import ./board { Work }
+import ./review
 import ./samples { Bench }
 import ./route
 
@@ -70,6 +71,18 @@ test "a withdrawn result can't be forgotten" {
   bench.board.withdraw(misspelled.as_hold())
   expect broken_by(held, bench.board) == ""
   expect broken_by(bench.board, Bench().board).contains("a hold stays")
+}
+
+test "a stop can't be removed or changed" {
+  var stopped = Bench(), other = Bench()
+  scan = stopped.new_scan("qa")
+  review.instruct(edit stopped.board, scan, :stop("bad-reel"), stopped.now)
+  expect broken_by(other.board, stopped.board) == ""
+  if each(true, false) {
+    review.instruct(edit other.board, scan, :stop("dropped"), other.now)
+  }
+
+  expect broken_by(stopped.board, other.board).contains("never undone")
 }
 
 test "a pass can't bring its own permit, or use one that was saved for something else" {

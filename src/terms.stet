@@ -1,6 +1,7 @@
 // The spec's terms, for claims. They're worded apart from progress.stet, so that a slip there can't
 // change them too.
-import ./board { Board, Hold, Report, Scan, Work }
+import ./board { Board, Hold, Instruction, Report, Scan, Work }
+import ./refusal { Refusal }
 import ./route { Repair, Route, Step }
 import ./word { Word }
 
@@ -72,7 +73,12 @@ pub spec fn is_admitted(before: Board, after: Board, scan: Scan, operations: [Wo
 }
 
 pub spec fn is_full(board: Board) -> Bool {
-  board.reports.size + board.canceled.size + board.unclear.size + board.dismissed.size >= 1_000
+  board.reports.size
+      + board.canceled.size
+      + board.unclear.size
+      + board.dismissed.size
+      + board.rulings.size
+    >= 1_000
 }
 
 pub spec fn is_operation(route: Route, name: Word) -> Bool {
@@ -192,6 +198,7 @@ pub spec fn is_fit_to_pack(route: Route, board: Board, now: Moment) -> Bool {
     and board.permit is none
     and board.unclear.is_empty()
     and not board.is_full()
+    and not is_stopped(board)
 }
 
 pub spec fn is_missing(route: Route, board: Board, step: Step) -> Bool {
@@ -285,6 +292,7 @@ pub spec fn is_safe_to_admit(
   is_free_for(board, scan)
     and not has_ended(board, scan)
     and not is_full(board)
+    and not is_stopped(board)
     and has_cooled(route, board, now)
     and oven_passes(route, board) <= route.max_oven_passes
     and (every operation in operations {
@@ -298,4 +306,42 @@ pub spec fn is_safe_to_admit(
         is_ready_for(route, board, at) and not has_unrepaired_failure(route, board)
       }
     }
+}
+
+pub spec fn is_stopped(board: Board) -> Bool { board.rulings.size > 0 }
+
+pub spec fn has_accepted(board: Board, scan: Scan, instruction: Instruction) -> Bool {
+  any ruling in board.rulings { ruling.scan == scan and ruling.instruction == instruction }
+}
+
+// The first error that applies to a new instruction, for a board that has started.
+pub spec fn objection(board: Board, scan: Scan) -> Refusal? {
+  if any ruling in board.rulings { ruling.scan == scan } { return :conflict }
+  if is_full(board) { return :history_full }
+  none
+}
+
+// The instruction is the board's latest entry, and nothing else has changed.
+pub spec fn adds_ruling(
+  before: Board,
+  after: Board,
+  scan: Scan,
+  instruction: Instruction,
+  now: Moment,
+) -> Bool {
+  after.rulings.size == before.rulings.size + 1
+    and after.rulings[..before.rulings.size] == before.rulings
+    and after.rulings[before.rulings.size].scan == scan
+    and after.rulings[before.rulings.size].instruction == instruction
+    and after.rulings[before.rulings.size].at == now
+    and after.rulings[before.rulings.size].after == before.reports.size
+    and leaves_all_but_rulings(before, after)
+}
+
+pub spec fn leaves_all_but_rulings(before: Board, after: Board) -> Bool {
+  after.reports == before.reports
+    and after.permit == before.permit
+    and after.canceled == before.canceled
+    and after.unclear == before.unclear
+    and after.dismissed == before.dismissed
 }
