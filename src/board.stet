@@ -100,6 +100,8 @@ pub fn Board.is_full(self) -> Bool {
   @reports.size + @canceled.size + @unclear.size + @dismissed.size + @rulings.size >= max_visits
 }
 
+pub fn Board.total_entries(self) -> Size { @reports.size + @rulings.size }
+
 // Whether the board has been through this operation, however that went.
 pub fn Board.has_taken(self, operation: Word) -> Bool {
   @reports.any(report => report.work.operation == operation)

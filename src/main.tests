@@ -660,3 +660,49 @@ test "whatever fails, a confirmed stop is kept" {
     expect was_saved or (was_dropped and not reply.starts_with("STOPPED"))
   })
 }
+
+// Returns the entries that a LOOK shows, without their first word or their times.
+fn entries_from(from: Str, serial: Str) -> List<Text> {
+  exchange("LOOK review l1 {serial} {from}").lines().filter_map(line => {
+    words = (try line.strip_prefix("entry ")).words().list()
+    Text("{words[0]} {words[2..].join(" ")}")
+  })
+}
+
+test "a LOOK gives the total, the usual lines, and then up to 20 entries" {
+  with_server(() => {
+    pass_every_test()
+    for i in 6..=25 {
+      expect send("STOP qa q{i} AR1 bad-reel") == "STOPPED qa q{i} AR1"
+    }
+
+    expect exchange("LOOK qa l1 AR1 25") == """
+      HISTORY qa l1 AR1 25
+      route acme-router 2
+      oven_passes 2 3
+      stopped request bad-reel
+      missing pack packing not_done
+      entry 25 2027-03-01T09:04:00Z qa q25 STOP bad-reel
+
+      """
+
+    expect entries_from("5", "AR1")
+      == ["5 fct s3 function-test pass"]
+        + List.filled_by(19, i => Text("{i + 6} qa q{i + 6} STOP bad-reel"))
+    for from in ["26", "9".repeat(40)] {
+      expect send("LOOK qa l1 AR1 {from}") == "HISTORY qa l1 AR1 25"
+      expect entries_from(from, "AR1").is_empty()
+    }
+  })
+}
+
+test "a LOOK doesn't start a board" {
+  with_server(() => {
+    expect send("LOOK qa l6 AR205 1") == "HISTORY qa l6 AR205 0"
+    expect send("STOP qa q6 AR205 bad-reel") == "ERROR qa q6 AR205 not_started"
+    expect send("LOOK qa l6 ZZ1 1") == "ERROR qa l6 ZZ1 unknown_serial"
+    for request in ["LOOK qa l6 AR205 0", "STOP qa q6 AR205"] {
+      expect send(request) == "ERROR - - - malformed"
+    }
+  })
+}

@@ -1,5 +1,7 @@
 // Reads requests and writes replies. README.md describes both.
+import time
 import ./board { Account, Board, Instruction, Scan }
+import ./entries { Entry, EntryNumber }
 import ./gate { Answer }
 import ./printable
 import ./refusal { Refusal }
@@ -9,14 +11,20 @@ import ./route { Route }
 import ./serials
 import ./word { Word }
 
-pub type Action = ask | cancel | result(Account) | withdraw(Account) | instruct(Instruction)
+pub type Action =
+  | ask
+  | cancel
+  | result(Account)
+  | withdraw(Account)
+  | instruct(Instruction)
+  | look(from: EntryNumber)
 
 // `serial` finds the board, and the reply repeats `serial_as_sent`.
 pub data Request { scan: Scan, serial: Word, serial_as_sent: Text, action: Action }
 
 const max_request_size = 1_024
 
-const verbs: List<Text> = ["ASK", "RESULT", "CANCEL", "WITHDRAW", "STOP"]
+const verbs: List<Text> = ["ASK", "RESULT", "CANCEL", "WITHDRAW", "STOP", "LOOK"]
 
 // A result may be a repair, so it's never dropped for its size.
 pub fn gets_reply(datagram: [u8]) -> Bool {
@@ -68,6 +76,7 @@ pub fn parse(datagram: [u8]) -> Request? {
     "RESULT" => :result(read_work(rest) else :malformed(printable.show(rest)))
     "WITHDRAW" => :withdraw(read_work(rest) else :malformed(try rest.join(" ").into_text()))
     "STOP" if rest is [reason] => :instruct(:stop(try read_word(reason)))
+    "LOOK" if rest is [from] => :look(try EntryNumber.of(try read_number(from)))
     else => return none
   }
 
@@ -77,6 +86,9 @@ pub fn parse(datagram: [u8]) -> Request? {
 }
 
 fn read_word(bytes: [u8]) -> Word? { Word.of(try bytes.utf8()) }
+
+// A number that's too large to hold is still well formed, and is beyond any board's total.
+fn read_number(bytes: [u8]) -> Size? { bytes.parse_size_clamped() }
 
 fn read_work(words: [[u8]]) -> Account? {
   [operation, outcome] = words else return none
@@ -109,6 +121,38 @@ pub fn withdrawn(request: Request) -> Text { "WITHDRAWN {request.subject()}\n" }
 pub fn accepted(request: Request, instruction: Instruction) -> Text {
   match instruction {
     :stop(_) => "STOPPED {request.subject()}\n"
+  }
+}
+
+pub fn history(request: Request, total: Size) -> Text { "HISTORY {request.subject()} {total}\n" }
+
+// The lines that end the reply to a LOOK.
+pub fn entry_lines(board: Board, from: EntryNumber) -> Text {
+  var lines: Text = ""
+  for at, entry in entries.page(board, from) {
+    lines.add("entry {from + at} {describe_entry(entry)}\n")
+  }
+
+  lines
+}
+
+fn describe_entry(entry: Entry) -> Text {
+  match entry {
+    :report(report) => {
+      words = "{arrival(report.at, report.work.scan)} {spell(report.work.as_hold().account)}"
+      if report.permitted_after is none { "{words} not_permitted" } else { words }
+    }
+    :ruling(ruling) => "{arrival(ruling.at, ruling.scan)} {spell_instruction(ruling.instruction)}"
+  }
+}
+
+fn arrival(at: Moment, scan: Scan) -> Text {
+  "{time.Timestamp.of(at).format_fixed(0)} {scan.station} {scan.id}"
+}
+
+fn spell_instruction(instruction: Instruction) -> Text {
+  match instruction {
+    :stop(reason) => "STOP {reason}"
   }
 }
 

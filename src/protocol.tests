@@ -1,3 +1,5 @@
+import ./samples { Bench }
+
 test "a request's words are read back, in any script" (station: Word, id: Word, name: Word) {
   serial: Word = Word.of(serials.unpadded(name)) else return
   sent = each(Text(serial), "\u{3000}{serial}\u{3000}\u{3000}")
@@ -32,3 +34,30 @@ expect whole_seconds(1ms) == 1 and whole_seconds(2s) == 2 and whole_seconds(2_00
 
 expect parse("STOP qa q1 AR1 料盘\u{3000}不良")?.action == :instruct(:stop("料盘\u{3000}不良"))
 expect parse("STOP qa q1 AR1") is none and parse("STOP qa q1 AR1 bad reel") is none
+
+expect parse("LOOK qa l1 AR1 021")?.action == :look(21)
+
+expect ["", "0", "-1", "+1", "1.0", "all", "1 2"].all(
+  from => parse("LOOK qa l1 AR1 {from}") is none
+)
+
+test "entries are in order of arrival, whatever the clock does, with their first copies' times" {
+  var bench = Bench()
+  bench.now = time.parse("2027-01-07T08:30:00.999Z") else panic("it's a time")
+  (stop, visit) = (bench.new_scan("qa"), bench.enter("smt"))
+  for _ in 0..2 {
+    review.instruct(edit bench.board, stop, :stop("bad-reel"), bench.now)
+    bench.record(visit, "place", :passed)
+    bench.now -= 1h
+  }
+
+  review.instruct(edit bench.board, bench.new_scan("qa"), :stop("dropped"), bench.now)
+  bench.sneak("reflash", :failed)
+  expect entry_lines(bench.board, 1) == """
+    entry 1 2027-01-07T08:30:00Z qa s1 STOP bad-reel
+    entry 2 2027-01-07T08:30:00Z smt s2 place pass
+    entry 3 2027-01-07T06:30:00Z qa s3 STOP dropped
+    entry 4 2027-01-07T06:30:00Z rework s4 reflash fail not_permitted
+
+    """
+}

@@ -11,10 +11,10 @@ import ./word { Word }
 
 // Returns the reply.
 pub fn run(edit state: State, request: Request, now: Moment) -> Text {
-  // A request changes no other board, and one that fails changes nothing.
+  // A request changes no other board, and a LOOK or one that fails changes nothing.
   claim identical(state.catalog, old state.catalog)
   claim state.boards.differs_only_at(old state.boards, request.serial)
-  claim if fails {
+  claim if fails or request.action is :look(_) {
     state.boards.row(request.serial) == (old state).boards.row(request.serial)
   }
 
@@ -46,6 +46,7 @@ pub fn run(edit state: State, request: Request, now: Moment) -> Text {
           is_true_withdrawal(result, Hold { scan: request.scan, account }, before, after)
         :instruct(instruction) =>
           is_true_acceptance(result, request, instruction, before, after, now)
+        :look(_) => result.starts_with(protocol.history(request, before.total_entries()))
       }
   }
 
@@ -96,6 +97,9 @@ pub fn run(edit state: State, request: Request, now: Moment) -> Text {
       review.instruct(edit board, request.scan, instruction, now)
       protocol.accepted(request, instruction)
     }
+    :look(from) => return protocol.history(request, saved.total_entries())
+      + protocol.explanation(route, saved, now)
+      + protocol.entry_lines(saved, from)
   }
 
   if board != saved { state.boards.put(request.serial, board) }
@@ -228,6 +232,7 @@ spec fn is_refused(state: State, request: Request, board: Board) -> Bool {
       terms.is_full(board) and not is_in_history(board, hold) and not terms.has_refused(board, hold)
     }
     :withdraw(account) => not terms.can_withdraw(board, Hold { scan, account })
+    :look(_) => false
     :instruct(instruction) => state.boards.row(request.serial) is none
       or (not terms.has_accepted(board, scan, instruction)
         and terms.objection(board, scan) is not none)

@@ -308,6 +308,8 @@ pub spec fn is_safe_to_admit(
     }
 }
 
+pub spec fn total_entries(board: Board) -> Int { board.reports.size + board.rulings.size }
+
 pub spec fn is_stopped(board: Board) -> Bool { board.rulings.size > 0 }
 
 pub spec fn has_accepted(board: Board, scan: Scan, instruction: Instruction) -> Bool {
