@@ -33,8 +33,8 @@ pub data Report {
   permitted_after: Size?,  // Its permit's `after`, or none if the work had no permission.
 }
 
-// What quality staff ask for.
-pub type Instruction = stop(reason: Word)
+// What quality staff ask for. `seen` is how many of the board's entries the reviewer knows of.
+pub type Instruction = stop(reason: Word) | release(seen: Size)
 
 // An instruction that was accepted, after that many reports. Its scan has nothing to do with any
 // visit's.
@@ -250,8 +250,16 @@ pub fn Board.withdraw(edit self, hold: Hold) {
   @dismissed.push(hold)
 }
 
-pub fn Board.add_ruling(edit self, scan: Scan, instruction: Instruction, now: Moment) {
-  proved require not terms.is_full(self)
+// A release lifts every stop, so every caller has to prove that the instruction may be accepted.
+pub fn Board.add_ruling(
+  edit self,
+  route: Route,
+  scan: Scan,
+  instruction: Instruction,
+  now: Moment,
+) {
+  require route.key() == @route
+  proved require terms.objection(route, self, scan, instruction) is none
 
   @rulings.push(Ruling { scan, instruction, at: now, after: @reports.size })
 }

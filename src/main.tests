@@ -701,8 +701,70 @@ test "a LOOK doesn't start a board" {
     expect send("LOOK qa l6 AR205 1") == "HISTORY qa l6 AR205 0"
     expect send("STOP qa q6 AR205 bad-reel") == "ERROR qa q6 AR205 not_started"
     expect send("LOOK qa l6 ZZ1 1") == "ERROR qa l6 ZZ1 unknown_serial"
-    for request in ["LOOK qa l6 AR205 0", "STOP qa q6 AR205"] {
+    for request in ["LOOK qa l6 AR205 0", "STOP qa q6 AR205", "RELEASE review d1 AR205 all"] {
       expect send(request) == "ERROR - - - malformed"
     }
+  })
+}
+
+// Returns a reply's first line, and any that says that the board is stopped.
+fn send_for_status(request: Str) -> List<Text> {
+  lines = exchange(request).lines().map(line => Text(line))
+  [lines[0]] + lines.filter(line => line.starts_with("stopped"))
+}
+
+test "a board that's stopped while it's being packed isn't shipped until it's released" {
+  with_server(() => {
+    pass_every_test("AR202")
+    expect send("ASK packing p3 AR202") == "PROCEED packing p3 AR202 pack"
+    stop = "STOP qa q3 AR202 bad-reel"
+    expect send_for_status(stop) == ["STOPPED qa q3 AR202", "stopped request bad-reel"]
+    expect send("ASK packing p3 AR202") == "GOTO packing p3 AR202 review stopped"
+    expect send("RESULT packing p3 AR202 pack pass") == "RECORDED packing p3 AR202"
+    expect send("ASK dock k3 AR202") == "GOTO dock k3 AR202 review stopped"
+
+    expect send("RELEASE review d3 AR202 6") == "ERROR review d3 AR202 stale"
+    expect send("RELEASE review d4 AR202 7") == "RELEASED review d4 AR202"
+    expect send_for_status(stop) == ["STOPPED qa q3 AR202"]
+    expect send("STOP qa q3 AR202 dropped") == "ERROR qa q3 AR202 conflict"
+    expect send("ASK dock k3 AR202") == "GOTO dock k3 AR202 dock packed"
+  })
+}
+
+test "a release excuses neither a hold nor the tests that a repair has voided" {
+  with_server(() => {
+    pass_every_test("AR203")
+    expect send("STOP qa q4 AR203 bad-reel") == "STOPPED qa q4 AR203"
+    expect send("RESULT rework r4 AR203 replace-chip pass") == "RECORDED rework r4 AR203"
+    expect send("RESULT rework r5 AR203 reflsah pass") == "ERROR rework r5 AR203 unknown_operation"
+    expect entries_from("7", "AR203") == ["7 rework r4 replace-chip pass not_permitted"]
+
+    ask = "ASK packing p4 AR203"
+    expect send(ask) == "GOTO packing p4 AR203 review stopped"
+    expect send("RELEASE review d5 AR203 7") == "RELEASED review d5 AR203"
+    expect entries_from("8", "AR203") == ["8 review d5 RELEASE"]
+    expect send(ask) == "WAIT packing p4 AR203 result rework r5"
+    expect send("WITHDRAW rework r5 AR203 reflsah pass") == "WITHDRAWN rework r5 AR203"
+    expect send(ask) == "GOTO packing p4 AR203 ict next_step"
+  })
+}
+
+test "when a release and its copy race a new stop, the board is left stopped" {
+  with_server(() => {
+    pass("smt", "s1", "place")
+    expect send("STOP qa q1 AR1 bad-reel") == "STOPPED qa q1 AR1"
+    requests: List<Text> = [
+      "RELEASE review d1 AR1 2",
+      "STOP qa q2 AR1 dropped",
+      "RELEASE review d1 AR1 2",
+    ]
+    replies = simulate(only: [], () => tasks.map_index(3, i => send(requests[i], "sender-{i}")))
+    expect replies[1] == "STOPPED qa q2 AR1" and replies[2] == replies[0]
+
+    status = send_for_status("ASK oven s2 AR1")
+    expect status[0] == "GOTO oven s2 AR1 review stopped"
+    was_first = replies[0] == "RELEASED review d1 AR1" and status[1] == "stopped request dropped"
+    was_late = replies[0] == "ERROR review d1 AR1 stale" and status[1] == "stopped request bad-reel"
+    expect was_first or was_late
   })
 }

@@ -24,7 +24,7 @@ pub data Request { scan: Scan, serial: Word, serial_as_sent: Text, action: Actio
 
 const max_request_size = 1_024
 
-const verbs: List<Text> = ["ASK", "RESULT", "CANCEL", "WITHDRAW", "STOP", "LOOK"]
+const verbs: List<Text> = ["ASK", "RESULT", "CANCEL", "WITHDRAW", "STOP", "LOOK", "RELEASE"]
 
 // A result may be a repair, so it's never dropped for its size.
 pub fn gets_reply(datagram: [u8]) -> Bool {
@@ -77,6 +77,7 @@ pub fn parse(datagram: [u8]) -> Request? {
     "WITHDRAW" => :withdraw(read_work(rest) else :malformed(try rest.join(" ").into_text()))
     "STOP" if rest is [reason] => :instruct(:stop(try read_word(reason)))
     "LOOK" if rest is [from] => :look(try EntryNumber.of(try read_number(from)))
+    "RELEASE" if rest is [seen] => :instruct(:release(try read_number(seen)))
     else => return none
   }
 
@@ -121,6 +122,7 @@ pub fn withdrawn(request: Request) -> Text { "WITHDRAWN {request.subject()}\n" }
 pub fn accepted(request: Request, instruction: Instruction) -> Text {
   match instruction {
     :stop(_) => "STOPPED {request.subject()}\n"
+    :release(_) => "RELEASED {request.subject()}\n"
   }
 }
 
@@ -153,6 +155,7 @@ fn arrival(at: Moment, scan: Scan) -> Text {
 fn spell_instruction(instruction: Instruction) -> Text {
   match instruction {
     :stop(reason) => "STOP {reason}"
+    :release(_) => "RELEASE"
   }
 }
 

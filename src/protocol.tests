@@ -46,12 +46,12 @@ test "entries are in order of arrival, whatever the clock does, with their first
   bench.now = time.parse("2027-01-07T08:30:00.999Z") else panic("it's a time")
   (stop, visit) = (bench.new_scan("qa"), bench.enter("smt"))
   for _ in 0..2 {
-    review.instruct(edit bench.board, stop, :stop("bad-reel"), bench.now)
+    bench.instruct(stop, :stop("bad-reel"))
     bench.record(visit, "place", :passed)
     bench.now -= 1h
   }
 
-  review.instruct(edit bench.board, bench.new_scan("qa"), :stop("dropped"), bench.now)
+  bench.instruct(bench.new_scan("qa"), :stop("dropped"))
   bench.sneak("reflash", :failed)
   expect entry_lines(bench.board, 1) == """
     entry 1 2027-01-07T08:30:00Z qa s1 STOP bad-reel

@@ -8,6 +8,9 @@ pub table Refusal   | advice: Str {
   held              | "This scan's result holds the board. Correct it, or withdraw it."
   not_held          | "No such result holds this board."
   not_started       | "This board hasn't started its route. Check its serial number."
+  not_allowed       | "Only the quarantine station of the board's route may release or scrap it."
+  stale             | "That isn't the board's total of entries. LOOK again before you decide."
+  not_stopped       | "This board isn't stopped."
   history_full      | "This board has had too many visits, and belongs in quarantine."
   unavailable       | "The request may not have been saved. Send it again."
 }

@@ -94,7 +94,7 @@ pub fn run(edit state: State, request: Request, now: Moment) -> Text {
       protocol.withdrawn(request)
     }
     :instruct(instruction) => {
-      review.instruct(edit board, request.scan, instruction, now)
+      review.instruct(edit board, route, request.scan, instruction, now)
       protocol.accepted(request, instruction)
     }
     :look(from) => return protocol.history(request, saved.total_entries())
@@ -197,6 +197,7 @@ spec fn is_true_acceptance(
 ) -> Bool {
   has_right_verb = match instruction {
     :stop(_) => reply.starts_with("STOPPED")
+    :release(_) => reply.starts_with("RELEASED")
   }
 
   has_right_verb
@@ -235,6 +236,7 @@ spec fn is_refused(state: State, request: Request, board: Board) -> Bool {
     :look(_) => false
     :instruct(instruction) => state.boards.row(request.serial) is none
       or (not terms.has_accepted(board, scan, instruction)
-        and terms.objection(board, scan) is not none)
+        and state.catalog.versions.row(board.route) is some(route)
+        and terms.objection(route, board, scan, instruction) is not none)
   }
 }

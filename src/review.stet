@@ -1,6 +1,7 @@
 // Stops a suspect board, and decides its fate.
 import ./board { Board, Instruction, Scan }
 import ./refusal { Refusal }
+import ./route { Route }
 import ./terms
 import ./word { Word }
 
@@ -10,15 +11,27 @@ pub type Stop = request(reason: Word)
 pub fn earliest_stop(board: Board) -> Stop? {
   claim (result is not none) == terms.is_stopped(board)
 
-  :stop(reason) = (try board.rulings.first()).instruction
-  :request(reason)
+  released_at = board.rulings.find_last_where(ruling => ruling.instruction is :release(_)) else -1
+  for ruling in board.rulings[released_at + 1..] {
+    if ruling.instruction is :stop(reason) { return :request(reason) }
+  }
+
+  none
 }
 
 // Accepts an instruction for a board that has started, unless it has been accepted already.
-pub fn instruct(edit board: Board, scan: Scan, instruction: Instruction, now: Moment) {
+pub fn instruct(
+  edit board: Board,
+  route: Route,
+  scan: Scan,
+  instruction: Instruction,
+  now: Moment,
+) {
+  require route.key() == board.route
+
   claim if terms.has_accepted(old board, scan, instruction) {
     succeeds and identical(board, old board)
-  } else if terms.objection(old board, scan) is some(refusal) {
+  } else if terms.objection(route, old board, scan, instruction) is some(refusal) {
     fails Refusal(given) and given == refusal and identical(board, old board)
   } else {
     succeeds and terms.adds_ruling(old board, board, scan, instruction, now)
@@ -28,7 +41,19 @@ pub fn instruct(edit board: Board, scan: Scan, instruction: Instruction, now: Mo
     return
   }
 
-  if board.rulings.any(ruling => ruling.scan == scan) { fail Refusal.conflict }
-  if board.is_full() { fail Refusal.history_full }
-  board.add_ruling(scan, instruction, now)
+  if refusal_for(board, route, scan, instruction) is some(refusal) { fail refusal }
+  board.add_ruling(route, scan, instruction, now)
+}
+
+fn refusal_for(board: Board, route: Route, scan: Scan, instruction: Instruction) -> Refusal? {
+  claim result == terms.objection(route, board, scan, instruction)
+
+  if board.rulings.any(ruling => ruling.scan == scan) { return :conflict }
+  if instruction is :release(seen) {
+    if scan.station != route.quarantine { return :not_allowed }
+    if seen != board.total_entries() { return :stale }
+    if earliest_stop(board) is none { return :not_stopped }
+  }
+
+  if board.is_full() { :history_full } else { none }
 }

@@ -1,8 +1,9 @@
 // What the tests share: README.md's example route, and a bench to take a board through it.
 import json
-import ./board { Board, Outcome, Scan, Work }
+import ./board { Board, Instruction, Outcome, Scan, Work }
 import ./gate { Answer }
 import ./progress { Gap }
+import ./review
 import ./route { Route, Step }
 import ./word { Word }
 
@@ -69,6 +70,16 @@ pub fn Bench.pass(edit self, operations: [Word]) {
 // Reports work that nobody asked permission for.
 pub fn Bench.sneak(edit self, operation: Word, outcome: Outcome) {
   @report(@new_scan(@station_for(operation)), operation, outcome)
+}
+
+pub fn Bench.instruct(edit self, scan: Scan, instruction: Instruction) {
+  review.instruct(edit @board, @route, scan, instruction, @now)
+}
+
+pub fn Bench.stop(edit self, reason: Word) { @instruct(@new_scan("qa"), :stop(reason)) }
+
+pub fn Bench.release(edit self) {
+  @instruct(@new_scan("review"), :release(@board.total_entries()))
 }
 
 pub fn Bench.gap(self, step: Word) -> Gap? {

@@ -1,7 +1,6 @@
 // These break each rule in `State.rules` on purpose. No request does, so nothing else would notice
 // if a rule were weakened.
 import ./board { Work }
-import ./review
 import ./samples { Bench }
 import ./route
 
@@ -76,11 +75,9 @@ test "a withdrawn result can't be forgotten" {
 test "a stop can't be removed or changed" {
   var stopped = Bench(), other = Bench()
   scan = stopped.new_scan("qa")
-  review.instruct(edit stopped.board, scan, :stop("bad-reel"), stopped.now)
+  stopped.instruct(scan, :stop("bad-reel"))
   expect broken_by(other.board, stopped.board) == ""
-  if each(true, false) {
-    review.instruct(edit other.board, scan, :stop("dropped"), other.now)
-  }
+  if each(true, false) { other.instruct(scan, :stop("dropped")) }
 
   expect broken_by(stopped.board, other.board).contains("never undone")
 }

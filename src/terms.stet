@@ -310,15 +310,29 @@ pub spec fn is_safe_to_admit(
 
 pub spec fn total_entries(board: Board) -> Int { board.reports.size + board.rulings.size }
 
-pub spec fn is_stopped(board: Board) -> Bool { board.rulings.size > 0 }
+// It has had a STOP, and no release since.
+pub spec fn is_stopped(board: Board) -> Bool {
+  any i in 0..board.rulings.size {
+    board.rulings[i].instruction is :stop(_)
+      and every j in i + 1..board.rulings.size { board.rulings[j].instruction is not :release(_) }
+  }
+}
 
 pub spec fn has_accepted(board: Board, scan: Scan, instruction: Instruction) -> Bool {
   any ruling in board.rulings { ruling.scan == scan and ruling.instruction == instruction }
 }
 
 // The first error that applies to a new instruction, for a board that has started.
-pub spec fn objection(board: Board, scan: Scan) -> Refusal? {
+pub spec fn objection(
+  route: Route,
+  board: Board,
+  scan: Scan,
+  instruction: Instruction,
+) -> Refusal? {
   if any ruling in board.rulings { ruling.scan == scan } { return :conflict }
+  if instruction is not :stop(_) and scan.station != route.quarantine { return :not_allowed }
+  if instruction is :release(seen) and seen != total_entries(board) { return :stale }
+  if instruction is not :stop(_) and not is_stopped(board) { return :not_stopped }
   if is_full(board) { return :history_full }
   none
 }

@@ -1,0 +1,59 @@
+import ./samples { Bench }
+
+// A board that has been placed, and has room for this many more results.
+fn with_room(room: Size) -> Bench {
+  var bench = Bench()
+  bench.pass(["place"])
+  for _ in 1..1_000 - room { bench.board.cancel(bench.new_scan("ict")) }
+  bench
+}
+
+test "a release lifts every stop before it, and none after it" {
+  var bench = Bench()
+  bench.pass(["place"])
+  bench.stop("first")
+  bench.stop("second")
+  expect earliest_stop(bench.board) == :request("first")
+
+  scan = bench.new_scan("review")
+  bench.instruct(scan, :release(3))
+  expect bench.peek("oven") == :proceed(["reflow-top"])
+  bench.stop("third")
+  bench.instruct(scan, :release(3))
+  expect earliest_stop(bench.board) == :request("third")
+}
+
+test "a release leaves a visit open" {
+  var bench = Bench()
+  scan = bench.enter("smt")
+  bench.stop("bad-reel")
+  bench.release()
+  expect bench.peek("smt") == :wait_for_result(scan)
+  expect bench.ask_as(scan) == :proceed(["place"])
+}
+
+test "a release is refused by the first error that applies" {
+  var bench = with_room(2)
+  bench.stop("bad-reel")
+  bench.release()
+  stop = bench.board.rulings[0].scan
+  expect bench.instruct(stop, :release(0)) fails :conflict
+  expect bench.instruct(bench.new_scan("qa"), :release(0)) fails :not_allowed
+  expect bench.instruct(bench.new_scan("review"), :release(each(2, 4))) fails :stale
+  expect bench.release() fails :not_stopped
+}
+
+test "stops and releases count toward a full history, and their copies don't" {
+  var bench = with_room(3)
+  scan = bench.new_scan("qa")
+  for _ in 0..3 { bench.instruct(scan, :stop("bad-reel")) }
+  bench.release()
+  expect bench.peek("oven") == :proceed(["reflow-top"])
+
+  bench.stop("dropped")
+  expect bench.peek("oven") == :go_to("review", :stopped)
+  expect bench.stop("bent") fails :history_full
+  expect bench.release() fails :history_full
+  expect bench.sneak("reflash", :passed) fails :history_full
+  expect bench.instruct(scan, :stop("bad-reel")) succeeds
+}
