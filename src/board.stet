@@ -34,7 +34,7 @@ pub data Report {
 }
 
 // What quality staff ask for. `seen` is how many of the board's entries the reviewer knows of.
-pub type Instruction = stop(reason: Word) | release(seen: Size)
+pub type Instruction = stop(reason: Word) | release(seen: Size) | scrap(seen: Size)
 
 // An instruction that was accepted, after that many reports. Its scan has nothing to do with any
 // visit's.
@@ -72,9 +72,12 @@ pub type Board {
       and every j in 0..i { @rulings[j].after <= @rulings[i].after }
   }
 
-  // A full board may have had repairs that were refused, so it has to stay full.
+  // A full board may have had repairs that were refused, so it has to stay full. It can only be
+  // scrapped.
   claim every method {
-    if terms.is_full(old self) { identical(self, old self) }
+    if terms.is_full(old self) {
+      terms.is_full(self) and (identical(self, old self) or terms.only_scraps(old self, self))
+    }
   }
 
 pub Board is store.Row {
@@ -97,7 +100,14 @@ pub fn Board.new(route: RouteKey) -> Board { Board { route } }
 pub fn Board.is_full(self) -> Bool {
   claim result == terms.is_full(self)
 
-  @reports.size + @canceled.size + @unclear.size + @dismissed.size + @rulings.size >= max_visits
+  rulings = @rulings.count(ruling => ruling.instruction is not :scrap(_))
+  @reports.size + @canceled.size + @unclear.size + @dismissed.size + rulings >= max_visits
+}
+
+pub fn Board.is_scrapped(self) -> Bool {
+  claim result == terms.is_scrapped(self)
+
+  @rulings.any(ruling => ruling.instruction is :scrap(_))
 }
 
 pub fn Board.total_entries(self) -> Size { @reports.size + @rulings.size }

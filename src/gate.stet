@@ -21,6 +21,7 @@ pub type Reason =
   | history_full
   | packed
   | stopped
+  | scrapped
 
 // Answers a scan. If it may proceed, the board is that station's until its result arrives.
 pub fn ask(edit board: Board, route: Route, scan: Scan, now: Moment) -> Answer {
@@ -117,6 +118,7 @@ pub fn decide(board: Board, route: Route, scan: Scan, now: Moment) -> Answer {
   // Any other answer has a true reason. So a board that belongs here isn't turned away.
   claim is_justified(result, route, board, scan, now)
 
+  if board.is_scrapped() { return :go_to(route.quarantine, :scrapped) }
   if review.earliest_stop(board) is not none { return :go_to(route.quarantine, :stopped) }
 
   // Such a board may have had repairs that couldn't be recorded.
@@ -145,7 +147,9 @@ pub fn decide(board: Board, route: Route, scan: Scan, now: Moment) -> Answer {
 // When each answer is the right one. The cases don't overlap.
 spec fn is_justified(answer: Answer, route: Route, board: Board, scan: Scan, now: Moment) -> Bool {
   belongs_here = any operation: Word { terms.is_offered(route, board, scan.station, operation) }
-  if terms.is_stopped(board) {
+  if terms.is_scrapped(board) {
+    answer is :go_to(station, :scrapped) and station == route.quarantine
+  } else if terms.is_stopped(board) {
     answer is :go_to(station, :stopped) and station == route.quarantine
   } else if terms.is_full(board) {
     answer is :go_to(station, :history_full) and station == route.quarantine

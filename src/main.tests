@@ -707,10 +707,10 @@ test "a LOOK doesn't start a board" {
   })
 }
 
-// Returns a reply's first line, and any that says that the board is stopped.
+// Returns a reply's first line, and any that says that the board is stopped or scrapped.
 fn send_for_status(request: Str) -> List<Text> {
   lines = exchange(request).lines().map(line => Text(line))
-  [lines[0]] + lines.filter(line => line.starts_with("stopped"))
+  [lines[0]] + lines.filter(line => line.starts_with("stopped") or line == "scrapped")
 }
 
 test "a board that's stopped while it's being packed isn't shipped until it's released" {
@@ -766,5 +766,57 @@ test "when a release and its copy race a new stop, the board is left stopped" {
     was_first = replies[0] == "RELEASED review d1 AR1" and status[1] == "stopped request dropped"
     was_late = replies[0] == "ERROR review d1 AR1 stale" and status[1] == "stopped request bad-reel"
     expect was_first or was_late
+  })
+}
+
+test "a release doesn't excuse the oven limit, and a scrap is final" {
+  with_server(() => {
+    pass_every_test("AR204")
+    for scan in ["oven h1", "oven h2"] {
+      expect send("RESULT {scan} AR204 reflow-top pass") == "RECORDED {scan} AR204"
+    }
+
+    ask = "ASK ict t6 AR204"
+    expect send(ask) == "GOTO ict t6 AR204 review oven_limit"
+    expect send("SCRAP review d6 AR204 7") == "ERROR review d6 AR204 not_stopped"
+    expect send("STOP qa q1 AR204 overheated") == "STOPPED qa q1 AR204"
+    expect send("RELEASE review d7 AR204 8") == "RELEASED review d7 AR204"
+    expect send(ask) == "GOTO ict t6 AR204 review oven_limit"
+
+    expect send("STOP qa q2 AR204 overheated") == "STOPPED qa q2 AR204"
+    scrap = "SCRAP review d8 AR204 10"
+    expect send(scrap) == "SCRAPPED review d8 AR204"
+    power_loss()
+    start([])
+    expect send_for_status(ask) == ["GOTO ict t6 AR204 review scrapped", "scrapped"]
+    expect send("RELEASE review d9 AR204 11") == "ERROR review d9 AR204 scrapped"
+    expect send(scrap) == "SCRAPPED review d8 AR204"
+  })
+}
+
+test "a board with 1,000 results can't be stopped, but can be scrapped" {
+  with_server(() => {
+    for i in 0..1_000 {
+      expect send("RESULT rework r{i} AR207 no-fault-found pass") == "RECORDED rework r{i} AR207"
+    }
+
+    expect send("STOP qa q8 AR207 worn") == "ERROR qa q8 AR207 history_full"
+    expect send("SCRAP review d1 AR207 1000") == "SCRAPPED review d1 AR207"
+    expect send("ASK smt s8 AR207") == "GOTO smt s8 AR207 review scrapped"
+    expect entries_from("1001", "AR207") == ["1001 review d1 SCRAP"]
+  })
+}
+
+test "when one reviewer releases a board as another scraps it, only one decision stands" {
+  with_server(() => {
+    pass("smt", "s1", "place")
+    expect send("STOP qa q1 AR1 bad-reel") == "STOPPED qa q1 AR1"
+    requests: List<Text> = ["RELEASE review d1 AR1 2", "SCRAP review d2 AR1 2"]
+    replies = simulate(only: [], () => tasks.map_index(2, i => send(requests[i], "sender-{i}")))
+    if send("ASK oven s2 AR1") == "PROCEED oven s2 AR1 reflow-top" {
+      expect replies == ["RELEASED review d1 AR1", "ERROR review d2 AR1 stale"]
+    } else {
+      expect replies == ["ERROR review d1 AR1 scrapped", "SCRAPPED review d2 AR1"]
+    }
   })
 }

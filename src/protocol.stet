@@ -24,7 +24,9 @@ pub data Request { scan: Scan, serial: Word, serial_as_sent: Text, action: Actio
 
 const max_request_size = 1_024
 
-const verbs: List<Text> = ["ASK", "RESULT", "CANCEL", "WITHDRAW", "STOP", "LOOK", "RELEASE"]
+const verbs: List<Text> = [
+  "ASK", "RESULT", "CANCEL", "WITHDRAW", "STOP", "LOOK", "RELEASE", "SCRAP",
+]
 
 // A result may be a repair, so it's never dropped for its size.
 pub fn gets_reply(datagram: [u8]) -> Bool {
@@ -78,6 +80,7 @@ pub fn parse(datagram: [u8]) -> Request? {
     "STOP" if rest is [reason] => :instruct(:stop(try read_word(reason)))
     "LOOK" if rest is [from] => :look(try EntryNumber.of(try read_number(from)))
     "RELEASE" if rest is [seen] => :instruct(:release(try read_number(seen)))
+    "SCRAP" if rest is [seen] => :instruct(:scrap(try read_number(seen)))
     else => return none
   }
 
@@ -123,6 +126,7 @@ pub fn accepted(request: Request, instruction: Instruction) -> Text {
   match instruction {
     :stop(_) => "STOPPED {request.subject()}\n"
     :release(_) => "RELEASED {request.subject()}\n"
+    :scrap(_) => "SCRAPPED {request.subject()}\n"
   }
 }
 
@@ -156,6 +160,7 @@ fn spell_instruction(instruction: Instruction) -> Text {
   match instruction {
     :stop(reason) => "STOP {reason}"
     :release(_) => "RELEASE"
+    :scrap(_) => "SCRAP"
   }
 }
 
@@ -163,7 +168,9 @@ fn spell_instruction(instruction: Instruction) -> Text {
 pub fn explanation(route: Route, board: Board, now: Moment) -> Text {
   var lines: Text = "route {route.name} {route.version}\n"
   lines.add("oven_passes {progress.oven_passes(route, board)} {route.max_oven_passes}\n")
-  if review.earliest_stop(board) is some(:request(reason)) {
+  if board.is_scrapped() {
+    lines.add("scrapped\n")
+  } else if review.earliest_stop(board) is some(:request(reason)) {
     lines.add("stopped request {reason}\n")
   }
 

@@ -9,6 +9,7 @@ pub table Refusal   | advice: Str {
   not_held          | "No such result holds this board."
   not_started       | "This board hasn't started its route. Check its serial number."
   not_allowed       | "Only the quarantine station of the board's route may release or scrap it."
+  scrapped          | "This board has been scrapped, and that's final."
   stale             | "That isn't the board's total of entries. LOOK again before you decide."
   not_stopped       | "This board isn't stopped."
   history_full      | "This board has had too many visits, and belongs in quarantine."

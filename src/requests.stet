@@ -198,6 +198,7 @@ spec fn is_true_acceptance(
   has_right_verb = match instruction {
     :stop(_) => reply.starts_with("STOPPED")
     :release(_) => reply.starts_with("RELEASED")
+    :scrap(_) => reply.starts_with("SCRAPPED")
   }
 
   has_right_verb

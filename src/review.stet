@@ -49,9 +49,13 @@ fn refusal_for(board: Board, route: Route, scan: Scan, instruction: Instruction)
   claim result == terms.objection(route, board, scan, instruction)
 
   if board.rulings.any(ruling => ruling.scan == scan) { return :conflict }
-  if instruction is :release(seen) {
-    if scan.station != route.quarantine { return :not_allowed }
+  if instruction is not :stop(_) and scan.station != route.quarantine { return :not_allowed }
+  if board.is_scrapped() { return :scrapped }
+  if instruction is :release(seen) | :scrap(seen) {
     if seen != board.total_entries() { return :stale }
+
+    // A full board has no room for a STOP, and this is all that can be done with it.
+    if instruction is :scrap(_) and board.is_full() { return none }
     if earliest_stop(board) is none { return :not_stopped }
   }
 

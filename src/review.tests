@@ -57,3 +57,27 @@ test "stops and releases count toward a full history, and their copies don't" {
   expect bench.sneak("reflash", :passed) fails :history_full
   expect bench.instruct(scan, :stop("bad-reel")) succeeds
 }
+
+test "a full board can be scrapped, stopped or not, and that's final" {
+  var bench = with_room(1)
+  if each(true, false) { bench.stop("bad-reel") } else { bench.sneak("reflash", :passed) }
+  scan = bench.new_scan("review")
+  expect bench.instruct(scan, :scrap(1)) fails :stale
+  bench.instruct(scan, :scrap(2))
+  expect bench.peek("oven") == :go_to("review", :scrapped)
+
+  expect bench.instruct(scan, :release(2)) fails :conflict
+  expect bench.instruct(scan, :scrap(3)) fails :conflict
+  expect bench.instruct(bench.new_scan("qa"), :scrap(0)) fails :not_allowed
+  for instruction in [Instruction.stop("bent"), :release(0), :scrap(0), :scrap(3)] {
+    expect bench.instruct(bench.new_scan("review"), instruction) fails :scrapped
+  }
+}
+
+test "a scrapped board still takes results, and the scrap uses none of its room" {
+  var bench = with_room(2)
+  bench.stop("bad-reel")
+  bench.scrap()
+  bench.sneak("reflash", :passed)
+  expect bench.sneak("reflash", :passed) fails :history_full
+}

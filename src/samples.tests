@@ -82,6 +82,10 @@ pub fn Bench.release(edit self) {
   @instruct(@new_scan("review"), :release(@board.total_entries()))
 }
 
+pub fn Bench.scrap(edit self) {
+  @instruct(@new_scan("review"), :scrap(@board.total_entries()))
+}
+
 pub fn Bench.gap(self, step: Word) -> Gap? {
   progress.missing_steps(@route, @board).first_where(missing => missing.step.name == step)?.gap
 }

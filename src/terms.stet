@@ -77,7 +77,7 @@ pub spec fn is_full(board: Board) -> Bool {
       + board.canceled.size
       + board.unclear.size
       + board.dismissed.size
-      + board.rulings.size
+      + board.rulings.count(ruling => ruling.instruction is :stop(_) | :release(_))
     >= 1_000
 }
 
@@ -199,6 +199,7 @@ pub spec fn is_fit_to_pack(route: Route, board: Board, now: Moment) -> Bool {
     and board.unclear.is_empty()
     and not board.is_full()
     and not is_stopped(board)
+    and not is_scrapped(board)
 }
 
 pub spec fn is_missing(route: Route, board: Board, step: Step) -> Bool {
@@ -293,6 +294,7 @@ pub spec fn is_safe_to_admit(
     and not has_ended(board, scan)
     and not is_full(board)
     and not is_stopped(board)
+    and not is_scrapped(board)
     and has_cooled(route, board, now)
     and oven_passes(route, board) <= route.max_oven_passes
     and (every operation in operations {
@@ -318,6 +320,10 @@ pub spec fn is_stopped(board: Board) -> Bool {
   }
 }
 
+pub spec fn is_scrapped(board: Board) -> Bool {
+  any ruling in board.rulings { ruling.instruction is :scrap(_) }
+}
+
 pub spec fn has_accepted(board: Board, scan: Scan, instruction: Instruction) -> Bool {
   any ruling in board.rulings { ruling.scan == scan and ruling.instruction == instruction }
 }
@@ -331,9 +337,11 @@ pub spec fn objection(
 ) -> Refusal? {
   if any ruling in board.rulings { ruling.scan == scan } { return :conflict }
   if instruction is not :stop(_) and scan.station != route.quarantine { return :not_allowed }
-  if instruction is :release(seen) and seen != total_entries(board) { return :stale }
-  if instruction is not :stop(_) and not is_stopped(board) { return :not_stopped }
-  if is_full(board) { return :history_full }
+  if is_scrapped(board) { return :scrapped }
+  if instruction is :release(seen) | :scrap(seen) and seen != total_entries(board) { return :stale }
+  needs_stop = instruction is :release(_) or (instruction is :scrap(_) and not is_full(board))
+  if needs_stop and not is_stopped(board) { return :not_stopped }
+  if instruction is not :scrap(_) and is_full(board) { return :history_full }
   none
 }
 
@@ -354,8 +362,15 @@ pub spec fn adds_ruling(
     and leaves_all_but_rulings(before, after)
 }
 
-pub spec fn leaves_all_but_rulings(before: Board, after: Board) -> Bool {
-  after.reports == before.reports
+pub spec fn only_scraps(before: Board, after: Board) -> Bool {
+  after.rulings.last() is some(added)
+    and added.instruction is :scrap(_)
+    and adds_ruling(before, after, added.scan, added.instruction, added.at)
+}
+
+spec fn leaves_all_but_rulings(before: Board, after: Board) -> Bool {
+  after.route == before.route
+    and after.reports == before.reports
     and after.permit == before.permit
     and after.canceled == before.canceled
     and after.unclear == before.unclear
