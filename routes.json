@@ -1,7 +1,7 @@
 [
   {
     "name": "acme-router",
-    "version": 2,
+    "version": 3,
     "serial_prefix": "AR",
     "max_oven_passes": 3,
     "quarantine": "review",
@@ -14,16 +14,17 @@
        "voids": ["xray", "xray-review", "circuit-test", "function-test"]},
       {"name": "xray", "station": "xray", "branch": "audit"},
       {"name": "xray-review", "station": "microscope", "branch": "audit"},
-      {"name": "circuit-test", "station": "ict"},
-      {"name": "function-test", "station": "fct"},
+      {"name": "circuit-test", "station": "ict", "max_failures": 3},
+      {"name": "function-test", "station": "fct", "max_failures": 3},
       {"name": "pack", "station": "packing"}
     ],
     "repairs": [
       {"name": "no-fault-found", "station": "rework", "voids": []},
       {"name": "reflash", "station": "rework", "voids": ["function-test"]},
-      {"name": "replace-chip", "station": "rework", "voids": ["xray", "circuit-test", "function-test"]},
+      {"name": "replace-chip", "station": "rework",
+       "voids": ["xray", "xray-review", "circuit-test", "function-test"]},
       {"name": "reball", "station": "bga", "oven": true, "cool_seconds": 300,
-       "voids": ["xray", "circuit-test", "function-test"]}
+       "voids": ["xray", "xray-review", "circuit-test", "function-test"]}
     ]
   }
 ]

@@ -119,7 +119,7 @@ pub fn decide(board: Board, route: Route, scan: Scan, now: Moment) -> Answer {
   claim is_justified(result, route, board, scan, now)
 
   if board.is_scrapped() { return :go_to(route.quarantine, :scrapped) }
-  if review.earliest_stop(board) is not none { return :go_to(route.quarantine, :stopped) }
+  if review.earliest_stop(route, board) is not none { return :go_to(route.quarantine, :stopped) }
 
   // Such a board may have had repairs that couldn't be recorded.
   if board.is_full() { return :go_to(route.quarantine, :history_full) }
@@ -149,7 +149,7 @@ spec fn is_justified(answer: Answer, route: Route, board: Board, scan: Scan, now
   belongs_here = any operation: Word { terms.is_offered(route, board, scan.station, operation) }
   if terms.is_scrapped(board) {
     answer is :go_to(station, :scrapped) and station == route.quarantine
-  } else if terms.is_stopped(board) {
+  } else if terms.is_stopped(route, board) {
     answer is :go_to(station, :stopped) and station == route.quarantine
   } else if terms.is_full(board) {
     answer is :go_to(station, :history_full) and station == route.quarantine

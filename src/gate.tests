@@ -166,6 +166,12 @@ test "a board that begins a branch has to finish it, and repeat what a repair vo
   expect bench.peek("ict") == :go_to("xray", :next_step)
 }
 
+test "the X-ray that follows a new chip or a reball has to be reviewed" {
+  var bench = soldered()
+  bench.pass(["xray", "xray-review", each<Word>("replace-chip", "reball"), "xray"])
+  expect bench.peek("ict") == :go_to("microscope", :next_step)
+}
+
 test "a failure in a branch that the board had skipped has to be put right" {
   var bench = tested()
   bench.sneak("xray-review", :failed)

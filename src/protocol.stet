@@ -170,8 +170,11 @@ pub fn explanation(route: Route, board: Board, now: Moment) -> Text {
   lines.add("oven_passes {progress.oven_passes(route, board)} {route.max_oven_passes}\n")
   if board.is_scrapped() {
     lines.add("scrapped\n")
-  } else if review.earliest_stop(board) is some(:request(reason)) {
-    lines.add("stopped request {reason}\n")
+  } else if review.earliest_stop(route, board) is some(stop) {
+    lines.add(match stop {
+      :failures(step) => "stopped failures {step}\n"
+      :request(reason) => "stopped request {reason}\n"
+    })
   }
 
   cooling = progress.cooling_left(route, board, now)

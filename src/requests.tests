@@ -101,10 +101,50 @@ fn Truth.expect_belongs_at(self, station: Text) {
   }
 }
 
+// What a reviewer would know from the datagrams that have reached the server.
+data Logbook {
+  route: Route,
+  entries: List<Text> = [],  // The datagrams themselves.
+  stops: List<Text> = [],    // The line for each one that's in force.
+}
+
+fn Logbook.add_result(edit self, datagram: Text) {
+  if @entries.has(datagram) { return }
+  @entries.push(datagram)
+  for step in @route.steps {
+    failure = " {step.name} fail"
+    if datagram.ends_with(failure)
+        and step.max_failures is some(limit)
+        and @entries.count(entry => entry.ends_with(failure)) >= limit {
+      @stops.push("stopped failures {step.name}")
+    }
+  }
+}
+
+// The line that replies have after `oven_passes`, if the board is to be let in nowhere.
+fn Logbook.status(self) -> Text? { @stops.first() }
+
+fn Logbook.expect_agrees(edit self, datagram: Text, reply: [List<Text>]) {
+  verb = reply[0][0]
+  if verb == "RECORDED" { @add_result(datagram) }
+  if verb == "ERROR" and reply.size == 2 { return }
+
+  shown = reply.filter(line => line[0] is "stopped" | "scrapped")
+  if @status() is some(status) {
+    expect shown == [reply[3]] and reply[3].join(" ") == status
+    if datagram.starts_with("ASK") {
+      expect verb == "GOTO" and reply[0][4] == "review" and reply[0][5] == reply[3][0]
+    }
+  } else {
+    expect shown.is_empty()
+  }
+}
+
 data Factory {
   state: State,
   rng: random.Rng,
   truth: Truth,
+  logbook: Logbook,
   now: Moment = Moment.epoch(),
   sent: List<Text> = [],  // The network may deliver any of these again, at any time.
   lost: List<Text> = [],  // Results and withdrawals that haven't reached the server yet.
@@ -114,7 +154,7 @@ data Factory {
 fn Factory.new(route: Route, seed: Int) -> Factory {
   var state = State {}
   state.catalog.publish([route])
-  Factory { state, rng: random.new(seed), truth: Truth { route } }
+  Factory { state, rng: random.new(seed), truth: Truth { route }, logbook: Logbook { route } }
 }
 
 fn Factory.pick(edit self, choices: [Text]) -> Text { choices[@rng.below(choices.size)] }
@@ -131,13 +171,14 @@ fn Factory.deliver(edit self, datagram: Text) -> List<List<Text>> {
   reply = run(edit @state, request, @now) catch e { protocol.refused(request, e) }
   lines = reply.lines().map(line => line.words().map(word => Text(word)))
   expect lines[0][1..4] == sent[1..4]
+  @logbook.expect_agrees(datagram, lines)
 
   // A station that has already done a scan's work ignores another reply to it.
   if lines[0][0] == "PROCEED" and @lost.all(result => not is_same_scan(result, datagram)) {
     for operation in lines[0][4..] { @truth.expect_fit_for(operation, request.scan.station, @now) }
   }
 
-  if lines[0][0] == "GOTO" {
+  if lines[0][0] == "GOTO" and @logbook.status() is none {
     @truth.expect_belongs_at(lines[0][4])
     expect lines[0][4] != request.scan.station or lines[0][4] is "review" | "dock"
   }
@@ -225,6 +266,14 @@ fn Factory.visit(edit self, station: Text, is_careful: Bool) -> Text {
   station
 }
 
+fn Factory.release_if_stopped(edit self) {
+  if @logbook.stops.is_empty() { return }
+  release = "RELEASE {@new_scan("review")} {@logbook.entries.size}"
+  @logbook.entries.push(release)
+  @logbook.stops.clear()
+  expect @deliver(release)[0][0] == "RELEASED"
+}
+
 fn Factory.expect_explanation_is_true(edit self) {
   @retransmit_results()
   lines = @deliver("ASK {@new_scan("office")}")
@@ -264,7 +313,7 @@ fn make_board(route: Route, seed: Int) -> Truth {
       }
       17 => _ = factory.deliver("CANCEL {factory.new_scan(factory.pick(stations))}")
       18 => if factory.state.boards.has("AR1") {
-        factory.state.catalog.publish([Route { ..random_route(seed), version: 3 }])
+        factory.state.catalog.publish([Route { ..random_route(seed), version: 4 }])
       }
       19 => factory.reuse_scan(factory.pick(operations), factory.rng.below(4) > 0)
       else => station = factory.visit(station, is_careful: false)
@@ -274,6 +323,7 @@ fn make_board(route: Route, seed: Int) -> Truth {
   // Once everyone behaves, the directions alone get the board out of the factory, and they lose no
   // board that could have been finished.
   factory.expect_explanation_is_true()
+  factory.release_if_stopped()
   could_be_finished = factory.truth.can_be_finished()
   for _ in 0..60 { station = factory.visit(station, is_careful: true) }
   factory.expect_explanation_is_true()

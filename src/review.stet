@@ -6,17 +6,48 @@ import ./terms
 import ./word { Word }
 
 // Why a board is stopped.
-pub type Stop = request(reason: Word)
+pub type Stop = failures(step: Word) | request(reason: Word)
 
-pub fn earliest_stop(board: Board) -> Stop? {
-  claim (result is not none) == terms.is_stopped(board)
+// Returns the first stop since the board's last release.
+pub fn earliest_stop(route: Route, board: Board) -> Stop? {
+  claim (result is not none) == terms.is_stopped(route, board)
 
-  released_at = board.rulings.find_last_where(ruling => ruling.instruction is :release(_)) else -1
-  for ruling in board.rulings[released_at + 1..] {
-    if ruling.instruction is :stop(reason) { return :request(reason) }
+  (first_ruling, first_report) = match board.rulings.find_last_where(
+    ruling => ruling.instruction is :release(_)
+  ) {
+    some(at) => (at + 1, board.rulings[at].after)
+    none => (0, 0)
   }
 
-  none
+  var stop: Stop? = none, reports_before_stop = board.reports.size
+  for ruling in board.rulings[first_ruling..] {
+    if ruling.instruction is :stop(reason) {
+      stop = :request(reason)
+      reports_before_stop = ruling.after
+      break
+    }
+  }
+
+  for at in first_report..reports_before_stop {
+    if is_failure_too_many(route, board, at) { return :failures(board.reports[at].work.operation) }
+  }
+
+  stop
+}
+
+fn is_failure_too_many(route: Route, board: Board, at: Size) -> Bool {
+  require at < board.reports.size
+  claim result == terms.is_stopping_failure(route, board, at)
+
+  work = board.reports[at].work
+  if work.outcome is :passed { return false }
+  limit =
+    route.steps.first_where(step => step.name == work.operation)?.max_failures else return false
+  failures = board.reports[..at + 1].count(report => {
+    report.work.outcome is :failed and report.work.operation == work.operation
+  })
+
+  failures >= limit
 }
 
 // Accepts an instruction for a board that has started, unless it has been accepted already.
@@ -56,7 +87,7 @@ fn refusal_for(board: Board, route: Route, scan: Scan, instruction: Instruction)
 
     // A full board has no room for a STOP, and this is all that can be done with it.
     if instruction is :scrap(_) and board.is_full() { return none }
-    if earliest_stop(board) is none { return :not_stopped }
+    if earliest_stop(route, board) is none { return :not_stopped }
   }
 
   if board.is_full() { :history_full } else { none }

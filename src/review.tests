@@ -13,14 +13,14 @@ test "a release lifts every stop before it, and none after it" {
   bench.pass(["place"])
   bench.stop("first")
   bench.stop("second")
-  expect earliest_stop(bench.board) == :request("first")
+  expect earliest_stop(bench.route, bench.board) == :request("first")
 
   scan = bench.new_scan("review")
   bench.instruct(scan, :release(3))
   expect bench.peek("oven") == :proceed(["reflow-top"])
   bench.stop("third")
   bench.instruct(scan, :release(3))
-  expect earliest_stop(bench.board) == :request("third")
+  expect earliest_stop(bench.route, bench.board) == :request("third")
 }
 
 test "a release leaves a visit open" {
@@ -80,4 +80,40 @@ test "a scrapped board still takes results, and the scrap uses none of its room"
   bench.scrap()
   bench.sneak("reflash", :passed)
   expect bench.sneak("reflash", :passed) fails :history_full
+}
+
+test "each step's failures are counted apart, with or without permission, and never reset" {
+  var bench = Bench()
+  bench.pass(["place", "reflow-top", "reflow-bottom"])
+  for _ in 0..2 {
+    bench.sneak("circuit-test", :failed)
+    bench.sneak("function-test", :failed)
+    bench.pass(["replace-chip", "circuit-test", "function-test"])
+  }
+
+  unlimited = each<Word>("place", "reflash")
+  for _ in 0..5 { bench.sneak(unlimited, :failed) }
+  expect earliest_stop(bench.route, bench.board) is none
+  for _ in 0..2 {
+    bench.sneak("circuit-test", :failed)
+    expect earliest_stop(bench.route, bench.board) == :failures("circuit-test")
+    bench.release()
+    bench.sneak("circuit-test", :passed)
+    expect earliest_stop(bench.route, bench.board) is none
+  }
+}
+
+test "the stop that's shown is the one that came first" {
+  var bench = Bench()
+  for at in [5, 6] { bench.route.steps[at].max_failures = 1 }
+  is_request_first = each(true, false)
+  if is_request_first { bench.stop("bad-reel") }
+  bench.sneak("function-test", :failed)
+  bench.stop("dropped")
+  bench.sneak("circuit-test", :failed)
+  expect earliest_stop(bench.route, bench.board)
+    == if is_request_first { Stop.request("bad-reel") } else { :failures("function-test") }
+
+  bench.release()
+  expect earliest_stop(bench.route, bench.board) is none
 }

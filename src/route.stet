@@ -7,6 +7,7 @@ import ./word { Word }
 pub const max_operations = 200
 
 pub type Version = Int where it >= 1
+pub type FailureLimit = Int where it >= 1
 
 // A board may skip a branch, but once it has taken any of its steps, it needs them all.
 pub data Step {
@@ -16,6 +17,9 @@ pub data Step {
   oven: Bool = false,
   cool_seconds: Size = 0,
   voids: List<Word>? = none,  // As for a repair. Without it, the step doesn't even void packing.
+
+  // The failure that reaches this number stops the board, and so does each later one.
+  max_failures: FailureLimit? = none,
 }
 
 // `voids` names the steps that have to be passed again afterward. Packing always has to be.
@@ -32,7 +36,7 @@ pub data Route {
   version: Version,
   serial_prefix: Word,
   max_oven_passes: Size,
-  quarantine: Word,   // The station for a board that can't be finished.
+  quarantine: Word,   // The station for a board that's stopped or can't be finished.
   shipping: Word,     // The station for a board that has been packed.
   steps: List<Step>,  // These are in order, and the last one is packing.
   repairs: List<Repair>,

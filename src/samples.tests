@@ -14,10 +14,18 @@ pub fn router() -> Route {
   routes[0]
 }
 
+// The sample as it was before failures could stop a board.
+pub fn second_router() -> Route {
+  var earlier = Route { ..router(), version: 2 }
+  for edit step in earlier.steps { step.max_failures = none }
+  for edit repair in earlier.repairs { repair.voids.retain(step => step != "xray-review") }
+  earlier
+}
+
 // The sample as it was before oven steps could void anything.
 pub fn first_router() -> Route {
-  steps = router().steps.map(step => Step { ..step, voids: none })
-  Route { ..router(), version: 1, steps }
+  steps = second_router().steps.map(step => Step { ..step, voids: none })
+  Route { ..second_router(), version: 1, steps }
 }
 
 pub data Bench { route: Route, board: Board, now: Moment = Moment.epoch(), scans: Int = 0 }

@@ -198,7 +198,7 @@ pub spec fn is_fit_to_pack(route: Route, board: Board, now: Moment) -> Bool {
     and board.permit is none
     and board.unclear.is_empty()
     and not board.is_full()
-    and not is_stopped(board)
+    and not is_stopped(route, board)
     and not is_scrapped(board)
 }
 
@@ -293,7 +293,7 @@ pub spec fn is_safe_to_admit(
   is_free_for(board, scan)
     and not has_ended(board, scan)
     and not is_full(board)
-    and not is_stopped(board)
+    and not is_stopped(route, board)
     and not is_scrapped(board)
     and has_cooled(route, board, now)
     and oven_passes(route, board) <= route.max_oven_passes
@@ -312,12 +312,26 @@ pub spec fn is_safe_to_admit(
 
 pub spec fn total_entries(board: Board) -> Int { board.reports.size + board.rulings.size }
 
-// It has had a STOP, and no release since.
-pub spec fn is_stopped(board: Board) -> Bool {
-  any i in 0..board.rulings.size {
+// This report is the failure that reaches its step's limit, or a later one.
+pub spec fn is_stopping_failure(route: Route, board: Board, at: Int) -> Bool {
+  0 <= at < board.reports.size and any step in route.steps {
+    is_failure_of(board.reports[at], step.name)
+      and step.max_failures is some(limit)
+      and board.reports[..at + 1].count(report => is_failure_of(report, step.name)) >= limit
+  }
+}
+
+// It has had a STOP or a failure too many, and no release since.
+pub spec fn is_stopped(route: Route, board: Board) -> Bool {
+  (any i in 0..board.rulings.size {
     board.rulings[i].instruction is :stop(_)
       and every j in i + 1..board.rulings.size { board.rulings[j].instruction is not :release(_) }
-  }
+  })
+    or any i in 0..board.reports.size {
+      is_stopping_failure(route, board, i) and every ruling in board.rulings {
+        if ruling.instruction is :release(_) { ruling.after <= i }
+      }
+    }
 }
 
 pub spec fn is_scrapped(board: Board) -> Bool {
@@ -340,7 +354,7 @@ pub spec fn objection(
   if is_scrapped(board) { return :scrapped }
   if instruction is :release(seen) | :scrap(seen) and seen != total_entries(board) { return :stale }
   needs_stop = instruction is :release(_) or (instruction is :scrap(_) and not is_full(board))
-  if needs_stop and not is_stopped(board) { return :not_stopped }
+  if needs_stop and not is_stopped(route, board) { return :not_stopped }
   if instruction is not :scrap(_) and is_full(board) { return :history_full }
   none
 }
