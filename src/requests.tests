@@ -1,7 +1,9 @@
 // Runs boards through a careless factory on a bad network, and compares the server's replies with
 // what has physically happened to each board. The model only sees datagrams and a route's fields,
 // and calls none of the server's code.
+import bytes
 import random
+import time
 import ./route { Repair, Step }
 import ./samples
 
@@ -423,9 +425,9 @@ fn spelled(pieces: [Piece]) -> List<u8> {
   })
 }
 
-fn reply_to(edit state: State, datagram: [u8]) -> Text {
+fn reply_to(edit state: State, datagram: [u8], now: Moment = Moment.epoch()) -> Text {
   request = protocol.parse(datagram) else return protocol.refused(none, :malformed)
-  run(edit state, request, Moment.epoch()) catch e { protocol.refused(request, e) }
+  run(edit state, request, now) catch e { protocol.refused(request, e) }
 }
 
 // Returns the words that the reply's `held` line has after its scan.
@@ -460,5 +462,40 @@ test "however a result ends, it holds the board until the words that are shown f
     withdrawn = reply_to(edit state, withdrawal)
     expect withdrawn.starts_with("WITHDRAWN") and held_words(withdrawn) is none
     rests.push(shown.into_bytes())
+  }
+}
+
+// The last build without STOP wrote these. They're the sample at version 2, and a board on it that
+// passed function-test after 20 failures. Its results came an hour apart.
+const earlier_route: [u8] = embed "saved_rows/route.bin"
+const earlier_board: [u8] = embed "saved_rows/board.bin"
+
+test "a board that was saved before there were stops can be read, stopped and released" {
+  route = bytes.read_row<Route>(earlier_route) else panic("the route still opens")
+  expect route == samples.second_router()
+  var state = State {}
+  state.catalog.publish([route])
+  state.catalog.publish([samples.router()])
+  state.boards.put("AR206", bytes.read_row<Board>(earlier_board) else panic("so does the board"))
+
+  began = time.parse("2027-01-07T08:30:00Z") else panic("it's a time")
+  for (from, count) in [(1, 20), (41, 5), (46, 0)] {
+    reply = reply_to(edit state, "LOOK review l7 AR206 {from}")
+    expect reply.starts_with("HISTORY review l7 AR206 45\n") and not reply.contains("stopped")
+    entries = reply.lines().filter(line => line.starts_with("entry "))
+    expect entries.size == count
+    for at, entry in entries {
+      arrived = time.Timestamp.of(began + 1h * (from + at - 1))
+      expect entry.starts_with("entry {from + at} {arrived} ")
+    }
+  }
+
+  for (request, answer) in [
+    ("STOP qa q7 AR206 flaky", "STOPPED qa q7 AR206\n"),
+    ("ASK packing p7 AR206", "GOTO packing p7 AR206 review stopped\n"),
+    ("RELEASE review d1 AR206 46", "RELEASED review d1 AR206\n"),
+    ("ASK packing p7 AR206", "PROCEED packing p7 AR206 pack\n"),
+  ] {
+    expect reply_to(edit state, request, began + 48h).starts_with(answer)
   }
 }
