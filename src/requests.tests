@@ -4,7 +4,7 @@
 import bytes
 import random
 import time
-import ./route { Repair, Step }
+import ./route { FailureLimit, Repair, Step }
 import ./samples
 
 // The board itself.
@@ -14,6 +14,7 @@ data Truth {
   branches: List<Word> = [],  // Those that it has begun.
   has_been_worked_on: Bool = false,
   is_faulty: Bool = false,
+  is_scrapped: Bool = false,
   oven_passes: Int = 0,
   cool_at: Moment = Moment.epoch(),
   has_oven_step_voided: Bool = false,
@@ -108,6 +109,7 @@ data Logbook {
   route: Route,
   entries: List<Text> = [],  // The datagrams themselves.
   stops: List<Text> = [],    // The line for each one that's in force.
+  has_started: Bool = false,
 }
 
 fn Logbook.add_result(edit self, datagram: Text) {
@@ -124,18 +126,72 @@ fn Logbook.add_result(edit self, datagram: Text) {
 }
 
 // The line that replies have after `oven_passes`, if the board is to be let in nowhere.
-fn Logbook.status(self) -> Text? { @stops.first() }
+fn Logbook.status(self) -> Text? {
+  if @entries.any(entry => entry.starts_with("SCRAP")) { "scrapped" } else { @stops.first() }
+}
+
+// Takes a STOP, a RELEASE or a SCRAP, and returns its error, if it should get one.
+fn Logbook.add_instruction(edit self, datagram: Text) -> Text? {
+  words = datagram.words().list()
+  [verb, station, id, _, last] = words[..] else panic("it has five words")
+  if @entries.has(datagram) { return none }
+  if not @has_started { return "not_started" }
+  if @entries.any(entry => not entry.starts_with("RESULT") and entry.contains(" {station} {id} ")) {
+    return "conflict"
+  }
+
+  if verb != "STOP" and station != "review" { return "not_allowed" }
+  if @status() == "scrapped" { return "scrapped" }
+  if verb != "STOP" and last != "{@entries.size}" { return "stale" }
+  if verb != "STOP" and @stops.is_empty() { return "not_stopped" }
+
+  @entries.push(datagram)
+  if verb == "STOP" { @stops.push("stopped request {last}") } else { @stops.clear() }
+  none
+}
+
+fn Logbook.expect_history(self, datagram: Text, reply: [List<Text>]) {
+  from = datagram.words().list()[4].to_int() else panic("it's a number")
+  var expected = List<Text>()
+  for at, entry in @entries {
+    if at + 1 < from or expected.size == 20 { continue }
+    words = entry.words().list()
+    ending: Text = match words[0] {
+      "RESULT" => "{words[4]} {words[5]}{if words[1] == "rogue" { " not_permitted" } else { "" }}"
+      "STOP" => "STOP {words[4]}"
+      else => words[0]
+    }
+
+    expected.push("{at + 1} {words[1]} {words[2]} {ending}")
+  }
+
+  expect reply[0][0] == "HISTORY" and reply[0][4] == "{@entries.size}"
+  shown = reply.filter(line => line[0] == "entry")
+  expect shown.map(line => Text("{line[1]} {line[3..].join(" ")}")) == expected
+}
 
 fn Logbook.expect_agrees(edit self, datagram: Text, reply: [List<Text>]) {
   verb = reply[0][0]
   if verb == "RECORDED" { @add_result(datagram) }
+  if verb is "PROCEED" | "CANCELED" { @has_started = true }
+  match datagram.cut(' ').0 {
+    "RESULT" => @has_started = true
+    "LOOK" => @expect_history(datagram, reply)
+    "STOP" | "RELEASE" | "SCRAP" => {
+      error = @add_instruction(datagram)
+      expect reply[0].get(4) == error
+    }
+    else => {}
+  }
+
   if verb == "ERROR" and reply.size == 2 { return }
 
   shown = reply.filter(line => line[0] is "stopped" | "scrapped")
   if @status() is some(status) {
-    expect shown == [reply[3]] and reply[3].join(" ") == status
+    expect shown.size == 1 and shown[0].join(" ") == status
+    expect reply.find(shown[0]) is some(at) and reply[at - 1][0] == "oven_passes"
     if datagram.starts_with("ASK") {
-      expect verb == "GOTO" and reply[0][4] == "review" and reply[0][5] == reply[3][0]
+      expect verb == "GOTO" and reply[0][4] == "review" and reply[0][5] == shown[0][0]
     }
   } else {
     expect shown.is_empty()
@@ -268,11 +324,26 @@ fn Factory.visit(edit self, station: Text, is_careful: Bool) -> Text {
   station
 }
 
+// Quality staff may use the wrong station, an old scan id or old news, and the network may hold a
+// request back until much later.
+fn Factory.inspect(edit self) {
+  station = @pick(["review", "review", "review", "qa"])
+  scan = if @rng.below(4) == 0 { "{station} s1 AR1" } else { @new_scan(station) }
+  total = @logbook.entries.size
+  seen = if @rng.below(4) == 0 { @rng.below(total + 1) } else { total }
+  request: Text = match @rng.below(20) {
+    0 => "SCRAP {scan} {seen}"
+    1..=5 => "STOP {scan} {@pick(["bad-reel", "dropped"])}"
+    6..=9 => "LOOK {scan} {1 + @rng.below(total + 2)}"
+    else => "RELEASE {scan} {seen}"
+  }
+
+  if @rng.below(4) == 0 { @sent.push_unique(request) } else { _ = @deliver(request) }
+}
+
 fn Factory.release_if_stopped(edit self) {
   if @logbook.stops.is_empty() { return }
   release = "RELEASE {@new_scan("review")} {@logbook.entries.size}"
-  @logbook.entries.push(release)
-  @logbook.stops.clear()
   expect @deliver(release)[0][0] == "RELEASED"
 }
 
@@ -285,13 +356,14 @@ fn Factory.expect_explanation_is_true(edit self) {
 }
 
 // Returns the board as it leaves the factory.
-fn make_board(route: Route, seed: Int) -> Truth {
+fn make_board(route: Route, seed: Int, is_inspected: Bool = false) -> Truth {
   stations: List<Text> =
     route.steps.map(step => Text(step.station)) + route.repairs.map(repair => Text(repair.station))
   operations: List<Text> =
     route.steps.map(step => Text(step.name)) + route.repairs.map(repair => Text(repair.name))
   var factory = Factory(route, seed), station = stations[0]
   for _ in 0..80 {
+    if is_inspected and factory.rng.below(2) == 0 { factory.inspect() }
     match factory.rng.below(40) {
       0..=7 => _ = factory.visit(factory.pick(stations), is_careful: false)
       8..=15 => if not factory.sent.is_empty() {
@@ -325,6 +397,11 @@ fn make_board(route: Route, seed: Int) -> Truth {
   // Once everyone behaves, the directions alone get the board out of the factory, and they lose no
   // board that could have been finished.
   factory.expect_explanation_is_true()
+  if factory.logbook.status() == "scrapped" {
+    for other in stations { expect factory.visit(other, is_careful: true) == "review" }
+    return Truth { ..factory.truth, is_scrapped: true }
+  }
+
   factory.release_if_stopped()
   could_be_finished = factory.truth.can_be_finished()
   for _ in 0..60 { station = factory.visit(station, is_careful: true) }
@@ -336,7 +413,10 @@ fn make_board(route: Route, seed: Int) -> Truth {
 }
 
 fn Truth.is_shipped(self) -> Bool {
-  @missing().is_empty() and not @is_faulty and @oven_passes <= @route.max_oven_passes
+  @missing().is_empty()
+    and not @is_faulty
+    and not @is_scrapped
+    and @oven_passes <= @route.max_oven_passes
 }
 
 test "the server's word is true of the real board, whatever the factory and the network do" {
@@ -409,6 +489,19 @@ test "it's true with two branches, ovens in branches, and repairs that void oven
 
 fn Truth.has_used_oven_in_branch(self) -> Bool {
   @route.steps.any(step => step.oven and step.branch is not none and @good_steps.has(step.name))
+}
+
+test "stops and decisions agree with a logbook, however they're repeated or delayed" {
+  route = samples.router()
+  boards = List.filled_by(150, seed => make_board(route, seed, is_inspected: true))
+  expect boards.count(board => board.is_shipped()) >= 50
+  expect boards.count(board => board.is_scrapped) >= 15
+}
+
+test "they agree on any route, with limits on its failures" (route_seed: Int, seed: Int) {
+  var route = random_route(route_seed), rng = random.new(route_seed)
+  for edit step in route.steps { step.max_failures = FailureLimit.of(rng.below(3)) }
+  _ = make_board(route, seed, is_inspected: true)
 }
 
 // What a faulty station might put after a result's serial.
