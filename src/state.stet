@@ -3,6 +3,7 @@ import server/saved_state
 import server/store
 import ./board { Board }
 import ./catalog { Catalog }
+import ./route { Route }
 import ./terms
 import ./word { Word }
 
@@ -73,9 +74,10 @@ pub State is saved_state.Stored {
       tx.keeps_rule("work counts as permitted only if its permit was saved", work_had_permits)
     proved require kept_work_had_permits
 
-    // This one is only proved, since it's in the spec's terms, which don't run.
+    // These are only proved, since they're in the spec's terms, which don't run.
     if not tx.skips_proof {
       proved require gives_only_safe_permits(before, after, tx.now)
+      proved require lifts_only_reviewed_stops(before, after)
     }
   }
 }
@@ -122,4 +124,29 @@ spec fn gives_only_safe_permits(before: State, after: State, now: Moment) -> Boo
         and terms.is_safe_to_admit(route, board, permit.scan, permit.operations, now)
     }
   }
+}
+
+// A scrapped board stays scrapped, and a stopped one stays stopped until it has been reviewed.
+spec fn lifts_only_reviewed_stops(before: State, after: State) -> Bool {
+  every serial: Word {
+    if before.boards.row(serial) is some(earlier)
+        and after.boards.row(serial) is some(later)
+        and after.catalog.versions.row(later.route) is some(route) {
+      (terms.is_scrapped(later) or not terms.is_scrapped(earlier))
+        and (terms.is_stopped(route, later)
+          or not terms.is_stopped(route, earlier)
+          or is_informed_release(route, earlier, later))
+    }
+  }
+}
+
+// The one new entry is a release by a reviewer who has seen all the others, and it excuses nothing.
+spec fn is_informed_release(route: Route, earlier: Board, later: Board) -> Bool {
+  later.rulings.size == earlier.rulings.size + 1
+    and later.rulings[earlier.rulings.size].scan.station == route.quarantine
+    and later.rulings[earlier.rulings.size].instruction is :release(seen)
+    and seen == terms.total_entries(earlier)
+    and later.reports == earlier.reports
+    and later.permit == earlier.permit
+    and every hold in earlier.unclear { later.unclear.has(hold) }
 }
