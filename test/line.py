@@ -47,6 +47,12 @@ HOTTEST = {
     ],
 }
 
+# It has the most failures to count before a board is stopped.
+MOST_PATIENT = {
+    **LARGEST, "name": "most-patient", "serial_prefix": "P",
+    "steps": [{**step, "max_failures": 998} for step in LARGEST["steps"]],
+}
+
 
 def start():
     arguments = ["--listen", f"127.0.0.1:{PORT}", "--routes", "routes.json", "--data", "data"]
@@ -118,6 +124,31 @@ def fill_history():
     assert reply[0].endswith(" review history_full"), reply[0]
     assert reply[3:] == [f"missing {step} {BENCH} voided_by {REPAIR}" for step in STEPS]
 
+    assert send(f"SCRAP review last {serial} 1000")[0] == f"SCRAPPED review last {serial}"
+    history = send(f"LOOK {BENCH} {longest('look')} {serial} 982")
+    assert history[3:-20] == ["scrapped", *reply[3:]]
+    assert [line.split()[1] for line in history[-20:]] == [str(n) for n in range(982, 1002)]
+
+
+def fill_with_failures():
+    for i in range(1, 999):
+        reply = send(f"RESULT {BENCH} {i} P1 {STEPS[-1]} fail")
+        assert (reply[3] == f"stopped failures {STEPS[-1]}") == (i == 998), reply[:4]
+    assert send("RELEASE review d1 P1 998")[3].startswith("missing ")
+
+
+def fill_with_stops():
+    serial, reason = longest("S"), longest("reason")
+    visit("oven", "0", serial, "reflow")
+    for total in range(1, 1000):
+        subject = f"review {longest(str(total))} {serial}"
+        if total % 2:
+            assert send(f"STOP {subject} {reason}")[3] == f"stopped request {reason}"
+        else:
+            assert send(f"RELEASE {subject} {total}")[3].startswith("missing ")
+    assert send(f"SCRAP review last {serial} 1000")[3] == "scrapped"
+    assert send(f"LOOK review look {serial} 1000")[-2].endswith(f" STOP {reason}")
+
 
 def reflow_everything():
     for i, step in enumerate(STEPS):
@@ -142,7 +173,7 @@ def fill_with_holds():
 
 
 with open("routes.json", "w") as file:
-    json.dump([SMALL, LARGEST, HOTTEST], file)
+    json.dump([SMALL, LARGEST, HOTTEST, MOST_PATIENT], file)
 
 server = start()
 try:
@@ -154,6 +185,8 @@ try:
     fill_history()
     reflow_everything()
     fill_with_holds()
+    fill_with_failures()
+    fill_with_stops()
     server.terminate()
     assert server.wait(30) == 0
 finally:
