@@ -1,5 +1,5 @@
 # Assembly Station Gatekeeper
-A UDP server that tells a factory station whether a scanned board belongs there. It checks the customer's route, with its optional branches, cooling waits and limit on oven passes, and tracks which tests each repair or oven pass has made worthless. It has no sign-in, so keep it on the factory's own network.
+A UDP server that tells a factory station whether a scanned board belongs there. It checks the customer's route, with its optional branches, cooling waits and limit on oven passes, and tracks which tests each repair or oven pass has made worthless. Quality staff can stop a suspect board, read its history, and release or scrap it. It has no sign-in, so keep it on the factory's own network.
 
     stet build
     tmp/main --listen 127.0.0.1:7400 --routes routes.json --data data
@@ -9,7 +9,7 @@ Then, in bash, scan a new board at the wrong station:
     $ exec 3<> /dev/udp/127.0.0.1/7400
     $ echo ASK ict scan-1 AR0001 >&3; dd bs=64k count=1 status=none <&3
     GOTO ict scan-1 AR0001 smt next_step
-    route acme-router 2
+    route acme-router 3
     oven_passes 0 3
     missing place smt not_done
     missing reflow-top oven not_done
@@ -19,12 +19,16 @@ Then, in bash, scan a new board at the wrong station:
     missing pack packing not_done
 
 ## The protocol
-Each request is one datagram of words. A name or an id is 1 to 64 bytes of UTF-8. For each visit, the station makes up a scan id that it has never used for that board. Machines that do the same job share a station's name, so they should put their own names in their ids.
+Each request is one datagram of words. A name, an id or a reason is 1 to 64 bytes of UTF-8. For each visit, the station makes up a scan id that it has never used for that board. Machines that do the same job share a station's name, so they should put their own names in their ids.
 
     ASK station scan serial
     RESULT station scan serial operation pass|fail
     CANCEL station scan serial
     WITHDRAW station scan serial words…
+    STOP station scan serial reason
+    LOOK station scan serial from
+    RELEASE station scan serial seen
+    SCRAP station scan serial seen
 
 Send a request again until it's answered. After PROCEED, do one of the operations once, and send RESULT. If nothing was done, send CANCEL. **No other scan is let in until one of those arrives.**
 
@@ -43,30 +47,78 @@ A reply's first line is a verb, the request's `station scan serial`, and then:
 | PROCEED | `operation…` | Do any one of these. |
 | WAIT | `cooling seconds` | Ask again then. |
 | WAIT | `result station scan` | That visit hasn't ended. If its machine has died, find out what it did, and send its RESULT or CANCEL for it. If there's a `held` line, correct or withdraw that result. |
-| GOTO | `station reason` | The reason is `next_step`, `needs_repair` or `packed`, or for quarantine, `oven_limit`, `no_repair` or `history_full`. |
-| RECORDED, CANCELED, WITHDRAWN | | It's on disk. |
+| GOTO | `station reason` | The reason is `next_step`, `needs_repair` or `packed`, or for quarantine, `scrapped`, `stopped`, `oven_limit`, `no_repair` or `history_full`. |
+| RECORDED, CANCELED, WITHDRAWN, STOPPED, RELEASED, SCRAPPED | | It's on disk. |
+| HISTORY | `total` | The board has this many entries. |
 | ERROR | a word from src/refusal.stet | The next line explains it. Only `unavailable` is worth sending again. A malformed request is named `- - -` and changes nothing, unless it's a RESULT whose station and scan can be read, and whose serial has a board or a route. |
 
-The other lines, which most errors leave out, give the board's route and version, its oven passes and their limit, `cooling seconds` if it's hot, `held station scan words…` for the first result that holds it, and `missing step station why` for each step that it still needs. The why is `not_done`, `failed`, `not_permitted` or `voided_by operation`.
+The other lines, which most errors leave out, give the board's route and version, its oven passes and their limit, `scrapped` or else the earliest stop in force (`stopped failures step` or `stopped request reason`), `cooling seconds` if it's hot, `held station scan words…` for the first result that holds it, and `missing step station why` for each step that it still needs. The why is `not_done`, `failed`, `not_permitted` or `voided_by operation`.
+
+### Stopping and reviewing a board
+Any station may STOP a board that has started, and a step's `max_failures` stops one too. An ASK then sends it to quarantine, ahead of any other GOTO or WAIT. RESULT, CANCEL and WITHDRAW work as usual. Here is a review, without the replies' `route`, `oven_passes` and `missing` lines:
+
+    > STOP qa q1 AR0001 bad-reel
+    STOPPED qa q1 AR0001
+    stopped request bad-reel
+
+    > ASK oven s2 AR0001
+    GOTO oven s2 AR0001 review stopped
+    stopped request bad-reel
+
+    > LOOK review l1 AR0001 1
+    HISTORY review l1 AR0001 2
+    stopped request bad-reel
+    entry 1 2027-01-07T08:30:00Z smt s1 place pass
+    entry 2 2027-01-07T08:31:12Z qa q1 STOP bad-reel
+
+    > RELEASE review d1 AR0001 2
+    RELEASED review d1 AR0001
+
+    > ASK oven s3 AR0001
+    PROCEED oven s3 AR0001 reflow-top
+
+A board's entries are its recorded results and its accepted STOPs, RELEASEs and SCRAPs, numbered from 1 in order of arrival. LOOK changes nothing, and shows up to 20 of them, starting at `from`. Times are in UTC, and work that had no permission ends in `not_permitted`.
+
+Only the route's quarantine station may RELEASE or SCRAP, and only a stopped board, though one with a full history can always be scrapped. `seen` has to be the board's total. **Copy it from the LOOK that the reviewer read, and never guess it,** since a late copy of a request with too high a number is accepted if the total reaches it.
+- RELEASE lifts every stop in force. Failures still need repairs, and missing steps, holds, open visits and the oven limit stay.
+- SCRAP is final. Results are still taken, but the board is never let in again.
+
+STOP, RELEASE and SCRAP share scan ids with each other, but not with visits. A copy of one that was accepted gets the same first line and changes nothing, so go by the `stopped` line for how the board stands now. Otherwise the first error that applies is given:
+
+| Error | When |
+|-|-|
+| `not_started` | The board hasn't started. |
+| `conflict` | A different one of the three was accepted for this scan. |
+| `not_allowed` | It's a decision from another station. |
+| `scrapped` | The board has been scrapped. |
+| `stale` | `seen` isn't the total. |
+| `not_stopped` | It's a decision on a board that isn't stopped, other than a SCRAP of a full one. |
+| `history_full` | It's a STOP or a RELEASE, and the board has no room for it. |
 
 ### Serial numbers
 A serial has no fixed form, so any word with a route's prefix is a board. Full-width spaces (U+3000) at either end of a serial are ignored in finding the board, and the reply repeats the serial as it was sent. No repair is offered to a board that has no recorded result, so a bench that misreads a serial gets a GOTO, and should scan again. **A misreading that names another real board, or comes with no ASK, can't be caught.**
 
+**A full-width space doesn't separate words.** Typed in place of the space after a serial, it joins the next word to it, and so names another board. Such a RESULT gets `malformed`, and doesn't hold the real board, so send it again with a plain space.
+
 ## Routes
-[routes.json](routes.json) is an example with every field. A new board gets the route with the longest `serial_prefix` that matches. The last step is packing. A step or a repair may have `oven` and `cool_seconds`, a step may be in an optional `branch`, and a repair lists the steps that it `voids`. An oven step may have `voids` too, which lists only later steps that aren't oven steps. Each result of that step, pass or fail, permitted or not, then voids those steps and packing as a repair does, but doesn't clear a failure. `quarantine` and `shipping` name the stations for boards that can't be finished and boards that are packed.
+[routes.json](routes.json) is an example with every field. A new board gets the route with the longest `serial_prefix` that matches. The last step is packing. A step or a repair may have `oven` and `cool_seconds`, a step may be in an optional `branch`, and a repair lists the steps that it `voids`. An oven step may have `voids` too, which lists only later steps that aren't oven steps. Each result of that step, pass or fail, permitted or not, then voids those steps and packing as a repair does, but doesn't clear a failure. A step may have `max_failures`, of 1 or more. Its recorded failure that reaches that number stops the board, and so does each later one. Failures without permission count, and nothing resets the count. `quarantine` names the station for boards that are stopped, scrapped or can't be finished, and `shipping` the one for boards that are packed.
 
 To change a route, give it a new `version`. The server rereads the file within about ten seconds. If anything in it is wrong, it logs why and keeps the routes that it had. The data folder keeps the old versions, for the boards that are on them.
 
 ## What's proved
-These hold for every route and every history. They're about the results that the server has read and saved, once those that an earlier build misfiled (see NOTES.md) have been added as holds. So they can't cover work that no station reports, or a result that got `- - - malformed`, `unknown_serial` or `unavailable`. They also take a station's word when it corrects or withdraws a result.
+These hold for every route and every history. They're about the results that the server has read and saved, once those that an earlier build misfiled (see NOTES.md) have been added as holds. So they can't cover work that no station reports, or a result that got `- - - malformed`, `unknown_serial` or `unavailable`. They also take a station's word when it corrects or withdraws a result, and a reviewer's that they've seen as many entries as `seen` says.
 
 **A board isn't let in too soon.**
 - It's cleared for packing only if each required step has passed, on a permission that was given after the last repair or oven pass that voids it. It also has no unrepaired failure, and isn't over its oven limit.
 - No step is let in ahead of an earlier one that the board needs. Nothing is let in while the board is cooling, while another visit is open, or while a result holds it.
 - A board isn't let into an oven once it has had all its passes, or in for a repair before it has a recorded result.
 
+**A stopped board waits for its review.**
+- A board is stopped exactly when it has had a STOP, or a failure at or past its step's `max_failures`, since its last release. A stopped or scrapped board is let in nowhere.
+- A new STOP, RELEASE or SCRAP is accepted exactly when none of the errors above applies. It adds one entry and changes nothing else, so all that's said here of tests, holds and the oven limit is as true after a release. A copy or a refusal changes nothing, and nor does a LOOK.
+
 **A good board isn't turned away.**
-- A new scan is let in for exactly what the route has for the board at that station: its next step, a branch that it can begin, and, once it has a recorded result, the repairs that it has the oven passes for. The exceptions are a board that's cooling, has a visit open, is held, has a full history or can't be finished within its oven limit.
+- A new scan is let in for exactly what the route has for the board at that station: its next step, a branch that it can begin, and, once it has a recorded result, the repairs that it has the oven passes for. The exceptions are a board that's stopped, scrapped or cooling, has a visit open, is held, has a full history or can't be finished within its oven limit.
 - The reason in each WAIT and GOTO is true. GOTO names the station of the next step, of a repair that the board can have, of shipping or of quarantine, as its reason says.
 - `oven_limit` is given only to a board that no further results could finish within the limit. Passing an operation that was offered never puts a board in that position.
 
@@ -78,16 +130,17 @@ These hold for every route and every history. They're about the results that the
 - No request ends another scan's visit.
 
 **The replies are true of the saved board.**
-- The reply to an ASK is the gate's answer for that serial's saved board, on the board's route version, and a PROCEED's permit is saved. RECORDED means that the result is in that board's saved history, and CANCELED and WITHDRAWN that those are saved. No request changes another board.
-- A request that can be read and saved gets an ERROR only for an unknown serial or operation, a malformed result, a scan that has ended, a conflict, a full history, a CANCEL of a scan that holds the board, or a WITHDRAW of a result that never did.
+- The reply to an ASK is the gate's answer for that serial's saved board, on the board's route version, and a PROCEED's permit is saved. RECORDED means that the result is in that board's saved history, and CANCELED, WITHDRAWN, STOPPED, RELEASED and SCRAPPED that those are saved. No request changes another board.
+- A request that can be read and saved gets an ERROR only for an unknown serial or operation, a malformed result, a scan that has ended, a conflict, a full history, a CANCEL of a scan that holds the board, a WITHDRAW of a result that never did, or a STOP, RELEASE or SCRAP that's refused as above.
 - The server sends nothing but replies. It sends one that isn't an ERROR only after the store has reported the change as saved.
 
 **Every change to the saved data keeps these rules,** including one that's added later.
-- It doesn't alter a board's route version, a published version or a recorded result.
+- It doesn't alter a board's route version, a published version, a recorded result or an accepted STOP, RELEASE or SCRAP.
 - It doesn't drop an open visit, unless that scan has a result or a cancellation.
 - It doesn't forget a result that has held the board.
 - It counts work as permitted only if its permit had been saved.
-- It gives a permit only if the board isn't let in too soon, as above.
+- It gives a permit only if the board isn't let in too soon, as above, and isn't stopped or scrapped.
+- It leaves a scrapped board scrapped. It leaves a stopped one stopped, unless its one new entry is a RELEASE from the quarantine station whose `seen` counts all the others.
 
 The proofs take the word of Stet's store that it keeps what it has reported as saved. They cover the calls that return, and don't rule out a panic, which would end that request with nothing saved and no reply.
 
@@ -98,8 +151,9 @@ The first four rules about changes are also checked at each write. That the rout
 - That two different malformed results are never taken for copies, and that each can be withdrawn by its `held` line.
 - Receiving a request, reading the rest of it, and writing a reply beyond its first word. That includes the names on a PROCEED's line, which word an ERROR has, the seconds left to cool and the `held` line. Which steps are missing is proved, but their lines and the `why` on each are only tested.
 - Taking the full-width spaces off a serial. It's proved only that none is left at either end, and that a serial with none is unchanged.
+- Which entries a LOOK shows, in what order, and their lines. That the `stopped` line names the earliest stop in force.
 - That GOTO picks the first of the repairs that a board can have.
 - Choosing a new board's route, reloading routes, and reading boards that an earlier build saved. That includes finding those that it saved under a padded serial, and which of their results hold the real board.
 - That nothing confirmed is lost, with simulated crashes, power failures and bad disks, and stations that race each other.
 
-src/requests.tests also compares the replies with a model of the physical board, while datagrams are delayed and repeated and stations misbehave. It uses the sample route and hundreds of generated ones, with several branches, ovens in branches, oven steps that void later steps, and repairs that void oven steps.
+src/requests.tests also compares the replies with a model of the physical board, while datagrams are delayed and repeated and stations misbehave. It uses the sample route and hundreds of generated ones, with several branches, ovens in branches, oven steps that void later steps, and repairs that void oven steps. In some runs, careless reviewers stop, read, release and scrap the board too, and a logbook of the datagrams says what each reply should be.

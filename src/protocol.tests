@@ -21,6 +21,7 @@ expect parse("ASK smt s1") is none and parse("ASK smt s1 \u{3000}") is none
 expect parse("ASK smt s1 \u{3000}A\u{3000}R\u{3000}")?.serial == "A\u{3000}R"
 expect parse("ASK smt s1 {"9".repeat(64)}\u{3000}")?.serial == "9".repeat(64)
 expect parse("ASK smt s1 {"9".repeat(65)}\u{3000}") is none
+expect parse("RESULT smt s1 AR1\u{3000}place pass")?.serial == "AR1\u{3000}place"
 expect parse("ASK smt s1 AR1 AR2") is none
 expect parse("CANCEL smt s1 AR1 place") is none
 expect parse("WITHDRAW smt s1") is none and parse("RESULT smt s1") is none
