@@ -1,7 +1,7 @@
 # Notes
 
 ## Open questions
-- **Should a decision whose `seen` is too high be refused for good?** The ticket says that a refusal changes nothing, so today it's forgotten. If a reviewer types 10 for 9 and gets `stale`, and a STOP then becomes entry 10, a late copy of that RELEASE lifts a stop that nobody has seen. It can't happen if `seen` is always copied from a LOOK.
+- **Should a visit lapse even if it may have heated the board, or voided a step that it has passed?** The ticket says that every visit lapses, but that would break rules 1, 4 and 5, which it doesn't name, so today these don't. Say that a tested board gets a new chip, and the bench dies or the server is down for 15 minutes. If that visit lapsed, packing would get PROCEED on the old tests. A lapsed oven visit would likewise hide a pass and its cooling. The price is that such a visit, if it's forgotten, still needs its RESULT or CANCEL by hand.
 
 ## Rules that must always hold
 1. A board is never cleared for packing until every required test has passed since the last repair or oven pass that voids it.
@@ -17,6 +17,8 @@
 11. A stopped board is let in nowhere until it's released by a reviewer who has seen that stop, however requests are repeated or delayed.
 12. A scrapped board is never let in again.
 13. A release never gets a board past a test, a hold or its oven limit.
+14. A visit never lapses before its time is up, and a result that arrives in time counts as if there were no time limit.
+15. A lapse never counts as a pass or as a failure.
 
 ## Other rules
 - There is no sign-in, so anyone who can reach the port can speak for any station.
@@ -24,6 +26,7 @@
 - Work without permission does its harm (an oven pass, what it voids, a failure), and a pass earns nothing. A repair without permission still clears a failure, and the failed step still has to be passed.
 - A board is stopped by any station's STOP, and by each recorded failure of a step from its `max_failures` on. Nothing resets that count.
 - Only the quarantine station of the board's own route version may RELEASE or SCRAP it, only if it's stopped, and only with `seen` equal to its total of entries. A full board may be scrapped without being stopped.
+- A refused RELEASE or SCRAP is forgotten, so a late copy of one whose `seen` was too high is accepted if the total has reached it.
 - A RELEASE lifts stops alone. Nothing lets out a board that's in quarantine for another reason.
 - A stop doesn't end an open visit, so that visit's result still counts as permitted. An ASK for a scan that has ended gets `scan_ended`, even if the board is stopped or scrapped.
 - A STOP, RELEASE or SCRAP for a serial that has no board gets `not_started`, even if no route matches it. A LOOK for a serial with neither gets `unknown_serial`.
@@ -38,13 +41,15 @@
 - GOTO names the station of the first repair in the route that the board can still have.
 - A failed oven pass counts. A branch or a repair is offered only if it leaves enough oven passes to finish, and a board that can't finish goes to quarantine at once.
 - Cooling runs from when a result first arrives, by the server's clock, so setting that clock forward shortens it.
-- A visit never times out, since its result may be a repair or an oven pass.
-- A result that arrives after its scan was canceled is work without permission.
+- A visit lapses, as if its CANCEL had arrived, once its route version's `visit_seconds` have passed since its first PROCEED. It doesn't while its own result holds the board, or if the history is full, since a CANCEL would be refused then.
+- Nor does a visit lapse while any operation on its PROCEED is an oven pass, needs cooling, or voids a step that stands as passed (see the open question). Its result then counts as permitted, however late it is.
+- A lapse is saved by the board's next request other than a LOOK, even one that's refused, and is then final. Until then, setting the server's clock back lengthens the visit. Setting it forward shortens it.
+- A result that arrives after its scan was canceled, or its visit lapsed, is work without permission.
 - A result that has been corrected or withdrawn never holds the board again. Withdrawing one doesn't end a visit that had a PROCEED.
 - Two malformed results for a scan are copies if they have the same words, however those are spaced.
 - Full-width spaces around a serial don't count toward its 64 bytes.
 - A board that an earlier build saved under a serial with full-width spaces after it is found by its plain serial. If it was saved under several spellings, the least padded is the board. The others' holds hold it, and so do their results, shown as `replace-chip pass misfiled`, until each is sent again or withdrawn.
 - A hold from a build that had no WITHDRAW is shown, and withdrawn, as `? fail`.
-- A route has at most 200 steps and repairs. A board with 1,000 results, cancellations, STOPs and RELEASEs, counting refused results, goes to quarantine, and takes no more of them. So a board that's full and stopped can't be released. A SCRAP doesn't count.
+- A route has at most 200 steps and repairs. A board with 1,000 results, cancellations, lapses, STOPs and RELEASEs, counting refused results, goes to quarantine, and takes no more of them. So a board that's full and stopped can't be released. A SCRAP doesn't count.
 - A datagram that doesn't begin with a request's verb gets no reply. Nor does one that's over 1,024 bytes, unless it's a RESULT whose station, scan and serial can be read.
 - The server won't start with a bad routes file, and exits with 2.
