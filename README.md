@@ -9,7 +9,7 @@ Then, in bash, scan a new board at the wrong station:
     $ exec 3<> /dev/udp/127.0.0.1/7400
     $ echo ASK ict scan-1 AR0001 >&3; dd bs=64k count=1 status=none <&3
     GOTO ict scan-1 AR0001 smt next_step
-    route acme-router 3
+    route acme-router 4
     oven_passes 0 3
     missing place smt not_done
     missing reflow-top oven not_done

@@ -1,9 +1,10 @@
 [
   {
     "name": "acme-router",
-    "version": 3,
+    "version": 4,
     "serial_prefix": "AR",
     "max_oven_passes": 3,
+    "visit_seconds": 900,
     "quarantine": "review",
     "shipping": "dock",
     "steps": [

@@ -64,7 +64,7 @@ test "a station is told what to do, and what's missing" {
     expect send("ASK smt s1 AR1") == "ERROR smt s1 AR1 scan_ended"
     expect exchange("ASK fct s3 AR1") == """
       GOTO fct s3 AR1 oven next_step
-      route acme-router 3
+      route acme-router 4
       oven_passes 0 3
       missing reflow-top oven not_done
       missing reflow-bottom oven not_done
@@ -193,7 +193,7 @@ test "the server stops promptly when it's told to" {
 }
 
 fn next_version() -> Route {
-  var route = Route { ..samples.router(), version: 4 }
+  var route = Route { ..samples.router(), version: 5 }
   route.steps[0].name = "print"
   route
 }
@@ -215,7 +215,7 @@ test "the server won't start with a bad routes file, or with a version that has 
   with_server(() => {
     send_sigterm()
     for (file, complaint) in [
-      (routes_file(Route { ..next_version(), version: 3 }), "a version other than 3"),
+      (routes_file(Route { ..next_version(), version: 4 }), "a version other than 4"),
       (routes_file().replace("station", "staton"), "staton"),
     ] {
       write_file("routes.json", file)
@@ -236,7 +236,7 @@ test "a new version is taken up while the server runs, and only by new boards" {
 
     write_file("routes.json", "[]")
     wait(15s)
-    expect exchange("RESULT smt s2 AR2 print pass").contains("\nroute acme-router 4\n")
+    expect exchange("RESULT smt s2 AR2 print pass").contains("\nroute acme-router 5\n")
     expect send("ASK smt s1 AR3") == "ERROR smt s1 AR3 unknown_serial"
   })
 }
@@ -245,9 +245,9 @@ test "a bad edit of the routes file is logged, and none of it is published" {
   with_server(() => {
     since = checkpoint()
     other = Route { ..samples.router(), name: "other", serial_prefix: "B" }
-    write_file("routes.json", json.encode([other, Route { ..next_version(), version: 3 }]))
+    write_file("routes.json", json.encode([other, Route { ..next_version(), version: 4 }]))
     wait(15s)
-    expect since.was_logged("a version other than 3")
+    expect since.was_logged("a version other than 4")
     expect send("ASK smt s1 AR1") == "PROCEED smt s1 AR1 place"
     expect send("ASK smt s1 B1") == "ERROR smt s1 B1 unknown_serial"
   })
@@ -311,8 +311,8 @@ test "whatever fails, a board that was let in stays with that station, on that r
     write_file("routes.json", routes_file(next_version()))
     start([])
     standing = exchange("ASK smt s2 AR1", "another machine")
-    was_saved = standing.starts_with("WAIT smt s2 AR1 result smt s1\nroute acme-router 3\n")
-    was_dropped = standing.starts_with("PROCEED smt s2 AR1 print\nroute acme-router 4\n")
+    was_saved = standing.starts_with("WAIT smt s2 AR1 result smt s1\nroute acme-router 4\n")
+    was_dropped = standing.starts_with("PROCEED smt s2 AR1 print\nroute acme-router 5\n")
     expect was_saved or (was_dropped and not reply.starts_with("PROCEED"))
   })
 }
@@ -434,7 +434,7 @@ test "a malformed result holds the board until it's corrected" {
     expect exchange(malformed) == """
       ERROR rework m1 AR101 malformed
       The request has the wrong form.
-      route acme-router 3
+      route acme-router 4
       oven_passes 2 3
       held rework m1 replace-chip PASS
       missing pack packing not_done
@@ -582,7 +582,7 @@ test "the server won't start if a step voids what it may not" {
       ("reflow-top", "burn-in"),
       ("circuit-test", "function-test"),
     ] {
-      route = Route { ..samples.first_router(), version: 4 }
+      route = Route { ..samples.first_router(), version: 5 }
       name = "\"name\":\"{step}\""
       write_file("routes.json", routes_file(route).replace(name, "{name},\"voids\":[\"{voided}\"]"))
       result = run_command(arguments)
@@ -613,7 +613,7 @@ test "a stopped board goes to quarantine, even if it's hot, held and in another'
     expect send("RESULT bga s4 AR1 rebal pass") == "ERROR bga s4 AR1 unknown_operation"
     expect exchange("STOP qa q1 AR1 bad-reel").starts_with("""
       STOPPED qa q1 AR1
-      route acme-router 3
+      route acme-router 4
       oven_passes 1 3
       stopped request bad-reel
       cooling 300
@@ -678,7 +678,7 @@ test "a LOOK gives the total, the usual lines, and then up to 20 entries" {
 
     expect exchange("LOOK qa l1 AR1 25") == """
       HISTORY qa l1 AR1 25
-      route acme-router 3
+      route acme-router 4
       oven_passes 2 3
       stopped request bad-reel
       missing pack packing not_done
@@ -875,5 +875,25 @@ test "the server won't start if `max_failures` is 0, or is on a repair" {
       result = run_command(arguments)
       expect result.exit_code == 2 and result.stderr.contains(complaint)
     }
+  })
+}
+
+fn write_visit_seconds(seconds: Str) {
+  file = routes_file(next_version())
+  write_file("routes.json", file.replace(`"visit_seconds":900`, `"visit_seconds":` + seconds))
+}
+
+test "the server starts only if `visit_seconds` is a whole number from 1 to 86,400" {
+  with_server(() => {
+    send_sigterm()
+    for seconds in ["0", "86401", "1.5"] {
+      write_visit_seconds(seconds)
+      result = run_command(arguments)
+      expect result.exit_code == 2 and result.stderr.contains("visit_seconds")
+    }
+
+    write_visit_seconds(each("1", "86400"))
+    start([])
+    expect send("ASK smt s1 AR1") == "PROCEED smt s1 AR1 print"
   })
 }

@@ -387,7 +387,7 @@ fn make_board(route: Route, seed: Int, is_inspected: Bool = false) -> Truth {
       }
       17 => _ = factory.deliver("CANCEL {factory.new_scan(factory.pick(stations))}")
       18 => if factory.state.boards.has("AR1") {
-        factory.state.catalog.publish([Route { ..random_route(seed), version: 4 }])
+        factory.state.catalog.publish([Route { ..random_route(seed), version: 5 }])
       }
       19 => factory.reuse_scan(factory.pick(operations), factory.rng.below(4) > 0)
       else => station = factory.visit(station, is_careful: false)

@@ -8,6 +8,7 @@ pub const max_operations = 200
 
 pub type Version = Int where it >= 1
 pub type FailureLimit = Int where it >= 1
+pub type VisitSeconds = Int where 1 <= it <= 86_400
 
 // A board may skip a branch, but once it has taken any of its steps, it needs them all.
 pub data Step {
@@ -40,6 +41,9 @@ pub data Route {
   shipping: Word,     // The station for a board that has been packed.
   steps: List<Step>,  // These are in order, and the last one is packing.
   repairs: List<Repair>,
+
+  // How long a visit has, from its first PROCEED. Without it, no visit lapses.
+  visit_seconds: VisitSeconds? = none,
 }
   where steps.size > 0, "needs at least a packing step",
     steps.size + repairs.size <= max_operations, "has more than 200 steps and repairs",

@@ -11,7 +11,7 @@ fn complaint(before: Str, after: Str) -> Text {
 
 expect complaint("acme-router", "路由器") == ""
 expect complaint("acme-router", "acme router").contains("no spaces")
-expect complaint(`"version": 3`, `"version": 0`).contains("version")
+expect complaint(`"version": 4`, `"version": 0`).contains("version")
 expect complaint(`"name": "place"`, `"name": "pack"`).contains("one name to two steps")
 expect complaint("reflash", "no-fault-found").contains("one name to two repairs")
 expect complaint("reflash", "place").contains("one name to a step and a repair")

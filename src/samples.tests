@@ -14,9 +14,12 @@ pub fn router() -> Route {
   routes[0]
 }
 
+// The sample as it was before visits could lapse.
+pub fn third_router() -> Route { Route { ..router(), version: 3, visit_seconds: none } }
+
 // The sample as it was before failures could stop a board.
 pub fn second_router() -> Route {
-  var earlier = Route { ..router(), version: 2 }
+  var earlier = Route { ..third_router(), version: 2 }
   for edit step in earlier.steps { step.max_failures = none }
   for edit repair in earlier.repairs { repair.voids.retain(step => step != "xray-review") }
   earlier

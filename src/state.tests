@@ -35,7 +35,7 @@ test "a board may start, and be let in, and have its result saved" {
 }
 
 test "a board can't be removed, or moved to another route version" {
-  other_version = admitted(route.Route { ..samples.router(), version: 4 })
+  other_version = admitted(route.Route { ..samples.router(), version: 5 })
   expect broken_by(admitted(), each(none, some(other_version))).contains("keeps the route version")
 }
 
