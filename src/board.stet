@@ -25,7 +25,12 @@ pub data Hold { scan: Scan, account: Account }
 pub fn Work.as_hold(self) -> Hold { Hold { scan: @scan, account: :work(@operation, @outcome) } }
 
 // Permission for a scan to do one of these operations, given after that many reports.
-pub data Permit { scan: Scan, operations: List<Word>, after: Size }
+pub data Permit {
+  scan: Scan,
+  operations: List<Word>,
+  after: Size,
+  deadline: Moment? = none,  // When its time is up, if the route has `visit_seconds`.
+}
 
 pub data Report {
   work: Work,
@@ -43,8 +48,8 @@ pub data Ruling { scan: Scan, instruction: Instruction, at: Moment, after: Size 
 pub type Board {
   pub readonly route: RouteKey,
   pub readonly reports: List<Report> = [],
-  pub readonly permit: Permit? = none,  // The visit whose result hasn't arrived yet.
-  pub readonly canceled: List<Scan> = [],
+  pub readonly permit: Permit? = none,     // The visit whose result hasn't arrived yet.
+  pub readonly canceled: List<Scan> = [],  // These include the visits that have lapsed.
 
   // Results that couldn't be recorded. Each holds the board until it's corrected or withdrawn, and
   // is then dismissed, so that a late copy of it is ignored.
@@ -130,11 +135,25 @@ pub fn Board.has_ended(self, scan: Scan) -> Bool {
 fn Board.has_refused(self, hold: Hold) -> Bool { @unclear.has(hold) or @dismissed.has(hold) }
 
 // A permit is what makes a pass count, so every caller has to prove that this one is safe to give.
-pub fn Board.admit(edit self, route: Route, scan: Scan, operations: List<Word>, _now: Moment) {
+pub fn Board.admit(edit self, route: Route, scan: Scan, operations: List<Word>, now: Moment) {
   require route.key() == @route
-  proved require terms.is_safe_to_admit(route, self, scan, operations, _now)
+  proved require terms.is_safe_to_admit(route, self, scan, operations, now)
 
-  @permit = Permit { scan, operations, after: @reports.size }
+  deadline = match @permit {
+    some(first) => first.deadline  // Asking again doesn't extend the visit.
+    none => route.visit_seconds.map(seconds => now + Duration.from_seconds(seconds))
+  }
+
+  @permit = Permit { scan, operations, after: @reports.size, deadline }
+}
+
+// Ends the open visit as its CANCEL would. Every caller has to prove that it's time to.
+pub fn Board.lapse(edit self, route: Route, _now: Moment) {
+  require route.key() == @route
+  proved require terms.must_lapse(route, self, _now)
+
+  permit = @permit.take() else panic("only an open visit lapses")
+  @canceled.push(permit.scan)
 }
 
 // Adds a result to the history, unless it's there already. Work that had no permission is added

@@ -39,14 +39,18 @@ fn pass(station: Str, scan: Str, step: Str, serial: Str = "AR1") {
   expect send("RESULT {subject} {step} pass") == "RECORDED {subject}"
 }
 
-// Takes a new board as far as its first test.
-fn pass_circuit_test(serial: Str) {
+// Takes a new board through both reflows, and lets it cool.
+fn solder(serial: Str) {
   pass("smt", "s1", "place", serial)
   for step in ["reflow-top", "reflow-bottom"] {
     pass("oven", step, step, serial)
     move_clock(2m)
   }
+}
 
+// Takes a new board as far as its first test.
+fn pass_circuit_test(serial: Str) {
+  solder(serial)
   pass("ict", "s2", "circuit-test", serial)
 }
 
@@ -895,5 +899,120 @@ test "the server starts only if `visit_seconds` is a whole number from 1 to 86,4
     write_visit_seconds(each("1", "86400"))
     start([])
     expect send("ASK smt s1 AR1") == "PROCEED smt s1 AR1 print"
+  })
+}
+
+// Lets each of these new boards in as `ict t1`, all at the same time.
+fn begin_circuit_tests(serials: [Text]) {
+  for serial in serials { solder(serial) }
+  for serial in serials {
+    expect send("ASK ict t1 {serial}") == "PROCEED ict t1 {serial} circuit-test"
+  }
+}
+
+test "a forgotten visit lapses as if it had been canceled, and adds no entry" {
+  with_server(() => {
+    begin_circuit_tests(["AR301"])
+    move_clock(899s)
+    expect send("ASK ict t2 AR301") == "WAIT ict t2 AR301 result ict t1"
+    move_clock(1s)
+    expect send("ASK ict t2 AR301") == "PROCEED ict t2 AR301 circuit-test"
+    expect send("ASK ict t1 AR301") == "ERROR ict t1 AR301 scan_ended"
+    expect send("CANCEL ict t1 AR301") == "CANCELED ict t1 AR301"
+
+    expect send("RESULT ict t2 AR301 circuit-test pass") == "RECORDED ict t2 AR301"
+    expect send("LOOK qa l1 AR301 1") == "HISTORY qa l1 AR301 4"
+    expect send("ASK fct f1 AR301") == "PROCEED fct f1 AR301 function-test"
+  })
+}
+
+test "a visit's time runs from its own first PROCEED, even while the server is down" {
+  with_server(() => {
+    begin_circuit_tests(["AR302"])
+    move_clock(600s)
+    expect send("ASK ict t1 AR302") == "PROCEED ict t1 AR302 circuit-test"
+    move_clock(100s)
+    power_loss()
+    move_clock(100s)
+    start([])
+
+    move_clock(99s)
+    expect send("ASK ict t2 AR302") == "WAIT ict t2 AR302 result ict t1"
+    move_clock(1s)
+    expect send("ASK ict t2 AR302") == "PROCEED ict t2 AR302 circuit-test"
+    move_clock(899s)
+    expect send("ASK ict t3 AR302") == "WAIT ict t3 AR302 result ict t2"
+  })
+}
+
+test "a result counts if it's in time, and has no permission once its visit has lapsed" {
+  with_server(() => {
+    begin_circuit_tests(["AR303", "AR304"])
+    move_clock(899s)
+    in_time = exchange("RESULT ict t1 AR303 circuit-test pass")
+    expect in_time.starts_with("RECORDED") and not in_time.contains("missing circuit-test")
+
+    move_clock(1s)
+    late = exchange("RESULT ict t1 AR304 circuit-test pass")
+    expect late.starts_with("RECORDED") and late.contains("missing circuit-test ict not_permitted")
+    expect entries_from("4", "AR304") == ["4 ict t1 circuit-test pass not_permitted"]
+  })
+}
+
+test "a failure still counts when its visit has lapsed, and a retest has passed" {
+  with_server(() => {
+    begin_circuit_tests(["AR305"])
+    move_clock(900s)
+    pass("ict", "t2", "circuit-test", "AR305")
+    expect send("RESULT ict t1 AR305 circuit-test fail") == "RECORDED ict t1 AR305"
+    expect send("ASK fct f4 AR305") == "GOTO fct f4 AR305 rework needs_repair"
+  })
+}
+
+test "a visit that its own result holds can be corrected late, and lapses if that's withdrawn" {
+  with_server(() => {
+    serials: List<Text> = ["AR306", "AR307"]
+    begin_circuit_tests(serials)
+    move_clock(10s)
+    for serial in serials {
+      expect send("RESULT ict t1 {serial} circuit-test PASS") == "ERROR ict t1 {serial} malformed"
+    }
+
+    move_clock(1_990s)
+    expect send("ASK ict t2 AR306") == "WAIT ict t2 AR306 result ict t1"
+    expect send("WITHDRAW ict t1 AR306 circuit-test PASS") == "WITHDRAWN ict t1 AR306"
+    expect send("ASK ict t2 AR306") == "PROCEED ict t2 AR306 circuit-test"
+
+    expect send("RESULT ict t1 AR307 circuit-test pass") == "RECORDED ict t1 AR307"
+    expect send("ASK fct f5 AR307") == "PROCEED fct f5 AR307 function-test"
+  })
+}
+
+test "a lapse lifts no stop, and doesn't make a reviewer's total stale" {
+  with_server(() => {
+    begin_circuit_tests(["AR308"])
+    move_clock(10s)
+    expect send("STOP qa q6 AR308 bad-reel") == "STOPPED qa q6 AR308"
+    move_clock(890s)
+    if each(true, false) {
+      expect send("ASK ict t2 AR308") == "GOTO ict t2 AR308 review stopped"
+    }
+
+    expect send("RELEASE review d6 AR308 4") == "RELEASED review d6 AR308"
+    expect send("ASK ict t2 AR308") == "PROCEED ict t2 AR308 circuit-test"
+  })
+}
+
+test "a tested board isn't packed because its repair's result is late" {
+  with_server(() => {
+    pass_every_test()
+    expect send("ASK rework r1 AR1").starts_with("PROCEED")
+    power_loss()
+    move_clock(1h)
+    start([])
+    expect send("ASK packing p1 AR1") == "WAIT packing p1 AR1 result rework r1"
+    expect send("RESULT rework r1 AR1 replace-chip pass") == "RECORDED rework r1 AR1"
+    expect entries_from("6", "AR1") == ["6 rework r1 replace-chip pass"]
+    expect send("ASK packing p1 AR1") == "GOTO packing p1 AR1 ict next_step"
   })
 }

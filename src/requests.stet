@@ -1,6 +1,7 @@
 // Carries out one request on a draft of the State. Nothing here waits.
 import ./board { Board, Hold, Instruction, Scan, Work }
 import ./gate
+import ./lapses
 import ./protocol { Request }
 import ./refusal { Refusal }
 import ./review
@@ -69,6 +70,10 @@ pub fn run(edit state: State, request: Request, now: Moment) -> Text {
   saved = state.boards.get(request.serial) else new_board(state, request.serial)
   route = state.catalog.route(saved.route)
   var board = copy saved
+
+  // Only a request can tell that a visit has lapsed, so there's no need for a timer.
+  if lapses.is_due(route, board, now) { board.lapse(route, now) }
+
   reply = match request.action {
     :ask => protocol.answered(request, gate.ask(edit board, route, request.scan, now))
     :cancel => {

@@ -310,6 +310,30 @@ pub spec fn is_safe_to_admit(
     }
 }
 
+pub spec fn needs_cooling(route: Route, operation: Word) -> Bool {
+  (any step in route.steps { step.name == operation and step.cool_seconds > 0 })
+    or any repair in route.repairs { repair.name == operation and repair.cool_seconds > 0 }
+}
+
+// One of these operations would heat the board, or void a step that it has passed.
+pub spec fn must_be_reported(route: Route, board: Board, operations: [Word]) -> Bool {
+  any operation in operations {
+    is_oven(route, operation) or needs_cooling(route, operation) or any step in route.steps {
+      voids(route, operation, step.name) and has_passed(route, board, step.name)
+    }
+  }
+}
+
+// The open visit's time is up, its CANCEL would be accepted, and its result isn't needed.
+pub spec fn must_lapse(route: Route, board: Board, now: Moment) -> Bool {
+  board.permit is some(permit)
+    and permit.deadline is some(deadline)
+    and deadline <= now
+    and not is_held_by(board, permit.scan)
+    and not is_full(board)
+    and not must_be_reported(route, board, permit.operations)
+}
+
 pub spec fn total_entries(board: Board) -> Int { board.reports.size + board.rulings.size }
 
 // This report is the failure that reaches its step's limit, or a later one.
