@@ -1016,3 +1016,45 @@ test "a tested board isn't packed because its repair's result is late" {
     expect send("ASK packing p1 AR1") == "GOTO packing p1 AR1 ict next_step"
   })
 }
+
+test "whatever fails, a lapse that its station was told of is final, even if the clock goes back" {
+  with_server(() => {
+    ask = "ASK smt s1 AR1"
+    expect send(ask) == "PROCEED smt s1 AR1 place"
+    move_clock(900s)
+    reply = simulate(() => send(ask))
+    power_loss()
+    move_clock(-24h)
+    start([])
+    late_copy = send(ask, "another port")
+    was_saved = late_copy == "ERROR smt s1 AR1 scan_ended"
+    was_dropped = late_copy == "PROCEED smt s1 AR1 place"
+    expect was_saved or (was_dropped and not reply.ends_with("scan_ended"))
+  })
+}
+
+test "a board whose visit has lapsed can be read on a full disk" {
+  with_server(() => {
+    begin_circuit_tests(["AR1"])
+    move_clock(900s)
+    set_disk_fault(:full)
+    expect send("LOOK qa l1 AR1 1") == "HISTORY qa l1 AR1 3"
+    expect send("ASK ict t1 AR1") == "ERROR ict t1 AR1 unavailable"
+    set_disk_fault(:ok)
+  })
+}
+
+test "when a late result races two new scans, it has no permission, and only one gets the board" {
+  with_server(() => {
+    begin_circuit_tests(["AR1"])
+    move_clock(900s)
+    requests: List<Text> = [
+      "RESULT ict t1 AR1 circuit-test pass",
+      "ASK ict t2 AR1",
+      "ASK ict t3 AR1",
+    ]
+    replies = simulate(only: [], () => tasks.map_index(3, i => send(requests[i], "sender-{i}")))
+    expect replies.map(reply => reply.cut(' ').0).sorted() == ["PROCEED", "RECORDED", "WAIT"]
+    expect entries_from("4", "AR1") == ["4 ict t1 circuit-test pass not_permitted"]
+  })
+}

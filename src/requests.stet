@@ -71,8 +71,12 @@ pub fn run(edit state: State, request: Request, now: Moment) -> Text {
   route = state.catalog.route(saved.route)
   var board = copy saved
 
-  // Only a request can tell that a visit has lapsed, so there's no need for a timer.
-  if lapses.is_due(route, board, now) { board.lapse(route, now) }
+  // Only a request can tell that a visit has lapsed, so there's no need for a timer, and a LOOK
+  // can't. It's saved even if the request is refused, or a clock that's set back could undo it.
+  if request.action is not :look(_) and lapses.is_due(route, board, now) {
+    board.lapse(route, now)
+    state.boards.put(request.serial, board)
+  }
 
   reply = match request.action {
     :ask => protocol.answered(request, gate.ask(edit board, route, request.scan, now))

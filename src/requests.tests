@@ -592,3 +592,19 @@ test "a board that was saved before there were stops can be read, stopped and re
     expect reply_to(edit state, request, began + 48h).starts_with(answer)
   }
 }
+
+test "each lapse counts once toward a full history, even if its CANCEL arrives too" {
+  var state = State {}, now = Moment.epoch()
+  state.catalog.publish([samples.router()])
+  for i in 0..1_000 {
+    expect reply_to(edit state, "ASK smt s{i} AR1", now).starts_with("PROCEED")
+    now += 900s
+    if i % 2 == 0 {
+      expect reply_to(edit state, "CANCEL smt s{i} AR1", now).starts_with("CANCELED")
+    }
+  }
+
+  expect reply_to(edit state, "RESULT smt s999 AR1 place pass", now).contains(" history_full\n")
+  expect reply_to(edit state, "ASK smt last AR1", now - 1h).contains(" review history_full\n")
+  expect reply_to(edit state, "CANCEL smt s999 AR1", now).starts_with("CANCELED")
+}

@@ -1,12 +1,10 @@
 // Answers datagrams. A reply is sent only once all that it says is safely on disk.
-import error
 import net
 import tasks
 import server/rules
 import server/saved_state
 import ./misfiled
 import ./protocol { Request }
-import ./refusal { Refusal }
 import ./requests
 import ./state { State, database }
 
@@ -68,21 +66,17 @@ fn respond(datagram: [u8]) -> Text {
   request = protocol.parse(datagram) else return protocol.refused(none, :malformed)
   database.change(rules.no_caller(), (state, tx) => {
     // The state that `run` leaves is the one that's saved, and its time is the change's.
-    claim if succeeds {
-      any requests.run(left, _, now) returned _ { identical(left, state) and now == tx.now }
-    } else {
-      requests.run failed _
-    }
+    claim (any requests.run(left, _, now) returned _ { identical(left, state) and now == tx.now })
+      or any requests.run(left, _, now) failed _ { identical(left, state) and now == tx.now }
 
     serial = misfiled.gather(edit state, request.serial)
-    requests.run(edit state, Request { ..request, serial }, tx.now)
-  }) catch e {
-    match e {
-      Refusal(refusal) => protocol.refused(request, refusal)
-      error.Error(failure) => {
-        Log.line("can't save a change: {failure}")
-        protocol.refused(request, :unavailable)
-      }
+
+    // A refusal doesn't fail the change, which may have a lapse to save.
+    requests.run(edit state, Request { ..request, serial }, tx.now) catch refusal {
+      protocol.refused(request, refusal)
     }
+  }) catch failure {
+    Log.line("can't save a change: {failure}")
+    protocol.refused(request, :unavailable)
   }
 }
