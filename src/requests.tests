@@ -64,6 +64,14 @@ fn Truth.after_passing(self, operation: Text) -> Truth {
   later
 }
 
+// Whether it would be dangerous not to know that this had been done.
+fn Truth.is_marked_by(self, operation: Text) -> Bool {
+  later = Truth { ..self, cool_at: Moment.epoch() }.after_passing(operation)
+  later.oven_passes > @oven_passes
+    or later.cool_at > Moment.epoch()
+    or @route.steps.any(step => @good_steps.has(step.name) and not later.good_steps.has(step.name))
+}
+
 fn Truth.missing(self) -> List<Step> {
   @route.steps.filter(step => {
     (step.branch is not some(branch) or @branches.has(branch)) and not @good_steps.has(step.name)
@@ -324,6 +332,21 @@ fn Factory.visit(edit self, station: Text, is_careful: Bool) -> Text {
   station
 }
 
+// An operator scans the board and walks away.
+fn Factory.abandon(edit self, station: Text) {
+  scan = @new_scan(station)
+  answer = @deliver("ASK {scan}")[0]
+  if answer[0] != "PROCEED" { return }
+  @now += 900s - 1ms
+  expect @deliver("ASK {scan}")[0][4..] == answer[4..]
+
+  @now += 1ms
+  is_awaited = answer[4..].any(operation => @truth.is_marked_by(operation))
+  expect @deliver("ASK {@new_scan("office")}")[0][0] == if is_awaited { "WAIT" } else { "GOTO" }
+  if is_awaited { expect @deliver("CANCEL {scan}")[0][0] == "CANCELED" }
+  expect @deliver("ASK {scan}")[0][4] == "scan_ended"
+}
+
 // Quality staff may use the wrong station, an old scan id or old news, and the network may hold a
 // request back until much later.
 fn Factory.inspect(edit self) {
@@ -390,6 +413,7 @@ fn make_board(route: Route, seed: Int, is_inspected: Bool = false) -> Truth {
         factory.state.catalog.publish([Route { ..random_route(seed), version: 5 }])
       }
       19 => factory.reuse_scan(factory.pick(operations), factory.rng.below(4) > 0)
+      20 => factory.abandon(factory.pick([station, "rework"]))
       else => station = factory.visit(station, is_careful: false)
     }
   }
@@ -502,6 +526,55 @@ test "they agree on any route, with limits on its failures" (route_seed: Int, se
   var route = random_route(route_seed), rng = random.new(route_seed)
   for edit step in route.steps { step.max_failures = FailureLimit.of(rng.below(3)) }
   _ = make_board(route, seed, is_inspected: true)
+}
+
+// Every station asks first, but its result may take any time. Returns whether the board was cleared
+// for packing after a result had missed its visit.
+fn run_slow_line(route: Route, seed: Int) -> Bool {
+  var state = State {}, truth = Truth { route }, rng = random.new(seed), now = Moment.epoch()
+  var delayed = List<Text>(), was_late = false, was_cleared = false
+  state.catalog.publish([route])
+  stations = route.steps.map(step => step.station) + route.repairs.map(repair => repair.station)
+  var station: Text = stations[0]
+  for id in 0..300 {
+    now += [0s, 1s, 450s, 899s][rng.below(4)]
+    if not delayed.is_empty() and rng.below(2) == 0 {
+      reply = reply_to(edit state, delayed.remove(rng.below(delayed.size)), now)
+      expect reply.starts_with("RECORDED")
+      if reply.contains(" not_permitted") { was_late = true }
+    }
+
+    if rng.below(5) == 0 { station = stations[rng.below(stations.size)] }
+    scan = "{station} s{id} AR1"
+    answer = reply_to(edit state, "ASK {scan}", now).cut('\n').0.words().map(word => Text(word))
+    if answer[0] == "GOTO" { station = answer[4] }
+    if answer[0] != "PROCEED" { continue }
+    station = "office"
+    offered = answer[4..]
+    expect now >= truth.cool_at
+    expect offered.all(work => truth.after_passing(work).oven_passes <= route.max_oven_passes)
+    if offered.has("pack") {
+      // A branch isn't begun by a visit that lapses.
+      expect truth.missing().all(step => step.name == "pack" or step.branch is not none)
+      was_cleared = was_late
+    }
+
+    (operation, has_passed) = (offered[rng.below(offered.size)], rng.below(10) > 0)
+    now += [0s, 0s, 0s, 899s][rng.below(4)]
+    truth.undergo(operation, has_passed, true, now)
+    delayed.push("RESULT {scan} {operation} {if has_passed { "pass" } else { "fail" }}")
+  }
+
+  was_cleared
+}
+
+test "late results get no real board packed untested, overheated or let in hot" {
+  route = samples.router()
+  expect List.filled_by(100, seed => run_slow_line(route, seed)).count(packed => packed) >= 20
+}
+
+test "nor do they on any route" (route_seed: Int, seed: Int) {
+  _ = run_slow_line(random_route(route_seed), seed)
 }
 
 // What a faulty station might put after a result's serial.
