@@ -681,3 +681,24 @@ test "each lapse counts once toward a full history, even if its CANCEL arrives t
   expect reply_to(edit state, "ASK smt last AR1", now - 1h).contains(" review history_full\n")
   expect reply_to(edit state, "CANCEL smt s999 AR1", now).starts_with("CANCELED")
 }
+
+// The last build without lapses wrote these. They're the sample at version 3, and a board on it
+// that was let in as `ict t1` at 08:36 on 2027-01-07.
+const third_route: [u8] = embed "saved_rows/third_route.bin"
+const open_visit: [u8] = embed "saved_rows/open_visit.bin"
+
+test "a visit that was saved on a version without `visit_seconds` never lapses" {
+  route = bytes.read_row<Route>(third_route) else panic("the route still opens")
+  expect route == samples.third_router()
+  var state = State {}
+  state.catalog.publish([route])
+  state.catalog.publish([samples.router()])
+  state.boards.put("AR309", bytes.read_row<Board>(open_visit) else panic("so does the board"))
+
+  later = time.parse("2027-01-09T08:36:00Z") else panic("it's a time")
+  for now in [later, later + 48h] {
+    reply = reply_to(edit state, "ASK ict t2 AR309", now)
+    expect reply.starts_with("WAIT ict t2 AR309 result ict t1\n")
+    expect reply_to(edit state, "ASK ict t1 AR309", now).starts_with("PROCEED")
+  }
+}
