@@ -147,10 +147,18 @@ pub fn Board.admit(edit self, route: Route, scan: Scan, operations: List<Word>, 
   @permit = Permit { scan, operations, after: @reports.size, deadline }
 }
 
+// The board as the CANCEL of its open visit would leave it.
+pub spec fn Board.with_visit_canceled(self) -> Board {
+  permit = @permit else return self
+  if terms.is_full(self) { return self }
+  Board { ..self, permit: none, canceled: @canceled + [permit.scan] }
+}
+
 // Ends the open visit as its CANCEL would. Every caller has to prove that it's time to.
 pub fn Board.lapse(edit self, route: Route, _now: Moment) {
   require route.key() == @route
   proved require terms.must_lapse(route, self, _now)
+  claim identical(self, (old self).with_visit_canceled())
 
   permit = @permit.take() else panic("only an open visit lapses")
   @canceled.push(permit.scan)
@@ -183,14 +191,7 @@ pub fn Board.record(edit self, route: Route, work: Work, now: Moment) -> Bool {
 
   // A result only counts as permitted if its own scan was let in for that operation.
   claim if @reports.get(old @reports.size) is some(added) {
-    added.permitted_after
-      == if old @permit is some(permit)
-          and permit.scan == work.scan
-          and permit.operations.has(work.operation) {
-            some(permit.after)
-          } else {
-            none
-          }
+    added.permitted_after == terms.permission(old self, work)
   }
 
   // Another scan's missing result may be a repair, so this one mustn't end that visit.
@@ -248,6 +249,9 @@ pub fn Board.cancel(edit self, scan: Scan) {
   }
 
   claim if succeeds and not (old @canceled).has(scan) { not terms.is_open(self, scan) }
+  claim if succeeds and not (old @canceled).has(scan) and old @permit?.scan == scan {
+    identical(self, (old self).with_visit_canceled())
+  }
 
   if @has_result(scan) { fail Refusal.conflict }
   if @unclear.any(held => held.scan == scan) { fail Refusal.held }

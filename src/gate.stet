@@ -65,6 +65,9 @@ pub fn ask(edit board: Board, route: Route, scan: Scan, now: Moment) -> Answer {
   }
 
   claim if succeeds { result == decide(old board, route, scan, now) }
+  claim if succeeds and result is :proceed(operations) {
+    terms.is_safe_to_admit(route, old board, scan, operations, now)
+  }
 
   // A board that's let in has no result outstanding elsewhere, and its permit dates from now.
   claim if succeeds and result is :proceed(operations) {
@@ -74,6 +77,7 @@ pub fn ask(edit board: Board, route: Route, scan: Scan, now: Moment) -> Answer {
       and permit.scan == scan
       and permit.operations == operations
       and permit.after == board.reports.size
+      and permit.deadline == terms.deadline_for(route, old board.permit, scan, now)
   } else {
     identical(board, old board)
   }

@@ -58,5 +58,6 @@ spec fn only_gains_holds(before: Board, after: Board) -> Bool {
     and after.canceled == before.canceled
     and after.dismissed == before.dismissed
     and after.rulings == before.rulings
+    and (after.is_full() or not before.is_full())
     and every hold in before.unclear { after.unclear.has(hold) }
 }

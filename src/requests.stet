@@ -12,16 +12,18 @@ import ./word { Word }
 
 // Returns the reply.
 pub fn run(edit state: State, request: Request, now: Moment) -> Text {
-  // A request changes no other board, and a LOOK or one that fails changes nothing.
+  // A request changes no other board, a LOOK changes nothing, and a refusal saves only a lapse.
   claim identical(state.catalog, old state.catalog)
   claim state.boards.differs_only_at(old state.boards, request.serial)
-  claim if fails or request.action is :look(_) {
+  claim if request.action is :look(_) {
     state.boards.row(request.serial) == (old state).boards.row(request.serial)
+  } else if fails {
+    state.boards.row(request.serial) == row_after_lapse(old state, request, now)
   }
 
   // The reply is true of that serial's saved board, on the route version that the board has.
   claim if succeeds {
-    board_of(old state, request.serial) is some(before)
+    board_for(old state, request, now) is some(before)
       and board_of(state, request.serial) is some(after)
       and after.route == before.route
       and state.catalog.versions.row(before.route) is some(route)
@@ -53,15 +55,34 @@ pub fn run(edit state: State, request: Request, now: Moment) -> Text {
 
   // No result is passed over, whatever the reply is, since it may be a repair or a failure.
   claim if request.action is :result(account)
-      and board_of(old state, request.serial) is some(before) {
+      and board_for(old state, request, now) is some(before) {
     board_of(state, request.serial) is some(after)
       and is_heeded(Hold { scan: request.scan, account }, before, after)
   }
 
   // And no other request is refused.
   claim fails
-    == (board_of(old state, request.serial) is not some(board)
+    == (board_for(old state, request, now) is not some(board)
       or is_refused(old state, request, board))
+
+  // Nothing but its own result or CANCEL ends a visit that has time left, or whose work may have
+  // heated the board or voided a pass.
+  claim if (old state).boards.row(request.serial) is some(before)
+      and before.permit is some(permit)
+      and state.catalog.versions.row(before.route) is some(route)
+      and (permit.deadline is not some(deadline)
+        or now < deadline
+        or terms.must_be_reported(route, before, permit.operations))
+      and not (request.scan == permit.scan and request.action is :cancel | :result(_)) {
+    state.boards.row(request.serial) is some(after) and after.permit?.scan == permit.scan
+  }
+
+  // Whether or not a visit lapses, only a RESULT adds a pass or a failure, and no hold is lost.
+  claim if (old state).boards.row(request.serial) is some(before) {
+    state.boards.row(request.serial) is some(after)
+      and (request.action is :result(_) or after.reports == before.reports)
+      and terms.remembers_holds(before, after)
+  }
 
   if request.action is :instruct(_) and not state.boards.has(request.serial) {
     fail Refusal.not_started
@@ -125,6 +146,20 @@ spec fn board_of(state: State, serial: Word) -> Board? {
   Board(try state.catalog.route_for_new_board(serial))
 }
 
+// The saved board, once any visit that's due to lapse has been canceled.
+spec fn row_after_lapse(state: State, request: Request, now: Moment) -> Board? {
+  saved = try state.boards.row(request.serial)
+  has_lapsed = request.action is not :look(_)
+    and state.catalog.versions.row(saved.route) is some(route)
+    and terms.must_lapse(route, saved, now)
+  if has_lapsed { saved.with_visit_canceled() } else { saved }
+}
+
+// The board that this request is carried out on.
+spec fn board_for(state: State, request: Request, now: Moment) -> Board? {
+  row_after_lapse(state, request, now) else board_of(state, request.serial)
+}
+
 // It's the gate's answer. If that says PROCEED, it's safe, and the scan's permit is saved.
 spec fn is_true_answer(
   reply: Str,
@@ -140,6 +175,7 @@ spec fn is_true_answer(
       answer is :proceed(operations)
         and terms.is_safe_to_admit(route, before, request.scan, operations, now)
         and terms.is_admitted(before, after, request.scan, operations)
+        and after.permit?.deadline == terms.deadline_for(route, before.permit, request.scan, now)
     } else {
       answer is not :proceed(_) and after == before
     }
@@ -180,6 +216,7 @@ spec fn is_true_receipt(
         and after.reports[..before.reports.size] == before.reports
         and after.reports[before.reports.size].work == work
         and after.reports[before.reports.size].at == now
+        and after.reports[before.reports.size].permitted_after == terms.permission(before, work)
     } else {
       is_true_refusal(reply, hold, before, after)
     }

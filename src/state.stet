@@ -55,7 +55,7 @@ pub State is saved_state.Stored {
         or (now is some(later) and keeps_visits(later, earlier)),
     )
     kept_visits_stay_open =
-      tx.keeps_rule("a visit stays open until its own result or cancellation", visits_stay_open)
+      tx.keeps_rule("a visit stays open until its own result, CANCEL or lapse", visits_stay_open)
     proved require kept_visits_stay_open
 
     holds_stay = after.boards.all_changes(
@@ -77,7 +77,8 @@ pub State is saved_state.Stored {
     // These are only proved, since they're in the spec's terms, which don't run.
     if not tx.skips_proof {
       proved require gives_only_safe_permits(before, after, tx.now)
-      proved require lifts_only_reviewed_stops(before, after)
+      proved require times_visits_from_first_proceed(before, after, tx.now)
+      proved require lifts_only_reviewed_stops(before, after, tx.now)
     }
   }
 }
@@ -98,7 +99,7 @@ fn keeps_visits(later: Board, earlier: Board) -> Bool {
 
 // If a dismissed result were forgotten, a late copy of it would hold the board again.
 fn keeps_holds(later: Board, earlier: Board) -> Bool {
-  earlier.unclear.all(held => later.unclear.has(held) or later.dismissed.has(held))
+  (earlier.unclear.all(held => later.unclear.has(held) or later.dismissed.has(held)))
     and later.dismissed.first_items(earlier.dismissed.size) == earlier.dismissed
 }
 
@@ -126,8 +127,19 @@ spec fn gives_only_safe_permits(before: State, after: State, now: Moment) -> Boo
   }
 }
 
+spec fn times_visits_from_first_proceed(before: State, after: State, now: Moment) -> Bool {
+  every serial: Word {
+    if after.boards.row(serial) is some(board) and board.permit is some(permit) {
+      open = before.boards.row(serial)?.permit
+      open == permit
+        or (after.catalog.versions.row(board.route) is some(route)
+          and permit.deadline == terms.deadline_for(route, open, permit.scan, now))
+    }
+  }
+}
+
 // A scrapped board stays scrapped, and a stopped one stays stopped until it has been reviewed.
-spec fn lifts_only_reviewed_stops(before: State, after: State) -> Bool {
+spec fn lifts_only_reviewed_stops(before: State, after: State, now: Moment) -> Bool {
   every serial: Word {
     if before.boards.row(serial) is some(earlier)
         and after.boards.row(serial) is some(later)
@@ -135,18 +147,19 @@ spec fn lifts_only_reviewed_stops(before: State, after: State) -> Bool {
       (terms.is_scrapped(later) or not terms.is_scrapped(earlier))
         and (terms.is_stopped(route, later)
           or not terms.is_stopped(route, earlier)
-          or is_informed_release(route, earlier, later))
+          or is_informed_release(route, earlier, later, now))
     }
   }
 }
 
 // The one new entry is a release by a reviewer who has seen all the others, and it excuses nothing.
-spec fn is_informed_release(route: Route, earlier: Board, later: Board) -> Bool {
+spec fn is_informed_release(route: Route, earlier: Board, later: Board, now: Moment) -> Bool {
   later.rulings.size == earlier.rulings.size + 1
     and later.rulings[earlier.rulings.size].scan.station == route.quarantine
     and later.rulings[earlier.rulings.size].instruction is :release(seen)
     and seen == terms.total_entries(earlier)
     and later.reports == earlier.reports
-    and later.permit == earlier.permit
+    and (later.permit == earlier.permit
+      or (later.permit is none and terms.must_lapse(route, earlier, now)))
     and every hold in earlier.unclear { later.unclear.has(hold) }
 }

@@ -1,6 +1,6 @@
 // The spec's terms, for claims. They're worded apart from progress.stet, so that a slip there can't
 // change them too.
-import ./board { Board, Hold, Instruction, Report, Scan, Work }
+import ./board { Board, Hold, Instruction, Permit, Report, Scan, Work }
 import ./refusal { Refusal }
 import ./route { Repair, Route, Step }
 import ./word { Word }
@@ -56,6 +56,12 @@ pub spec fn leaves_all_but(before: Board, after: Board, hold: Hold) -> Bool {
     }
 }
 
+// Every result that has held the board still does, or has been dismissed.
+pub spec fn remembers_holds(before: Board, after: Board) -> Bool {
+  (every held in before.unclear { has_refused(after, held) })
+    and after.dismissed.first_items(before.dismissed.size) == before.dismissed
+}
+
 pub spec fn adds_hold(before: Board, after: Board, hold: Hold) -> Bool {
   after.unclear.has(hold) and leaves_all_but(before, after, hold)
 }
@@ -89,6 +95,16 @@ pub spec fn is_operation(route: Route, name: Word) -> Bool {
 // A scan has one result, which has to be one of the route's operations.
 pub spec fn can_record(route: Route, board: Board, work: Work) -> Bool {
   is_operation(route, work.operation) and not has_result(board, work.scan)
+}
+
+// The `after` of the permit that let this scan in for this operation, if there is one.
+pub spec fn permission(board: Board, work: Work) -> Size? {
+  permit = try board.permit
+  if permit.scan == work.scan and permit.operations.has(work.operation) {
+    permit.after
+  } else {
+    none
+  }
 }
 
 pub spec fn is_required(route: Route, board: Board, step: Step) -> Bool {
@@ -313,6 +329,12 @@ pub spec fn is_safe_to_admit(
 pub spec fn needs_cooling(route: Route, operation: Word) -> Bool {
   (any step in route.steps { step.name == operation and step.cool_seconds > 0 })
     or any repair in route.repairs { repair.name == operation and repair.cool_seconds > 0 }
+}
+
+// A new visit gets exactly the route's `visit_seconds`, and asking again doesn't move its deadline.
+pub spec fn deadline_for(route: Route, open: Permit?, scan: Scan, now: Moment) -> Moment? {
+  if open is some(first) and first.scan == scan { return first.deadline }
+  now + Duration.from_seconds(try route.visit_seconds)
 }
 
 // One of these operations would heat the board, or void a step that it has passed.
