@@ -53,6 +53,13 @@ MOST_PATIENT = {
     "steps": [{**step, "max_failures": 998} for step in LARGEST["steps"]],
 }
 
+# It has the most to check before a repair's visit can lapse.
+HASTIEST = {
+    **SMALL, "name": "hastiest", "serial_prefix": "V", "visit_seconds": 1,
+    "steps": [{"name": name, "station": BENCH} for name in STEPS[:100]],
+    "repairs": [{"name": name, "station": "rework", "voids": STEPS[:100]} for name in [*STEPS[100:], REPAIR]],
+}
+
 
 def start():
     arguments = ["--listen", f"127.0.0.1:{PORT}", "--routes", "routes.json", "--data", "data"]
@@ -150,6 +157,15 @@ def fill_with_stops():
     assert send(f"LOOK review look {serial} 1000")[-2].endswith(f" STOP {reason}")
 
 
+def fill_with_lapses():
+    for i in range(998):
+        send(f"RESULT rework {i} V1 {REPAIR} pass")
+    for scan in ("first", "second"):
+        assert send(f"ASK rework {scan} V1")[0].startswith("PROCEED ")
+        time.sleep(1.1)
+    assert send("ASK rework third V1")[0] == "GOTO rework third V1 review history_full"
+
+
 def reflow_everything():
     for i, step in enumerate(STEPS):
         visit(BENCH, str(i), "H1", step)
@@ -173,7 +189,7 @@ def fill_with_holds():
 
 
 with open("routes.json", "w") as file:
-    json.dump([SMALL, LARGEST, HOTTEST, MOST_PATIENT], file)
+    json.dump([SMALL, LARGEST, HOTTEST, MOST_PATIENT, HASTIEST], file)
 
 server = start()
 try:
@@ -187,6 +203,7 @@ try:
     fill_with_holds()
     fill_with_failures()
     fill_with_stops()
+    fill_with_lapses()
     server.terminate()
     assert server.wait(30) == 0
 finally:
