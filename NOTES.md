@@ -43,6 +43,7 @@
 - Cooling runs from when a result first arrives, by the server's clock, so setting that clock forward shortens it.
 - A visit lapses, as if its CANCEL had arrived, once its route version's `visit_seconds` have passed since its first PROCEED. It doesn't while its own result holds the board, or if the history is full, since a CANCEL would be refused then.
 - Nor does a visit lapse while any operation on its PROCEED is an oven pass, needs cooling, or voids a step that stands as passed (see the open question). Its result then counts as permitted, however late it is.
+- A visit that lapses doesn't begin a branch. Its late result does.
 - A lapse is saved by the board's next request other than a LOOK, even one that's refused, and is then final. Until then, setting the server's clock back lengthens the visit. Setting it forward shortens it.
 - A result that arrives after its scan was canceled, or its visit lapsed, is work without permission.
 - A result that has been corrected or withdrawn never holds the board again. Withdrawing one doesn't end a visit that had a PROCEED.

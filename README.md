@@ -30,7 +30,7 @@ Each request is one datagram of words. A name, an id or a reason is 1 to 64 byte
     RELEASE station scan serial seen
     SCRAP station scan serial seen
 
-Send a request again until it's answered. After PROCEED, do one of the operations once, and send RESULT. If nothing was done, send CANCEL. **No other scan is let in until one of those arrives.**
+Send a request again until it's answered. After PROCEED, do one of the operations once, and send RESULT. If nothing was done, send CANCEL. **No other scan is let in until one of those arrives, or the visit lapses.**
 
 A GOTO doesn't end its scan, so a late copy of that ASK can take the board once it's due there. A station can CANCEL the scan to guard against that.
 
@@ -46,13 +46,21 @@ A reply's first line is a verb, the request's `station scan serial`, and then:
 |-|-|-|
 | PROCEED | `operation…` | Do any one of these. |
 | WAIT | `cooling seconds` | Ask again then. |
-| WAIT | `result station scan` | That visit hasn't ended. If its machine has died, find out what it did, and send its RESULT or CANCEL for it. If there's a `held` line, correct or withdraw that result. |
+| WAIT | `result station scan` | That visit hasn't ended. If its machine has died, and it doesn't lapse, find out what it did, and send its RESULT or CANCEL for it. If there's a `held` line, correct or withdraw that result. |
 | GOTO | `station reason` | The reason is `next_step`, `needs_repair` or `packed`, or for quarantine, `scrapped`, `stopped`, `oven_limit`, `no_repair` or `history_full`. |
 | RECORDED, CANCELED, WITHDRAWN, STOPPED, RELEASED, SCRAPPED | | It's on disk. |
 | HISTORY | `total` | The board has this many entries. |
 | ERROR | a word from src/refusal.stet | The next line explains it. Only `unavailable` is worth sending again. A malformed request is named `- - -` and changes nothing, unless it's a RESULT whose station and scan can be read, and whose serial has a board or a route. |
 
 The other lines, which most errors leave out, give the board's route and version, its oven passes and their limit, `scrapped` or else the earliest stop in force (`stopped failures step` or `stopped request reason`), `cooling seconds` if it's hot, `held station scan words…` for the first result that holds it, and `missing step station why` for each step that it still needs. The why is `not_done`, `failed`, `not_permitted` or `voided_by operation`.
+
+### When a visit lapses
+On a route version with `visit_seconds`, a visit lapses once that long has passed since its first PROCEED. That's by the server's clock, includes time when the server is down, and isn't extended by asking again. The board then stands as if the scan's CANCEL had arrived. Other scans don't wait for it, its ASK gets `scan_ended`, its CANCEL gets CANCELED, and its RESULT is work without permission. A lapse is neither a pass nor a failure and adds no entry, but it counts once toward a history's limit of 1,000.
+
+A visit doesn't lapse while:
+- Its own result holds the board, so a correction still counts as permitted. If that's withdrawn and the time is up, it lapses then.
+- The history is full, since its CANCEL would be refused too.
+- **Any operation on its PROCEED is an oven pass, needs cooling, or voids a step that the board has passed.** The work may have been done, and ignoring it could get the board overheated, let in hot or packed untested. Such a visit waits for its RESULT or CANCEL. On the sample route, that's `oven` and `bga`, and `rework` if the board has a passed test.
 
 ### Stopping and reviewing a board
 Any station may STOP a board that has started, and a step's `max_failures` stops one too. An ASK then sends it to quarantine, ahead of any other GOTO or WAIT. RESULT, CANCEL and WITHDRAW work as usual. Here is a review, without the replies' `route`, `oven_passes` and `missing` lines:
@@ -101,12 +109,12 @@ A serial has no fixed form, so any word with a route's prefix is a board. Full-w
 **A full-width space doesn't separate words.** Typed in place of the space after a serial, it joins the next word to it, and so names another board. Such a RESULT gets `malformed`, and doesn't hold the real board, so send it again with a plain space.
 
 ## Routes
-[routes.json](routes.json) is an example with every field. A new board gets the route with the longest `serial_prefix` that matches. The last step is packing. A step or a repair may have `oven` and `cool_seconds`, a step may be in an optional `branch`, and a repair lists the steps that it `voids`. An oven step may have `voids` too, which lists only later steps that aren't oven steps. Each result of that step, pass or fail, permitted or not, then voids those steps and packing as a repair does, but doesn't clear a failure. A step may have `max_failures`, of 1 or more. Its recorded failure that reaches that number stops the board, and so does each later one. Failures without permission count, and nothing resets the count. `quarantine` names the station for boards that are stopped, scrapped or can't be finished, and `shipping` the one for boards that are packed.
+[routes.json](routes.json) is an example with every field. A new board gets the route with the longest `serial_prefix` that matches. The last step is packing. A step or a repair may have `oven` and `cool_seconds`, a step may be in an optional `branch`, and a repair lists the steps that it `voids`. An oven step may have `voids` too, which lists only later steps that aren't oven steps. Each result of that step, pass or fail, permitted or not, then voids those steps and packing as a repair does, but doesn't clear a failure. A step may have `max_failures`, of 1 or more. Its recorded failure that reaches that number stops the board, and so does each later one. Failures without permission count, and nothing resets the count. A route may have `visit_seconds`, a whole number from 1 to 86,400, and without it no visit lapses. `quarantine` names the station for boards that are stopped, scrapped or can't be finished, and `shipping` the one for boards that are packed.
 
 To change a route, give it a new `version`. The server rereads the file within about ten seconds. If anything in it is wrong, it logs why and keeps the routes that it had. The data folder keeps the old versions, for the boards that are on them.
 
 ## What's proved
-These hold for every route and every history. They're about the results that the server has read and saved, once those that an earlier build misfiled (see NOTES.md) have been added as holds. So they can't cover work that no station reports, or a result that got `- - - malformed`, `unknown_serial` or `unavailable`. They also take a station's word when it corrects or withdraws a result, and a reviewer's that they've seen as many entries as `seen` says.
+These hold for every route and every history. They're about the results that the server has read and saved, once those that an earlier build misfiled (see NOTES.md) have been added as holds. So they can't cover work that no station reports, or a result that got `- - - malformed`, `unknown_serial` or `unavailable`. They also take a station's word when it corrects or withdraws a result, and a reviewer's that they've seen as many entries as `seen` says. Any request but a LOOK first saves a lapse that's due, even if it's then refused, and what's said of requests here is about the board after that.
 
 **A board isn't let in too soon.**
 - It's cleared for packing only if each required step has passed, on a permission that was given after the last repair or oven pass that voids it. It also has no unrepaired failure, and isn't over its oven limit.
@@ -129,6 +137,10 @@ These hold for every route and every history. They're about the results that the
 - A hold is lifted only by a WITHDRAW of that very result, or by its scan's first recorded result.
 - No request ends another scan's visit.
 
+**A visit lapses only when it should.**
+- A request finds a visit lapsed exactly when its time is up and none of the three exceptions above applies. The board is then just as that scan's CANCEL would have left it, with no new pass or failure.
+- Otherwise the visit's result counts as permitted, if it's for an operation on its PROCEED.
+
 **The replies are true of the saved board.**
 - The reply to an ASK is the gate's answer for that serial's saved board, on the board's route version, and a PROCEED's permit is saved. RECORDED means that the result is in that board's saved history, and CANCELED, WITHDRAWN, STOPPED, RELEASED and SCRAPPED that those are saved. No request changes another board.
 - A request that can be read and saved gets an ERROR only for an unknown serial or operation, a malformed result, a scan that has ended, a conflict, a full history, a CANCEL of a scan that holds the board, a WITHDRAW of a result that never did, or a STOP, RELEASE or SCRAP that's refused as above.
@@ -136,7 +148,8 @@ These hold for every route and every history. They're about the results that the
 
 **Every change to the saved data keeps these rules,** including one that's added later.
 - It doesn't alter a board's route version, a published version, a recorded result or an accepted STOP, RELEASE or SCRAP.
-- It doesn't drop an open visit, unless that scan has a result or a cancellation.
+- It doesn't drop an open visit, unless that scan has a result or a cancellation, which is how a lapse is saved.
+- It gives a new visit exactly its route version's `visit_seconds`, or no limit if there's none, and never moves an open visit's deadline.
 - It doesn't forget a result that has held the board.
 - It counts work as permitted only if its permit had been saved.
 - It gives a permit only if the board isn't let in too soon, as above, and isn't stopped or scrapped.
@@ -154,6 +167,7 @@ The first four rules about changes are also checked at each write. That the rout
 - Which entries a LOOK shows, in what order, and their lines. That the `stopped` line names the earliest stop in force.
 - That GOTO picks the first of the repairs that a board can have.
 - Choosing a new board's route, reloading routes, and reading boards that an earlier build saved. That includes finding those that it saved under a padded serial, and which of their results hold the real board.
+- That a lapse which a refusal has shown stays final after a crash, or when the clock is set back.
 - That nothing confirmed is lost, with simulated crashes, power failures and bad disks, and stations that race each other.
 
-src/requests.tests also compares the replies with a model of the physical board, while datagrams are delayed and repeated and stations misbehave. It uses the sample route and hundreds of generated ones, with several branches, ovens in branches, oven steps that void later steps, and repairs that void oven steps. In some runs, careless reviewers stop, read, release and scrap the board too, and a logbook of the datagrams says what each reply should be.
+src/requests.tests also compares the replies with a model of the physical board, while datagrams are delayed and repeated and stations misbehave. It uses the sample route and hundreds of generated ones, with several branches, ovens in branches, oven steps that void later steps, and repairs that void oven steps. In some runs, careless reviewers stop, read, release and scrap the board too, and a logbook of the datagrams says what each reply should be. Operators also walk away from visits. Other runs hold results back past `visit_seconds`, and check that the real board is never overheated, let in hot, or packed without a step that's outside the branches.
