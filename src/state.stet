@@ -99,7 +99,7 @@ fn keeps_visits(later: Board, earlier: Board) -> Bool {
 
 // If a dismissed result were forgotten, a late copy of it would hold the board again.
 fn keeps_holds(later: Board, earlier: Board) -> Bool {
-  (earlier.unclear.all(held => later.unclear.has(held) or later.dismissed.has(held)))
+  earlier.unclear.all(held => later.unclear.has(held) or later.dismissed.has(held))
     and later.dismissed.first_items(earlier.dismissed.size) == earlier.dismissed
 }
 
