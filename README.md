@@ -114,7 +114,12 @@ A serial has no fixed form, so any word with a route's prefix is a board. Full-w
 To change a route, give it a new `version`. The server rereads the file within about ten seconds. If anything in it is wrong, it logs why and keeps the routes that it had. The data folder keeps the old versions, for the boards that are on them.
 
 ## What's proved
-These hold for every route and every history. They're about the results that the server has read and saved, once those that an earlier build misfiled (see NOTES.md) have been added as holds. So they can't cover work that no station reports, or a result that got `- - - malformed`, `unknown_serial` or `unavailable`. They also take a station's word when it corrects or withdraws a result, and a reviewer's that they've seen as many entries as `seen` says. Any request but a LOOK first saves a lapse that's due, even if it's then refused, and what's said of requests here is about the board after that.
+The rules below hold for every route and every history, within these limits:
+- **They cover only the results that the server has saved for that board.** They miss work that nobody reports, even if its visit has lapsed, work reported under a wrong serial, and a result that got `- - - malformed`, `unknown_serial` or `unavailable`.
+- **Order and time are the server's.** A result counts from when the server handles it, and not from when the work was done. So a repair that's reported late clears a newer failure, and a result that waits at a busy server can miss its visit's deadline.
+- They take a station's word when it cancels a visit, or corrects or withdraws a result, and a reviewer's word for `seen`.
+- They leave out what an earlier build saved under a second spelling of a serial (see NOTES.md). Those results become holds before a request is carried out, which is only tested. A visit that was open under that spelling is ignored.
+- Any request but a LOOK first saves a lapse that's due, even if the request is then refused. "Changes nothing" and "ends no visit" mean apart from that.
 
 **A board isn't let in too soon.**
 - It's cleared for packing only if each required step has passed, on a permission that was given after the last repair or oven pass that voids it. It also has no unrepaired failure, and isn't over its oven limit.
@@ -128,21 +133,23 @@ These hold for every route and every history. They're about the results that the
 **A good board isn't turned away.**
 - A new scan is let in for exactly what the route has for the board at that station: its next step, a branch that it can begin, and, once it has a recorded result, the repairs that it has the oven passes for. The exceptions are a board that's stopped, scrapped or cooling, has a visit open, is held, has a full history or can't be finished within its oven limit.
 - The reason in each WAIT and GOTO is true. GOTO names the station of the next step, of a repair that the board can have, of shipping or of quarantine, as its reason says.
-- `oven_limit` is given only to a board that no further results could finish within the limit. Passing an operation that was offered never puts a board in that position.
+- `oven_limit` is given only to a board that no further results could finish within the limit. Passing an operation that was offered never puts a board in that position, if no other result arrives during the visit.
 
 **Results and visits are kept straight.**
-- A RESULT is read as one for the station, scan and serial that it begins with, whatever bytes follow, and however many.
+- If a RESULT's station, scan and serial are valid words, it's read as a result for them, whatever words follow, and however many. Reading its operation, and its `pass` or `fail`, is only tested.
 - A new result is recorded or holds the board, unless the board's history is full. A full history stays full.
 - Retransmitting a result changes nothing, whether it was recorded, holds the board, or has been corrected or withdrawn. No scan is in a board's history twice.
 - A hold is lifted only by a WITHDRAW of that very result, or by its scan's first recorded result.
-- No request ends another scan's visit.
+- A request ends no visit but its own scan's.
 
 **A visit lapses only when it should.**
-- A request finds a visit lapsed exactly when its time is up and none of the three exceptions above applies. The board is then just as that scan's CANCEL would have left it, with no new pass or failure.
-- Otherwise the visit's result counts as permitted, if it's for an operation on its PROCEED.
+- A visit lapses exactly when its time is up and none of the three exceptions under [When a visit lapses](#when-a-visit-lapses) applies. The board is then just as that scan's CANCEL would have left it, with no new pass or failure.
+- Until then, its result is recorded as permitted, if it's for an operation on its PROCEED and the history isn't full.
 
 **The replies are true of the saved board.**
-- The reply to an ASK is the gate's answer for that serial's saved board, on the board's route version, and a PROCEED's permit is saved. RECORDED means that the result is in that board's saved history, and CANCELED, WITHDRAWN, STOPPED, RELEASED and SCRAPPED that those are saved. No request changes another board.
+- An ASK is decided by the rules above, from that serial's saved board and its route version. PROCEED means that the permission is saved.
+- RECORDED means that the result is in that board's saved history. CANCELED, WITHDRAWN, STOPPED, RELEASED and SCRAPPED likewise mean that the request is saved.
+- No request changes another board.
 - A request that can be read and saved gets an ERROR only for an unknown serial or operation, a malformed result, a scan that has ended, a conflict, a full history, a CANCEL of a scan that holds the board, a WITHDRAW of a result that never did, or a STOP, RELEASE or SCRAP that's refused as above.
 - The server sends nothing but replies. It sends one that isn't an ERROR only after the store has reported the change as saved.
 
@@ -151,22 +158,23 @@ These hold for every route and every history. They're about the results that the
 - It doesn't drop an open visit, unless that scan has a result or a cancellation, which is how a lapse is saved.
 - It gives a new visit exactly its route version's `visit_seconds`, or no limit if there's none, and never moves an open visit's deadline.
 - It doesn't forget a result that has held the board.
-- It counts work as permitted only if its permit had been saved.
-- It gives a permit only if the board isn't let in too soon, as above, and isn't stopped or scrapped.
+- It counts work as permitted only if its permission had been saved.
+- It gives permission only if the board isn't let in too soon, as above, and isn't stopped or scrapped.
 - It leaves a scrapped board scrapped. It leaves a stopped one stopped, unless its one new entry is a RELEASE from the quarantine station whose `seen` counts all the others.
 
 The proofs take the word of Stet's store that it keeps what it has reported as saved. They cover the calls that return, and don't rule out a panic, which would end that request with nothing saved and no reply.
 
 ## What's checked as it runs
-The first four rules about changes are also checked at each write. That the route saved under a board's version really has that name and version is checked at each ASK and RESULT. A route's own rules, such as that no name is used twice, are checked when it's read.
+The rules about changes are also checked at each write, except for three that are only proved: those on a visit's deadline, on giving permission, and on stopped and scrapped boards. Each ASK and RESULT checks that the board's saved route has the right name and version. A route's own rules, such as that no name is used twice, are checked when it's read.
 
 ## What's only tested
 - That two different malformed results are never taken for copies, and that each can be withdrawn by its `held` line.
-- Receiving a request, reading the rest of it, and writing a reply beyond its first word. That includes the names on a PROCEED's line, which word an ERROR has, the seconds left to cool and the `held` line. Which steps are missing is proved, but their lines and the `why` on each are only tested.
+- Receiving a request, and reading it, apart from a RESULT's first four words.
+- Writing the reply. The decision is proved, and so is the first word of a PROCEED or a confirmation, but not the rest of the text. That includes the names on a PROCEED's line, the WAIT and GOTO lines, which word an ERROR has, the seconds left to cool and the `held` line. Which steps are missing is proved, but their lines and the `why` on each are only tested.
 - Taking the full-width spaces off a serial. It's proved only that none is left at either end, and that a serial with none is unchanged.
 - Which entries a LOOK shows, in what order, and their lines. That the `stopped` line names the earliest stop in force.
 - That GOTO picks the first of the repairs that a board can have.
-- Choosing a new board's route, reloading routes, and reading boards that an earlier build saved. That includes finding those that it saved under a padded serial, and which of their results hold the real board.
+- Reading and reloading the routes file, choosing a new board's route, and reading boards that an earlier build saved. That includes finding those that it saved under a padded serial, and which of their results hold the real board.
 - That a lapse which a refusal has shown stays final after a crash, or when the clock is set back.
 - That nothing confirmed is lost, with simulated crashes, power failures and bad disks, and stations that race each other.
 
