@@ -1058,3 +1058,44 @@ test "when a late result races two new scans, it has no permission, and only one
     expect entries_from("4", "AR1") == ["4 ict t1 circuit-test pass not_permitted"]
   })
 }
+
+test "a result that wasn't on its PROCEED neither ends a repair's visit nor corrects its hold" {
+  with_server(() => {
+    pass_every_test("AR401")
+    expect send("ASK rework r1 AR401").starts_with("PROCEED")
+    expect send("RESULT rework r1 AR401 replace-chip PASS") == "ERROR rework r1 AR401 malformed"
+    wrong = "RESULT rework r1 AR401 function-test pass"
+    expect send(wrong) == "ERROR rework r1 AR401 not_offered"
+    expect send("ASK packing p1 AR401") == "WAIT packing p1 AR401 result rework r1"
+
+    reply = exchange("RESULT rework r1 AR401 replace-chip pass")
+    expect reply.starts_with("RECORDED rework r1 AR401\n") and held_line(reply) is none
+    expect send(wrong) == "ERROR rework r1 AR401 conflict"
+    expect send("ASK packing p1 AR401") == "GOTO packing p1 AR401 ict next_step"
+    expect send("LOOK qa l1 AR401 1") == "HISTORY qa l1 AR401 6"
+  })
+}
+
+test "an oven pass that wasn't offered is counted once, under a new scan id" {
+  with_server(() => {
+    pass("smt", "s1", "place", "AR402")
+    expect send("ASK oven o1 AR402") == "PROCEED oven o1 AR402 reflow-top"
+    wrong = "RESULT oven o1 AR402 reflow-bottom pass"
+    first = exchange(wrong)
+    expect first.starts_with("ERROR oven o1 AR402 not_offered\n")
+    expect first.contains("\noven_passes 0 3\n")
+    expect held_line(first) == "oven o1 reflow-bottom pass"
+    expect exchange(wrong) == first
+    expect send("CANCEL oven o1 AR402") == "ERROR oven o1 AR402 held"
+
+    moved = exchange("RESULT oven o2 AR402 reflow-bottom pass")
+    expect moved.starts_with("RECORDED oven o2 AR402\n") and moved.contains("\noven_passes 1 3\n")
+    expect send("WITHDRAW oven o1 AR402 reflow-bottom pass") == "WITHDRAWN oven o1 AR402"
+    expect send("ASK oven o3 AR402") == "WAIT oven o3 AR402 result oven o1"
+    expect send("CANCEL oven o1 AR402") == "CANCELED oven o1 AR402"
+
+    late = exchange(wrong)
+    expect late.starts_with("ERROR oven o1 AR402 not_offered\n")
+    expect late.contains("\noven_passes 1 3\n") and held_line(late) is none
+  })
+}
