@@ -281,6 +281,18 @@ fn Factory.misspell(edit self, result: Text) {
   expect answer[4] == if rest == typo { "unknown_operation" } else { "malformed" }
 }
 
+// The station names an operation that it wasn't let in for, and didn't do.
+fn Factory.misname(edit self, scan: Str, offered: [Text]) {
+  others = operations_of(@truth.route).filter(operation => not offered.has(operation))
+  if others.is_empty() { return }
+  answer = @deliver("RESULT {scan} {@pick(others)} {@pick(["pass", "fail"])}")[0]
+  expect answer[0] == "ERROR" and answer[4] == "not_offered"
+}
+
+fn operations_of(route: Route) -> List<Text> {
+  route.steps.map(step => Text(step.name)) + route.repairs.map(repair => Text(repair.name))
+}
+
 fn Factory.retransmit_results(edit self) {
   for request in replace(edit @lost, []) {
     expect @deliver(request)[0][0]
@@ -323,6 +335,7 @@ fn Factory.visit(edit self, station: Text, is_careful: Bool) -> Text {
       operation = if is_careful { answer[4] } else { @pick(answer[4..]) }
       result = @work(scan, operation, is_careful or @rng.below(10) > 0, true)
       if not is_careful and @rng.below(10) == 0 { @misspell(result) }
+      if not is_careful and @rng.below(10) == 0 { @misname(scan, answer[4..]) }
       @lost.push(result)
       return "office"  // A repair station would take the board again.
     }
@@ -382,8 +395,7 @@ fn Factory.expect_explanation_is_true(edit self) {
 fn make_board(route: Route, seed: Int, is_inspected: Bool = false) -> Truth {
   stations: List<Text> =
     route.steps.map(step => Text(step.station)) + route.repairs.map(repair => Text(repair.station))
-  operations: List<Text> =
-    route.steps.map(step => Text(step.name)) + route.repairs.map(repair => Text(repair.name))
+  operations = operations_of(route)
   var factory = Factory(route, seed), station = stations[0]
   for _ in 0..80 {
     if is_inspected and factory.rng.below(2) == 0 { factory.inspect() }

@@ -62,6 +62,12 @@ test "an open visit or a hold can't be dropped, or ended by another scan" {
   expect broken_by(held.board, canceled.board).contains("a hold stays")
 }
 
+test "an open visit can't be given a result that wasn't on its PROCEED" {
+  var other = Bench()
+  other.report(other.new_scan("smt"), "reflash", :passed)
+  expect broken_by(admitted(), other.board).contains("on its PROCEED")
+}
+
 test "a withdrawn result can't be forgotten" {
   var bench = Bench()
   misspelled = Work { scan: bench.new_scan("rework"), operation: "reflsah", outcome: :passed }

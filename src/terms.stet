@@ -92,9 +92,16 @@ pub spec fn is_operation(route: Route, name: Word) -> Bool {
     or any repair in route.repairs { repair.name == name }
 }
 
+// If this work's scan has a visit open, the work was on its PROCEED.
+pub spec fn fits_its_visit(board: Board, work: Work) -> Bool {
+  board.permit?.scan != work.scan or permission(board, work) is not none
+}
+
 // A scan has one result, which has to be one of the route's operations.
 pub spec fn can_record(route: Route, board: Board, work: Work) -> Bool {
-  is_operation(route, work.operation) and not has_result(board, work.scan)
+  is_operation(route, work.operation)
+    and not has_result(board, work.scan)
+    and fits_its_visit(board, work)
 }
 
 // The `after` of the permit that let this scan in for this operation, if there is one.
