@@ -19,6 +19,7 @@
 13. A release never gets a board past a test, a hold or its oven limit.
 14. A visit never lapses before its time is up, and a result that arrives in time counts as if there were no time limit.
 15. A lapse never counts as a pass or as a failure.
+16. An open visit's result is recorded only for an operation on its PROCEED.
 
 ## Other rules
 - There is no sign-in, so anyone who can reach the port can speak for any station.
@@ -47,6 +48,7 @@
 - A lapse is saved by the board's next request other than a LOOK, even one that's refused, and is then final. Until then, setting the server's clock back lengthens the visit. Setting it forward shortens it.
 - A result that arrives after its scan was canceled, or its visit lapsed, is work without permission.
 - A result that has been corrected or withdrawn never holds the board again. Withdrawing one doesn't end a visit that had a PROCEED.
+- A copy of a result that got `not_offered` is never recorded, even after its visit has been canceled or has lapsed. It gets `not_offered` again, or `conflict` once its scan has a recorded result.
 - Two malformed results for a scan are copies if they have the same words, however those are spaced.
 - Full-width spaces around a serial don't count toward its 64 bytes.
 - A board that an earlier build saved under a serial with full-width spaces after it is found by its plain serial. If it was saved under several spellings, the least padded is the board. The others' holds hold it, and so do their results, shown as `replace-chip pass misfiled`, until each is sent again or withdrawn.

@@ -36,7 +36,10 @@ A GOTO doesn't end its scan, so a late copy of that ASK can take the board once 
 
 A result that can't be recorded may have been a repair, so it **holds the board**. CANCEL doesn't lift a hold.
 - After `unknown_operation` or `malformed`, send the right result for that scan, or WITHDRAW the wrong one.
+- After `not_offered`, which is an open visit's result for an operation that's in the route but wasn't on its PROCEED, do the same. The visit stays open. If that work was really done, first send it under a new scan id.
 - After `conflict`, which is a second, different result for a scan, WITHDRAW that result. If the work was really done, first send it under a new scan id.
+
+The PROCEED only guards a visit that's open, and only so far. **Any operation on it corrects a hold,** so `reflash pass` lifts a hold for `replace-chip PASS`. **A scan with no open visit may report any operation of the route,** which is recorded as work without permission, and corrects that scan's holds too.
 
 A WITHDRAW ends with the words that the `held` line has after its station and scan, which are those that followed the result's serial. A word that isn't printable text is shown percent-encoded, as in `%FF#sha256:a810…`, with a digest that tells it from any other. So is one that contains `#sha256:`. Words that would take over 800 bytes are cut short, and end in a digest too, so they always fit in a WITHDRAW's 1,024 bytes.
 

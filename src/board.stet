@@ -134,6 +134,11 @@ pub fn Board.has_ended(self, scan: Scan) -> Bool {
 
 fn Board.has_refused(self, hold: Hold) -> Bool { @unclear.has(hold) or @dismissed.has(hold) }
 
+// Whether this work's scan has a visit open, and was let in for something else.
+fn Board.was_not_offered(self, work: Work) -> Bool {
+  @permit is some(permit) and permit.scan == work.scan and not permit.operations.has(work.operation)
+}
+
 // A permit is what makes a pass count, so every caller has to prove that this one is safe to give.
 pub fn Board.admit(edit self, route: Route, scan: Scan, operations: List<Word>, now: Moment) {
   require route.key() == @route
@@ -167,8 +172,9 @@ pub fn Board.lapse(edit self, route: Route, _now: Moment) {
 // Adds a result to the history, unless it's there already. Work that had no permission is added
 // too, since the board has been through it all the same.
 //
-// Returns false if the route has no such operation, or the scan already has another result. Either
-// may have been a repair, so it holds the board until it's corrected or withdrawn.
+// Returns false if the route has no such operation, the scan's open visit is for something else, or
+// the scan already has another result. Any of those may hide a repair, so it holds the board until
+// it's corrected or withdrawn.
 pub fn Board.record(edit self, route: Route, work: Work, now: Moment) -> Bool {
   require route.key() == @route
 
@@ -199,7 +205,10 @@ pub fn Board.record(edit self, route: Route, work: Work, now: Moment) -> Bool {
 
   if @reports.any(report => report.work == work) { return true }
   hold = work.as_hold()
-  if @has_refused(hold) or @has_result(work.scan) or not route.has_operation(work.operation) {
+  if @has_refused(hold)
+      or @has_result(work.scan)
+      or not route.has_operation(work.operation)
+      or @was_not_offered(work) {
     @refuse(hold)
     return false
   }
@@ -207,7 +216,7 @@ pub fn Board.record(edit self, route: Route, work: Work, now: Moment) -> Bool {
   if @is_full() { fail Refusal.history_full }
   var permitted_after: Size? = none
   if @permit is some(permit) and permit.scan == work.scan {
-    if permit.operations.has(work.operation) { permitted_after = permit.after }
+    permitted_after = permit.after
     @permit = none
   }
 

@@ -33,7 +33,7 @@ test "a pass without permission earns nothing, but a failure counts" {
   expect bench.gap("place") == :not_permitted
 
   bench.pass(["place"])
-  bench.report(bench.enter("oven"), "reflow-bottom", :passed)
+  bench.sneak("reflow-bottom", :passed)
   expect bench.gap("reflow-top") == :not_done and bench.gap("reflow-bottom") == :not_permitted
 
   bench.sneak("place", :failed)

@@ -3,6 +3,7 @@ pub table Refusal   | advice: Str {
   malformed         | "The request has the wrong form."
   unknown_serial    | "No route has a prefix that matches this serial number."
   unknown_operation | "The board's route has no such operation. Correct the result, or withdraw it."
+  not_offered       | "This wasn't on the scan's PROCEED. If it was done, it needs a new scan id."
   scan_ended        | "This scan has ended. A new visit needs a new scan id."
   conflict          | "This scan already has a result. Any other needs a new scan id."
   held              | "This scan's result holds the board. Correct it, or withdraw it."

@@ -110,13 +110,11 @@ pub fn run(edit state: State, request: Request, now: Moment) -> Text {
       protocol.refused(request, :malformed)
     }
     :result(:work(operation, outcome)) => {
-      is_recorded = board.record(route, Work { scan: request.scan, operation, outcome }, now)
-      if is_recorded {
+      work = Work { scan: request.scan, operation, outcome }
+      if board.record(route, work, now) {
         protocol.recorded(request)
-      } else if board.has_result(request.scan) {
-        protocol.refused(request, :conflict)
       } else {
-        protocol.refused(request, :unknown_operation)
+        protocol.refused(request, why_not_recorded(route, board, work))
       }
     }
     :withdraw(account) => {
@@ -134,6 +132,12 @@ pub fn run(edit state: State, request: Request, now: Moment) -> Text {
 
   if board != saved { state.boards.put(request.serial, board) }
   reply + protocol.explanation(route, board, now)
+}
+
+// This may be a copy, whose visit has been canceled since it was first refused.
+fn why_not_recorded(route: Route, board: Board, work: Work) -> Refusal {
+  if board.has_result(work.scan) { return :conflict }
+  if route.has_operation(work.operation) { :not_offered } else { :unknown_operation }
 }
 
 fn new_board(state: State, serial: Word) -> Board {

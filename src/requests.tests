@@ -514,9 +514,9 @@ test "the server's word is true on any route" (route_seed: Int, seed: Int) {
 }
 
 test "it's true with two branches, ovens in branches, and repairs that void oven steps" {
-  boards = List.filled_by(500, seed => make_board(random_route(seed), seed + 1_000))
+  boards = List.filled_by(1_000, seed => make_board(random_route(seed), seed + 1_000))
   shipped = boards.filter(board => board.is_shipped())
-  expect 150 < shipped.size < 350
+  expect 300 < shipped.size < 700
   expect shipped.count(board => board.branches.size == 2) >= 5
   expect shipped.count(board => board.has_used_oven_in_branch()) >= 20
   expect shipped.count(board => board.has_oven_step_voided) >= 20
