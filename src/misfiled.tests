@@ -1,8 +1,10 @@
+import bytes
 import ./requests
 import ./samples { Bench }
 
 fn state_with(boards: [(Word, Board)]) -> State {
   var state = State {}
+  state.catalog.publish([samples.first_router()])
   state.catalog.publish([samples.router()])
   for (key, board) in boards { state.boards.put(key, board) }
   state
@@ -12,7 +14,15 @@ fn state_with(boards: [(Word, Board)]) -> State {
 fn exchange(edit state: State, datagram: Str) -> Text {
   var request = protocol.parse(datagram) else panic("it's a request")
   request.serial = gather(edit state, request.serial)
-  requests.run(edit state, request, Moment.epoch() + 24h)
+  requests.run(edit state, request, Moment.epoch() + 24h) catch e { protocol.refused(request, e) }
+}
+
+// Returns just the reply's first line.
+fn send(edit state: State, datagram: Str) -> Text { exchange(edit state, datagram).cut('\n').0 }
+
+// Returns what follows `held` on that line of a reply.
+fn held_line(reply: Str) -> Text? {
+  Text(try reply.lines().filter_map(line => line.strip_prefix("held ")).first())
 }
 
 fn tested() -> Board {
@@ -55,4 +65,37 @@ test "a repair and a hold that were saved with padding hold the real board until
 test "a result that was saved under both spellings doesn't hold the board" {
   var state = state_with([("AR1", tested()), ("AR1\u{3000}", tested())])
   expect exchange(edit state, "ASK packing p1 AR1").starts_with("PROCEED")
+}
+
+// The last build that saved padded serials apart wrote this. It's a board with no results, on the
+// sample's first version, that was let in as `rework r`.
+const open_repair: [u8] = embed "saved_rows/open_repair.bin"
+
+// A tested board, whose repair was let in under another spelling.
+fn with_open_repair(serial: Word) -> State {
+  stray = bytes.read_row<Board>(open_repair) else panic("the board still opens")
+  state_with([(serial, tested()), ("{serial}\u{3000}", stray)])
+}
+
+test "a repair that was let in with padding holds the real board until its result arrives" {
+  var state = with_open_repair("AR403")
+  expect send(edit state, "ASK packing p AR403") == "WAIT packing p AR403 result rework r"
+  expect send(edit state, "CANCEL rework r AR403") == "ERROR rework r AR403 held"
+  if each(false, true) {
+    expect send(edit state, "RESULT rework r AR403 function-test pass")
+      == "ERROR rework r AR403 not_offered"
+  }
+
+  expect send(edit state, "RESULT rework r AR403 replace-chip pass") == "RECORDED rework r AR403"
+  expect send(edit state, "ASK packing p AR403") == "GOTO packing p AR403 ict next_step"
+}
+
+test "such a visit can be withdrawn by its `held` line, and then stays withdrawn" {
+  var state = with_open_repair("AR404")
+  reply = exchange(edit state, "ASK packing p AR404")
+  expect reply.starts_with("WAIT packing p AR404 result rework r\n")
+  expect held_line(reply) == "rework r visit misfiled"
+  expect send(edit state, "WITHDRAW rework r AR404 visit misfiled") == "WITHDRAWN rework r AR404"
+  expect send(edit state, "ASK packing p AR404") == "PROCEED packing p AR404 pack"
+  expect send(edit state, "RESULT rework r AR404 function-test fail") == "RECORDED rework r AR404"
 }
