@@ -1,4 +1,5 @@
 import bytes
+import random
 import ./requests
 import ./samples { Bench }
 
@@ -98,4 +99,75 @@ test "such a visit can be withdrawn by its `held` line, and then stays withdrawn
   expect send(edit state, "WITHDRAW rework r AR404 visit misfiled") == "WITHDRAWN rework r AR404"
   expect send(edit state, "ASK packing p AR404") == "PROCEED packing p AR404 pack"
   expect send(edit state, "RESULT rework r AR404 function-test fail") == "RECORDED rework r AR404"
+}
+
+// A request that an earlier build answered. The answer is its verb, or an error's word.
+data Answered { scan: Text, serial: Word, words: Text, answer: Text }
+
+// A bench has worked on a tested board, and each spelling has been taken for a board of its own.
+fn random_past(edit rng: random.Rng) -> (State, List<Answered>) {
+  spellings: List<Word> = ["AR1", "AR1\u{3000}", "AR1\u{3000}\u{3000}", "\u{3000}AR1"]
+  var state = state_with(spellings.map(serial => (serial, tested()))), past = List<Answered>()
+  for _ in 0..rng.below(10) {
+    (scan, serial) = (Text("rework r{rng.below(3)}"), spellings[rng.below(spellings.size)])
+    verb = ["ASK", "ASK", "RESULT", "RESULT", "CANCEL"][rng.below(5)]
+    words = if verb == "RESULT" { random_result(edit rng) } else { "" }
+    is_copy = past.any(sent => sent.scan == scan and sent.serial == serial and sent.words == words)
+    if verb == "RESULT" and is_copy { continue }
+    parsed = protocol.parse("{verb} {scan} {serial} {words}") else panic("it's a request")
+    request = protocol.Request { ..parsed, serial }
+    reply = requests.run(edit state, request, Moment.epoch() + 24h) catch _ { continue }
+    first = reply.words().list()
+    past.push(Answered {
+      scan,
+      serial,
+      words,
+      answer: first[if first[0] == "ERROR" { 4 } else { 0 }],
+    })
+  }
+
+  (state, past)
+}
+
+fn random_result(edit rng: random.Rng) -> Text {
+  "{["no-fault-found", "reflash", "replace-chip", "typo"][rng.below(4)]} pass"
+}
+
+// Withdraws every hold and cancels every visit. Returns their `held` lines, and their scans.
+fn free_board(edit state: State) -> List<Text> {
+  var cleared = List<Text>()
+  loop {
+    reply = exchange(edit state, "ASK office o AR1")
+    if not reply.starts_with("WAIT") { return cleared }
+    line = held_line(reply) else reply.words().list()[5..7].join(" ")
+    words = line.words().list()
+    verb = if words.size > 2 { "WITHDRAW" } else { "CANCEL" }
+    request = "{verb} {words[..2].join(" ")} AR1 {words[2..].join(" ")}"
+    expect not send(edit state, request).starts_with("ERROR") and not cleared.has(line)
+    cleared.push(line)
+  }
+}
+
+test "a board waits for every open visit and every hold, however each request was spelled" {
+  for seed in 0..500 {
+    var rng = random.new(seed)
+    var (state, past) = random_past(edit rng)
+    cleared = free_board(edit state)
+    for ask in past.filter(sent => sent.answer == "PROCEED") {
+      has_ended = past.any(sent => sent.scan == ask.scan and sent.answer is "RECORDED" | "CANCELED")
+      if ask.serial != "AR1" {
+        expect cleared.has("{ask.scan} visit misfiled") == not has_ended
+      } else if not has_ended {
+        expect cleared.has(ask.scan)
+      }
+    }
+
+    for held in past.filter(sent => sent.answer is "conflict" | "unknown_operation") {
+      is_corrected = held.answer != "conflict" and past.any(sent => {
+        sent.scan == held.scan and sent.serial == held.serial and sent.answer == "RECORDED"
+      })
+
+      expect is_corrected or cleared.has("{held.scan} {held.words}")
+    }
+  }
 }
