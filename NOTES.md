@@ -20,6 +20,7 @@
 14. A visit never lapses before its time is up, and a result that arrives in time counts as if there were no time limit.
 15. A lapse never counts as a pass or as a failure.
 16. An open visit's result is recorded only for an operation on its PROCEED.
+17. An upgrade never lets a board past an open visit or a hold, under any spelling of its serial.
 
 ## Other rules
 - There is no sign-in, so anyone who can reach the port can speak for any station.
@@ -51,7 +52,8 @@
 - A copy of a result that got `not_offered` is never recorded, even after its visit has been canceled or has lapsed. It gets `not_offered` again, or `conflict` once its scan has a recorded result.
 - Two malformed results for a scan are copies if they have the same words, however those are spaced.
 - Full-width spaces around a serial don't count toward its 64 bytes.
-- A board that an earlier build saved under a serial with full-width spaces after it is found by its plain serial. If it was saved under several spellings, the least padded is the board. The others' holds hold it, and so do their results, shown as `replace-chip pass misfiled`, until each is sent again or withdrawn.
+- A board that an earlier build saved under a serial with full-width spaces around it is found by its plain serial. If it was saved under several spellings, the board is the one with the fewest spaces before it, and then the fewest after. The others' holds hold it, and so do their results, shown as `replace-chip pass misfiled`, until each is sent again or withdrawn.
+- So does a visit that's open under another spelling, shown as `visit misfiled`, unless its scan has a result or a cancellation under any of them. It can't be canceled, and doesn't lapse. Withdrawing it ends it, and so does a result that's on its PROCEED, which is work without permission.
 - A hold from a build that had no WITHDRAW is shown, and withdrawn, as `? fail`.
 - A route has at most 200 steps and repairs. A board with 1,000 results, cancellations, lapses, STOPs and RELEASEs, counting refused results, goes to quarantine, and takes no more of them. So a board that's full and stopped can't be released. A SCRAP doesn't count.
 - A datagram that doesn't begin with a request's verb gets no reply. Nor does one that's over 1,024 bytes, unless it's a RESULT whose station, scan and serial can be read.

@@ -121,7 +121,7 @@ The rules below hold for every route and every history, within these limits:
 - **They cover only the results that the server has saved for that board.** They miss work that nobody reports, even if its visit has lapsed, work reported under a wrong serial, and a result that got `- - - malformed`, `unknown_serial` or `unavailable`.
 - **Order and time are the server's.** A result counts from when the server handles it, and not from when the work was done. So a repair that's reported late clears a newer failure, and a result that waits at a busy server can miss its visit's deadline.
 - They take a station's word when it cancels a visit, or corrects or withdraws a result, and a reviewer's word for `seen`.
-- They leave out what an earlier build saved under a second spelling of a serial (see NOTES.md). Those results become holds before a request is carried out, which is only tested. A visit that was open under that spelling is ignored.
+- They leave out what an earlier build saved under a second spelling of a serial (see NOTES.md). Those results and open visits become holds before a request is carried out, which is only tested.
 - Any request but a LOOK first saves a lapse that's due, even if the request is then refused. "Changes nothing" and "ends no visit" mean apart from that.
 
 **A board isn't let in too soon.**

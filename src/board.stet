@@ -32,6 +32,15 @@ pub data Permit {
   deadline: Moment? = none,  // When its time is up, if the route has `visit_seconds`.
 }
 
+fn Permit.rules_out(self, work: Work) -> Bool {
+  @scan == work.scan and not @operations.has(work.operation)
+}
+
+// What holds the real board while this visit is open under another spelling of its serial.
+pub fn Permit.as_misfiled(self) -> Hold {
+  Hold { scan: @scan, account: :malformed("visit misfiled") }
+}
+
 pub data Report {
   work: Work,
   at: Moment,              // When the first copy arrived.
@@ -57,6 +66,10 @@ pub type Board {
   pub readonly dismissed: List<Hold> = [],
 
   pub readonly rulings: List<Ruling> = [],
+
+  // What an earlier build saved under other spellings of the serial. Each has had a hold. These
+  // permits were given on another history, so they don't make any work permitted.
+  pub readonly misfiled_visits: List<Permit> = [],
 }
   // No scan is in the history twice.
   // allow(slow-guard): a history has at most `max_visits` reports, and usually about ten.
@@ -136,7 +149,8 @@ fn Board.has_refused(self, hold: Hold) -> Bool { @unclear.has(hold) or @dismisse
 
 // Whether this work's scan has a visit open, and was let in for something else.
 fn Board.was_not_offered(self, work: Work) -> Bool {
-  @permit is some(permit) and permit.scan == work.scan and not permit.operations.has(work.operation)
+  (@permit is some(permit) and permit.rules_out(work))
+    or @misfiled_visits.any(visit => visit.rules_out(work) and @unclear.has(visit.as_misfiled()))
 }
 
 // A permit is what makes a pass count, so every caller has to prove that this one is safe to give.
@@ -240,6 +254,13 @@ pub fn Board.refuse(edit self, hold: Hold) {
   if @has_refused(hold) { return }
   if @is_full() { fail Refusal.history_full }
   @unclear.push(hold)
+}
+
+// Holds the board for a visit that's open under another spelling, unless that has been done before.
+pub fn Board.add_misfiled_visit(edit self, visit: Permit) {
+  if @is_full() { fail Refusal.history_full }
+  @refuse(visit.as_misfiled())
+  @misfiled_visits.push_unique(visit)
 }
 
 // Ends a visit in which nothing was done. The scan is kept even if it has no permit, since its

@@ -1,12 +1,12 @@
-// An earlier build saved a serial with full-width spaces after it as a board of its own.
+// An earlier build saved a serial with full-width spaces around it as a board of its own.
 import ./board { Board, Hold }
 import ./protocol
 import ./serials
 import ./state { State }
 import ./word { Word }
 
-// Returns the key that this serial's board is saved under. If it was saved under several, the one
-// with the least padding is the board, and the results under the others hold it.
+// Returns the key that this serial's board is saved under. If it was saved under several, one is
+// the board, and the results and open visits under the others hold it.
 pub fn gather(edit state: State, serial: Word) -> Word {
   claim identical(state.catalog, old state.catalog)
   claim state.boards.differs_only_at(old state.boards, result)
@@ -21,25 +21,48 @@ pub fn gather(edit state: State, serial: Word) -> Word {
   if padded.is_empty() { return serial }
   key = if state.boards.has(serial) { serial } else { padded[0] }
   saved = state.boards.get(key) else panic("the key was just found")
-  var holds = List<Hold>()
-  for other in padded.filter(other => other != key) {
-    holds.append(as_holds(state.boards.get(other) else panic("the key was just found"), saved))
-  }
+  strays = padded
+    .filter(other => other != key)
+    .map(other => state.boards.get(other) else panic("the key was just found"))
 
   var board = copy saved
-  for hold in holds {
-    board.refuse(hold) catch _ {
-      prove board.is_full()  // So it's in quarantine for good, and needs no hold.
-    }
+  take_over(edit board, strays) catch _ {
+    prove board.is_full()  // So it's in quarantine for good, and needs no hold.
   }
 
   if board != saved { state.boards.put(key, board) }
   key
 }
 
+// Those with spaces only after the serial come first, beginning with the least padded.
 fn padded_keys(state: State, serial: Word) -> List<Word> {
-  prefix = Word.of(serial + serials.wide_space) else return []
-  state.boards.all().with_prefix(prefix).keys().filter(key => serials.unpadded(key) == serial)
+  var keys = keys_with_prefix(state, serial + serials.wide_space)
+  var padding: Text = serials.wide_space
+
+  // There are usually none of these, since a route's prefix had to begin with the spaces too.
+  while Word.of(padding) is some(prefix)
+      and state.boards.all().with_prefix(prefix).first() is not none {
+    keys.append(keys_with_prefix(state, padding + serial))
+    padding += serials.wide_space
+  }
+
+  keys.filter(key => serials.unpadded(key) == serial)
+}
+
+fn keys_with_prefix(state: State, prefix: Str) -> List<Word> {
+  state.boards.all().with_prefix(Word.of(prefix) else return []).keys()
+}
+
+// Holds the board for all that's unsettled under its other spellings.
+fn take_over(edit board: Board, strays: [Board]) {
+  for stray in strays {
+    for hold in as_holds(stray, board) { board.refuse(hold) }
+    if stray.permit is some(visit)
+        and not board.has_ended(visit.scan)
+        and not strays.any(other => other.has_ended(visit.scan)) {
+      board.add_misfiled_visit(visit)
+    }
+  }
 }
 
 // The extra word makes each hold differ from the result, so that can be sent again and recorded.

@@ -133,6 +133,16 @@ fn random_result(edit rng: random.Rng) -> Text {
   "{["no-fault-found", "reflash", "replace-chip", "typo"][rng.below(4)]} pass"
 }
 
+// The result was put right where it was sent, or a copy of it was on the real board.
+fn was_corrected(past: [Answered], held: Answered) -> Bool {
+  [held.serial, "AR1"].any(serial => {
+    past.has(Answered { ..held, serial, answer: "unknown_operation" })
+      and past.any(
+        sent => sent.scan == held.scan and sent.serial == serial and sent.answer == "RECORDED"
+      )
+  })
+}
+
 // Withdraws every hold and cancels every visit. Returns their `held` lines, and their scans.
 fn free_board(edit state: State) -> List<Text> {
   var cleared = List<Text>()
@@ -163,11 +173,7 @@ test "a board waits for every open visit and every hold, however each request wa
     }
 
     for held in past.filter(sent => sent.answer is "conflict" | "unknown_operation") {
-      is_corrected = held.answer != "conflict" and past.any(sent => {
-        sent.scan == held.scan and sent.serial == held.serial and sent.answer == "RECORDED"
-      })
-
-      expect is_corrected or cleared.has("{held.scan} {held.words}")
+      expect was_corrected(past, held) or cleared.has("{held.scan} {held.words}")
     }
   }
 }

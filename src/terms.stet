@@ -92,9 +92,14 @@ pub spec fn is_operation(route: Route, name: Word) -> Bool {
     or any repair in route.repairs { repair.name == name }
 }
 
-// If this work's scan has a visit open, the work was on its PROCEED.
+// If this work's scan has a visit open, under any spelling, the work was on its PROCEED.
 pub spec fn fits_its_visit(board: Board, work: Work) -> Bool {
-  board.permit?.scan != work.scan or permission(board, work) is not none
+  (board.permit?.scan != work.scan or permission(board, work) is not none)
+    and every visit in board.misfiled_visits {
+      if visit.scan == work.scan and board.unclear.has(visit.as_misfiled()) {
+        visit.operations.has(work.operation)
+      }
+    }
 }
 
 // A scan has one result, which has to be one of the route's operations.
