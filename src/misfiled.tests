@@ -101,6 +101,29 @@ test "such a visit can be withdrawn by its `held` line, and then stays withdrawn
   expect send(edit state, "RESULT rework r AR404 function-test fail") == "RECORDED rework r AR404"
 }
 
+test "a copy of a misfiled result doesn't lift the hold of its scan's second result" {
+  var stray = Bench()
+  scan = board.Scan { station: "rework", id: "r5" }
+  stray.report(scan, "reflash", :passed)
+  stray.board.refuse(Hold { scan, account: :work("replace-chip", :passed) })
+  var state = state_with([("AR5", tested()), ("AR5\u{3000}", stray.board)])
+
+  chip = "RESULT rework r5 AR5 replace-chip pass"
+  if each(false, true) {
+    expect send(edit state, chip) == "ERROR rework r5 AR5 conflict"
+  }
+
+  reply = exchange(edit state, "RESULT rework r5 AR5 reflash pass")
+  expect reply.starts_with("RECORDED rework r5 AR5\n")
+  expect held_line(reply) == "rework r5 replace-chip pass"
+  expect send(edit state, chip) == "ERROR rework r5 AR5 conflict"
+  expect send(edit state, "ASK fct f1 AR5") == "WAIT fct f1 AR5 result rework r5"
+
+  expect send(edit state, "RESULT rework r6 AR5 replace-chip pass") == "RECORDED rework r6 AR5"
+  expect send(edit state, "WITHDRAW rework r5 AR5 replace-chip pass") == "WITHDRAWN rework r5 AR5"
+  expect send(edit state, "ASK fct f1 AR5") == "GOTO fct f1 AR5 ict next_step"
+}
+
 // A request that an earlier build answered. The answer is its verb, or an error's word.
 data Answered { scan: Text, serial: Word, words: Text, answer: Text }
 
