@@ -200,3 +200,29 @@ test "a board waits for every open visit and every hold, however each request wa
     }
   }
 }
+
+test "once a scan has a result, under any spelling, no later RESULT gets the board past its work" {
+  for seed in 0..500 {
+    var rng = random.new(seed)
+    var (state, past) = random_past(edit rng)
+    for _ in 0..4 {
+      (scan, words) = (Text("rework r{rng.below(3)}"), random_result(edit rng))
+      answer = send(edit state, "RESULT {scan} AR1 {words}").words().list().last()
+      recorded = past.filter(sent => sent.scan == scan and sent.answer == "RECORDED")
+      if not recorded.is_empty() and recorded.all(sent => sent.words != words) {
+        expect answer == "conflict"
+      }
+    }
+
+    history = exchange(edit state, "LOOK qa l AR1 1")
+    cleared = free_board(edit state)
+    for sent in past {
+      result = "{sent.scan} {sent.words}"
+      if sent.answer == "RECORDED" {
+        expect history.contains("Z {result}") or cleared.has("{result} misfiled")
+      } else if sent.answer == "conflict" {
+        expect was_corrected(past, sent) or cleared.has(result)
+      }
+    }
+  }
+}
