@@ -53,7 +53,8 @@
 - Two malformed results for a scan are copies if they have the same words, however those are spaced.
 - Full-width spaces around a serial don't count toward its 64 bytes.
 - A board that an earlier build saved under a serial with full-width spaces around it is found by its plain serial. If it was saved under several spellings, the board is the one with the fewest spaces before it, and then the fewest after. The others' holds hold it, and so do their results, shown as `replace-chip pass misfiled`, until each is sent again or withdrawn.
-- So does a visit that's open under another spelling, shown as `visit misfiled`, unless its scan has a result or a cancellation under any of them. It can't be canceled, and doesn't lapse. Withdrawing it ends it, and so does a result that's on its PROCEED, which is work without permission.
+- A misfiled result is its scan's result, even once it has been withdrawn. So a copy of it lifts no hold but its own, and a different result for that scan gets `conflict`.
+- A visit that's open under another spelling holds the board too, shown as `visit misfiled`, unless its scan has a result or a cancellation under any of them. It can't be canceled, and doesn't lapse. Withdrawing it ends it, and so does a result that's on its PROCEED, which is work without permission.
 - A hold from a build that had no WITHDRAW is shown, and withdrawn, as `? fail`.
 - A route has at most 200 steps and repairs. A board with 1,000 results, cancellations, lapses, STOPs and RELEASEs, counting refused results, goes to quarantine, and takes no more of them. So a board that's full and stopped can't be released. A SCRAP doesn't count.
 - A datagram that doesn't begin with a request's verb gets no reply. Nor does one that's over 1,024 bytes, unless it's a RESULT whose station, scan and serial can be read.

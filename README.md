@@ -142,7 +142,7 @@ The rules below hold for every route and every history, within these limits:
 - If a RESULT's station, scan and serial are valid words, it's read as a result for them, whatever words follow, and however many. Reading its operation, and its `pass` or `fail`, is only tested.
 - A new result is recorded or holds the board, unless the board's history is full. A full history stays full.
 - Retransmitting a result changes nothing, whether it was recorded, holds the board, or has been corrected or withdrawn. No scan is in a board's history twice.
-- A hold is lifted only by a WITHDRAW of that very result, or by its scan's first recorded result.
+- A hold is lifted only by a WITHDRAW of that very result, or by its scan's first recorded result. If that's a copy of a misfiled result, it lifts only its own hold.
 - A request ends no visit but its own scan's.
 
 **A visit lapses only when it should.**

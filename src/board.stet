@@ -19,10 +19,24 @@ pub data Work { scan: Scan, operation: Word, outcome: Outcome }
 // What a result says after its serial. One that has the wrong form is kept as printable words.
 pub type Account = work(operation: Word, outcome: Outcome) | malformed(words: Text)
 
+pub fn Account.spell(self) -> Text {
+  match self {
+    :work(operation, :passed) => "{operation} pass"
+    :work(operation, :failed) => "{operation} fail"
+    :malformed(words) => words
+  }
+}
+
 // A result that couldn't be recorded.
 pub data Hold { scan: Scan, account: Account }
 
 pub fn Work.as_hold(self) -> Hold { Hold { scan: @scan, account: :work(@operation, @outcome) } }
+
+// What holds the real board while this result is recorded only under another spelling of its
+// serial. The extra word makes it differ from the result, so that can be sent again and recorded.
+pub fn Work.as_misfiled(self) -> Hold {
+  Hold { scan: @scan, account: :malformed("{@as_hold().account.spell()} misfiled") }
+}
 
 // Permission for a scan to do one of these operations, given after that many reports.
 pub data Permit {
@@ -67,8 +81,9 @@ pub type Board {
 
   pub readonly rulings: List<Ruling> = [],
 
-  // What an earlier build saved under other spellings of the serial. Each has had a hold. These
+  // What an earlier build saved under other spellings of the serial. Each has had a hold. The
   // permits were given on another history, so they don't make any work permitted.
+  pub readonly misfiled_results: List<Work> = [],
   pub readonly misfiled_visits: List<Permit> = [],
 }
   // No scan is in the history twice.
@@ -139,6 +154,12 @@ pub fn Board.has_result(self, scan: Scan) -> Bool {
   @reports.any(report => report.work.scan == scan)
 }
 
+// Whether this work's scan has a different result, under any spelling of the serial.
+pub fn Board.has_other_result(self, work: Work) -> Bool {
+  @reports.any(report => report.work.scan == work.scan and report.work != work)
+    or @misfiled_results.any(other => other.scan == work.scan and other != work)
+}
+
 pub fn Board.has_ended(self, scan: Scan) -> Bool {
   claim result == terms.has_ended(self, scan)
 
@@ -204,7 +225,8 @@ pub fn Board.record(edit self, route: Route, work: Work, now: Moment) -> Bool {
       and @reports[..old @reports.size] == old @reports
       and @reports[old @reports.size].work == work
       and @reports[old @reports.size].at == now
-      and not terms.is_open(self, work.scan)
+      and @permit?.scan != work.scan
+      and terms.lifts_what_it_corrects(old self, self, work)
   } else {
     succeeds and not result and terms.adds_hold(old self, self, work.as_hold())
   }
@@ -219,8 +241,10 @@ pub fn Board.record(edit self, route: Route, work: Work, now: Moment) -> Bool {
 
   if @reports.any(report => report.work == work) { return true }
   hold = work.as_hold()
+  is_misfiled = @misfiled_results.has(work)
+  is_second = if is_misfiled { @has_result(work.scan) } else { @has_other_result(work) }
   if @has_refused(hold)
-      or @has_result(work.scan)
+      or is_second
       or not route.has_operation(work.operation)
       or @was_not_offered(work) {
     @refuse(hold)
@@ -234,11 +258,16 @@ pub fn Board.record(edit self, route: Route, work: Work, now: Moment) -> Bool {
     @permit = none
   }
 
-  // This corrects whatever the scan reported before.
-  @dismissed.append(@unclear.filter(held => held.scan == work.scan))
-  @unclear.retain(held => held.scan != work.scan)
+  @dismissed.append(@unclear.filter(held => work.corrects(held, is_misfiled)))
+  @unclear.retain(held => not work.corrects(held, is_misfiled))
   @reports.push(Report { work, at: now, permitted_after })
   true
+}
+
+// A new result corrects whatever its scan reported before. A copy of a misfiled one doesn't, since
+// the scan's other holds may have come after it.
+fn Work.corrects(self, held: Hold, is_misfiled: Bool) -> Bool {
+  if is_misfiled { held == @as_misfiled() } else { held.scan == @scan }
 }
 
 // Holds the board for a result that can't be recorded, unless that has arrived before.
@@ -256,7 +285,15 @@ pub fn Board.refuse(edit self, hold: Hold) {
   @unclear.push(hold)
 }
 
-// Holds the board for a visit that's open under another spelling, unless that has been done before.
+// Holds the board for a result that's recorded under another spelling, unless that has been done
+// before.
+pub fn Board.add_misfiled_result(edit self, work: Work) {
+  if @is_full() { fail Refusal.history_full }
+  @refuse(work.as_misfiled())
+  @misfiled_results.push_unique(work)
+}
+
+// The same, for a visit that's open under another spelling.
 pub fn Board.add_misfiled_visit(edit self, visit: Permit) {
   if @is_full() { fail Refusal.history_full }
   @refuse(visit.as_misfiled())

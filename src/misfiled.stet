@@ -1,6 +1,5 @@
 // An earlier build saved a serial with full-width spaces around it as a board of its own.
-import ./board { Board, Hold }
-import ./protocol
+import ./board { Board }
 import ./serials
 import ./state { State }
 import ./word { Word }
@@ -56,22 +55,19 @@ fn keys_with_prefix(state: State, prefix: Str) -> List<Word> {
 // Holds the board for all that's unsettled under its other spellings.
 fn take_over(edit board: Board, strays: [Board]) {
   for stray in strays {
-    for hold in as_holds(stray, board) { board.refuse(hold) }
+    for hold in stray.unclear { board.refuse(hold) }
+    for report in stray.reports {
+      if not board.reports.any(own => own.work == report.work) {
+        board.add_misfiled_result(report.work)
+      }
+    }
+
     if stray.permit is some(visit)
         and not board.has_ended(visit.scan)
         and not strays.any(other => other.has_ended(visit.scan)) {
       board.add_misfiled_visit(visit)
     }
   }
-}
-
-// The extra word makes each hold differ from the result, so that can be sent again and recorded.
-fn as_holds(stray: Board, board: Board) -> List<Hold> {
-  unheard = stray.reports.filter(report => not board.reports.any(own => own.work == report.work))
-  stray.unclear + unheard.map(report => {
-    hold = report.work.as_hold()
-    Hold { ..hold, account: :malformed("{protocol.spell(hold.account)} misfiled") }
-  })
 }
 
 spec fn only_gains_holds(before: Board, after: Board) -> Bool {

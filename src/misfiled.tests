@@ -1,5 +1,7 @@
 import bytes
 import random
+import ./board { Hold }
+import ./protocol
 import ./requests
 import ./samples { Bench }
 
@@ -107,6 +109,14 @@ test "a copy of a misfiled result doesn't lift the hold of its scan's second res
   stray.report(scan, "reflash", :passed)
   stray.board.refuse(Hold { scan, account: :work("replace-chip", :passed) })
   var state = state_with([("AR5", tested()), ("AR5\u{3000}", stray.board)])
+
+  // The last build may have made these holds already, without noting the result.
+  if each(false, true) {
+    var held = tested()
+    for hold in stray.board.unclear { held.refuse(hold) }
+    held.refuse(Hold { scan, account: :malformed("reflash pass misfiled") })
+    state.boards.put("AR5", held)
+  }
 
   chip = "RESULT rework r5 AR5 replace-chip pass"
   if each(false, true) {

@@ -145,7 +145,7 @@ pub fn entry_lines(board: Board, from: EntryNumber) -> Text {
 fn describe_entry(entry: Entry) -> Text {
   match entry {
     :report(report) => {
-      words = "{arrival(report.at, report.work.scan)} {spell(report.work.as_hold().account)}"
+      words = "{arrival(report.at, report.work.scan)} {report.work.as_hold().account.spell()}"
       if report.permitted_after is none { "{words} not_permitted" } else { words }
     }
     :ruling(ruling) => "{arrival(ruling.at, ruling.scan)} {spell_instruction(ruling.instruction)}"
@@ -182,7 +182,7 @@ pub fn explanation(route: Route, board: Board, now: Moment) -> Text {
 
   // There may be more holds than would fit in a datagram.
   if board.unclear.first() is some(held) {
-    line = "held {held.scan.station} {held.scan.id} {spell(held.account)}"
+    line = "held {held.scan.station} {held.scan.id} {held.account.spell()}"
     lines.add("{line.trim_end()}\n")
   }
 
@@ -195,14 +195,6 @@ pub fn explanation(route: Route, board: Board, now: Moment) -> Text {
 
 // Rounds up, so that a station that waits this long won't be early.
 fn whole_seconds(time: Duration) -> Int { time.micros().ceil_div(1_000_000) }
-
-pub fn spell(account: Account) -> Text {
-  match account {
-    :work(operation, :passed) => "{operation} pass"
-    :work(operation, :failed) => "{operation} fail"
-    :malformed(words) => words
-  }
-}
 
 fn describe(gap: Gap) -> Text {
   match gap {

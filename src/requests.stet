@@ -136,7 +136,7 @@ pub fn run(edit state: State, request: Request, now: Moment) -> Text {
 
 // This may be a copy, whose visit has been canceled since it was first refused.
 fn why_not_recorded(route: Route, board: Board, work: Work) -> Refusal {
-  if board.has_result(work.scan) { return :conflict }
+  if board.has_other_result(work) { return :conflict }
   if route.has_operation(work.operation) { :not_offered } else { :unknown_operation }
 }
 
@@ -221,6 +221,7 @@ spec fn is_true_receipt(
         and after.reports[before.reports.size].work == work
         and after.reports[before.reports.size].at == now
         and after.reports[before.reports.size].permitted_after == terms.permission(before, work)
+        and terms.lifts_what_it_corrects(before, after, work)
     } else {
       is_true_refusal(reply, hold, before, after)
     }

@@ -102,11 +102,24 @@ pub spec fn fits_its_visit(board: Board, work: Work) -> Bool {
     }
 }
 
-// A scan has one result, which has to be one of the route's operations.
+// A scan has one result, under whatever spelling, which has to be one of the route's operations.
 pub spec fn can_record(route: Route, board: Board, work: Work) -> Bool {
   is_operation(route, work.operation)
     and not has_result(board, work.scan)
+    and (board.misfiled_results.has(work)
+      or every other in board.misfiled_results { other.scan != work.scan })
     and fits_its_visit(board, work)
+}
+
+// A scan's first result lifts all of its holds. A copy of a misfiled one lifts just its own.
+pub spec fn lifts_what_it_corrects(before: Board, after: Board, work: Work) -> Bool {
+  if before.misfiled_results.has(work) {
+    every hold: Hold {
+      after.unclear.has(hold) == (before.unclear.has(hold) and hold != work.as_misfiled())
+    }
+  } else {
+    not is_held_by(after, work.scan)
+  }
 }
 
 // The `after` of the permit that let this scan in for this operation, if there is one.
