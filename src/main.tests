@@ -1099,3 +1099,52 @@ test "an oven pass that wasn't offered is counted once, under a new scan id" {
     expect late.contains("\noven_passes 1 3\n") and held_line(late) is none
   })
 }
+
+test "a result that a full disk has kept waiting past its visit's deadline still passes" {
+  with_server(() => {
+    begin_circuit_tests(["AR405"])
+    set_disk_fault(:full)
+    result = "RESULT ict t1 AR405 circuit-test pass"
+    move_clock(10s)
+    expect send(result) == "ERROR ict t1 AR405 unavailable"
+    move_clock(900s)
+    set_disk_fault(:ok)
+
+    reply = exchange(result)
+    expect reply.starts_with("RECORDED ict t1 AR405\n")
+      and not reply.contains("missing circuit-test")
+    expect send("ASK fct f1 AR405") == "PROCEED fct f1 AR405 function-test"
+  })
+}
+
+test "so does one that has waited out an outage, even after a LOOK" {
+  with_server(() => {
+    expect send("ASK smt s1 AR406") == "PROCEED smt s1 AR406 place"
+    power_loss()
+    move_clock(2_000s)
+    start([])
+    expect send("LOOK qa l1 AR406 1") == "HISTORY qa l1 AR406 0"
+    expect send("RESULT smt s1 AR406 place pass") == "RECORDED smt s1 AR406"
+    expect send("ASK oven o1 AR406") == "PROCEED oven o1 AR406 reflow-top"
+  })
+}
+
+test "another request makes a lapse final, and the visit's own result doesn't, even if it's refused" {
+  with_server(() => {
+    begin_circuit_tests(["AR407", "AR408"])
+    move_clock(900s)
+    expect send("ASK fct f1 AR407") == "GOTO fct f1 AR407 ict next_step"
+    late = exchange("RESULT ict t1 AR407 circuit-test pass")
+    expect late.starts_with("RECORDED") and late.contains("missing circuit-test ict not_permitted")
+    expect entries_from("4", "AR407") == ["4 ict t1 circuit-test pass not_permitted"]
+
+    (wrong, refusal) =
+      each(("circuit-test PASS", "malformed"), ("function-test pass", "not_offered"))
+    reply = exchange("RESULT ict t1 AR408 {wrong}")
+    expect reply.starts_with("ERROR ict t1 AR408 {refusal}\n")
+      and held_line(reply) == "ict t1 {wrong}"
+    expect send("WITHDRAW ict t1 AR408 {wrong}") == "WITHDRAWN ict t1 AR408"
+    expect send("RESULT ict t1 AR408 circuit-test pass") == "RECORDED ict t1 AR408"
+    expect send("ASK fct f1 AR408") == "PROCEED fct f1 AR408 function-test"
+  })
+}
