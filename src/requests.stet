@@ -77,6 +77,13 @@ pub fn run(edit state: State, request: Request, now: Moment) -> Text {
     state.boards.row(request.serial) is some(after) and after.permit?.scan == permit.scan
   }
 
+  // A visit's own result never makes it lapse, however late it is, and even if it's refused.
+  claim if (old state).boards.row(request.serial) is some(before)
+      and before.permit?.scan == request.scan
+      and request.action is :result(_) {
+    state.boards.row(request.serial) is some(after) and after.canceled == before.canceled
+  }
+
   // Whether or not a visit lapses, only a RESULT adds a pass or a failure, and no hold is lost.
   claim if (old state).boards.row(request.serial) is some(before) {
     state.boards.row(request.serial) is some(after)

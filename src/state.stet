@@ -74,14 +74,16 @@ pub State is saved_state.Stored {
       tx.keeps_rule("work counts as permitted only if its permit was saved", work_had_permits)
     proved require kept_work_had_permits
 
-    work_was_offered = after.boards.all_changes(
+    results_answer_permits = after.boards.all_changes(
       before.boards,
       (_, was, now) => was is not some(earlier)
-        or (now is some(later) and was_offered(later, earlier)),
+        or (now is some(later) and answers_permit(later, earlier)),
     )
-    kept_work_was_offered =
-      tx.keeps_rule("an open visit's result is for an operation on its PROCEED", work_was_offered)
-    proved require kept_work_was_offered
+    kept_results_answer_permits = tx.keeps_rule(
+      "an open visit's result is on its PROCEED, and counts as permitted",
+      results_answer_permits,
+    )
+    proved require kept_results_answer_permits
 
     // These are only proved, since they're in the spec's terms, which don't run.
     if not tx.skips_proof {
@@ -124,14 +126,13 @@ fn had_permits(later: Board, earlier: Board?) -> Bool {
   }
 }
 
-// A visit may lapse in the same change that saves its result.
-fn was_offered(later: Board, earlier: Board) -> Bool {
-  earlier.permit is not some(permit)
-    or later.canceled.has(permit.scan)
-    or every at in earlier.reports.size..later.reports.size {
-      work = later.reports[at].work
-      work.scan != permit.scan or permit.operations.has(work.operation)
-    }
+// The time doesn't matter, so a visit can't lapse in the change that saves its result.
+fn answers_permit(later: Board, earlier: Board) -> Bool {
+  earlier.permit is not some(permit) or every at in earlier.reports.size..later.reports.size {
+    report = later.reports[at]
+    report.work.scan != permit.scan
+      or (permit.operations.has(report.work.operation) and report.permitted_after == permit.after)
+  }
 }
 
 // Each new permit is safe for the board that it's saved with, on that board's own route version.

@@ -62,9 +62,9 @@ test "an open visit or a hold can't be dropped, or ended by another scan" {
   expect broken_by(held.board, canceled.board).contains("a hold stays")
 }
 
-test "an open visit can't be given a result that wasn't on its PROCEED" {
+test "an open visit can't be given a result that wasn't on its PROCEED, or has no permission" {
   var other = Bench()
-  other.report(other.new_scan("smt"), "reflash", :passed)
+  other.report(other.new_scan("smt"), each<word.Word>("reflash", "place"), :passed)
   expect broken_by(admitted(), other.board).contains("on its PROCEED")
 }
 
