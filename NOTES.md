@@ -1,8 +1,5 @@
 # Notes
 
-## Open questions
-- **Should a visit lapse even if it may have heated the board, or voided a step that it has passed?** The ticket says that every visit lapses, but that would break rules 1, 4 and 5, which it doesn't name, so today these don't. Say that a tested board gets a new chip, and the bench dies or the server is down for 15 minutes. If that visit lapsed, packing would get PROCEED on the old tests. A lapsed oven visit would likewise hide a pass and its cooling. The price is that such a visit, if it's forgotten, still needs its RESULT or CANCEL by hand.
-
 ## Rules that must always hold
 1. A board is never cleared for packing until every required test has passed since the last repair or oven pass that voids it.
 2. A retransmitted result never counts as another oven pass.
@@ -17,7 +14,7 @@
 11. A stopped board is let in nowhere until it's released by a reviewer who has seen that stop, however requests are repeated or delayed.
 12. A scrapped board is never let in again.
 13. A release never gets a board past a test, a hold or its oven limit.
-14. A visit never lapses before its time is up, and a result that arrives in time counts as if there were no time limit.
+14. A visit never lapses before its time is up, and until its lapse is final, its result counts as if there were no time limit.
 15. A lapse never counts as a pass or as a failure.
 16. An open visit's result is recorded only for an operation on its PROCEED.
 17. An upgrade never lets a board past an open visit or a hold, under any spelling of its serial.
@@ -44,10 +41,10 @@
 - A failed oven pass counts. A branch or a repair is offered only if it leaves enough oven passes to finish, and a board that can't finish goes to quarantine at once.
 - Cooling runs from when a result first arrives, by the server's clock, so setting that clock forward shortens it.
 - A visit lapses, as if its CANCEL had arrived, once its route version's `visit_seconds` have passed since its first PROCEED. It doesn't while its own result holds the board, or if the history is full, since a CANCEL would be refused then.
-- Nor does a visit lapse while any operation on its PROCEED is an oven pass, needs cooling, or voids a step that stands as passed (see the open question). Its result then counts as permitted, however late it is.
+- Nor does a visit lapse while any operation on its PROCEED is an oven pass, needs cooling, or voids a step that stands as passed. Its result then counts as permitted, however late it is.
 - A visit that lapses doesn't begin a branch. Its late result does.
-- A lapse is saved by the board's next request other than a LOOK, even one that's refused, and is then final. Until then, setting the server's clock back lengthens the visit. Setting it forward shortens it.
-- A result that arrives after its scan was canceled, or its visit lapsed, is work without permission.
+- A lapse is saved by the board's next request other than a LOOK or that visit's own RESULT, even one that's refused, and is then final. A request that gets `unavailable` may not have saved it. Until then, setting the server's clock back lengthens the visit. Setting it forward shortens it.
+- A result that arrives after its scan was canceled, or its lapse became final, is work without permission.
 - A result that has been corrected or withdrawn never holds the board again. Withdrawing one doesn't end a visit that had a PROCEED.
 - A copy of a result that got `not_offered` is never recorded, even after its visit has been canceled or has lapsed. It gets `not_offered` again, or `conflict` once its scan has a recorded result.
 - Two malformed results for a scan are copies if they have the same words, however those are spaced.

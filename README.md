@@ -60,8 +60,10 @@ The other lines, which most errors leave out, give the board's route and version
 ### When a visit lapses
 On a route version with `visit_seconds`, a visit lapses once that long has passed since its first PROCEED. That's by the server's clock, includes time when the server is down, and isn't extended by asking again. The board then stands as if the scan's CANCEL had arrived. Other scans don't wait for it, its ASK gets `scan_ended`, its CANCEL gets CANCELED, and its RESULT is work without permission. A lapse is neither a pass nor a failure and adds no entry, but it counts once toward a history's limit of 1,000.
 
+A visit that's due to lapse is still open to its own RESULT, which is handled as if it were in time, however late it is. **Any other request for that board, except a LOOK, makes the lapse final.** That includes a copy of the visit's own ASK. So a result that was sent in time, and kept waiting by a full disk or an outage, still loses its permission if such a request is handled first.
+
 A visit doesn't lapse while:
-- Its own result holds the board, so a correction still counts as permitted. If that's withdrawn and the time is up, it lapses then.
+- Its own result holds the board, so a correction still counts as permitted. If that's withdrawn and the time is up, it's due to lapse then.
 - The history is full, since its CANCEL would be refused too.
 - **Any operation on its PROCEED is an oven pass, needs cooling, or voids a step that the board has passed.** The work may have been done, and ignoring it could get the board overheated, let in hot or packed untested. Such a visit waits for its RESULT or CANCEL. On the sample route, that's `oven` and `bga`, and `rework` if the board has a passed test.
 
@@ -119,10 +121,10 @@ To change a route, give it a new `version`. The server rereads the file within a
 ## What's proved
 The rules below hold for every route and every history, within these limits:
 - **They cover only the results that the server has saved for that board.** They miss work that nobody reports, even if its visit has lapsed, work reported under a wrong serial, and a result that got `- - - malformed`, `unknown_serial` or `unavailable`.
-- **Order and time are the server's.** A result counts from when the server handles it, and not from when the work was done. So a repair that's reported late clears a newer failure, and a result that waits at a busy server can miss its visit's deadline.
+- **Order and time are the server's.** A result counts from when the server handles it, and not from when the work was done. So a repair that's reported late clears a newer failure, and a result that waits at a busy server can be overtaken by a request that makes its visit lapse.
 - They take a station's word when it cancels a visit, or corrects or withdraws a result, and a reviewer's word for `seen`.
 - They leave out what an earlier build saved under a second spelling of a serial (see NOTES.md). Those results and open visits become holds before a request is carried out, which is only tested.
-- Any request but a LOOK first saves a lapse that's due, even if the request is then refused. "Changes nothing" and "ends no visit" mean apart from that.
+- Any request but a LOOK or the visit's own RESULT first saves a lapse that's due, even if the request is then refused. "Changes nothing" and "ends no visit" mean apart from that.
 
 **A board isn't let in too soon.**
 - It's cleared for packing only if each required step has passed, on a permission that was given after the last repair or oven pass that voids it. It also has no unrepaired failure, and isn't over its oven limit.
@@ -146,8 +148,8 @@ The rules below hold for every route and every history, within these limits:
 - A request ends no visit but its own scan's.
 
 **A visit lapses only when it should.**
-- A visit lapses exactly when its time is up and none of the three exceptions under [When a visit lapses](#when-a-visit-lapses) applies. The board is then just as that scan's CANCEL would have left it, with no new pass or failure.
-- Until then, its result is recorded as permitted, if it's for an operation on its PROCEED and the history isn't full.
+- A visit lapses exactly when a request other than a LOOK or its own RESULT finds that its time is up, and none of the three exceptions under [When a visit lapses](#when-a-visit-lapses) applies. The board is then just as that scan's CANCEL would have left it, with no new pass or failure.
+- Until then, its result is recorded as permitted, however late it is, if it's for an operation on its PROCEED and the history isn't full.
 
 **The replies are true of the saved board.**
 - An ASK is decided by the rules above, from that serial's saved board and its route version. PROCEED means that the permission is saved.

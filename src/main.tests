@@ -945,7 +945,7 @@ test "a visit's time runs from its own first PROCEED, even while the server is d
   })
 }
 
-test "a result counts if it's in time, and has no permission once its visit has lapsed" {
+test "a result counts if it's in time, or is the first request after its time is up" {
   with_server(() => {
     begin_circuit_tests(["AR303", "AR304"])
     move_clock(899s)
@@ -954,8 +954,8 @@ test "a result counts if it's in time, and has no permission once its visit has 
 
     move_clock(1s)
     late = exchange("RESULT ict t1 AR304 circuit-test pass")
-    expect late.starts_with("RECORDED") and late.contains("missing circuit-test ict not_permitted")
-    expect entries_from("4", "AR304") == ["4 ict t1 circuit-test pass not_permitted"]
+    expect late.starts_with("RECORDED") and not late.contains("missing circuit-test")
+    expect entries_from("4", "AR304") == ["4 ict t1 circuit-test pass"]
   })
 }
 
@@ -1044,7 +1044,7 @@ test "a board whose visit has lapsed can be read on a full disk" {
   })
 }
 
-test "when a late result races two new scans, it has no permission, and only one gets the board" {
+test "when a late result races two new scans, either it passes or just one of them gets the board" {
   with_server(() => {
     begin_circuit_tests(["AR1"])
     move_clock(900s)
@@ -1054,8 +1054,13 @@ test "when a late result races two new scans, it has no permission, and only one
       "ASK ict t3 AR1",
     ]
     replies = simulate(only: [], () => tasks.map_index(3, i => send(requests[i], "sender-{i}")))
-    expect replies.map(reply => reply.cut(' ').0).sorted() == ["PROCEED", "RECORDED", "WAIT"]
-    expect entries_from("4", "AR1") == ["4 ict t1 circuit-test pass not_permitted"]
+    verbs = replies.map(reply => reply.cut(' ').0).sorted()
+    if entries_from("4", "AR1") == ["4 ict t1 circuit-test pass"] {
+      expect verbs == ["GOTO", "GOTO", "RECORDED"]
+    } else {
+      expect verbs == ["PROCEED", "RECORDED", "WAIT"]
+      expect entries_from("4", "AR1") == ["4 ict t1 circuit-test pass not_permitted"]
+    }
   })
 }
 

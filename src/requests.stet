@@ -99,9 +99,9 @@ pub fn run(edit state: State, request: Request, now: Moment) -> Text {
   route = state.catalog.route(saved.route)
   var board = copy saved
 
-  // Only a request can tell that a visit has lapsed, so there's no need for a timer, and a LOOK
-  // can't. It's saved even if the request is refused, or a clock that's set back could undo it.
-  if request.action is not :look(_) and lapses.is_due(route, board, now) {
+  // Only a request can tell that a visit has lapsed, so there's no need for a timer. It's saved
+  // even if the request is refused, or a clock that's set back could undo it.
+  if makes_lapse_final(request, board) and lapses.is_due(route, board, now) {
     board.lapse(route, now)
     state.boards.put(request.serial, board)
   }
@@ -141,6 +141,15 @@ pub fn run(edit state: State, request: Request, now: Moment) -> Text {
   reply + protocol.explanation(route, board, now)
 }
 
+// A visit's own result may have been sent in time, and kept waiting by a full disk or an outage.
+fn makes_lapse_final(request: Request, board: Board) -> Bool {
+  match request.action {
+    :look(_) => false
+    :result(_) => board.permit?.scan != request.scan
+    :ask | :cancel | :withdraw(_) | :instruct(_) => true
+  }
+}
+
 // This may be a copy, whose visit has been canceled since it was first refused.
 fn why_not_recorded(route: Route, board: Board, work: Work) -> Refusal {
   if board.has_other_result(work) { return :conflict }
@@ -157,10 +166,11 @@ spec fn board_of(state: State, serial: Word) -> Board? {
   Board(try state.catalog.route_for_new_board(serial))
 }
 
-// The saved board, once any visit that's due to lapse has been canceled.
+// The saved board, once any visit that this request makes lapse has been canceled.
 spec fn row_after_lapse(state: State, request: Request, now: Moment) -> Board? {
   saved = try state.boards.row(request.serial)
   has_lapsed = request.action is not :look(_)
+    and not (request.action is :result(_) and saved.permit?.scan == request.scan)
     and state.catalog.versions.row(saved.route) is some(route)
     and terms.must_lapse(route, saved, now)
   if has_lapsed { saved.with_visit_canceled() } else { saved }

@@ -360,6 +360,15 @@ fn Factory.abandon(edit self, station: Text) {
   expect @deliver("ASK {scan}")[0][4] == "scan_ended"
 }
 
+// The board's result is stuck for an hour, and nothing else reaches the server until it arrives.
+fn Factory.report_late(edit self, station: Text) {
+  scan = @new_scan(station)
+  answer = @deliver("ASK {scan}")[0]
+  if answer[0] != "PROCEED" { return }
+  @now += 1h
+  expect @deliver(@work(scan, @pick(answer[4..]), true, true))[0][0] == "RECORDED"
+}
+
 // Quality staff may use the wrong station, an old scan id or old news, and the network may hold a
 // request back until much later.
 fn Factory.inspect(edit self) {
@@ -426,6 +435,7 @@ fn make_board(route: Route, seed: Int, is_inspected: Bool = false) -> Truth {
       }
       19 => factory.reuse_scan(factory.pick(operations), factory.rng.below(4) > 0)
       20 => factory.abandon(factory.pick([station, "rework"]))
+      21 => factory.report_late(station)
       else => station = factory.visit(station, is_careful: false)
     }
   }
@@ -689,6 +699,7 @@ test "each lapse counts once toward a full history, even if its CANCEL arrives t
     }
   }
 
+  expect reply_to(edit state, "RESULT smt other AR1 place pass", now).contains(" history_full\n")
   expect reply_to(edit state, "RESULT smt s999 AR1 place pass", now).contains(" history_full\n")
   expect reply_to(edit state, "ASK smt last AR1", now - 1h).contains(" review history_full\n")
   expect reply_to(edit state, "CANCEL smt s999 AR1", now).starts_with("CANCELED")
