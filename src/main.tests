@@ -1153,3 +1153,21 @@ test "another request makes a lapse final, and the visit's own result doesn't, e
     expect send("ASK fct f1 AR408") == "PROCEED fct f1 AR408 function-test"
   })
 }
+
+test "a `held` line shows what's invisible in an operation, and its words withdraw the hold" {
+  with_server(() => {
+    result = "RESULT rework r1 AR0 replace-chip\u{200e} pass"
+    digest = "abf3701477e9f5ed7a751ce2c5fd0ce65e70659d44547ce1e1f8c2e6adf072eb"
+    shown = "replace-chip%E2%80%8E#sha256:{digest} pass"
+    reply = exchange(result)
+    expect reply.starts_with("ERROR rework r1 AR0 unknown_operation\n")
+    expect held_line(reply) == "rework r1 {shown}"
+    expect send("WITHDRAW rework r1 AR0 replace-chip pass") == "ERROR rework r1 AR0 not_held"
+    for _ in 0..2 {
+      expect send("WITHDRAW rework r1 AR0 {shown}") == "WITHDRAWN rework r1 AR0"
+    }
+
+    late = exchange(result)
+    expect late.starts_with("ERROR rework r1 AR0 unknown_operation\n") and held_line(late) is none
+  })
+}
