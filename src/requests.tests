@@ -646,11 +646,56 @@ test "however a result ends, it holds the board until the words that are shown f
     shown = held_words(reply) else continue
     expect reply_to(edit state, "ASK smt s1 AR{"1".repeat(62)}").starts_with("WAIT")
     withdrawal = "WITHDRAW {subject} {shown}\r\n"
-    expect withdrawal.size <= 1_024 and shown.bytes.all(byte => byte >= ' ' and byte != 0x7f)
+    expect withdrawal.size <= 1_024 and not shown.chars.any(char => char.is_unsafe_to_print())
     withdrawn = reply_to(edit state, withdrawal)
     expect withdrawn.starts_with("WITHDRAWN") and held_words(withdrawn) is none
     rests.push(shown.into_bytes())
   }
+}
+
+test "however a hold came about, its operation is shown as it would be before `PASS`" (name: Word) {
+  odd = each("", "\u{200e}", "\u{9b}", "\u{2028}", "#sha256:", "%41")
+  operation: Word = Word.of("{name.first_bytes(40)}{odd}!") else panic("it's short enough")
+  var route = samples.router(), state = State {}
+  refusal = each("unknown_operation", "not_offered", "conflict", "misfiled")
+  if refusal != "unknown_operation" {
+    route.repairs.push(Repair { name: operation, station: "rework", voids: [] })
+  }
+
+  state.catalog.publish([route])
+  malformed = held_words(reply_to(edit state, "RESULT smt s1 AR2 {operation} PASS")) else ""
+  expect not malformed.chars.any(char => char.is_unsafe_to_print())
+
+  outcome = each("pass", "fail")
+  var expected: Text = "{malformed.trim_suffix(" PASS")} {outcome}"
+  result = "RESULT smt s1 AR1 {operation} {outcome}"
+  if refusal == "misfiled" {
+    var held = Board(route.key())
+    scan = Scan { station: "smt", id: "s1" }
+    held.add_misfiled_result(Work {
+      scan,
+      operation,
+      outcome: if outcome == "pass" { :passed } else { :failed },
+    })
+
+    state.boards.put("AR1", held)
+    expected += " misfiled"
+  } else {
+    _ = reply_to(edit state, "ASK smt s1 AR1")
+    if refusal == "conflict" { _ = reply_to(edit state, "RESULT smt s1 AR1 place pass") }
+    expect reply_to(edit state, result).starts_with("ERROR smt s1 AR1 {refusal}\n")
+  }
+
+  expect held_words(reply_to(edit state, "LOOK qa l1 AR1 1")) == expected
+
+  // A station's own program may send back the words that it sent.
+  sent: Text = "{operation} {outcome}{if refusal == "misfiled" { " misfiled" } else { "" }}"
+  for words in each([expected, sent], [sent, expected]) {
+    reply = reply_to(edit state, "WITHDRAW smt s1 AR1 {words}")
+    expect reply.starts_with("WITHDRAWN") and held_words(reply) is none
+  }
+
+  expect held_words(reply_to(edit state, result)) is none
 }
 
 // The last build without STOP wrote these. They're the sample at version 2, and a board on it that
