@@ -18,6 +18,7 @@
 15. A lapse never counts as a pass or as a failure.
 16. An open visit's result is recorded only for an operation on its PROCEED.
 17. An upgrade never lets a board past an open visit or a hold, under any spelling of its serial.
+18. Every hold can be withdrawn by the words that its `held` line shows, unless the history is full.
 
 ## Other rules
 - There is no sign-in, so anyone who can reach the port can speak for any station.
@@ -47,6 +48,7 @@
 - A result that arrives after its scan was canceled, or its lapse became final, is work without permission.
 - A result that has been corrected or withdrawn never holds the board again. Withdrawing one doesn't end a visit that had a PROCEED.
 - A copy of a result that got `not_offered` is never recorded, even after its visit has been canceled or has lapsed. It gets `not_offered` again, or `conflict` once its scan has a recorded result.
+- A hold whose operation is shown encoded can also be withdrawn by that operation's own bytes, followed by `pass` or `fail`. A `held` line shows its station and scan as they came.
 - Two malformed results for a scan are copies if they have the same words, however those are spaced.
 - Full-width spaces around a serial don't count toward its 64 bytes.
 - A board that an earlier build saved under a serial with full-width spaces around it is found by its plain serial. If it was saved under several spellings, the board is the one with the fewest spaces before it, and then the fewest after. The others' holds hold it, and so do their results, shown as `replace-chip pass misfiled`, until each is sent again or withdrawn.

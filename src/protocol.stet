@@ -1,6 +1,6 @@
 // Reads requests and writes replies. README.md describes both.
 import time
-import ./board { Account, Board, Instruction, Scan }
+import ./board { Account, Board, Hold, Instruction, Scan }
 import ./entries { Entry, EntryNumber }
 import ./gate { Answer }
 import ./printable
@@ -182,7 +182,7 @@ pub fn explanation(route: Route, board: Board, now: Moment) -> Text {
 
   // There may be more holds than would fit in a datagram.
   if board.unclear.first() is some(held) {
-    line = "held {held.scan.station} {held.scan.id} {held.account.spell()}"
+    line = "held {held.scan.station} {held.scan.id} {held_words(held.account)}"
     lines.add("{line.trim_end()}\n")
   }
 
@@ -191,6 +191,29 @@ pub fn explanation(route: Route, board: Board, now: Moment) -> Text {
   }
 
   lines
+}
+
+// A hold's first word may be an operation, which is saved as it came. Any other word is printable
+// already, and one that has had to be encoded is too long to be an operation.
+fn held_words(account: Account) -> Text {
+  words = account.spell()
+  operation = Word.of(words.cut(' ').0) else return words
+  printable.show([operation]) + words[operation.size..]
+}
+
+// The result that a WITHDRAW is for. It may give that result's own words, or its `held` line's.
+pub fn named_hold(board: Board, scan: Scan, account: Account) -> Hold {
+  claim result.scan == scan
+  claim result.account == account or account == :malformed(held_words(result.account))
+  claim every held in board.unclear {
+    if held.scan == scan and account == :malformed(held_words(held.account)) {
+      board.unclear.has(result)
+    }
+  }
+
+  (board.unclear + board.dismissed).first_where(
+    held => held.scan == scan and account == :malformed(held_words(held.account))
+  ) else Hold { scan, account }
 }
 
 // Rounds up, so that a station that waits this long won't be early.

@@ -45,8 +45,12 @@ pub fn run(edit state: State, request: Request, now: Moment) -> Text {
           after,
           now,
         )
-        :withdraw(account) =>
-          is_true_withdrawal(result, Hold { scan: request.scan, account }, before, after)
+        :withdraw(account) => is_true_withdrawal(
+          result,
+          protocol.named_hold(before, request.scan, account),
+          before,
+          after,
+        )
         :instruct(instruction) =>
           is_true_acceptance(result, request, instruction, before, after, now)
         :look(_) => result.starts_with(protocol.history(request, before.total_entries()))
@@ -125,7 +129,7 @@ pub fn run(edit state: State, request: Request, now: Moment) -> Text {
       }
     }
     :withdraw(account) => {
-      board.withdraw(Hold { scan: request.scan, account })
+      board.withdraw(protocol.named_hold(board, request.scan, account))
       protocol.withdrawn(request)
     }
     :instruct(instruction) => {
@@ -301,7 +305,7 @@ spec fn is_refused(state: State, request: Request, board: Board) -> Bool {
       hold = Hold { scan, account }
       terms.is_full(board) and not is_in_history(board, hold) and not terms.has_refused(board, hold)
     }
-    :withdraw(account) => not terms.can_withdraw(board, Hold { scan, account })
+    :withdraw(account) => not terms.can_withdraw(board, protocol.named_hold(board, scan, account))
     :look(_) => false
     :instruct(instruction) => state.boards.row(request.serial) is none
       or (not terms.has_accepted(board, scan, instruction)
