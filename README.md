@@ -123,7 +123,7 @@ The rules below hold for every route and every history, within these limits:
 - **They cover only the results that the server has saved for that board.** They miss work that nobody reports, even if its visit has lapsed, work reported under a wrong serial, and a result that got `- - - malformed`, `unknown_serial` or `unavailable`.
 - **Order and time are the server's.** A result counts from when the server handles it, and not from when the work was done. So a repair that's reported late clears a newer failure, and a result that waits at a busy server can be overtaken by a request that makes its visit lapse.
 - They take a station's word when it cancels a visit, or corrects or withdraws a result, and a reviewer's word for `seen`.
-- They leave out what an earlier build saved under a second spelling of a serial (see NOTES.md). Those results and open visits become holds before a request is carried out, which is only tested.
+- What an earlier build saved under a second spelling of a serial (see NOTES.md) counts only through the holds that it becomes. It's proved that each hold, result and open visit in the rows that are found holds the real board, unless it has been dealt with there or the history is full. Finding those rows, and saving those holds before the request is carried out, is only tested.
 - Any request but a LOOK or the visit's own RESULT first saves a lapse that's due, even if the request is then refused. "Changes nothing" and "ends no visit" mean apart from that.
 
 **A board isn't let in too soon.**
@@ -179,7 +179,7 @@ The rules about changes are also checked at each write, except for three that ar
 - Taking the full-width spaces off a serial. It's proved only that none is left at either end, and that a serial with none is unchanged.
 - Which entries a LOOK shows, in what order, and their lines. That the `stopped` line names the earliest stop in force.
 - That GOTO picks the first of the repairs that a board can have.
-- Reading and reloading the routes file, choosing a new board's route, and reading boards that an earlier build saved. That includes finding those that it saved under a padded serial, and which of their results hold the real board.
+- Reading and reloading the routes file, choosing a new board's route, and reading boards that an earlier build saved. That includes finding those that it saved under a padded serial.
 - That a lapse which a refusal has shown stays final after a crash, or when the clock is set back.
 - That nothing confirmed is lost, with simulated crashes, power failures and bad disks, and stations that race each other.
 

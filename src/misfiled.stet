@@ -1,7 +1,8 @@
 // An earlier build saved a serial with full-width spaces around it as a board of its own.
-import ./board { Board }
+import ./board { Board, Work }
 import ./serials
 import ./state { State }
+import ./terms
 import ./word { Word }
 
 // Returns the key that this serial's board is saved under. If it was saved under several, one is
@@ -54,9 +55,28 @@ fn keys_with_prefix(state: State, prefix: Str) -> List<Word> {
 
 // Holds the board for all that's unsettled under its other spellings.
 fn take_over(edit board: Board, strays: [Board]) {
-  for stray in strays {
-    for hold in stray.unclear { board.refuse(hold) }
-    for report in stray.reports {
+  claim only_gains_holds(old board, board)
+  claim if fails {
+    board.is_full()
+  } else {
+    every stray in strays { knows_all_of(board, stray, strays) }
+  }
+
+  for at, stray in strays {
+    invariant every done in strays[..at] { knows_all_of(board, done, strays) }
+
+    for i, hold in stray.unclear {
+      invariant every done in strays[..at] { knows_all_of(board, done, strays) }
+      invariant every known in stray.unclear[..i] { terms.has_refused(board, known) }
+
+      board.refuse(hold)
+    }
+
+    for i, report in stray.reports {
+      invariant every done in strays[..at] { knows_all_of(board, done, strays) }
+      invariant every known in stray.unclear { terms.has_refused(board, known) }
+      invariant every known in stray.reports[..i] { knows_of(board, known.work) }
+
       if not board.reports.any(own => own.work == report.work) {
         board.add_misfiled_result(report.work)
       }
@@ -68,6 +88,21 @@ fn take_over(edit board: Board, strays: [Board]) {
       board.add_misfiled_visit(visit)
     }
   }
+}
+
+// Each of the stray's holds, results and open visits holds the board, or has been dealt with there.
+spec fn knows_all_of(board: Board, stray: Board, strays: [Board]) -> Bool {
+  (every hold in stray.unclear { terms.has_refused(board, hold) })
+    and (every report in stray.reports { knows_of(board, report.work) })
+    and (stray.permit is not some(visit)
+      or terms.has_ended(board, visit.scan)
+      or (any other in strays { terms.has_ended(other, visit.scan) })
+      or (board.misfiled_visits.has(visit) and terms.has_refused(board, visit.as_misfiled())))
+}
+
+spec fn knows_of(board: Board, work: Work) -> Bool {
+  terms.has_work(board, work)
+    or (board.misfiled_results.has(work) and terms.has_refused(board, work.as_misfiled()))
 }
 
 spec fn only_gains_holds(before: Board, after: Board) -> Bool {
