@@ -188,6 +188,26 @@ def fill_with_holds():
     assert send(request)[0] == f"ERROR {subject} history_full"
 
 
+def fill_with_wrong_operations():
+    """One visit has all the holds that can still be withdrawn, and each operation has to be encoded."""
+    subject = f"{BENCH} {longest('scan')} {longest('L3')}"
+    assert send(f"ASK {subject}")[0] == f"PROCEED {subject} {STEPS[0]}"
+    for i in range(801):
+        reply = send(f"RESULT {subject} {i:04}{chr(0x200E) * 20} pass")
+        assert reply[0] == f"ERROR {subject} unknown_operation", reply[0]
+    for step in STEPS[1:]:
+        reply = send(f"RESULT {subject} {step} pass")
+        assert reply[0] == f"ERROR {subject} not_offered", reply[0]
+
+    for i in range(3):
+        words = reply[-len(STEPS) - 1].split(" ", 3)[3]
+        assert words.startswith(f"{i:04}%E2%80%8E"), words
+        reply = send(f"WITHDRAW {subject} {words}")
+        assert reply[0] == f"WITHDRAWN {subject}", reply[0]
+    assert send(f"WITHDRAW {subject} {STEPS[-1]} pass")[0] == f"WITHDRAWN {subject}"
+    assert send(f"RESULT {subject} {STEPS[0]} pass")[0] == f"RECORDED {subject}"
+
+
 with open("routes.json", "w") as file:
     json.dump([SMALL, LARGEST, HOTTEST, MOST_PATIENT, HASTIEST], file)
 
@@ -201,6 +221,7 @@ try:
     fill_history()
     reflow_everything()
     fill_with_holds()
+    fill_with_wrong_operations()
     fill_with_failures()
     fill_with_stops()
     fill_with_lapses()
