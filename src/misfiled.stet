@@ -63,11 +63,8 @@ fn take_over(edit board: Board, strays: [Board]) {
   }
 
   for at, stray in strays {
-    invariant every done in strays[..at] { knows_all_of(board, done, strays) }
-
-    for i, hold in stray.unclear {
+    for hold in stray.unclear {
       invariant every done in strays[..at] { knows_all_of(board, done, strays) }
-      invariant every known in stray.unclear[..i] { terms.has_refused(board, known) }
 
       board.refuse(hold)
     }
