@@ -1,5 +1,9 @@
 # Notes
 
+## Open questions
+- **Should a hold be withdrawn from a board whose history is full?** The ticket on `held` lines says that every hold can be withdrawn, but doesn't name that limit, so such a WITHDRAW still gets `history_full`. The board is in quarantine for good either way.
+- **Should a `held` line encode its station and scan too?** They're shown as they came, as on every other line. If one has an invisible character, the line can be copied into a WITHDRAW, but not retyped. The same goes for a character that's invisible but safe to print, such as U+200B, in any word.
+
 ## Rules that must always hold
 1. A board is never cleared for packing until every required test has passed since the last repair or oven pass that voids it.
 2. A retransmitted result never counts as another oven pass.
@@ -41,14 +45,14 @@
 - GOTO names the station of the first repair in the route that the board can still have.
 - A failed oven pass counts. A branch or a repair is offered only if it leaves enough oven passes to finish, and a board that can't finish goes to quarantine at once.
 - Cooling runs from when a result first arrives, by the server's clock, so setting that clock forward shortens it.
-- A visit lapses, as if its CANCEL had arrived, once its route version's `visit_seconds` have passed since its first PROCEED. It doesn't while its own result holds the board, or if the history is full, since a CANCEL would be refused then.
+- A visit is due to lapse, as if its CANCEL had arrived, once its route version's `visit_seconds` have passed since its first PROCEED. It doesn't lapse while its own result holds the board, or if the history is full, since a CANCEL would be refused then.
 - Nor does a visit lapse while any operation on its PROCEED is an oven pass, needs cooling, or voids a step that stands as passed. Its result then counts as permitted, however late it is.
 - A visit that lapses doesn't begin a branch. Its late result does.
 - A lapse is saved by the board's next request other than a LOOK or that visit's own RESULT, even one that's refused, and is then final. A request that gets `unavailable` may not have saved it. Until then, setting the server's clock back lengthens the visit. Setting it forward shortens it.
 - A result that arrives after its scan was canceled, or its lapse became final, is work without permission.
 - A result that has been corrected or withdrawn never holds the board again. Withdrawing one doesn't end a visit that had a PROCEED.
 - A copy of a result that got `not_offered` is never recorded, even after its visit has been canceled or has lapsed. It gets `not_offered` again, or `conflict` once its scan has a recorded result.
-- A hold whose operation is shown encoded can also be withdrawn by that operation's own bytes, followed by `pass` or `fail`. A `held` line shows its station and scan as they came.
+- A hold whose operation is shown encoded can also be withdrawn by that operation's own bytes, followed by `pass` or `fail`.
 - Two malformed results for a scan are copies if they have the same words, however those are spaced.
 - Full-width spaces around a serial don't count toward its 64 bytes.
 - A board that an earlier build saved under a serial with full-width spaces around it is found by its plain serial. If it was saved under several spellings, the board is the one with the fewest spaces before it, and then the fewest after. The others' holds hold it, and so do their results, shown as `replace-chip pass misfiled`, until each is sent again or withdrawn.

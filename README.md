@@ -41,7 +41,7 @@ A result that can't be recorded may have been a repair, so it **holds the board*
 
 The PROCEED only guards a visit that's open, and only so far. **Any operation on it corrects a hold,** so `reflash pass` lifts a hold for `replace-chip PASS`. **A scan with no open visit may report any operation of the route,** which is recorded as work without permission, and corrects that scan's holds too.
 
-A WITHDRAW ends with the words that the `held` line has after its station and scan, which are those that followed the result's serial. A word that isn't printable text is shown percent-encoded, as in `%FF#sha256:a810…`, with a digest that tells it from any other. So is one that contains `#sha256:`. Words that would take over 800 bytes are cut short, and end in a digest too, so they always fit in a WITHDRAW's 1,024 bytes.
+A WITHDRAW ends with the words that the `held` line has after its station and scan, which are those that followed the result's serial. A word that isn't printable text is shown percent-encoded, as in `%FF#sha256:a810…`, with a digest that tells it from any other. So is one that contains `#sha256:`. Words that would take over 800 bytes are cut short, and end in a digest too, so they always fit in a WITHDRAW's 1,024 bytes. A board with a full history takes no WITHDRAW of a hold.
 
 A reply's first line is a verb, the request's `station scan serial`, and then:
 
@@ -58,7 +58,7 @@ A reply's first line is a verb, the request's `station scan serial`, and then:
 The other lines, which most errors leave out, give the board's route and version, its oven passes and their limit, `scrapped` or else the earliest stop in force (`stopped failures step` or `stopped request reason`), `cooling seconds` if it's hot, `held station scan words…` for the first result that holds it, and `missing step station why` for each step that it still needs. The why is `not_done`, `failed`, `not_permitted` or `voided_by operation`.
 
 ### When a visit lapses
-On a route version with `visit_seconds`, a visit lapses once that long has passed since its first PROCEED. That's by the server's clock, includes time when the server is down, and isn't extended by asking again. The board then stands as if the scan's CANCEL had arrived. Other scans don't wait for it, its ASK gets `scan_ended`, its CANCEL gets CANCELED, and its RESULT is work without permission. A lapse is neither a pass nor a failure and adds no entry, but it counts once toward a history's limit of 1,000.
+On a route version with `visit_seconds`, a visit is due to lapse once that long has passed since its first PROCEED. That's by the server's clock, includes time when the server is down, and isn't extended by asking again. Once it has lapsed, the board stands as if the scan's CANCEL had arrived. Other scans don't wait for it, its ASK gets `scan_ended`, its CANCEL gets CANCELED, and its RESULT is work without permission. A lapse is neither a pass nor a failure and adds no entry, but it counts once toward a history's limit of 1,000.
 
 A visit that's due to lapse is still open to its own RESULT, which is handled as if it were in time, however late it is. **Any other request for that board, except a LOOK, makes the lapse final.** That includes a copy of the visit's own ASK. So a result that was sent in time, and kept waiting by a full disk or an outage, still loses its permission if such a request is handled first.
 
@@ -123,7 +123,7 @@ The rules below hold for every route and every history, within these limits:
 - **They cover only the results that the server has saved for that board.** They miss work that nobody reports, even if its visit has lapsed, work reported under a wrong serial, and a result that got `- - - malformed`, `unknown_serial` or `unavailable`.
 - **Order and time are the server's.** A result counts from when the server handles it, and not from when the work was done. So a repair that's reported late clears a newer failure, and a result that waits at a busy server can be overtaken by a request that makes its visit lapse.
 - They take a station's word when it cancels a visit, or corrects or withdraws a result, and a reviewer's word for `seen`.
-- What an earlier build saved under a second spelling of a serial (see NOTES.md) counts only through the holds that it becomes. It's proved that each hold, result and open visit in the rows that are found holds the real board, unless it has been dealt with there or the history is full. Finding those rows, and saving those holds before the request is carried out, is only tested.
+- What an earlier build saved under a second spelling of a serial (see NOTES.md) isn't part of the board's history, and holds the board instead. It's proved that each hold, result and open visit in the rows that are found holds the real board, unless it has been dealt with there or the history is full. Finding those rows, and saving those holds before the request is carried out, is only tested.
 - Any request but a LOOK or the visit's own RESULT first saves a lapse that's due, even if the request is then refused. "Changes nothing" and "ends no visit" mean apart from that.
 
 **A board isn't let in too soon.**
@@ -145,17 +145,17 @@ The rules below hold for every route and every history, within these limits:
 - A new result is recorded or holds the board, unless the board's history is full. A full history stays full.
 - Retransmitting a result changes nothing, whether it was recorded, holds the board, or has been corrected or withdrawn. No scan is in a board's history twice.
 - A hold is lifted only by a WITHDRAW of that very result, or by its scan's first recorded result. If that's a copy of a misfiled result, it lifts only its own hold.
-- A request ends no visit but its own scan's.
+- A request ends no visit but its own scan's. An open visit's result is recorded only for an operation on its PROCEED, even if that was given under a second spelling.
 
 **A visit lapses only when it should.**
 - A visit lapses exactly when a request other than a LOOK or its own RESULT finds that its time is up, and none of the three exceptions under [When a visit lapses](#when-a-visit-lapses) applies. The board is then just as that scan's CANCEL would have left it, with no new pass or failure.
-- Until then, its result is recorded as permitted, however late it is, if it's for an operation on its PROCEED and the history isn't full.
+- Until then, its result is recorded as permitted, however late it is, if it's for an operation on its PROCEED, the history isn't full, and that scan has no other result or visit under a second spelling.
 
 **The replies are true of the saved board.**
 - An ASK is decided by the rules above, from that serial's saved board and its route version. PROCEED means that the permission is saved.
 - RECORDED means that the result is in that board's saved history. CANCELED, WITHDRAWN, STOPPED, RELEASED and SCRAPPED likewise mean that the request is saved.
 - No request changes another board.
-- A request that can be read and saved gets an ERROR only for an unknown serial or operation, a malformed result, a scan that has ended, a conflict, a full history, a CANCEL of a scan that holds the board, a WITHDRAW of a result that never did, or a STOP, RELEASE or SCRAP that's refused as above.
+- A request that can be read and saved gets an ERROR only for an unknown serial or operation, an operation that its open visit wasn't offered, a copy of a refused result, a malformed result, a scan that has ended, a conflict, a full history, a CANCEL of a scan that holds the board, a WITHDRAW of a result that never did, or a STOP, RELEASE or SCRAP that's refused as above.
 - The server sends nothing but replies. It sends one that isn't an ERROR only after the store has reported the change as saved.
 
 **Every change to the saved data keeps these rules,** including one that's added later.
@@ -164,6 +164,7 @@ The rules below hold for every route and every history, within these limits:
 - It gives a new visit exactly its route version's `visit_seconds`, or no limit if there's none, and never moves an open visit's deadline.
 - It doesn't forget a result that has held the board.
 - It counts work as permitted only if its permission had been saved.
+- It records a result for the board's own open visit only if that's on its PROCEED, and then counts it as permitted.
 - It gives permission only if the board isn't let in too soon, as above, and isn't stopped or scrapped.
 - It leaves a scrapped board scrapped. It leaves a stopped one stopped, unless its one new entry is a RELEASE from the quarantine station whose `seen` counts all the others.
 
@@ -173,7 +174,7 @@ The proofs take the word of Stet's store that it keeps what it has reported as s
 The rules about changes are also checked at each write, except for three that are only proved: those on a visit's deadline, on giving permission, and on stopped and scrapped boards. Each ASK and RESULT checks that the board's saved route has the right name and version. A route's own rules, such as that no name is used twice, are checked when it's read.
 
 ## What's only tested
-- That two different malformed results are never taken for copies, and that each can be withdrawn by its `held` line.
+- That two different malformed results are never taken for copies, that a `held` line's words are printable and tell one hold from another, and that a WITHDRAW of those words is read as naming that hold.
 - Receiving a request, and reading it, apart from a RESULT's first four words.
 - Writing the reply. The decision is proved, and so is the first word of a PROCEED or a confirmation, but not the rest of the text. That includes the names on a PROCEED's line, the WAIT and GOTO lines, which word an ERROR has, the seconds left to cool and the `held` line. Which steps are missing is proved, but their lines and the `why` on each are only tested.
 - Taking the full-width spaces off a serial. It's proved only that none is left at either end, and that a serial with none is unchanged.
@@ -183,4 +184,6 @@ The rules about changes are also checked at each write, except for three that ar
 - That a lapse which a refusal has shown stays final after a crash, or when the clock is set back.
 - That nothing confirmed is lost, with simulated crashes, power failures and bad disks, and stations that race each other.
 
-src/requests.tests also compares the replies with a model of the physical board, while datagrams are delayed and repeated and stations misbehave. It uses the sample route and hundreds of generated ones, with several branches, ovens in branches, oven steps that void later steps, and repairs that void oven steps. In some runs, careless reviewers stop, read, release and scrap the board too, and a logbook of the datagrams says what each reply should be. Operators also walk away from visits. Other runs hold results back past `visit_seconds`, and check that the real board is never overheated, let in hot, or packed without a step that's outside the branches.
+src/requests.tests also compares the replies with a model of the physical board, while datagrams are delayed and repeated and stations misbehave. It uses the sample route and hundreds of generated ones, with several branches, ovens in branches, oven steps that void later steps, and repairs that void oven steps. In some runs, careless reviewers stop, read, release and scrap the board too, and a logbook of the datagrams says what each reply should be. Operators also walk away from visits, and report operations that they weren't offered. Other runs hold results back past `visit_seconds`, and check that the real board is never overheated, let in hot, or packed without a step that's outside the branches.
+
+src/misfiled.tests draws an earlier build's requests under four spellings of a serial, and checks that no open visit, hold or recorded result is lost after the upgrade, whatever results are sent then.
