@@ -1,9 +1,5 @@
 # Notes
 
-## Open questions
-- **Should a hold be withdrawn from a board whose history is full?** The ticket on `held` lines says that every hold can be withdrawn, but doesn't name that limit, so such a WITHDRAW still gets `history_full`. The board is in quarantine for good either way.
-- **Should a `held` line encode its station and scan too?** They're shown as they came, as on every other line. If one has an invisible character, the line can be copied into a WITHDRAW, but not retyped. The same goes for a character that's invisible but safe to print, such as U+200B, in any word.
-
 ## Rules that must always hold
 1. A board is never cleared for packing until every required test has passed since the last repair or oven pass that voids it.
 2. A retransmitted result never counts as another oven pass.

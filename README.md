@@ -118,6 +118,10 @@ A serial has no fixed form, so any word with a route's prefix is a board. Full-w
 
 To change a route, give it a new `version`. The server rereads the file within about ten seconds. If anything in it is wrong, it logs why and keeps the routes that it had. The data folder keeps the old versions, for the boards that are on them.
 
+## Known limits
+- A board with a full history takes no WITHDRAW of a hold. It's in quarantine for good either way.
+- A `held` line doesn't encode its station or its scan id, or U+200B in any word. A line with such an invisible character can be copied into a WITHDRAW, but not retyped.
+
 ## What's proved
 The rules below hold for every route and every history, within these limits:
 - **They cover only the results that the server has saved for that board.** They miss work that nobody reports, even if its visit has lapsed, work reported under a wrong serial, and a result that got `- - - malformed`, `unknown_serial` or `unavailable`.
