@@ -1171,3 +1171,105 @@ test "a `held` line shows what's invisible in an operation, and its words withdr
     expect late.starts_with("ERROR rework r1 AR0 unknown_operation\n") and held_line(late) is none
   })
 }
+
+test "any operation on a PROCEED corrects that visit's hold" {
+  with_server(() => {
+    pass_every_test("AR501")
+    expect send("ASK rework r1 AR501").starts_with("PROCEED")
+    expect send("RESULT rework r1 AR501 replace-chip PASS") == "ERROR rework r1 AR501 malformed"
+    reply = exchange("RESULT rework r1 AR501 reflash pass")
+    expect reply.starts_with("RECORDED rework r1 AR501\n") and held_line(reply) is none
+    expect send("ASK packing p1 AR501") == "GOTO packing p1 AR501 fct next_step"
+  })
+}
+
+test "a STOP's reason has to be one word, and a RELEASE with a leading zero is the same RELEASE" {
+  with_server(() => {
+    pass("smt", "s1", "place", "AR502")
+    expect send("STOP qa q1 AR502 bad reel") == "ERROR - - - malformed"
+    expect send("STOP qa q1 AR502 bad-reel") == "STOPPED qa q1 AR502"
+    for seen in ["02", "2"] {
+      expect send("RELEASE review d1 AR502 {seen}") == "RELEASED review d1 AR502"
+    }
+
+    expect send("RELEASE review d1 AR502 3") == "ERROR review d1 AR502 conflict"
+    expect send("LOOK review l1 AR502 1") == "HISTORY review l1 AR502 3"
+  })
+}
+
+test "a late copy of an ASK that got GOTO takes the board, unless its scan was canceled" {
+  with_server(() => {
+    for scan in ["oven o1", "oven o2"] {
+      expect send("ASK {scan} AR503") == "GOTO {scan} AR503 smt next_step"
+    }
+
+    expect send("CANCEL oven o1 AR503") == "CANCELED oven o1 AR503"
+    pass("smt", "s1", "place", "AR503")
+    expect send("ASK oven o1 AR503") == "ERROR oven o1 AR503 scan_ended"
+    expect send("ASK oven o2 AR503") == "PROCEED oven o2 AR503 reflow-top"
+    expect send("ASK oven o3 AR503") == "WAIT oven o3 AR503 result oven o2"
+  })
+}
+
+test "a CANCEL fixes a new board's route version, and a refused WITHDRAW doesn't" {
+  with_server(() => {
+    expect send("CANCEL ict c1 AR504") == "CANCELED ict c1 AR504"
+    expect send("WITHDRAW ict c1 AR514 place pass") == "ERROR ict c1 AR514 not_held"
+    send_sigterm()
+    write_file("routes.json", routes_file(Route { ..samples.router(), version: 5 }))
+    start([])
+    for (serial, version) in [("AR504", 4), ("AR514", 5)] {
+      expect exchange("ASK smt s1 {serial}")
+        .starts_with("PROCEED smt s1 {serial} place\nroute acme-router {version}\n")
+    }
+  })
+}
+
+test "a visit that lapses doesn't begin a branch, and its late result does" {
+  with_server(() => {
+    solder("AR505")
+    expect send("ASK xray x1 AR505") == "PROCEED xray x1 AR505 xray"
+    move_clock(900s)
+    pass("ict", "t1", "circuit-test", "AR505")
+    pass("fct", "f1", "function-test", "AR505")
+    expect send("ASK office a1 AR505") == "GOTO office a1 AR505 packing next_step"
+
+    reply = exchange("RESULT xray x1 AR505 xray pass")
+    expect reply.starts_with("RECORDED xray x1 AR505\n")
+    expect reply.contains("\nmissing xray xray not_permitted\n")
+    expect reply.contains("\nmissing xray-review microscope not_done\n")
+    expect send("ASK packing p1 AR505") == "GOTO packing p1 AR505 xray next_step"
+  })
+}
+
+test "a lapsed repair's late result clears a newer failure" {
+  with_server(() => {
+    begin_circuit_tests(["AR506"])
+    expect send("RESULT ict t1 AR506 circuit-test fail") == "RECORDED ict t1 AR506"
+    expect send("ASK rework r1 AR506").starts_with("PROCEED")
+    move_clock(900s)
+    repair("r2", "no-fault-found", "AR506")
+    expect send("ASK ict t2 AR506") == "PROCEED ict t2 AR506 circuit-test"
+    expect send("RESULT ict t2 AR506 circuit-test fail") == "RECORDED ict t2 AR506"
+
+    ask = "ASK ict t9 AR506"
+    expect send(ask) == "GOTO ict t9 AR506 rework needs_repair"
+    expect send("RESULT rework r1 AR506 no-fault-found pass") == "RECORDED rework r1 AR506"
+    expect send(ask) == "PROCEED ict t9 AR506 circuit-test"
+  })
+}
+
+test "a withdrawn result that wasn't offered isn't recorded once its visit has lapsed" {
+  with_server(() => {
+    begin_circuit_tests(["AR507"])
+    wrong = "ict t1 AR507 function-test fail"
+    expect send("RESULT {wrong}") == "ERROR ict t1 AR507 not_offered"
+    expect send("WITHDRAW {wrong}") == "WITHDRAWN ict t1 AR507"
+    move_clock(900s)
+    expect send("ASK ict t1 AR507") == "ERROR ict t1 AR507 scan_ended"
+
+    late = exchange("RESULT {wrong}")
+    expect late.starts_with("ERROR ict t1 AR507 not_offered\n") and held_line(late) is none
+    expect send("ASK ict t2 AR507") == "PROCEED ict t2 AR507 circuit-test"
+  })
+}

@@ -134,6 +134,52 @@ test "a copy of a misfiled result doesn't lift the hold of its scan's second res
   expect send(edit state, "ASK fct f1 AR5") == "GOTO fct f1 AR5 ict next_step"
 }
 
+// A tested board, with a pass by `rework r1` of each of these under a spelling of its own.
+fn with_misfiled_repairs(serial: Word, operations: [Word]) -> State {
+  var state = state_with([(serial, tested())])
+  for at, operation in operations {
+    var stray = Bench()
+    stray.report(board.Scan { station: "rework", id: "r1" }, operation, :passed)
+    state.boards.put("{serial}{serials.wide_space.repeat(at + 1)}", stray.board)
+  }
+
+  state
+}
+
+test "a misfiled result is still its scan's result once it has been withdrawn" {
+  var state = with_misfiled_repairs("AR508", ["reflash"])
+  expect send(edit state, "WITHDRAW rework r1 AR508 reflash pass misfiled")
+    == "WITHDRAWN rework r1 AR508"
+
+  other = exchange(edit state, "RESULT rework r1 AR508 replace-chip pass")
+  expect other.starts_with("ERROR rework r1 AR508 conflict\n")
+  expect held_line(other) == "rework r1 replace-chip pass"
+
+  again = exchange(edit state, "RESULT rework r1 AR508 reflash pass")
+  expect again.starts_with("RECORDED rework r1 AR508\n") and held_line(again) == held_line(other)
+  expect again.contains("\nmissing function-test fct voided_by reflash\n")
+}
+
+test "of a scan's two misfiled results, the first to be sent again is recorded" {
+  var state = with_misfiled_repairs("AR1", ["reflash", "replace-chip"])
+  (first, second) = each(("reflash", "replace-chip"), ("replace-chip", "reflash"))
+  expect send(edit state, "RESULT rework r1 AR1 {first} pass") == "RECORDED rework r1 AR1"
+  reply = exchange(edit state, "RESULT rework r1 AR1 {second} pass")
+  expect reply.starts_with("ERROR rework r1 AR1 conflict\n")
+  expect held_line(reply) == "rework r1 {second} pass misfiled"
+}
+
+test "a RESULT with the words of a misfiled hold is malformed, and is a copy of that hold" {
+  var (state, scan, words) = each(
+    (with_misfiled_repairs("AR1", ["reflash"]), "rework r1", "reflash pass misfiled"),
+    (with_open_repair("AR1"), "rework r", "visit misfiled"),
+  )
+  expect send(edit state, "RESULT {scan} ZZ1 {words}") == "ERROR - - - malformed"
+  expect send(edit state, "WITHDRAW {scan} AR1 {words}") == "WITHDRAWN {scan} AR1"
+  reply = exchange(edit state, "RESULT {scan} AR1 {words}")
+  expect reply.starts_with("ERROR {scan} AR1 malformed\n") and held_line(reply) is none
+}
+
 // A request that an earlier build answered. The answer is its verb, or an error's word.
 data Answered { scan: Text, serial: Word, words: Text, answer: Text }
 
