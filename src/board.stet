@@ -1,5 +1,6 @@
 // What has happened to one board. Other modules can't write its fields.
 import server/store
+import ./holds { Hold }
 import ./refusal { Refusal }
 import ./route { Route, RouteKey }
 import ./terms
@@ -11,32 +12,19 @@ pub const max_visits = 1_000
 // One visit to a station. The station picks the id, and puts it in every datagram of the visit.
 pub data Scan { station: Word, id: Word }
 
-pub type Outcome = passed | failed
+pub table Outcome | word: Str {
+  passed          | "pass"
+  failed          | "fail"
+}
 
 // What a station says that it did.
 pub data Work { scan: Scan, operation: Word, outcome: Outcome }
 
-// What a result says after its serial. One that has the wrong form is kept as printable words.
-pub type Account = work(operation: Word, outcome: Outcome) | malformed(words: Text)
-
-pub fn Account.spell(self) -> Text {
-  match self {
-    :work(operation, :passed) => "{operation} pass"
-    :work(operation, :failed) => "{operation} fail"
-    :malformed(words) => words
-  }
-}
-
-// A result that couldn't be recorded.
-pub data Hold { scan: Scan, account: Account }
-
 pub fn Work.as_hold(self) -> Hold { Hold { scan: @scan, account: :work(@operation, @outcome) } }
 
 // What holds the real board while this result is recorded only under another spelling of its
-// serial. The extra word makes it differ from the result, so that can be sent again and recorded.
-pub fn Work.as_misfiled(self) -> Hold {
-  Hold { scan: @scan, account: :malformed("{@as_hold().account.spell()} misfiled") }
-}
+// serial. It differs from the result's own hold, so the result can be sent again and recorded.
+pub fn Work.as_misfiled(self) -> Hold { Hold(@scan, :misfiled_result(@operation, @outcome)) }
 
 // Permission for a scan to do one of these operations, given after that many reports.
 pub data Permit {
@@ -51,9 +39,7 @@ fn Permit.rules_out(self, work: Work) -> Bool {
 }
 
 // What holds the real board while this visit is open under another spelling of its serial.
-pub fn Permit.as_misfiled(self) -> Hold {
-  Hold { scan: @scan, account: :malformed("visit misfiled") }
-}
+pub fn Permit.as_misfiled(self) -> Hold { Hold(@scan, :misfiled_visit) }
 
 pub data Report {
   work: Work,

@@ -1,3 +1,4 @@
+import ./holds { Hold }
 import ./samples { Bench }
 
 test "a board takes its steps in order, and then goes to shipping" {
@@ -424,13 +425,13 @@ test "ending one visit leaves another scan's visit open, and its hold in place" 
 test "a malformed result counts once toward a full history" {
   var bench = tested()
   for _ in bench.board.reports.size..998 { bench.board.cancel(bench.new_scan("ict")) }
-  first = board.Hold { scan: bench.new_scan("rework"), account: :malformed("reflash") }
+  first = Hold { scan: bench.new_scan("rework"), account: :malformed("reflash") }
   for _ in 0..2 { bench.board.refuse(first) }
   expect bench.peek("packing") == :wait_for_result(first.scan)
 
   bench.board.withdraw(first)
-  bench.board.refuse(board.Hold { ..first, account: :malformed("reflash done") })
+  bench.board.refuse(Hold { ..first, account: :malformed("reflash done") })
   expect bench.peek("packing") == :go_to("review", :history_full)
   bench.board.refuse(first)
-  expect bench.board.refuse(board.Hold { ..first, account: :malformed("") }) fails :history_full
+  expect bench.board.refuse(Hold { ..first, account: :malformed("") }) fails :history_full
 }

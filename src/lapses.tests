@@ -1,3 +1,4 @@
+import ./holds { Hold }
 import ./samples { Bench }
 
 fn after_passing(operations: [Word]) -> Bench {
@@ -35,8 +36,8 @@ test "a repair's visit lapses only if the board has no pass that it could have v
 test "only a visit's own holds keep it from lapsing, until the last is withdrawn" {
   var bench = Bench()
   scan = bench.enter("smt")
-  bench.board.refuse(board.Hold { scan: bench.new_scan("smt"), account: :malformed("place") })
-  holds = List.filled_by(2, i => board.Hold { scan, account: :malformed("place {i}") })
+  bench.board.refuse(Hold { scan: bench.new_scan("smt"), account: :malformed("place") })
+  holds = List.filled_by(2, i => Hold { scan, account: :malformed("place {i}") })
   for hold in holds { bench.board.refuse(hold) }
   for hold in holds {
     expect not bench.lapses_after(900s)

@@ -1,6 +1,6 @@
 import bytes
 import random
-import ./board { Hold }
+import ./holds { Hold }
 import ./protocol
 import ./requests
 import ./samples { Bench }

@@ -1,8 +1,9 @@
 // Reads requests and writes replies. README.md describes both.
 import time
-import ./board { Account, Board, Hold, Instruction, Scan }
+import ./board { Board, Instruction, Scan }
 import ./entries { Entry, EntryNumber }
 import ./gate { Answer }
+import ./holds { Account, Hold }
 import ./printable
 import ./refusal { Refusal }
 import ./progress { Gap }
@@ -145,7 +146,8 @@ pub fn entry_lines(board: Board, from: EntryNumber) -> Text {
 fn describe_entry(entry: Entry) -> Text {
   match entry {
     :report(report) => {
-      words = "{arrival(report.at, report.work.scan)} {report.work.as_hold().account.spell()}"
+      work = report.work
+      words = "{arrival(report.at, work.scan)} {work.operation} {work.outcome.word}"
       if report.permitted_after is none { "{words} not_permitted" } else { words }
     }
     :ruling(ruling) => "{arrival(ruling.at, ruling.scan)} {spell_instruction(ruling.instruction)}"
@@ -182,7 +184,7 @@ pub fn explanation(route: Route, board: Board, now: Moment) -> Text {
 
   // There may be more holds than would fit in a datagram.
   if board.unclear.first() is some(held) {
-    line = "held {held.scan.station} {held.scan.id} {held_words(held.account)}"
+    line = "held {held.scan.station} {held.scan.id} {held_words(held)}"
     lines.add("{line.trim_end()}\n")
   }
 
@@ -193,26 +195,19 @@ pub fn explanation(route: Route, board: Board, now: Moment) -> Text {
   lines
 }
 
-// A hold's first word may be an operation, which is saved as it came. Any other word is printable
-// already, and one that has had to be encoded is too long to be an operation.
-fn held_words(account: Account) -> Text {
-  words = account.spell()
-  operation = Word.of(words.cut(' ').0) else return words
-  printable.show([operation]) + words[operation.size..]
-}
+// An operation is saved as it came. A hold's other words are printable already.
+fn held_words(hold: Hold) -> Text { hold.cause().spell(operation => printable.show([operation])) }
 
 // The result that a WITHDRAW is for. It may give that result's own words, or its `held` line's.
 pub fn named_hold(board: Board, scan: Scan, account: Account) -> Hold {
   claim result.scan == scan
-  claim result.account == account or account == :malformed(held_words(result.account))
+  claim result.account == account or account == :malformed(held_words(result))
   claim every held in board.unclear {
-    if held.scan == scan and account == :malformed(held_words(held.account)) {
-      board.unclear.has(result)
-    }
+    if held.scan == scan and account == :malformed(held_words(held)) { board.unclear.has(result) }
   }
 
   (board.unclear + board.dismissed).first_where(
-    held => held.scan == scan and account == :malformed(held_words(held.account))
+    held => held.scan == scan and account == :malformed(held_words(held))
   ) else Hold { scan, account }
 }
 

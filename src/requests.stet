@@ -1,6 +1,7 @@
 // Carries out one request on a draft of the State. Nothing here waits.
-import ./board { Board, Hold, Instruction, Scan, Work }
+import ./board { Board, Instruction, Scan, Work }
 import ./gate
+import ./holds { Hold }
 import ./lapses
 import ./protocol { Request }
 import ./refusal { Refusal }

@@ -1,6 +1,7 @@
 // The spec's terms, for claims. They're worded apart from progress.stet, so that a slip there can't
 // change them too.
-import ./board { Board, Hold, Instruction, Permit, Report, Scan, Work }
+import ./board { Board, Instruction, Permit, Report, Scan, Work }
+import ./holds { Hold }
 import ./refusal { Refusal }
 import ./route { Repair, Route, Step }
 import ./word { Word }
