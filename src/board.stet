@@ -1,4 +1,6 @@
 // What has happened to one board. Other modules can't write its fields.
+part board/misfiled, board/upgrades
+
 import server/store
 import ./holds { Hold }
 import ./refusal { Refusal }
@@ -22,10 +24,6 @@ pub data Work { scan: Scan, operation: Word, outcome: Outcome }
 
 pub fn Work.as_hold(self) -> Hold { Hold { scan: @scan, account: :work(@operation, @outcome) } }
 
-// What holds the real board while this result is recorded only under another spelling of its
-// serial. It differs from the result's own hold, so the result can be sent again and recorded.
-pub fn Work.as_misfiled(self) -> Hold { Hold(@scan, :misfiled_result(@operation, @outcome)) }
-
 // Permission for a scan to do one of these operations, given after that many reports.
 pub data Permit {
   scan: Scan,
@@ -38,14 +36,14 @@ fn Permit.rules_out(self, work: Work) -> Bool {
   @scan == work.scan and not @operations.has(work.operation)
 }
 
-// What holds the real board while this visit is open under another spelling of its serial.
-pub fn Permit.as_misfiled(self) -> Hold { Hold(@scan, :misfiled_visit) }
-
 pub data Report {
   work: Work,
   at: Moment,              // When the first copy arrived.
   permitted_after: Size?,  // Its permit's `after`, or none if the work had no permission.
 }
+
+// What became of a result. One that isn't recorded holds the board, unless it has done so before.
+pub type Receipt = recorded | not_recorded(reason: Refusal)
 
 // What quality staff ask for. `seen` is how many of the board's entries the reviewer knows of.
 pub type Instruction = stop(reason: Word) | release(seen: Size) | scrap(seen: Size)
@@ -99,21 +97,6 @@ pub type Board {
     }
   }
 
-pub Board is store.Row {
-  version = 3
-
-  fn upgrade(take old: BoardV2) -> Board {
-    Board {
-      route: old.route,
-      reports: old.reports,
-      permit: old.permit,
-      canceled: old.canceled,
-      unclear: old.unclear.map(work => work.as_hold()),
-      dismissed: old.dismissed.map(work => work.as_hold()),
-    }
-  }
-}
-
 pub fn Board.new(route: RouteKey) -> Board { Board { route } }
 
 pub fn Board.is_full(self) -> Bool {
@@ -140,11 +123,7 @@ pub fn Board.has_result(self, scan: Scan) -> Bool {
   @reports.any(report => report.work.scan == scan)
 }
 
-// Whether this work's scan has a different result, under any spelling of the serial.
-pub fn Board.has_other_result(self, work: Work) -> Bool {
-  @reports.any(report => report.work.scan == work.scan and report.work != work)
-    or @misfiled_results.any(other => other.scan == work.scan and other != work)
-}
+pub fn Board.has_work(self, work: Work) -> Bool { @reports.any(report => report.work == work) }
 
 pub fn Board.has_ended(self, scan: Scan) -> Bool {
   claim result == terms.has_ended(self, scan)
@@ -153,12 +132,6 @@ pub fn Board.has_ended(self, scan: Scan) -> Bool {
 }
 
 fn Board.has_refused(self, hold: Hold) -> Bool { @unclear.has(hold) or @dismissed.has(hold) }
-
-// Whether this work's scan has a visit open, and was let in for something else.
-fn Board.was_not_offered(self, work: Work) -> Bool {
-  (@permit is some(permit) and permit.rules_out(work))
-    or @misfiled_visits.any(visit => visit.rules_out(work) and @unclear.has(visit.as_misfiled()))
-}
 
 // A permit is what makes a pass count, so every caller has to prove that this one is safe to give.
 pub fn Board.admit(edit self, route: Route, scan: Scan, operations: List<Word>, now: Moment) {
@@ -192,21 +165,19 @@ pub fn Board.lapse(edit self, route: Route, _now: Moment) {
 
 // Adds a result to the history, unless it's there already. Work that had no permission is added
 // too, since the board has been through it all the same.
-//
-// Returns false if the route has no such operation, the scan's open visit is for something else, or
-// the scan already has another result. Any of those may hide a repair, so it holds the board until
-// it's corrected or withdrawn.
-pub fn Board.record(edit self, route: Route, work: Work, now: Moment) -> Bool {
+pub fn Board.record(edit self, route: Route, work: Work, now: Moment) -> Receipt {
   require route.key() == @route
 
   // A retransmission changes nothing. A new result is added once, at the end, or holds the board.
   claim if terms.has_work(old self, work) or terms.has_refused(old self, work.as_hold()) {
-    identical(self, old self) and succeeds and result == terms.has_work(old self, work)
+    identical(self, old self)
+      and succeeds
+      and (result is :recorded) == terms.has_work(old self, work)
   } else if terms.is_full(old self) {
     identical(self, old self) and fails
   } else if terms.can_record(route, old self, work) {
     succeeds
-      and result
+      and result is :recorded
       and @reports.size == old @reports.size + 1
       and @reports[..old @reports.size] == old @reports
       and @reports[old @reports.size].work == work
@@ -214,7 +185,7 @@ pub fn Board.record(edit self, route: Route, work: Work, now: Moment) -> Bool {
       and @permit?.scan != work.scan
       and terms.lifts_what_it_corrects(old self, self, work)
   } else {
-    succeeds and not result and terms.adds_hold(old self, self, work.as_hold())
+    succeeds and result is :not_recorded(_) and terms.adds_hold(old self, self, work.as_hold())
   }
 
   // A result only counts as permitted if its own scan was let in for that operation.
@@ -225,17 +196,31 @@ pub fn Board.record(edit self, route: Route, work: Work, now: Moment) -> Bool {
   // Another scan's missing result may be a repair, so this one mustn't end that visit.
   claim terms.leaves_other_visits(old self, self, work.scan)
 
-  if @reports.any(report => report.work == work) { return true }
-  hold = work.as_hold()
-  is_misfiled = @misfiled_results.has(work)
-  is_second = if is_misfiled { @has_result(work.scan) } else { @has_other_result(work) }
-  if @has_refused(hold)
-      or is_second
-      or not route.has_operation(work.operation)
-      or @was_not_offered(work) {
-    @refuse(hold)
-    return false
+  if @has_work(work) { return :recorded }
+  if @has_misfiled(work.scan) { return @record_for_misfiled_scan(route, work, now) }
+  if @reason_to_hold(route, work) is some(reason) {
+    @refuse(work.as_hold())
+    return :not_recorded(reason)
   }
+
+  // It corrects whatever its scan reported before.
+  @add_report(work, now, corrects: held => held.scan == work.scan)
+  :recorded
+}
+
+// Why a result that isn't in the history can't be added to it. Any of these may hide a repair.
+fn Board.reason_to_hold(self, route: Route, work: Work) -> Refusal? {
+  if @has_result(work.scan) { return :conflict }
+  if not route.has_operation(work.operation) { return :unknown_operation }
+  if @permit is some(permit) and permit.rules_out(work) { return :not_offered }
+
+  // It wasn't offered when it first arrived, and its visit has ended since.
+  if @has_refused(work.as_hold()) { :not_offered } else { none }
+}
+
+// Adds a result, ends its scan's visit, and dismisses the holds that it corrects.
+fn Board.add_report(edit self, work: Work, now: Moment, corrects: fn(Hold) -> Bool) {
+  proved require not terms.has_result(self, work.scan)
 
   if @is_full() { fail Refusal.history_full }
   var permitted_after: Size? = none
@@ -244,16 +229,9 @@ pub fn Board.record(edit self, route: Route, work: Work, now: Moment) -> Bool {
     @permit = none
   }
 
-  @dismissed.append(@unclear.filter(held => work.corrects(held, is_misfiled)))
-  @unclear.retain(held => not work.corrects(held, is_misfiled))
+  @dismissed.append(@unclear.filter(held => corrects(held)))
+  @unclear.retain(held => not corrects(held))
   @reports.push(Report { work, at: now, permitted_after })
-  true
-}
-
-// A new result corrects whatever its scan reported before. A copy of a misfiled one doesn't, since
-// the scan's other holds may have come after it.
-fn Work.corrects(self, held: Hold, is_misfiled: Bool) -> Bool {
-  if is_misfiled { held == @as_misfiled() } else { held.scan == @scan }
 }
 
 // Holds the board for a result that can't be recorded, unless that has arrived before.
@@ -269,21 +247,6 @@ pub fn Board.refuse(edit self, hold: Hold) {
   if @has_refused(hold) { return }
   if @is_full() { fail Refusal.history_full }
   @unclear.push(hold)
-}
-
-// Holds the board for a result that's recorded under another spelling, unless that has been done
-// before.
-pub fn Board.add_misfiled_result(edit self, work: Work) {
-  if @is_full() { fail Refusal.history_full }
-  @refuse(work.as_misfiled())
-  @misfiled_results.push_unique(work)
-}
-
-// The same, for a visit that's open under another spelling.
-pub fn Board.add_misfiled_visit(edit self, visit: Permit) {
-  if @is_full() { fail Refusal.history_full }
-  @refuse(visit.as_misfiled())
-  @misfiled_visits.push_unique(visit)
 }
 
 // Ends a visit in which nothing was done. The scan is kept even if it has no permit, since its
@@ -349,58 +312,3 @@ pub fn Board.add_ruling(
 
   @rulings.push(Ruling { scan, instruction, at: now, after: @reports.size })
 }
-
-// A Board as it was saved when only a well-formed result could hold it.
-type BoardV2 {
-  route: RouteKey,
-  reports: List<Report> = [],
-  permit: Permit? = none,
-  canceled: List<Scan> = [],
-  unclear: List<Work> = [],
-  dismissed: List<Work> = [],
-}
-  // allow(slow-guard): as for Board.
-  claim every i in 0..@reports.size {
-    every j in 0..i { @reports[i].work.scan != @reports[j].work.scan }
-  }
-
-  claim every i, report in @reports {
-    if report.permitted_after is some(began) { began <= i }
-  }
-  claim if @permit is some(permit) { permit.after <= @reports.size }
-
-pub BoardV2 is store.Row {
-  version = 2
-
-  fn upgrade(take old: BoardV1) -> BoardV2 {
-    // A hold's result wasn't saved, so it's shown as `? fail`.
-    unclear = old.unclear.map(scan => Work { scan, operation: "?", outcome: :failed })
-    BoardV2 {
-      route: old.route,
-      reports: old.reports,
-      permit: old.permit,
-      canceled: old.canceled,
-      unclear,
-    }
-  }
-}
-
-// A Board as it was first saved, when a hold kept only its scan.
-type BoardV1 {
-  route: RouteKey,
-  reports: List<Report> = [],
-  permit: Permit? = none,
-  canceled: List<Scan> = [],
-  unclear: List<Scan> = [],
-}
-  // allow(slow-guard): as for Board.
-  claim every i in 0..@reports.size {
-    every j in 0..i { @reports[i].work.scan != @reports[j].work.scan }
-  }
-
-  claim every i, report in @reports {
-    if report.permitted_after is some(began) { began <= i }
-  }
-  claim if @permit is some(permit) { permit.after <= @reports.size }
-
-pub BoardV1 is store.Row

@@ -30,7 +30,7 @@ test "a board that was saved in the second layout keeps its history, its visits 
   _ = bench.enter("oven")
   held = Work { scan: bench.new_scan("rework"), operation: "reflsah", outcome: :passed }
   withdrawn = Work { ..held, outcome: :failed }
-  for work in [held, withdrawn] { expect not bench.board.record(bench.route, work, bench.now) }
+  for work in [held, withdrawn] { bench.expect_not_recorded(work, :unknown_operation) }
   bench.board.withdraw(withdrawn.as_hold())
 
   was = bench.board

@@ -335,7 +335,7 @@ test "a result that names an unknown operation holds the board until it's correc
     board.Work { ..misspelled, operation: "refalsh" },
     board.Work { ..misspelled, outcome: :failed },
   ] {
-    expect not bench.board.record(bench.route, work, bench.now)
+    bench.expect_not_recorded(work, :unknown_operation)
     expect bench.board.cancel(scan) fails :held
     expect bench.peek("packing") == :wait_for_result(scan)
     bench.board.withdraw(work.as_hold())
@@ -343,7 +343,7 @@ test "a result that names an unknown operation holds the board until it's correc
     expect bench.peek("packing") == :proceed(["pack"])
   }
 
-  expect not bench.board.record(bench.route, misspelled, bench.now)
+  bench.expect_not_recorded(misspelled, :unknown_operation)
   bench.report(scan, "reflash", :passed)
   expect bench.peek("packing") == :go_to("fct", :next_step)
 }
@@ -354,14 +354,14 @@ test "a second result for a scan holds the board until it's withdrawn, and is no
   scan = bench.enter("oven")
   bench.report(scan, "reflow-top", :passed)
   second = board.Work { scan, operation: "reflow-top", outcome: :failed }
-  expect not bench.board.record(bench.route, second, bench.now)
+  bench.expect_not_recorded(second, :conflict)
 
   bench.record(scan, "reflow-top", :passed)
   expect bench.board.cancel(scan) fails :conflict
   expect bench.peek("oven") == :wait_for_result(scan)
 
   bench.board.withdraw(second.as_hold())
-  expect not bench.board.record(bench.route, second, bench.now)
+  bench.expect_not_recorded(second, :conflict)
   expect bench.peek("oven") == :proceed(["reflow-bottom"])
   expect progress.oven_passes(bench.route, bench.board) == 1
 }
@@ -370,9 +370,9 @@ test "a late copy of a result that has been corrected doesn't hold the board aga
   var bench = Bench()
   scan = bench.enter("smt")
   misspelled = board.Work { scan, operation: "plaec", outcome: :passed }
-  expect not bench.board.record(bench.route, misspelled, bench.now)
+  bench.expect_not_recorded(misspelled, :unknown_operation)
   bench.report(scan, "place", :passed)
-  expect not bench.board.record(bench.route, misspelled, bench.now)
+  bench.expect_not_recorded(misspelled, :conflict)
   expect bench.peek("oven") == :proceed(["reflow-top"])
 }
 
@@ -380,7 +380,7 @@ test "a withdrawal leaves its scan's permit, and can't make room in a full histo
   var bench = Bench()
   scan = bench.enter("smt")
   misspelled = board.Work { scan, operation: "plaec", outcome: :passed }
-  expect not bench.board.record(bench.route, misspelled, bench.now)
+  bench.expect_not_recorded(misspelled, :unknown_operation)
   bench.board.withdraw(misspelled.as_hold())
   expect bench.peek("smt") == :wait_for_result(scan)
   bench.report(scan, "place", :passed)
@@ -388,7 +388,7 @@ test "a withdrawal leaves its scan's permit, and can't make room in a full histo
 
   for _ in 2..999 { bench.board.cancel(bench.new_scan("ict")) }
   last = board.Work { ..misspelled, scan: bench.new_scan("smt") }
-  expect not bench.board.record(bench.route, last, bench.now)
+  bench.expect_not_recorded(last, :unknown_operation)
   expect bench.board.withdraw(last.as_hold()) fails :history_full
   expect bench.peek("oven") == :go_to("review", :history_full)
 }
@@ -398,7 +398,7 @@ test "ending one visit leaves another scan's visit open, and its hold in place" 
   repairing = bench.enter("rework")
   held = bench.new_scan("bga")
   misspelled = board.Work { scan: held, operation: "rebal", outcome: :passed }
-  expect not bench.board.record(bench.route, misspelled, bench.now)
+  bench.expect_not_recorded(misspelled, :unknown_operation)
 
   // These share a station or an id with each of those.
   for other in [

@@ -74,9 +74,7 @@ fn take_over(edit board: Board, strays: [Board]) {
       invariant every known in stray.unclear { terms.has_refused(board, known) }
       invariant every known in stray.reports[..i] { knows_of(board, known.work) }
 
-      if not board.reports.any(own => own.work == report.work) {
-        board.add_misfiled_result(report.work)
-      }
+      if not board.has_work(report.work) { board.add_misfiled_result(report.work) }
     }
 
     if stray.permit is some(visit)

@@ -122,11 +122,9 @@ pub fn run(edit state: State, request: Request, now: Moment) -> Text {
       protocol.refused(request, :malformed)
     }
     :result(:work(operation, outcome)) => {
-      work = Work { scan: request.scan, operation, outcome }
-      if board.record(route, work, now) {
-        protocol.recorded(request)
-      } else {
-        protocol.refused(request, why_not_recorded(route, board, work))
+      match board.record(route, Work { scan: request.scan, operation, outcome }, now) {
+        :recorded => protocol.recorded(request)
+        :not_recorded(reason) => protocol.refused(request, reason)
       }
     }
     :withdraw(account) => {
@@ -153,12 +151,6 @@ fn makes_lapse_final(request: Request, board: Board) -> Bool {
     :result(_) => board.permit?.scan != request.scan
     :ask | :cancel | :withdraw(_) | :instruct(_) => true
   }
-}
-
-// This may be a copy, whose visit has been canceled since it was first refused.
-fn why_not_recorded(route: Route, board: Board, work: Work) -> Refusal {
-  if board.has_other_result(work) { return :conflict }
-  if route.has_operation(work.operation) { :not_offered } else { :unknown_operation }
 }
 
 fn new_board(state: State, serial: Word) -> Board {

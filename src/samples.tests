@@ -3,6 +3,7 @@ import json
 import ./board { Board, Instruction, Outcome, Scan, Work }
 import ./gate { Answer }
 import ./progress { Gap }
+import ./refusal { Refusal }
 import ./review
 import ./route { Route, Step }
 import ./word { Word }
@@ -64,8 +65,13 @@ pub fn Bench.enter(edit self, station: Word) -> Scan {
 }
 
 pub fn Bench.record(edit self, scan: Scan, operation: Word, outcome: Outcome) {
-  is_recorded = @board.record(@route, Work { scan, operation, outcome }, @now)
-  expect is_recorded
+  receipt = @board.record(@route, Work { scan, operation, outcome }, @now)
+  expect receipt == :recorded
+}
+
+pub fn Bench.expect_not_recorded(edit self, work: Work, reason: Refusal) {
+  receipt = @board.record(@route, work, @now)
+  expect receipt == :not_recorded(reason)
 }
 
 // Also gives the board time to cool.

@@ -48,7 +48,7 @@ test "a result can't be removed or changed" {
 test "an open visit or a hold can't be dropped, or ended by another scan" {
   var held = Bench()
   misspelled = Work { scan: held.new_scan("rework"), operation: "reflsah", outcome: :passed }
-  expect not held.board.record(held.route, misspelled, held.now)
+  held.expect_not_recorded(misspelled, :unknown_operation)
 
   var other = Bench()
   scan = other.new_scan("ict")
@@ -71,7 +71,7 @@ test "an open visit can't be given a result that wasn't on its PROCEED, or has n
 test "a withdrawn result can't be forgotten" {
   var bench = Bench()
   misspelled = Work { scan: bench.new_scan("rework"), operation: "reflsah", outcome: :passed }
-  expect not bench.board.record(bench.route, misspelled, bench.now)
+  bench.expect_not_recorded(misspelled, :unknown_operation)
   held = bench.board
   bench.board.withdraw(misspelled.as_hold())
   expect broken_by(held, bench.board) == ""
