@@ -8,8 +8,9 @@ import ./route { Route, RouteKey }
 import ./terms
 import ./word { Word }
 
-// Far more than any real board has. It keeps a faulty station from growing one row without end.
-pub const max_visits = 1_000
+// The most results, cancellations, holds, STOPs and RELEASEs that a board may have, all told. It's
+// far more than a real board has, and keeps a faulty station from growing one row without end.
+pub const history_limit = 1_000
 
 // One visit to a station. The station picks the id, and puts it in every datagram of the visit.
 pub data Scan { station: Word, id: Word }
@@ -58,9 +59,9 @@ pub type Board {
   pub readonly permit: Permit? = none,     // The visit whose result hasn't arrived yet.
   pub readonly canceled: List<Scan> = [],  // These include the visits that have lapsed.
 
-  // Results that couldn't be recorded. Each holds the board until it's corrected or withdrawn, and
-  // is then dismissed, so that a late copy of it is ignored.
-  pub readonly unclear: List<Hold> = [],
+  // A hold is in force until it's corrected or withdrawn. It's then dismissed, so that a late copy
+  // of its result is ignored.
+  pub readonly holds: List<Hold> = [],
   pub readonly dismissed: List<Hold> = [],
 
   pub readonly rulings: List<Ruling> = [],
@@ -71,7 +72,7 @@ pub type Board {
   pub readonly misfiled_visits: List<Permit> = [],
 }
   // No scan is in the history twice.
-  // allow(slow-guard): a history has at most `max_visits` reports, and usually about ten.
+  // allow(slow-guard): a history has at most `history_limit` reports, and usually about ten.
   claim every i in 0..@reports.size {
     every j in 0..i { @reports[i].work.scan != @reports[j].work.scan }
   }
@@ -103,7 +104,7 @@ pub fn Board.is_full(self) -> Bool {
   claim result == terms.is_full(self)
 
   rulings = @rulings.count(ruling => ruling.instruction is not :scrap(_))
-  @reports.size + @canceled.size + @unclear.size + @dismissed.size + rulings >= max_visits
+  @reports.size + @canceled.size + @holds.size + @dismissed.size + rulings >= history_limit
 }
 
 pub fn Board.is_scrapped(self) -> Bool {
@@ -131,7 +132,7 @@ pub fn Board.has_ended(self, scan: Scan) -> Bool {
   @has_result(scan) or @canceled.has(scan)
 }
 
-fn Board.has_refused(self, hold: Hold) -> Bool { @unclear.has(hold) or @dismissed.has(hold) }
+fn Board.has_had_hold(self, hold: Hold) -> Bool { @holds.has(hold) or @dismissed.has(hold) }
 
 // A permit is what makes a pass count, so every caller has to prove that this one is safe to give.
 pub fn Board.admit(edit self, route: Route, scan: Scan, operations: List<Word>, now: Moment) {
@@ -169,7 +170,7 @@ pub fn Board.record(edit self, route: Route, work: Work, now: Moment) -> Receipt
   require route.key() == @route
 
   // A retransmission changes nothing. A new result is added once, at the end, or holds the board.
-  claim if terms.has_work(old self, work) or terms.has_refused(old self, work.as_hold()) {
+  claim if terms.has_work(old self, work) or terms.has_had_hold(old self, work.as_hold()) {
     identical(self, old self)
       and succeeds
       and (result is :recorded) == terms.has_work(old self, work)
@@ -199,7 +200,7 @@ pub fn Board.record(edit self, route: Route, work: Work, now: Moment) -> Receipt
   if @has_work(work) { return :recorded }
   if @has_misfiled(work.scan) { return @record_for_misfiled_scan(route, work, now) }
   if @reason_to_hold(route, work) is some(reason) {
-    @refuse(work.as_hold())
+    @add_hold(work.as_hold())
     return :not_recorded(reason)
   }
 
@@ -215,7 +216,7 @@ fn Board.reason_to_hold(self, route: Route, work: Work) -> Refusal? {
   if @permit is some(permit) and permit.rules_out(work) { return :not_offered }
 
   // It wasn't offered when it first arrived, and its visit has ended since.
-  if @has_refused(work.as_hold()) { :not_offered } else { none }
+  if @has_had_hold(work.as_hold()) { :not_offered } else { none }
 }
 
 // Adds a result, ends its scan's visit, and dismisses the holds that it corrects.
@@ -229,14 +230,14 @@ fn Board.add_report(edit self, work: Work, now: Moment, corrects: fn(Hold) -> Bo
     @permit = none
   }
 
-  @dismissed.append(@unclear.filter(held => corrects(held)))
-  @unclear.retain(held => not corrects(held))
+  @dismissed.append(@holds.filter(held => corrects(held)))
+  @holds.retain(held => not corrects(held))
   @reports.push(Report { work, at: now, permitted_after })
 }
 
-// Holds the board for a result that can't be recorded, unless that has arrived before.
-pub fn Board.refuse(edit self, hold: Hold) {
-  claim if terms.has_refused(old self, hold) {
+// Holds the board, unless it has had this very hold before.
+pub fn Board.add_hold(edit self, hold: Hold) {
+  claim if terms.has_had_hold(old self, hold) {
     identical(self, old self) and succeeds
   } else if terms.is_full(old self) {
     identical(self, old self) and fails
@@ -244,16 +245,16 @@ pub fn Board.refuse(edit self, hold: Hold) {
     succeeds and terms.adds_hold(old self, self, hold)
   }
 
-  if @has_refused(hold) { return }
+  if @has_had_hold(hold) { return }
   if @is_full() { fail Refusal.history_full }
-  @unclear.push(hold)
+  @holds.push(hold)
 }
 
 // Ends a visit in which nothing was done. The scan is kept even if it has no permit, since its
 // request for one may still be on the way.
 pub fn Board.cancel(edit self, scan: Scan) {
   claim terms.leaves_other_visits(old self, self, scan)
-  claim @reports == old @reports and @unclear == old @unclear
+  claim @reports == old @reports and @holds == old @holds
   claim if fails { identical(self, old self) } else { @canceled.has(scan) }
 
   // This may have been sent before the scan's result, so it can't take that back. Any other visit
@@ -264,13 +265,13 @@ pub fn Board.cancel(edit self, scan: Scan) {
     succeeds
   }
 
-  claim if succeeds and not (old @canceled).has(scan) { not terms.is_open(self, scan) }
+  claim if succeeds and not (old @canceled).has(scan) { not terms.is_awaited(self, scan) }
   claim if succeeds and not (old @canceled).has(scan) and old @permit?.scan == scan {
     identical(self, (old self).with_visit_canceled())
   }
 
   if @has_result(scan) { fail Refusal.conflict }
-  if @unclear.any(held => held.scan == scan) { fail Refusal.held }
+  if @holds.any(held => held.scan == scan) { fail Refusal.held }
   if @canceled.has(scan) { return }
   if @is_full() { fail Refusal.history_full }
   if @permit?.scan == scan { @permit = none }
@@ -284,18 +285,18 @@ pub fn Board.withdraw(edit self, hold: Hold) {
   claim if fails {
     identical(self, old self)
   } else {
-    @dismissed.has(hold) and not @unclear.has(hold)
+    @dismissed.has(hold) and not @holds.has(hold)
   }
 
   claim succeeds == terms.can_withdraw(old self, hold)
 
-  if not @unclear.has(hold) {
+  if not @holds.has(hold) {
     if @dismissed.has(hold) { return }
     fail Refusal.not_held
   }
 
   if @is_full() { fail Refusal.history_full }
-  @unclear.retain(held => held != hold)
+  @holds.retain(held => held != hold)
   @dismissed.push(hold)
 }
 

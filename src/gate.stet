@@ -72,7 +72,7 @@ pub fn ask(edit board: Board, route: Route, scan: Scan, now: Moment) -> Answer {
   // A board that's let in has no result outstanding elsewhere, and its permit dates from now.
   claim if succeeds and result is :proceed(operations) {
     (old board.permit is none or old board.permit?.scan == scan)
-      and board.unclear.is_empty()
+      and board.holds.is_empty()
       and board.permit is some(permit)
       and permit.scan == scan
       and permit.operations == operations
@@ -134,7 +134,7 @@ pub fn decide(board: Board, route: Route, scan: Scan, now: Moment) -> Answer {
     return :wait_for_result(permit.scan)
   }
 
-  if board.unclear.first() is some(held) { return :wait_for_result(held.scan) }
+  if board.holds.first() is some(held) { return :wait_for_result(held.scan) }
 
   spare = progress.spare_oven_passes(route, board)
   if spare < 0 { return :go_to(route.quarantine, :oven_limit) }
@@ -158,7 +158,7 @@ spec fn is_justified(answer: Answer, route: Route, board: Board, scan: Scan, now
   } else if terms.is_full(board) {
     answer is :go_to(station, :history_full) and station == route.quarantine
   } else if not terms.is_free_for(board, scan) {
-    answer is :wait_for_result(holder) and terms.is_open(board, holder)
+    answer is :wait_for_result(holder) and terms.is_awaited(board, holder)
   } else if terms.passes_to_finish(route, board) > route.max_oven_passes {
     answer is :go_to(station, :oven_limit) and station == route.quarantine
   } else if not belongs_here {

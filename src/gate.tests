@@ -426,12 +426,12 @@ test "a malformed result counts once toward a full history" {
   var bench = tested()
   for _ in bench.board.reports.size..998 { bench.board.cancel(bench.new_scan("ict")) }
   first = Hold { scan: bench.new_scan("rework"), account: :malformed("reflash") }
-  for _ in 0..2 { bench.board.refuse(first) }
+  for _ in 0..2 { bench.board.add_hold(first) }
   expect bench.peek("packing") == :wait_for_result(first.scan)
 
   bench.board.withdraw(first)
-  bench.board.refuse(Hold { ..first, account: :malformed("reflash done") })
+  bench.board.add_hold(Hold { ..first, account: :malformed("reflash done") })
   expect bench.peek("packing") == :go_to("review", :history_full)
-  bench.board.refuse(first)
-  expect bench.board.refuse(Hold { ..first, account: :malformed("") }) fails :history_full
+  bench.board.add_hold(first)
+  expect bench.board.add_hold(Hold { ..first, account: :malformed("") }) fails :history_full
 }

@@ -11,7 +11,7 @@ pub fn is_due(route: Route, board: Board, now: Moment) -> Bool {
   board.permit is some(permit)
     and permit.deadline is some(deadline)
     and now >= deadline
-    and not board.unclear.any(held => held.scan == permit.scan)
+    and not board.holds.any(held => held.scan == permit.scan)
     and not board.is_full()
     and not must_be_reported(route, board, permit.operations)
 }

@@ -36,9 +36,9 @@ test "a repair's visit lapses only if the board has no pass that it could have v
 test "only a visit's own holds keep it from lapsing, until the last is withdrawn" {
   var bench = Bench()
   scan = bench.enter("smt")
-  bench.board.refuse(Hold { scan: bench.new_scan("smt"), account: :malformed("place") })
+  bench.board.add_hold(Hold { scan: bench.new_scan("smt"), account: :malformed("place") })
   holds = List.filled_by(2, i => Hold { scan, account: :malformed("place {i}") })
-  for hold in holds { bench.board.refuse(hold) }
+  for hold in holds { bench.board.add_hold(hold) }
   for hold in holds {
     expect not bench.lapses_after(900s)
     bench.board.withdraw(hold)

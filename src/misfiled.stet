@@ -63,15 +63,15 @@ fn take_over(edit board: Board, strays: [Board]) {
   }
 
   for at, stray in strays {
-    for hold in stray.unclear {
+    for hold in stray.holds {
       invariant every done in strays[..at] { knows_all_of(board, done, strays) }
 
-      board.refuse(hold)
+      board.add_hold(hold)
     }
 
     for i, report in stray.reports {
       invariant every done in strays[..at] { knows_all_of(board, done, strays) }
-      invariant every known in stray.unclear { terms.has_refused(board, known) }
+      invariant every known in stray.holds { terms.has_had_hold(board, known) }
       invariant every known in stray.reports[..i] { knows_of(board, known.work) }
 
       if not board.has_work(report.work) { board.add_misfiled_result(report.work) }
@@ -87,17 +87,17 @@ fn take_over(edit board: Board, strays: [Board]) {
 
 // Each of the stray's holds, results and open visits holds the board, or has been dealt with there.
 spec fn knows_all_of(board: Board, stray: Board, strays: [Board]) -> Bool {
-  (every hold in stray.unclear { terms.has_refused(board, hold) })
+  (every hold in stray.holds { terms.has_had_hold(board, hold) })
     and (every report in stray.reports { knows_of(board, report.work) })
     and (stray.permit is not some(visit)
       or terms.has_ended(board, visit.scan)
       or (any other in strays { terms.has_ended(other, visit.scan) })
-      or (board.misfiled_visits.has(visit) and terms.has_refused(board, visit.as_misfiled())))
+      or (board.misfiled_visits.has(visit) and terms.has_had_hold(board, visit.as_misfiled())))
 }
 
 spec fn knows_of(board: Board, work: Work) -> Bool {
   terms.has_work(board, work)
-    or (board.misfiled_results.has(work) and terms.has_refused(board, work.as_misfiled()))
+    or (board.misfiled_results.has(work) and terms.has_had_hold(board, work.as_misfiled()))
 }
 
 spec fn only_gains_holds(before: Board, after: Board) -> Bool {
@@ -108,5 +108,5 @@ spec fn only_gains_holds(before: Board, after: Board) -> Bool {
     and after.dismissed == before.dismissed
     and after.rulings == before.rulings
     and (after.is_full() or not before.is_full())
-    and every hold in before.unclear { after.unclear.has(hold) }
+    and every hold in before.holds { after.holds.has(hold) }
 }

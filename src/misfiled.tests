@@ -50,7 +50,7 @@ test "a longer serial is another board" {
 test "a repair and a hold that were saved with padding hold the real board until they're settled" {
   var stray = Bench()
   stray.report(board.Scan { station: "rework", id: "r1" }, "replace-chip", :passed)
-  stray.board.refuse(Hold { scan: stray.new_scan("bga"), account: :work("rebal", :passed) })
+  stray.board.add_hold(Hold { scan: stray.new_scan("bga"), account: :work("rebal", :passed) })
   var state = state_with([(each<Word>("AR1", "AR1\u{3000}"), tested())])
   state.boards.put("AR1\u{3000}\u{3000}", stray.board)
 
@@ -107,14 +107,14 @@ test "a copy of a misfiled result doesn't lift the hold of its scan's second res
   var stray = Bench()
   scan = board.Scan { station: "rework", id: "r5" }
   stray.report(scan, "reflash", :passed)
-  stray.board.refuse(Hold { scan, account: :work("replace-chip", :passed) })
+  stray.board.add_hold(Hold { scan, account: :work("replace-chip", :passed) })
   var state = state_with([("AR5", tested()), ("AR5\u{3000}", stray.board)])
 
   // The last build may have made these holds already, without noting the result.
   if each(false, true) {
     var held = tested()
-    for hold in stray.board.unclear { held.refuse(hold) }
-    held.refuse(Hold { scan, account: :malformed("reflash pass misfiled") })
+    for hold in stray.board.holds { held.add_hold(hold) }
+    held.add_hold(Hold { scan, account: :malformed("reflash pass misfiled") })
     state.boards.put("AR5", held)
   }
 

@@ -183,7 +183,7 @@ pub fn explanation(route: Route, board: Board, now: Moment) -> Text {
   if cooling > 0s { lines.add("cooling {whole_seconds(cooling)}\n") }
 
   // There may be more holds than would fit in a datagram.
-  if board.unclear.first() is some(held) {
+  if board.holds.first() is some(held) {
     line = "held {held.scan.station} {held.scan.id} {held_words(held)}"
     lines.add("{line.trim_end()}\n")
   }
@@ -202,11 +202,11 @@ fn held_words(hold: Hold) -> Text { hold.cause().spell(operation => printable.sh
 pub fn named_hold(board: Board, scan: Scan, account: Account) -> Hold {
   claim result.scan == scan
   claim result.account == account or account == :malformed(held_words(result))
-  claim every held in board.unclear {
-    if held.scan == scan and account == :malformed(held_words(held)) { board.unclear.has(result) }
+  claim every held in board.holds {
+    if held.scan == scan and account == :malformed(held_words(held)) { board.holds.has(result) }
   }
 
-  (board.unclear + board.dismissed).first_where(
+  (board.holds + board.dismissed).first_where(
     held => held.scan == scan and account == :malformed(held_words(held))
   ) else Hold { scan, account }
 }

@@ -32,7 +32,7 @@ pub fn run(edit state: State, request: Request, now: Moment) -> Text {
       and match request.action {
         :ask => is_true_answer(result, request, route, before, after, now)
         :cancel => is_true_cancellation(result, request.scan, before, after)
-        :result(:malformed(words)) => is_true_refusal(
+        :result(:malformed(words)) => is_true_hold(
           result,
           Hold { scan: request.scan, account: :malformed(words) },
           before,
@@ -68,7 +68,7 @@ pub fn run(edit state: State, request: Request, now: Moment) -> Text {
   // And no other request is refused.
   claim fails
     == (board_for(old state, request, now) is not some(board)
-      or is_refused(old state, request, board))
+      or must_fail(old state, request, board))
 
   // Nothing but its own result or CANCEL ends a visit that has time left, or whose work may have
   // heated the board or voided a pass.
@@ -118,7 +118,7 @@ pub fn run(edit state: State, request: Request, now: Moment) -> Text {
       protocol.canceled(request)
     }
     :result(:malformed(words)) => {
-      board.refuse(Hold { scan: request.scan, account: :malformed(words) })
+      board.add_hold(Hold { scan: request.scan, account: :malformed(words) })
       protocol.refused(request, :malformed)
     }
     :result(:work(operation, outcome)) => {
@@ -204,14 +204,14 @@ spec fn is_true_cancellation(reply: Str, scan: Scan, before: Board, after: Board
   reply.starts_with("CANCELED")
     and after.canceled.has(scan)
     and after.reports == before.reports
-    and after.unclear == before.unclear
+    and after.holds == before.holds
     and terms.leaves_other_visits(before, after, scan)
 }
 
 spec fn is_true_withdrawal(reply: Str, hold: Hold, before: Board, after: Board) -> Bool {
   reply.starts_with("WITHDRAWN")
     and after.dismissed.has(hold)
-    and not after.unclear.has(hold)
+    and not after.holds.has(hold)
     and terms.leaves_all_but(before, after, hold)
 }
 
@@ -228,7 +228,7 @@ spec fn is_true_receipt(
   terms.leaves_other_visits(before, after, work.scan)
     and if terms.has_work(before, work) {
       reply.starts_with("RECORDED") and after == before
-    } else if terms.can_record(route, before, work) and not terms.has_refused(before, hold) {
+    } else if terms.can_record(route, before, work) and not terms.has_had_hold(before, hold) {
       reply.starts_with("RECORDED")
         and after.reports.size == before.reports.size + 1
         and after.reports[..before.reports.size] == before.reports
@@ -237,14 +237,14 @@ spec fn is_true_receipt(
         and after.reports[before.reports.size].permitted_after == terms.permission(before, work)
         and terms.lifts_what_it_corrects(before, after, work)
     } else {
-      is_true_refusal(reply, hold, before, after)
+      is_true_hold(reply, hold, before, after)
     }
 }
 
 // A result that can't be recorded holds the board, and a retransmission changes nothing.
-spec fn is_true_refusal(reply: Str, hold: Hold, before: Board, after: Board) -> Bool {
+spec fn is_true_hold(reply: Str, hold: Hold, before: Board, after: Board) -> Bool {
   reply.starts_with("ERROR")
-    and if terms.has_refused(before, hold) {
+    and if terms.has_had_hold(before, hold) {
       after == before
     } else {
       terms.adds_hold(before, after, hold)
@@ -277,7 +277,7 @@ spec fn is_true_acceptance(
 // It's in the history, or nothing will be let in, or it's a copy of one that has been dealt with.
 spec fn is_heeded(hold: Hold, before: Board, after: Board) -> Bool {
   is_in_history(after, hold)
-    or after.unclear.has(hold)
+    or after.holds.has(hold)
     or terms.is_full(after)
     or before.dismissed.has(hold)
 }
@@ -287,7 +287,7 @@ spec fn is_in_history(board: Board, hold: Hold) -> Bool {
     and terms.has_work(board, Work { scan: hold.scan, operation, outcome })
 }
 
-spec fn is_refused(state: State, request: Request, board: Board) -> Bool {
+spec fn must_fail(state: State, request: Request, board: Board) -> Bool {
   scan = request.scan
   match request.action {
     :ask => terms.has_ended(board, scan)
@@ -296,7 +296,9 @@ spec fn is_refused(state: State, request: Request, board: Board) -> Bool {
       or (terms.is_full(board) and not board.canceled.has(scan))
     :result(account) => {
       hold = Hold { scan, account }
-      terms.is_full(board) and not is_in_history(board, hold) and not terms.has_refused(board, hold)
+      terms.is_full(board)
+        and not is_in_history(board, hold)
+        and not terms.has_had_hold(board, hold)
     }
     :withdraw(account) => not terms.can_withdraw(board, protocol.named_hold(board, scan, account))
     :look(_) => false

@@ -110,7 +110,7 @@ fn keeps_visits(later: Board, earlier: Board) -> Bool {
 
 // If a dismissed result were forgotten, a late copy of it would hold the board again.
 fn keeps_holds(later: Board, earlier: Board) -> Bool {
-  earlier.unclear.all(held => later.unclear.has(held) or later.dismissed.has(held))
+  earlier.holds.all(held => later.holds.has(held) or later.dismissed.has(held))
     and later.dismissed.first_items(earlier.dismissed.size) == earlier.dismissed
 }
 
@@ -181,5 +181,5 @@ spec fn is_informed_release(route: Route, earlier: Board, later: Board, now: Mom
     and later.reports == earlier.reports
     and (later.permit == earlier.permit
       or (later.permit is none and terms.must_lapse(route, earlier, now)))
-    and every hold in earlier.unclear { later.unclear.has(hold) }
+    and every hold in earlier.holds { later.holds.has(hold) }
 }

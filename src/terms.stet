@@ -18,21 +18,21 @@ pub spec fn has_ended(board: Board, scan: Scan) -> Bool {
   has_result(board, scan) or board.canceled.has(scan)
 }
 
-// This result has arrived before, and couldn't be recorded.
-pub spec fn has_refused(board: Board, hold: Hold) -> Bool {
-  board.unclear.has(hold) or board.dismissed.has(hold)
+// The hold is in force, or has been corrected or withdrawn.
+pub spec fn has_had_hold(board: Board, hold: Hold) -> Bool {
+  board.holds.has(hold) or board.dismissed.has(hold)
 }
 
 pub spec fn can_withdraw(board: Board, hold: Hold) -> Bool {
-  if board.unclear.has(hold) { not is_full(board) } else { board.dismissed.has(hold) }
+  if board.holds.has(hold) { not is_full(board) } else { board.dismissed.has(hold) }
 }
 
 pub spec fn is_held_by(board: Board, scan: Scan) -> Bool {
-  any held in board.unclear { held.scan == scan }
+  any held in board.holds { held.scan == scan }
 }
 
 // The scan was let in, or has a result that holds the board, and what it did isn't known yet.
-pub spec fn is_open(board: Board, scan: Scan) -> Bool {
+pub spec fn is_awaited(board: Board, scan: Scan) -> Bool {
   board.permit?.scan == scan or is_held_by(board, scan)
 }
 
@@ -43,7 +43,7 @@ pub spec fn leaves_other_visits(before: Board, after: Board, scan: Scan) -> Bool
       if other != scan { after.canceled.has(other) == before.canceled.has(other) }
     })
     and every hold: Hold {
-      if hold.scan != scan { after.unclear.has(hold) == before.unclear.has(hold) }
+      if hold.scan != scan { after.holds.has(hold) == before.holds.has(hold) }
     }
 }
 
@@ -53,18 +53,18 @@ pub spec fn leaves_all_but(before: Board, after: Board, hold: Hold) -> Bool {
     and after.permit == before.permit
     and after.canceled == before.canceled
     and every other: Hold {
-      if other != hold { after.unclear.has(other) == before.unclear.has(other) }
+      if other != hold { after.holds.has(other) == before.holds.has(other) }
     }
 }
 
 // Every result that has held the board still does, or has been dismissed.
 pub spec fn remembers_holds(before: Board, after: Board) -> Bool {
-  (every held in before.unclear { has_refused(after, held) })
+  (every held in before.holds { has_had_hold(after, held) })
     and after.dismissed.first_items(before.dismissed.size) == before.dismissed
 }
 
 pub spec fn adds_hold(before: Board, after: Board, hold: Hold) -> Bool {
-  after.unclear.has(hold) and leaves_all_but(before, after, hold)
+  after.holds.has(hold) and leaves_all_but(before, after, hold)
 }
 
 // The scan has a permit for these operations, which dates from now, and nothing else has changed.
@@ -75,14 +75,14 @@ pub spec fn is_admitted(before: Board, after: Board, scan: Scan, operations: [Wo
     and permit.after == before.reports.size
     and after.reports == before.reports
     and after.canceled == before.canceled
-    and after.unclear == before.unclear
+    and after.holds == before.holds
     and after.dismissed == before.dismissed
 }
 
 pub spec fn is_full(board: Board) -> Bool {
   board.reports.size
       + board.canceled.size
-      + board.unclear.size
+      + board.holds.size
       + board.dismissed.size
       + board.rulings.count(ruling => ruling.instruction is :stop(_) | :release(_))
     >= 1_000
@@ -97,7 +97,7 @@ pub spec fn is_operation(route: Route, name: Word) -> Bool {
 pub spec fn fits_its_visit(board: Board, work: Work) -> Bool {
   (board.permit?.scan != work.scan or permission(board, work) is not none)
     and every visit in board.misfiled_visits {
-      if visit.scan == work.scan and board.unclear.has(visit.as_misfiled()) {
+      if visit.scan == work.scan and board.holds.has(visit.as_misfiled()) {
         visit.operations.has(work.operation)
       }
     }
@@ -116,7 +116,7 @@ pub spec fn can_record(route: Route, board: Board, work: Work) -> Bool {
 pub spec fn lifts_what_it_corrects(before: Board, after: Board, work: Work) -> Bool {
   if before.misfiled_results.has(work) {
     every hold: Hold {
-      after.unclear.has(hold) == (before.unclear.has(hold) and hold != work.as_misfiled())
+      after.holds.has(hold) == (before.holds.has(hold) and hold != work.as_misfiled())
     }
   } else {
     not is_held_by(after, work.scan)
@@ -238,7 +238,7 @@ pub spec fn is_fit_to_pack(route: Route, board: Board, now: Moment) -> Bool {
       <= route.max_oven_passes
     and has_cooled(route, board, now)
     and board.permit is none
-    and board.unclear.is_empty()
+    and board.holds.is_empty()
     and not board.is_full()
     and not is_stopped(route, board)
     and not is_scrapped(board)
@@ -318,7 +318,7 @@ pub spec fn is_offered(route: Route, board: Board, station: Word, operation: Wor
 
 // No result is outstanding. A scan may ask again, if nothing has been reported since it was let in.
 pub spec fn is_free_for(board: Board, scan: Scan) -> Bool {
-  board.unclear.is_empty()
+  board.holds.is_empty()
     and (board.permit is not some(permit)
       or (permit.scan == scan and permit.after == board.reports.size))
 }
@@ -459,6 +459,6 @@ spec fn leaves_all_but_rulings(before: Board, after: Board) -> Bool {
     and after.reports == before.reports
     and after.permit == before.permit
     and after.canceled == before.canceled
-    and after.unclear == before.unclear
+    and after.holds == before.holds
     and after.dismissed == before.dismissed
 }

@@ -13,14 +13,14 @@ pub fn Permit.as_misfiled(self) -> Hold { Hold(@scan, :misfiled_visit) }
 // before.
 pub fn Board.add_misfiled_result(edit self, work: Work) {
   if @is_full() { fail Refusal.history_full }
-  @refuse(work.as_misfiled())
+  @add_hold(work.as_misfiled())
   @misfiled_results.push_unique(work)
 }
 
 // The same, for a visit that's open under another spelling.
 pub fn Board.add_misfiled_visit(edit self, visit: Permit) {
   if @is_full() { fail Refusal.history_full }
-  @refuse(visit.as_misfiled())
+  @add_hold(visit.as_misfiled())
   @misfiled_visits.push_unique(visit)
 }
 
@@ -32,7 +32,7 @@ fn Board.has_misfiled(self, scan: Scan) -> Bool {
 // Does the job of `record` for a scan that has a misfiled result or visit.
 fn Board.record_for_misfiled_scan(edit self, route: Route, work: Work, now: Moment) -> Receipt {
   if @reason_to_hold_misfiled_scan(route, work) is some(reason) {
-    @refuse(work.as_hold())
+    @add_hold(work.as_hold())
     return :not_recorded(reason)
   }
 
@@ -59,6 +59,6 @@ fn Board.reason_to_hold_misfiled_scan(self, route: Route, work: Work) -> Refusal
 // A misfiled visit is open for as long as it holds the board.
 fn Board.misfiled_visit_objection(self, work: Work) -> Refusal? {
   is_ruled_out =
-    @misfiled_visits.any(visit => visit.rules_out(work) and @unclear.has(visit.as_misfiled()))
+    @misfiled_visits.any(visit => visit.rules_out(work) and @holds.has(visit.as_misfiled()))
   if is_ruled_out { :not_offered } else { none }
 }

@@ -3,6 +3,7 @@ part of board
 
 pub Board is store.Row {
   version = 3
+  holds as "unclear"
 
   fn upgrade(take old: BoardV2) -> Board {
     Board {
@@ -10,7 +11,7 @@ pub Board is store.Row {
       reports: old.reports,
       permit: old.permit,
       canceled: old.canceled,
-      unclear: old.unclear.map(work => work.as_hold()),
+      holds: old.unclear.map(work => work.as_hold()),
       dismissed: old.dismissed.map(work => work.as_hold()),
     }
   }

@@ -1,5 +1,5 @@
-// The gate quarantines a board once `passes_to_finish` is over its limit. The two public lemmas
-// show that this scraps no good board. A slip that the gate shared with terms.stet would break
+// The gate quarantines a board once `passes_to_finish` is over its oven limit. The two public
+// lemmas show that this loses no good board. A slip that the gate shared with the terms would break
 // them.
 import ./board { Board, Report }
 import ./route { Repair, Route, Step }
