@@ -27,22 +27,14 @@ pub type Reason =
 pub fn ask(edit board: Board, route: Route, scan: Scan, now: Moment) -> Answer {
   require route.key() == board.route
 
-  // No step is let in ahead of one that the board needs, and that includes packing.
+  // A scan is let in only if that's safe, and then gets its permit. Nothing else changes the board.
   claim if succeeds and result is :proceed(operations) {
-    every at in 0..route.steps.size {
-      if operations.has(route.steps[at].name) { terms.is_ready_for(route, old board, at) }
-    }
+    terms.is_safe_to_admit(route, old board, scan, operations, now)
+      and terms.is_admitted(old board, board, scan, operations)
+      and board.permit?.deadline == terms.deadline_for(route, old board.permit, scan, now)
+  } else {
+    identical(board, old board)
   }
-
-  claim if succeeds and result is :proceed(operations) {
-    every operation in operations {
-      if terms.is_oven(route, operation) {
-        terms.oven_passes(route, old board) < route.max_oven_passes
-      }
-    }
-  }
-
-  claim if succeeds and result is :proceed(_) { terms.has_cooled(route, old board, now) }
 
   // The customer never gets a board with an untested repair or reflow, a known fault or too much
   // heat.
@@ -64,23 +56,8 @@ pub fn ask(edit board: Board, route: Route, scan: Scan, now: Moment) -> Answer {
     result is :proceed(operations) and operations.has(route.packing().name)
   }
 
+  // All that `decide` promises is true of this answer too.
   claim if succeeds { result == decide(old board, route, scan, now) }
-  claim if succeeds and result is :proceed(operations) {
-    terms.is_safe_to_admit(route, old board, scan, operations, now)
-  }
-
-  // A board that's let in has no result outstanding elsewhere, and its permit dates from now.
-  claim if succeeds and result is :proceed(operations) {
-    (old board.permit is none or old board.permit?.scan == scan)
-      and board.holds.is_empty()
-      and board.permit is some(permit)
-      and permit.scan == scan
-      and permit.operations == operations
-      and permit.after == board.reports.size
-      and permit.deadline == terms.deadline_for(route, old board.permit, scan, now)
-  } else {
-    identical(board, old board)
-  }
 
   // Otherwise a late copy of a request would begin a visit that no station will ever end.
   if board.has_ended(scan) { fail Refusal.scan_ended }
@@ -90,28 +67,8 @@ pub fn ask(edit board: Board, route: Route, scan: Scan, now: Moment) -> Answer {
   answer
 }
 
+// Works out the answer to a scan, without giving it a permit.
 pub fn decide(board: Board, route: Route, scan: Scan, now: Moment) -> Answer {
-  claim if result is :proceed(operations) {
-    every at in 0..route.steps.size {
-      if operations.has(route.steps[at].name) { terms.is_ready_for(route, board, at) }
-    }
-  }
-
-  claim if result is :proceed(operations) {
-    every operation in operations {
-      if terms.is_oven(route, operation) { terms.oven_passes(route, board) < route.max_oven_passes }
-    }
-  }
-
-  claim if result is :proceed(operations) and operations.has(route.packing().name) {
-    not terms.has_unrepaired_failure(route, board)
-      and terms.oven_passes(route, board) <= route.max_oven_passes
-  }
-
-  claim if scan.station == route.packing().station and terms.is_fit_to_pack(route, board, now) {
-    result is :proceed(operations) and operations.has(route.packing().name)
-  }
-
   // A scan is let in for all that the route offers at its station, and for nothing else.
   claim if result is :proceed(operations) {
     every operation: Word {
@@ -196,24 +153,6 @@ fn steps_at(board: Board, route: Route, station: Word, spare: Size) -> List<Word
     result.has(name) == terms.is_step_offered(route, board, station, name)
   }
 
-  claim every name in result {
-    any at in 0..route.steps.size {
-      route.steps[at].name == name
-        and terms.is_ready_for(route, board, at)
-        and (not route.steps[at].oven
-          or spare > 0
-          or progress.is_missing(route, board, route.steps[at]))
-    }
-  }
-
-  claim if terms.has_unrepaired_failure(route, board) {
-    result.is_empty()
-  } else {
-    if progress.next_step(route, board) is some(due) and route.steps[due].station == station {
-      result.has(route.steps[due].name)
-    }
-  }
-
   if progress.needs_repair(route, board) { return [] }
   next = progress.next_step(route, board) else return []
   var names = List<Word>()
@@ -245,10 +184,6 @@ fn repairs_at(board: Board, route: Route, station: Word, spare: Size) -> List<Wo
 
   claim every name: Word {
     result.has(name) == terms.is_repair_offered(route, board, station, name)
-  }
-
-  claim every name in result {
-    any repair in route.repairs { repair.name == name and (not repair.oven or spare > 0) }
   }
 
   // The serial may be a misreading, and the real board would then keep its tests.
