@@ -20,70 +20,49 @@ pub const database = saved_state.Database<State>.new()
 
 pub State is saved_state.Stored {
   fn rules(before: State, after: State, edit tx: saved_state.Tx) {
-    versions_are_fixed = after.catalog.versions.all_old_rows(before.catalog.versions, _ => false)
-    kept_versions_are_fixed =
-      tx.keeps_rule("a published route version is never changed or removed", versions_are_fixed)
-    proved require kept_versions_are_fixed
-
-    boards_keep_routes = after.boards.all_changes(
-      before.boards,
-      (_, was, now) => was is none or now?.route == was?.route,
+    enforce(
+      edit tx,
+      "a published route version is never changed or removed",
+      after.catalog.versions.all_old_rows(before.catalog.versions, _ => false),
     )
-    kept_boards_keep_routes =
-      tx.keeps_rule("a board keeps the route version that it started with", boards_keep_routes)
-    proved require kept_boards_keep_routes
-
-    history_only_grows = after.boards.all_changes(
-      before.boards,
-      (_, was, now) => was is not some(earlier) or (now is some(later) and extends(later, earlier)),
+    enforce(
+      edit tx,
+      "a board keeps the route version that it started with",
+      each_old_board(before, after, keeps_route),
     )
-    kept_history_only_grows =
-      tx.keeps_rule("a result is never changed or removed", history_only_grows)
-    proved require kept_history_only_grows
-
-    rulings_stay = after.boards.all_changes(
-      before.boards,
-      (_, was, now) => was is not some(earlier)
-        or (now is some(later) and keeps_rulings(later, earlier)),
+    enforce(
+      edit tx,
+      "a result is never changed or removed",
+      each_old_board(before, after, keeps_results),
     )
-    kept_rulings_stay = tx.keeps_rule("a stop or a decision is never undone", rulings_stay)
-    proved require kept_rulings_stay
-
-    visits_stay_open = after.boards.all_changes(
-      before.boards,
-      (_, was, now) => was is not some(earlier)
-        or (now is some(later) and keeps_visits(later, earlier)),
+    enforce(
+      edit tx,
+      "a stop or a decision is never undone",
+      each_old_board(before, after, keeps_rulings),
     )
-    kept_visits_stay_open =
-      tx.keeps_rule("a visit stays open until its own result, CANCEL or lapse", visits_stay_open)
-    proved require kept_visits_stay_open
-
-    holds_stay = after.boards.all_changes(
-      before.boards,
-      (_, was, now) => was is not some(earlier)
-        or (now is some(later) and keeps_holds(later, earlier)),
+    enforce(
+      edit tx,
+      "a visit stays open until its own result, CANCEL or lapse",
+      each_old_board(before, after, keeps_visits),
     )
-    kept_holds_stay = tx.keeps_rule("a hold stays until it's corrected or withdrawn", holds_stay)
-    proved require kept_holds_stay
-
-    work_had_permits = after.boards.all_changes(
-      before.boards,
-      (_, was, now) => now is not some(later) or had_permits(later, was),
+    enforce(
+      edit tx,
+      "a hold stays until it's corrected or withdrawn",
+      each_old_board(before, after, keeps_holds),
     )
-    kept_work_had_permits =
-      tx.keeps_rule("work counts as permitted only if its permit was saved", work_had_permits)
-    proved require kept_work_had_permits
-
-    results_answer_permits = after.boards.all_changes(
-      before.boards,
-      (_, was, now) => was is not some(earlier)
-        or (now is some(later) and answers_permit(later, earlier)),
+    enforce(
+      edit tx,
+      "work counts as permitted only if its permit was saved",
+      after.boards.all_changes(
+        before.boards,
+        (_, was, now) => now is not some(later) or had_permits(was, later),
+      ),
     )
-    kept_results_answer_permits = tx.keeps_rule(
+    enforce(
+      edit tx,
       "an open visit's result is on its PROCEED, and counts as permitted",
-      results_answer_permits,
+      each_old_board(before, after, answers_permit),
     )
-    proved require kept_results_answer_permits
 
     // These are only proved, since they're in the spec's terms, which don't run.
     if not tx.skips_proof {
@@ -94,27 +73,44 @@ pub State is saved_state.Stored {
   }
 }
 
-fn extends(later: Board, earlier: Board) -> Bool {
+// Checks a rule at each write, and has it proved of every change. The checker needs both lines.
+inline fn enforce(edit tx: saved_state.Tx, rule: Literal, is_met: Bool) {
+  is_kept = tx.keeps_rule(rule, is_met)
+  proved require is_kept
+}
+
+// Whether each board that was there before the change is still there, and passes `rule` if it has
+// been edited.
+inline fn each_old_board(before: State, after: State, rule: fn(Board, Board) -> Bool) -> Bool {
+  after.boards.all_changes(
+    before.boards,
+    (_, was, now) => was is not some(earlier) or (now is some(later) and rule(earlier, later)),
+  )
+}
+
+fn keeps_route(earlier: Board, later: Board) -> Bool { later.route == earlier.route }
+
+fn keeps_results(earlier: Board, later: Board) -> Bool {
   later.reports.first_items(earlier.reports.size) == earlier.reports
 }
 
-fn keeps_rulings(later: Board, earlier: Board) -> Bool {
+fn keeps_rulings(earlier: Board, later: Board) -> Bool {
   later.rulings.first_items(earlier.rulings.size) == earlier.rulings
 }
 
-fn keeps_visits(later: Board, earlier: Board) -> Bool {
+fn keeps_visits(earlier: Board, later: Board) -> Bool {
   earlier.permit is not some(permit)
     or later.permit?.scan == permit.scan
     or later.has_ended(permit.scan)
 }
 
 // If a dismissed result were forgotten, a late copy of it would hold the board again.
-fn keeps_holds(later: Board, earlier: Board) -> Bool {
+fn keeps_holds(earlier: Board, later: Board) -> Bool {
   earlier.holds.all(held => later.holds.has(held) or later.dismissed.has(held))
     and later.dismissed.first_items(earlier.dismissed.size) == earlier.dismissed
 }
 
-fn had_permits(later: Board, earlier: Board?) -> Bool {
+fn had_permits(earlier: Board?, later: Board) -> Bool {
   known = earlier?.reports.size else 0
   every at in known..later.reports.size {
     report = later.reports[at]
@@ -127,7 +123,7 @@ fn had_permits(later: Board, earlier: Board?) -> Bool {
 }
 
 // The time doesn't matter, so a visit can't lapse in the change that saves its result.
-fn answers_permit(later: Board, earlier: Board) -> Bool {
+fn answers_permit(earlier: Board, later: Board) -> Bool {
   earlier.permit is not some(permit) or every at in earlier.reports.size..later.reports.size {
     report = later.reports[at]
     report.work.scan != permit.scan
