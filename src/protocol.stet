@@ -133,8 +133,14 @@ pub fn accepted(request: Request, instruction: Instruction) -> Text {
 
 pub fn history(request: Request, total: Size) -> Text { "HISTORY {request.subject()} {total}\n" }
 
+// The lines that follow a reply's opening.
+pub fn details(request: Request, route: Route, board: Board, now: Moment) -> Text {
+  standing = explanation(route, board, now)
+  if request.action is :look(from) { standing + entry_lines(board, from) } else { standing }
+}
+
 // The lines that end the reply to a LOOK.
-pub fn entry_lines(board: Board, from: EntryNumber) -> Text {
+fn entry_lines(board: Board, from: EntryNumber) -> Text {
   var lines: Text = ""
   for at, entry in entries.page(board, from) {
     lines.add("entry {from + at} {describe_entry(entry)}\n")
@@ -167,7 +173,7 @@ fn spell_instruction(instruction: Instruction) -> Text {
 }
 
 // The lines that say where a board stands.
-pub fn explanation(route: Route, board: Board, now: Moment) -> Text {
+fn explanation(route: Route, board: Board, now: Moment) -> Text {
   var lines: Text = "route {route.name} {route.version}\n"
   lines.add("oven_passes {progress.oven_passes(route, board)} {route.max_oven_passes}\n")
   if board.is_scrapped() {

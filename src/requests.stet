@@ -1,7 +1,9 @@
 // Carries out one request on a draft of the State. Nothing here waits.
-import ./board { Board, Instruction, Scan, Work }
+part requests/promises
+
+import ./board { Board, Instruction, Receipt, Scan, Work }
 import ./gate
-import ./holds { Hold }
+import ./holds { Account, Hold }
 import ./lapses
 import ./protocol { Request }
 import ./refusal { Refusal }
@@ -11,64 +13,35 @@ import ./state { State }
 import ./terms
 import ./word { Word }
 
-// Returns the reply.
+// Returns the reply, or fails with a Refusal. A result that holds the board gets an ERROR too, but
+// as a reply.
 pub fn run(edit state: State, request: Request, now: Moment) -> Text {
-  // A request changes no other board, a LOOK changes nothing, and a refusal saves only a lapse.
+  // A request changes no other board, a LOOK changes nothing, and a failure saves only a lapse.
   claim identical(state.catalog, old state.catalog)
   claim state.boards.differs_only_at(old state.boards, request.serial)
   claim if request.action is :look(_) {
     state.boards.row(request.serial) == (old state).boards.row(request.serial)
   } else if fails {
-    state.boards.row(request.serial) == row_after_lapse(old state, request, now)
+    state.boards.row(request.serial) == saved_board_after_lapse(old state, request, now)
   }
 
   // The reply is true of that serial's saved board, on the route version that the board has.
   claim if succeeds {
-    board_for(old state, request, now) is some(before)
-      and board_of(state, request.serial) is some(after)
-      and after.route == before.route
+    board_to_act_on(old state, request, now) is some(before)
+      and saved_or_new_board(state, request.serial) is some(after)
       and state.catalog.versions.row(before.route) is some(route)
-      and (request.action is :instruct(_) or after.rulings == before.rulings)
-      and match request.action {
-        :ask => is_true_answer(result, request, route, before, after, now)
-        :cancel => is_true_cancellation(result, request.scan, before, after)
-        :result(:malformed(words)) => is_true_hold(
-          result,
-          Hold { scan: request.scan, account: :malformed(words) },
-          before,
-          after,
-        )
-        :result(:work(operation, outcome)) => is_true_receipt(
-          result,
-          Work { scan: request.scan, operation, outcome },
-          route,
-          before,
-          after,
-          now,
-        )
-        :withdraw(account) => is_true_withdrawal(
-          result,
-          protocol.named_hold(before, request.scan, account),
-          before,
-          after,
-        )
-        :instruct(instruction) =>
-          is_true_acceptance(result, request, instruction, before, after, now)
-        :look(_) => result.starts_with(protocol.history(request, before.total_entries()))
-      }
+      and is_true_reply(result, request, route, before, after, now)
   }
 
   // No result is passed over, whatever the reply is, since it may be a repair or a failure.
   claim if request.action is :result(account)
-      and board_for(old state, request, now) is some(before) {
-    board_of(state, request.serial) is some(after)
+      and board_to_act_on(old state, request, now) is some(before) {
+    saved_or_new_board(state, request.serial) is some(after)
       and is_heeded(Hold { scan: request.scan, account }, before, after)
   }
 
-  // And no other request is refused.
-  claim fails
-    == (board_for(old state, request, now) is not some(board)
-      or must_fail(old state, request, board))
+  // A request fails only when it has to.
+  claim fails == must_fail(old state, request, now)
 
   // Nothing but its own result or CANCEL ends a visit that has time left, or whose work may have
   // heated the board or voided a pass.
@@ -96,52 +69,36 @@ pub fn run(edit state: State, request: Request, now: Moment) -> Text {
       and terms.remembers_holds(before, after)
   }
 
-  if request.action is :instruct(_) and not state.boards.has(request.serial) {
-    fail Refusal.not_started
-  }
+  var board = find_board(state, request)
+  route = state.catalog.route(board.route)
+  save_any_lapse(edit state, edit board, route, request, now)
 
-  saved = state.boards.get(request.serial) else new_board(state, request.serial)
-  route = state.catalog.route(saved.route)
-  var board = copy saved
+  untouched = copy board
+  reply = carry_out(edit board, route, request, now)
+  if board != untouched { state.boards.put(request.serial, board) }
+  reply
+}
 
-  // Only a request can tell that a visit has lapsed, so there's no need for a timer. It's saved
-  // even if the request is refused, or a clock that's set back could undo it.
+// Returns the saved board, or else a new one, which isn't saved unless the request changes it.
+fn find_board(state: State, request: Request) -> Board {
+  if state.boards.get(request.serial) is some(saved) { return saved }
+  if request.action is :instruct(_) { fail Refusal.not_started }
+  Board(state.catalog.route_for_new_board(request.serial) else fail Refusal.unknown_serial)
+}
+
+// Only a request can tell that a visit has lapsed, so there's no need for a timer. The lapse is
+// saved even if the request then fails, or a clock that's set back could undo it.
+fn save_any_lapse(
+  edit state: State,
+  edit board: Board,
+  route: Route,
+  request: Request,
+  now: Moment,
+) {
   if makes_lapse_final(request, board) and lapses.is_due(route, board, now) {
     board.lapse(route, now)
     state.boards.put(request.serial, board)
   }
-
-  reply = match request.action {
-    :ask => protocol.answered(request, gate.ask(edit board, route, request.scan, now))
-    :cancel => {
-      board.cancel(request.scan)
-      protocol.canceled(request)
-    }
-    :result(:malformed(words)) => {
-      board.add_hold(Hold { scan: request.scan, account: :malformed(words) })
-      protocol.refused(request, :malformed)
-    }
-    :result(:work(operation, outcome)) => {
-      match board.record(route, Work { scan: request.scan, operation, outcome }, now) {
-        :recorded => protocol.recorded(request)
-        :not_recorded(reason) => protocol.refused(request, reason)
-      }
-    }
-    :withdraw(account) => {
-      board.withdraw(protocol.named_hold(board, request.scan, account))
-      protocol.withdrawn(request)
-    }
-    :instruct(instruction) => {
-      review.instruct(edit board, route, request.scan, instruction, now)
-      protocol.accepted(request, instruction)
-    }
-    :look(from) => return protocol.history(request, saved.total_entries())
-      + protocol.explanation(route, saved, now)
-      + protocol.entry_lines(saved, from)
-  }
-
-  if board != saved { state.boards.put(request.serial, board) }
-  reply + protocol.explanation(route, board, now)
 }
 
 // A visit's own result may have been sent in time, and kept waiting by a full disk or an outage.
@@ -153,158 +110,49 @@ fn makes_lapse_final(request: Request, board: Board) -> Bool {
   }
 }
 
-fn new_board(state: State, serial: Word) -> Board {
-  Board(state.catalog.route_for_new_board(serial) else fail Refusal.unknown_serial)
-}
+// Does to the board what the request asks, and returns the reply.
+fn carry_out(edit board: Board, route: Route, request: Request, now: Moment) -> Text {
+  // `run` promises the same of the saved board, and its proof rests on these.
+  claim if succeeds { is_true_reply(result, request, route, old board, board, now) }
+  claim fails == must_fail_on(route, old board, request)
+  claim terms.remembers_holds(old board, board)
 
-// The board that's saved under this serial, or else an untouched one on the route for new boards.
-spec fn board_of(state: State, serial: Word) -> Board? {
-  if state.boards.row(serial) is some(saved) { return saved }
-  Board(try state.catalog.route_for_new_board(serial))
-}
-
-// The saved board, once any visit that this request makes lapse has been canceled.
-spec fn row_after_lapse(state: State, request: Request, now: Moment) -> Board? {
-  saved = try state.boards.row(request.serial)
-  has_lapsed = request.action is not :look(_)
-    and not (request.action is :result(_) and saved.permit?.scan == request.scan)
-    and state.catalog.versions.row(saved.route) is some(route)
-    and terms.must_lapse(route, saved, now)
-  if has_lapsed { saved.with_visit_canceled() } else { saved }
-}
-
-// The board that this request is carried out on.
-spec fn board_for(state: State, request: Request, now: Moment) -> Board? {
-  row_after_lapse(state, request, now) else board_of(state, request.serial)
-}
-
-// It's the gate's answer. If that says PROCEED, it's safe, and the scan's permit is saved.
-spec fn is_true_answer(
-  reply: Str,
-  request: Request,
-  route: Route,
-  before: Board,
-  after: Board,
-  now: Moment,
-) -> Bool {
-  answer = gate.decide(before, route, request.scan, now)
-  reply.starts_with(protocol.answered(request, answer))
-    and if reply.starts_with("PROCEED") {
-      answer is :proceed(operations)
-        and terms.is_safe_to_admit(route, before, request.scan, operations, now)
-        and terms.is_admitted(before, after, request.scan, operations)
-        and after.permit?.deadline == terms.deadline_for(route, before.permit, request.scan, now)
-    } else {
-      answer is not :proceed(_) and after == before
+  opening = match request.action {
+    :ask => protocol.answered(request, gate.ask(edit board, route, request.scan, now))
+    :result(account) => match take_result(edit board, route, request.scan, account, now) {
+      :recorded => protocol.recorded(request)
+      :not_recorded(reason) => protocol.refused(request, reason)
     }
-}
-
-// A cancellation may have been sent before any result, so it lifts no hold.
-spec fn is_true_cancellation(reply: Str, scan: Scan, before: Board, after: Board) -> Bool {
-  reply.starts_with("CANCELED")
-    and after.canceled.has(scan)
-    and after.reports == before.reports
-    and after.holds == before.holds
-    and terms.leaves_other_visits(before, after, scan)
-}
-
-spec fn is_true_withdrawal(reply: Str, hold: Hold, before: Board, after: Board) -> Bool {
-  reply.starts_with("WITHDRAWN")
-    and after.dismissed.has(hold)
-    and not after.holds.has(hold)
-    and terms.leaves_all_but(before, after, hold)
-}
-
-// RECORDED means that the work is in the saved history, and a retransmission changes nothing.
-spec fn is_true_receipt(
-  reply: Str,
-  work: Work,
-  route: Route,
-  before: Board,
-  after: Board,
-  now: Moment,
-) -> Bool {
-  hold = work.as_hold()
-  terms.leaves_other_visits(before, after, work.scan)
-    and if terms.has_work(before, work) {
-      reply.starts_with("RECORDED") and after == before
-    } else if terms.can_record(route, before, work) and not terms.has_had_hold(before, hold) {
-      reply.starts_with("RECORDED")
-        and after.reports.size == before.reports.size + 1
-        and after.reports[..before.reports.size] == before.reports
-        and after.reports[before.reports.size].work == work
-        and after.reports[before.reports.size].at == now
-        and after.reports[before.reports.size].permitted_after == terms.permission(before, work)
-        and terms.lifts_what_it_corrects(before, after, work)
-    } else {
-      is_true_hold(reply, hold, before, after)
+    :cancel => {
+      board.cancel(request.scan)
+      protocol.canceled(request)
     }
-}
-
-// A result that can't be recorded holds the board, and a retransmission changes nothing.
-spec fn is_true_hold(reply: Str, hold: Hold, before: Board, after: Board) -> Bool {
-  reply.starts_with("ERROR")
-    and if terms.has_had_hold(before, hold) {
-      after == before
-    } else {
-      terms.adds_hold(before, after, hold)
+    :withdraw(account) => {
+      board.withdraw(protocol.named_hold(board, request.scan, account))
+      protocol.withdrawn(request)
     }
-}
-
-// The instruction is in the saved history, and a copy of it changes nothing.
-spec fn is_true_acceptance(
-  reply: Str,
-  request: Request,
-  instruction: Instruction,
-  before: Board,
-  after: Board,
-  now: Moment,
-) -> Bool {
-  has_right_verb = match instruction {
-    :stop(_) => reply.starts_with("STOPPED")
-    :release(_) => reply.starts_with("RELEASED")
-    :scrap(_) => reply.starts_with("SCRAPPED")
+    :instruct(instruction) => {
+      review.instruct(edit board, route, request.scan, instruction, now)
+      protocol.accepted(request, instruction)
+    }
+    :look(_) => protocol.history(request, board.total_entries())
   }
 
-  has_right_verb
-    and if terms.has_accepted(before, request.scan, instruction) {
-      after == before
-    } else {
-      terms.adds_ruling(before, after, request.scan, instruction, now)
+  opening + protocol.details(request, route, board, now)
+}
+
+fn take_result(
+  edit board: Board,
+  route: Route,
+  scan: Scan,
+  account: Account,
+  now: Moment,
+) -> Receipt {
+  match account {
+    :work(operation, outcome) => board.record(route, Work { scan, operation, outcome }, now)
+    :malformed(_) => {
+      board.add_hold(Hold { scan, account })
+      :not_recorded(:malformed)
     }
-}
-
-// It's in the history, or nothing will be let in, or it's a copy of one that has been dealt with.
-spec fn is_heeded(hold: Hold, before: Board, after: Board) -> Bool {
-  is_in_history(after, hold)
-    or after.holds.has(hold)
-    or terms.is_full(after)
-    or before.dismissed.has(hold)
-}
-
-spec fn is_in_history(board: Board, hold: Hold) -> Bool {
-  hold.account is :work(operation, outcome)
-    and terms.has_work(board, Work { scan: hold.scan, operation, outcome })
-}
-
-spec fn must_fail(state: State, request: Request, board: Board) -> Bool {
-  scan = request.scan
-  match request.action {
-    :ask => terms.has_ended(board, scan)
-    :cancel => terms.has_result(board, scan)
-      or terms.is_held_by(board, scan)
-      or (terms.is_full(board) and not board.canceled.has(scan))
-    :result(account) => {
-      hold = Hold { scan, account }
-      terms.is_full(board)
-        and not is_in_history(board, hold)
-        and not terms.has_had_hold(board, hold)
-    }
-    :withdraw(account) => not terms.can_withdraw(board, protocol.named_hold(board, scan, account))
-    :look(_) => false
-    :instruct(instruction) => state.boards.row(request.serial) is none
-      or (not terms.has_accepted(board, scan, instruction)
-        and state.catalog.versions.row(board.route) is some(route)
-        and terms.objection(route, board, scan, instruction) is not none)
   }
 }
