@@ -72,7 +72,7 @@ test "a result that was saved under both spellings doesn't hold the board" {
 
 // The last build that saved padded serials apart wrote this. It's a board with no results, on the
 // sample's first version, that was let in as `rework r`.
-const open_repair: [u8] = embed "saved_rows/open_repair.bin"
+const open_repair: [u8] = embed "saved_rows/836796a_open_repair.bin"
 
 // A tested board, whose repair was let in under another spelling.
 fn with_open_repair(serial: Word) -> State {

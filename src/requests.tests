@@ -700,8 +700,8 @@ test "however a hold came about, its operation is shown as it would be before `P
 
 // The last build without STOP wrote these. They're the sample at version 2, and a board on it that
 // passed function-test after 20 failures. Its results came an hour apart.
-const earlier_route: [u8] = embed "saved_rows/route.bin"
-const earlier_board: [u8] = embed "saved_rows/board.bin"
+const earlier_route: [u8] = embed "saved_rows/b6e44e1_route_v2.bin"
+const earlier_board: [u8] = embed "saved_rows/b6e44e1_retested_board.bin"
 
 test "a board that was saved before there were stops can be read, stopped and released" {
   route = bytes.read_row<Route>(earlier_route) else panic("the route still opens")
@@ -752,8 +752,8 @@ test "each lapse counts once toward a full history, even if its CANCEL arrives t
 
 // The last build without lapses wrote these. They're the sample at version 3, and a board on it
 // that was let in as `ict t1` at 08:36 on 2027-01-07.
-const third_route: [u8] = embed "saved_rows/third_route.bin"
-const open_visit: [u8] = embed "saved_rows/open_visit.bin"
+const third_route: [u8] = embed "saved_rows/fcc2fbe_route_v3.bin"
+const open_visit: [u8] = embed "saved_rows/fcc2fbe_open_visit.bin"
 
 test "a visit that was saved on a version without `visit_seconds` never lapses" {
   route = bytes.read_row<Route>(third_route) else panic("the route still opens")
