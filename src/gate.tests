@@ -1,5 +1,5 @@
 import ./holds { Hold }
-import ./samples { Bench }
+import ./samples { Bench, tested }
 
 test "a board takes its steps in order, and then goes to shipping" {
   var bench = Bench()
@@ -64,13 +64,6 @@ test "a result that follows its scan's cancellation is work without permission" 
   bench.report(scan, "place", :passed)
   expect bench.gap("place") == :not_permitted
   expect bench.board.cancel(scan) fails :conflict
-}
-
-// A board that only needs packing.
-fn tested(route: Route = samples.router()) -> Bench {
-  var bench = Bench(route)
-  bench.pass(["place", "reflow-top", "reflow-bottom", "circuit-test", "function-test"])
-  bench
 }
 
 test "a repair voids just the tests that it affects" {

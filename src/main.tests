@@ -5,6 +5,7 @@ import server/scenarios {
   checkpoint, move_clock, power_loss, run_command, send_sigterm, set_disk_fault, start,
   udp_connect_to, wait, write_bytes, write_file,
 }
+import ./replies { held_line, withdrawal }
 import ./route { Route }
 import ./samples
 
@@ -417,18 +418,6 @@ test "when a misspelled result races a cancellation and a withdrawal of another,
     expect standing.starts_with("WAIT smt s2 AR1 result rework s1\n")
     expect standing.contains("\nheld rework s1 reflsah pass\n")
   })
-}
-
-// Returns what follows `held` on that line of a reply.
-fn held_line(reply: Str) -> Text? {
-  Text(try reply.lines().filter_map(line => line.strip_prefix("held ")).first())
-}
-
-// Returns the request that withdraws what a reply's `held` line shows.
-fn withdrawal(reply: Str, serial: Str) -> Text {
-  line = held_line(reply) else panic("the board is held")
-  words = line.words().list()
-  "WITHDRAW {words[..2].join(" ")} {serial} {words[2..].join(" ")}"
 }
 
 test "a malformed result holds the board until it's corrected" {

@@ -2,8 +2,9 @@ import bytes
 import random
 import ./holds { Hold }
 import ./protocol
+import ./replies { held_line, reply_to }
 import ./requests
-import ./samples { Bench }
+import ./samples { Bench, tested }
 
 fn state_with(boards: [(Word, Board)]) -> State {
   var state = State {}
@@ -13,61 +14,43 @@ fn state_with(boards: [(Word, Board)]) -> State {
   state
 }
 
-// Does as talk.stet does, once every board has cooled.
-fn exchange(edit state: State, datagram: Str) -> Text {
-  var request = protocol.parse(datagram) else panic("it's a request")
-  request.serial = gather(edit state, request.serial)
-  requests.run(edit state, request, Moment.epoch() + 24h) catch e { protocol.refused(request, e) }
-}
-
 // Returns just the reply's first line.
-fn send(edit state: State, datagram: Str) -> Text { exchange(edit state, datagram).cut('\n').0 }
-
-// Returns what follows `held` on that line of a reply.
-fn held_line(reply: Str) -> Text? {
-  Text(try reply.lines().filter_map(line => line.strip_prefix("held ")).first())
-}
-
-fn tested() -> Board {
-  var bench = Bench()
-  bench.pass(["place", "reflow-top", "reflow-bottom", "circuit-test", "function-test"])
-  bench.board
-}
+fn send(edit state: State, datagram: Str) -> Text { reply_to(edit state, datagram).cut('\n').0 }
 
 test "a board that was only ever saved with padding keeps its history, however it's named now" {
-  var state = state_with([("AR1\u{3000}\u{3000}", tested())])
+  var state = state_with([("AR1\u{3000}\u{3000}", tested().board)])
   serial = each("AR1", "AR1\u{3000}", "AR1\u{3000}\u{3000}")
-  expect exchange(edit state, "ASK packing p1 {serial}").starts_with("PROCEED")
-  expect exchange(edit state, "ASK packing p2 AR1").starts_with("WAIT packing p2 AR1 result")
+  expect reply_to(edit state, "ASK packing p1 {serial}").starts_with("PROCEED")
+  expect reply_to(edit state, "ASK packing p2 AR1").starts_with("WAIT packing p2 AR1 result")
   expect state.boards.size() == 1
 }
 
 test "a longer serial is another board" {
-  var state = state_with([(each<Word>("AR1\u{3000}2", "AR12\u{3000}"), tested())])
-  expect exchange(edit state, "ASK packing p1 AR1").starts_with("GOTO packing p1 AR1 smt")
+  var state = state_with([(each<Word>("AR1\u{3000}2", "AR12\u{3000}"), tested().board)])
+  expect reply_to(edit state, "ASK packing p1 AR1").starts_with("GOTO packing p1 AR1 smt")
 }
 
 test "a repair and a hold that were saved with padding hold the real board until they're settled" {
   var stray = Bench()
   stray.report(board.Scan { station: "rework", id: "r1" }, "replace-chip", :passed)
   stray.board.add_hold(Hold { scan: stray.new_scan("bga"), account: :work("rebal", :passed) })
-  var state = state_with([(each<Word>("AR1", "AR1\u{3000}"), tested())])
+  var state = state_with([(each<Word>("AR1", "AR1\u{3000}"), tested().board)])
   state.boards.put("AR1\u{3000}\u{3000}", stray.board)
 
-  expect exchange(edit state, "ASK packing p1 AR1").contains("\nheld bga s1 rebal pass\n")
-  expect exchange(edit state, "WITHDRAW bga s1 AR1 rebal pass")
+  expect reply_to(edit state, "ASK packing p1 AR1").contains("\nheld bga s1 rebal pass\n")
+  expect reply_to(edit state, "WITHDRAW bga s1 AR1 rebal pass")
     .contains("\nheld rework r1 replace-chip pass misfiled\n")
   (request, answer) = each(
     ("RESULT rework r1 AR1 replace-chip pass", "GOTO packing p1 AR1 ict next_step\n"),
     ("WITHDRAW rework r1 AR1 replace-chip pass misfiled", "PROCEED packing p1 AR1 pack\n"),
   )
-  _ = exchange(edit state, request)
-  expect exchange(edit state, "ASK packing p1 AR1").starts_with(answer)
+  _ = reply_to(edit state, request)
+  expect reply_to(edit state, "ASK packing p1 AR1").starts_with(answer)
 }
 
 test "a result that was saved under both spellings doesn't hold the board" {
-  var state = state_with([("AR1", tested()), ("AR1\u{3000}", tested())])
-  expect exchange(edit state, "ASK packing p1 AR1").starts_with("PROCEED")
+  var state = state_with([("AR1", tested().board), ("AR1\u{3000}", tested().board)])
+  expect reply_to(edit state, "ASK packing p1 AR1").starts_with("PROCEED")
 }
 
 // The last build that saved padded serials apart wrote this. It's a board with no results, on the
@@ -77,7 +60,7 @@ const open_repair: [u8] = embed "saved_rows/836796a_open_repair.bin"
 // A tested board, whose repair was let in under another spelling.
 fn with_open_repair(serial: Word) -> State {
   stray = bytes.read_row<Board>(open_repair) else panic("the board still opens")
-  state_with([(serial, tested()), ("{serial}\u{3000}", stray)])
+  state_with([(serial, tested().board), ("{serial}\u{3000}", stray)])
 }
 
 test "a repair that was let in with padding holds the real board until its result arrives" {
@@ -95,7 +78,7 @@ test "a repair that was let in with padding holds the real board until its resul
 
 test "such a visit can be withdrawn by its `held` line, and then stays withdrawn" {
   var state = with_open_repair("AR404")
-  reply = exchange(edit state, "ASK packing p AR404")
+  reply = reply_to(edit state, "ASK packing p AR404")
   expect reply.starts_with("WAIT packing p AR404 result rework r\n")
   expect held_line(reply) == "rework r visit misfiled"
   expect send(edit state, "WITHDRAW rework r AR404 visit misfiled") == "WITHDRAWN rework r AR404"
@@ -108,11 +91,11 @@ test "a copy of a misfiled result doesn't lift the hold of its scan's second res
   scan = board.Scan { station: "rework", id: "r5" }
   stray.report(scan, "reflash", :passed)
   stray.board.add_hold(Hold { scan, account: :work("replace-chip", :passed) })
-  var state = state_with([("AR5", tested()), ("AR5\u{3000}", stray.board)])
+  var state = state_with([("AR5", tested().board), ("AR5\u{3000}", stray.board)])
 
   // The last build may have made these holds already, without noting the result.
   if each(false, true) {
-    var held = tested()
+    var held = tested().board
     for hold in stray.board.holds { held.add_hold(hold) }
     held.add_hold(Hold { scan, account: :malformed("reflash pass misfiled") })
     state.boards.put("AR5", held)
@@ -123,7 +106,7 @@ test "a copy of a misfiled result doesn't lift the hold of its scan's second res
     expect send(edit state, chip) == "ERROR rework r5 AR5 conflict"
   }
 
-  reply = exchange(edit state, "RESULT rework r5 AR5 reflash pass")
+  reply = reply_to(edit state, "RESULT rework r5 AR5 reflash pass")
   expect reply.starts_with("RECORDED rework r5 AR5\n")
   expect held_line(reply) == "rework r5 replace-chip pass"
   expect send(edit state, chip) == "ERROR rework r5 AR5 conflict"
@@ -136,7 +119,7 @@ test "a copy of a misfiled result doesn't lift the hold of its scan's second res
 
 // A tested board, with a pass by `rework r1` of each of these under a spelling of its own.
 fn with_misfiled_repairs(serial: Word, operations: [Word]) -> State {
-  var state = state_with([(serial, tested())])
+  var state = state_with([(serial, tested().board)])
   for at, operation in operations {
     var stray = Bench()
     stray.report(board.Scan { station: "rework", id: "r1" }, operation, :passed)
@@ -151,11 +134,11 @@ test "a misfiled result is still its scan's result once it has been withdrawn" {
   expect send(edit state, "WITHDRAW rework r1 AR508 reflash pass misfiled")
     == "WITHDRAWN rework r1 AR508"
 
-  other = exchange(edit state, "RESULT rework r1 AR508 replace-chip pass")
+  other = reply_to(edit state, "RESULT rework r1 AR508 replace-chip pass")
   expect other.starts_with("ERROR rework r1 AR508 conflict\n")
   expect held_line(other) == "rework r1 replace-chip pass"
 
-  again = exchange(edit state, "RESULT rework r1 AR508 reflash pass")
+  again = reply_to(edit state, "RESULT rework r1 AR508 reflash pass")
   expect again.starts_with("RECORDED rework r1 AR508\n") and held_line(again) == held_line(other)
   expect again.contains("\nmissing function-test fct voided_by reflash\n")
 }
@@ -164,7 +147,7 @@ test "of a scan's two misfiled results, the first to be sent again is recorded" 
   var state = with_misfiled_repairs("AR1", ["reflash", "replace-chip"])
   (first, second) = each(("reflash", "replace-chip"), ("replace-chip", "reflash"))
   expect send(edit state, "RESULT rework r1 AR1 {first} pass") == "RECORDED rework r1 AR1"
-  reply = exchange(edit state, "RESULT rework r1 AR1 {second} pass")
+  reply = reply_to(edit state, "RESULT rework r1 AR1 {second} pass")
   expect reply.starts_with("ERROR rework r1 AR1 conflict\n")
   expect held_line(reply) == "rework r1 {second} pass misfiled"
 }
@@ -176,7 +159,7 @@ test "a RESULT with the words of a misfiled hold is malformed, and is a copy of 
   )
   expect send(edit state, "RESULT {scan} ZZ1 {words}") == "ERROR - - - malformed"
   expect send(edit state, "WITHDRAW {scan} AR1 {words}") == "WITHDRAWN {scan} AR1"
-  reply = exchange(edit state, "RESULT {scan} AR1 {words}")
+  reply = reply_to(edit state, "RESULT {scan} AR1 {words}")
   expect reply.starts_with("ERROR {scan} AR1 malformed\n") and held_line(reply) is none
 }
 
@@ -186,7 +169,7 @@ data Answered { scan: Text, serial: Word, words: Text, answer: Text }
 // A bench has worked on a tested board, and each spelling has been taken for a board of its own.
 fn random_past(edit rng: random.Rng) -> (State, List<Answered>) {
   spellings: List<Word> = ["AR1", "AR1\u{3000}", "AR1\u{3000}\u{3000}", "\u{3000}AR1"]
-  var state = state_with(spellings.map(serial => (serial, tested()))), past = List<Answered>()
+  var state = state_with(spellings.map(serial => (serial, tested().board))), past = List<Answered>()
   for _ in 0..rng.below(10) {
     (scan, serial) = (Text("rework r{rng.below(3)}"), spellings[rng.below(spellings.size)])
     verb = ["ASK", "ASK", "RESULT", "RESULT", "CANCEL"][rng.below(5)]
@@ -226,7 +209,7 @@ fn was_corrected(past: [Answered], held: Answered) -> Bool {
 fn free_board(edit state: State) -> List<Text> {
   var cleared = List<Text>()
   loop {
-    reply = exchange(edit state, "ASK office o AR1")
+    reply = reply_to(edit state, "ASK office o AR1")
     if not reply.starts_with("WAIT") { return cleared }
     line = held_line(reply) else reply.words().list()[5..7].join(" ")
     words = line.words().list()
@@ -270,7 +253,7 @@ test "once a scan has a result, under any spelling, no later RESULT gets the boa
       }
     }
 
-    history = exchange(edit state, "LOOK qa l AR1 1")
+    history = reply_to(edit state, "LOOK qa l AR1 1")
     cleared = free_board(edit state)
     for sent in past {
       result = "{sent.scan} {sent.words}"

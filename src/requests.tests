@@ -4,6 +4,7 @@
 import bytes
 import random
 import time
+import ./replies { held_line, reply_to }
 import ./route { FailureLimit, Repair, Step }
 import ./samples
 
@@ -613,24 +614,14 @@ fn spelled(pieces: [Piece]) -> List<u8> {
   })
 }
 
-fn reply_to(edit state: State, datagram: [u8], now: Moment = Moment.epoch()) -> Text {
-  request = protocol.parse(datagram) else return protocol.refused(none, :malformed)
-  run(edit state, request, now) catch e { protocol.refused(request, e) }
-}
-
-// Returns the words that the reply's `held` line has after its scan.
-fn held_words(reply: Str) -> Text? {
-  line = try reply.lines().first_where(line => line.starts_with("held "))
-  line.words().list()[3..].join(" ")
-}
-
 test "however a result ends, it holds the board until the words that are shown for it are withdrawn" (
   first: List<Piece>,
   second: List<Piece>,
 ) {
   var state = State {}
   state.catalog.publish([samples.router()])
-  subject = "{"s".repeat(64)} {"i".repeat(64)} AR{"1".repeat(62)}"
+  (scan, serial) = ("{"s".repeat(64)} {"i".repeat(64)}", "AR{"1".repeat(62)}")
+  subject = "{scan} {serial}"
 
   // Each is different from those before it, or else a copy. Later ones imitate what was shown.
   var rests: List<List<u8>> = [spelled(first), spelled(second)], seen = List<List<u8>>()
@@ -640,15 +631,16 @@ test "however a result ends, it holds the board until the words that are shown f
     reply = reply_to(edit state, concat(["RESULT {subject} ", rest]))
     if reply.starts_with("RECORDED") { return }
     expect reply.starts_with("ERROR {subject} ")
-    expect (held_words(reply) is none) == seen.has(words)
+    expect (held_line(reply) is none) == seen.has(words)
     seen.push(words)
 
-    shown = held_words(reply) else continue
-    expect reply_to(edit state, "ASK smt s1 AR{"1".repeat(62)}").starts_with("WAIT")
+    line = held_line(reply) else continue
+    shown: Text = line.trim_prefix(scan).trim_start()
+    expect reply_to(edit state, "ASK smt s1 {serial}").starts_with("WAIT")
     withdrawal = "WITHDRAW {subject} {shown}\r\n"
     expect withdrawal.size <= 1_024 and not shown.chars.any(char => char.is_unsafe_to_print())
     withdrawn = reply_to(edit state, withdrawal)
-    expect withdrawn.starts_with("WITHDRAWN") and held_words(withdrawn) is none
+    expect withdrawn.starts_with("WITHDRAWN") and held_line(withdrawn) is none
     rests.push(shown.into_bytes())
   }
 }
@@ -663,11 +655,11 @@ test "however a hold came about, its operation is shown as it would be before `P
   }
 
   state.catalog.publish([route])
-  malformed = held_words(reply_to(edit state, "RESULT smt s1 AR2 {operation} PASS")) else ""
+  malformed = held_line(reply_to(edit state, "RESULT smt s1 AR2 {operation} PASS")) else ""
   expect not malformed.chars.any(char => char.is_unsafe_to_print())
 
   outcome = each("pass", "fail")
-  var expected: Text = "{malformed.trim_suffix(" PASS")} {outcome}"
+  var expected: Text = "{malformed.trim_prefix("smt s1 ").trim_suffix(" PASS")} {outcome}"
   result = "RESULT smt s1 AR1 {operation} {outcome}"
   if refusal == "misfiled" {
     var held = Board(route.key())
@@ -686,16 +678,16 @@ test "however a hold came about, its operation is shown as it would be before `P
     expect reply_to(edit state, result).starts_with("ERROR smt s1 AR1 {refusal}\n")
   }
 
-  expect held_words(reply_to(edit state, "LOOK qa l1 AR1 1")) == expected
+  expect held_line(reply_to(edit state, "LOOK qa l1 AR1 1")) == "smt s1 {expected}"
 
   // A station's own program may send back the words that it sent.
   sent: Text = "{operation} {outcome}{if refusal == "misfiled" { " misfiled" } else { "" }}"
   for words in each([expected, sent], [sent, expected]) {
     reply = reply_to(edit state, "WITHDRAW smt s1 AR1 {words}")
-    expect reply.starts_with("WITHDRAWN") and held_words(reply) is none
+    expect reply.starts_with("WITHDRAWN") and held_line(reply) is none
   }
 
-  expect held_words(reply_to(edit state, result)) is none
+  expect held_line(reply_to(edit state, result)) is none
 }
 
 // The last build without STOP wrote these. They're the sample at version 2, and a board on it that

@@ -36,6 +36,13 @@ pub data Bench { route: Route, board: Board, now: Moment = Moment.epoch(), scans
 
 pub fn Bench.new(route: Route = router()) -> Bench { Bench { route, board: Board(route.key()) } }
 
+// A board that only needs packing.
+pub fn tested(route: Route = router()) -> Bench {
+  var bench = Bench(route)
+  bench.pass(["place", "reflow-top", "reflow-bottom", "circuit-test", "function-test"])
+  bench
+}
+
 pub fn Bench.new_scan(edit self, station: Word) -> Scan {
   @scans += 1
   Scan { station, id: "s{@scans}" }
