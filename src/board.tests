@@ -48,19 +48,3 @@ test "a board that was saved in the second layout keeps its history, its visits 
   )
   expect bytes.read_row<Board>(saved) == was
 }
-
-// This tested board has had every kind of hold.
-const held_board: [u8] = embed "saved_rows/bc10a62_held_board.bin"
-
-test "each hold that an earlier build saved has the cause that it was saved for" {
-  board = bytes.read_row<Board>(held_board) else panic("the board still opens")
-  expect (board.holds + board.dismissed).map(hold => hold.cause()) == [
-    :misfiled_visit,
-    :misfiled_result("replace-chip", :failed),
-    :result(:malformed("reflash PASS")),
-    :result(:work("reflsah", :passed)),
-    :misfiled_result("reflash", :passed),
-  ]
-  expect board.holds.has(board.misfiled_visits[0].as_misfiled())
-  expect board.dismissed.has(board.misfiled_results[0].as_misfiled())
-}

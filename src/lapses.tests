@@ -1,5 +1,7 @@
 import ./holds { Hold }
+import ./replies { reply_to }
 import ./samples { Bench }
+import ./state { State }
 
 fn after_passing(operations: [Word]) -> Bench {
   var bench = Bench()
@@ -54,4 +56,21 @@ test "a full history has no room for a lapse, as it has none for a cancellation"
   expect bench.lapses_after(900s)
   bench.board.cancel(bench.new_scan("ict"))
   expect not bench.lapses_after(900s)
+}
+
+test "each lapse counts once toward a full history, even if its CANCEL arrives too" {
+  var state = State {}, now = Moment.epoch()
+  state.catalog.publish([samples.router()])
+  for i in 0..1_000 {
+    expect reply_to(edit state, "ASK smt s{i} AR1", now).starts_with("PROCEED")
+    now += 900s
+    if i % 2 == 0 {
+      expect reply_to(edit state, "CANCEL smt s{i} AR1", now).starts_with("CANCELED")
+    }
+  }
+
+  expect reply_to(edit state, "RESULT smt other AR1 place pass", now).contains(" history_full\n")
+  expect reply_to(edit state, "RESULT smt s999 AR1 place pass", now).contains(" history_full\n")
+  expect reply_to(edit state, "ASK smt last AR1", now - 1h).contains(" review history_full\n")
+  expect reply_to(edit state, "CANCEL smt s999 AR1", now).starts_with("CANCELED")
 }

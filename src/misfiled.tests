@@ -76,7 +76,7 @@ test "a repair that was let in with padding holds the real board until its resul
   expect send(edit state, "ASK packing p AR403") == "GOTO packing p AR403 ict next_step"
 }
 
-test "such a visit can be withdrawn by its `held` line, and then stays withdrawn" {
+test "a misfiled visit can be withdrawn by its `held` line, and then stays withdrawn" {
   var state = with_open_repair("AR404")
   reply = reply_to(edit state, "ASK packing p AR404")
   expect reply.starts_with("WAIT packing p AR404 result rework r\n")

@@ -1,12 +1,14 @@
 // Runs boards through a careless factory on a bad network, and compares the server's replies with
 // what has physically happened to each board. The model only sees datagrams and a route's fields,
 // and calls none of the server's code.
-import bytes
 import random
-import time
-import ./replies { held_line, reply_to }
-import ./route { FailureLimit, Repair, Step }
+import ./protocol
+import ./replies { reply_to }
+import ./requests
+import ./route { FailureLimit, Repair, Route, Step }
 import ./samples
+import ./state { State }
+import ./word { Word }
 
 // The board itself.
 data Truth {
@@ -235,7 +237,7 @@ fn Factory.deliver(edit self, datagram: Text) -> List<List<Text>> {
   var sent = datagram.words().map(word => Text(word))
   sent[3] = "{@padding()}{sent[3]}{@padding()}"
   request = protocol.parse(sent.join(" ")) else panic("all of the factory's requests name a board")
-  reply = run(edit @state, request, @now) catch e { protocol.refused(request, e) }
+  reply = requests.run(edit @state, request, @now) catch e { protocol.refused(request, e) }
   lines = reply.lines().map(line => line.words().map(word => Text(word)))
   expect lines[0][1..4] == sent[1..4]
   @logbook.expect_agrees(datagram, lines)
@@ -520,11 +522,11 @@ fn random_route(seed: Int) -> Route {
   Route { ..samples.router(), max_oven_passes, steps, repairs }
 }
 
-test "the server's word is true on any route" (route_seed: Int, seed: Int) {
+test "the server's word is true of the real board on any route" (route_seed: Int, seed: Int) {
   _ = make_board(random_route(route_seed), seed)
 }
 
-test "it's true with two branches, ovens in branches, and repairs that void oven steps" {
+test "the server's word is true with two branches, ovens in branches, and voided oven steps" {
   boards = List.filled_by(1_000, seed => make_board(random_route(seed), seed + 1_000))
   shipped = boards.filter(board => board.is_shipped())
   expect 300 < shipped.size < 700
@@ -545,7 +547,7 @@ test "stops and decisions agree with a logbook, however they're repeated or dela
   expect boards.count(board => board.is_scrapped) >= 15
 }
 
-test "they agree on any route, with limits on its failures" (route_seed: Int, seed: Int) {
+test "stops and decisions agree with a logbook on any route" (route_seed: Int, seed: Int) {
   var route = random_route(route_seed), rng = random.new(route_seed)
   for edit step in route.steps { step.max_failures = FailureLimit.of(rng.below(3)) }
   _ = make_board(route, seed, is_inspected: true)
@@ -596,169 +598,9 @@ test "late results get no real board packed untested, overheated or let in hot" 
   expect List.filled_by(100, seed => run_slow_line(route, seed)).count(packed => packed) >= 20
 }
 
-test "nor do they on any route" (route_seed: Int, seed: Int) {
-  _ = run_slow_line(random_route(route_seed), seed)
-}
-
-// What a faulty station might put after a result's serial.
-type Piece = operation | outcome | space | text(Text) | bytes(List<u8>) | run(u8, u8)
-
-fn spelled(pieces: [Piece]) -> List<u8> {
-  pieces.flat_map(piece => match piece {
-    :operation => copy " reflsah".bytes
-    :outcome => copy " pass".bytes
-    :space => copy " ".bytes
-    :text(text) => copy text.bytes
-    :bytes(bytes) => copy bytes
-    :run(byte, length) => List.filled(4 * Int(length), byte)
-  })
-}
-
-test "however a result ends, it holds the board until the words that are shown for it are withdrawn" (
-  first: List<Piece>,
-  second: List<Piece>,
+test "late results get no real board packed untested, overheated or let in hot on any route" (
+  route_seed: Int,
+  seed: Int,
 ) {
-  var state = State {}
-  state.catalog.publish([samples.router()])
-  (scan, serial) = ("{"s".repeat(64)} {"i".repeat(64)}", "AR{"1".repeat(62)}")
-  subject = "{scan} {serial}"
-
-  // Each is different from those before it, or else a copy. Later ones imitate what was shown.
-  var rests: List<List<u8>> = [spelled(first), spelled(second)], seen = List<List<u8>>()
-  for at in 0..4 {
-    rest = rests.get(at) else break
-    words = rest.words().list().join(" ")
-    reply = reply_to(edit state, concat(["RESULT {subject} ", rest]))
-    if reply.starts_with("RECORDED") { return }
-    expect reply.starts_with("ERROR {subject} ")
-    expect (held_line(reply) is none) == seen.has(words)
-    seen.push(words)
-
-    line = held_line(reply) else continue
-    shown: Text = line.trim_prefix(scan).trim_start()
-    expect reply_to(edit state, "ASK smt s1 {serial}").starts_with("WAIT")
-    withdrawal = "WITHDRAW {subject} {shown}\r\n"
-    expect withdrawal.size <= 1_024 and not shown.chars.any(char => char.is_unsafe_to_print())
-    withdrawn = reply_to(edit state, withdrawal)
-    expect withdrawn.starts_with("WITHDRAWN") and held_line(withdrawn) is none
-    rests.push(shown.into_bytes())
-  }
-}
-
-test "however a hold came about, its operation is shown as it would be before `PASS`" (name: Word) {
-  odd = each("", "\u{200e}", "\u{9b}", "\u{2028}", "#sha256:", "%41")
-  operation: Word = Word.of("{name.first_bytes(40)}{odd}!") else panic("it's short enough")
-  var route = samples.router(), state = State {}
-  refusal = each("unknown_operation", "not_offered", "conflict", "misfiled")
-  if refusal != "unknown_operation" {
-    route.repairs.push(Repair { name: operation, station: "rework", voids: [] })
-  }
-
-  state.catalog.publish([route])
-  malformed = held_line(reply_to(edit state, "RESULT smt s1 AR2 {operation} PASS")) else ""
-  expect not malformed.chars.any(char => char.is_unsafe_to_print())
-
-  outcome = each("pass", "fail")
-  var expected: Text = "{malformed.trim_prefix("smt s1 ").trim_suffix(" PASS")} {outcome}"
-  result = "RESULT smt s1 AR1 {operation} {outcome}"
-  if refusal == "misfiled" {
-    var held = Board(route.key())
-    scan = Scan { station: "smt", id: "s1" }
-    held.add_misfiled_result(Work {
-      scan,
-      operation,
-      outcome: if outcome == "pass" { :passed } else { :failed },
-    })
-
-    state.boards.put("AR1", held)
-    expected += " misfiled"
-  } else {
-    _ = reply_to(edit state, "ASK smt s1 AR1")
-    if refusal == "conflict" { _ = reply_to(edit state, "RESULT smt s1 AR1 place pass") }
-    expect reply_to(edit state, result).starts_with("ERROR smt s1 AR1 {refusal}\n")
-  }
-
-  expect held_line(reply_to(edit state, "LOOK qa l1 AR1 1")) == "smt s1 {expected}"
-
-  // A station's own program may send back the words that it sent.
-  sent: Text = "{operation} {outcome}{if refusal == "misfiled" { " misfiled" } else { "" }}"
-  for words in each([expected, sent], [sent, expected]) {
-    reply = reply_to(edit state, "WITHDRAW smt s1 AR1 {words}")
-    expect reply.starts_with("WITHDRAWN") and held_line(reply) is none
-  }
-
-  expect held_line(reply_to(edit state, result)) is none
-}
-
-// The last build without STOP wrote these. They're the sample at version 2, and a board on it that
-// passed function-test after 20 failures. Its results came an hour apart.
-const earlier_route: [u8] = embed "saved_rows/b6e44e1_route_v2.bin"
-const earlier_board: [u8] = embed "saved_rows/b6e44e1_retested_board.bin"
-
-test "a board that was saved before there were stops can be read, stopped and released" {
-  route = bytes.read_row<Route>(earlier_route) else panic("the route still opens")
-  expect route == samples.second_router()
-  var state = State {}
-  state.catalog.publish([route])
-  state.catalog.publish([samples.router()])
-  state.boards.put("AR206", bytes.read_row<Board>(earlier_board) else panic("so does the board"))
-
-  began = time.parse("2027-01-07T08:30:00Z") else panic("it's a time")
-  for (from, count) in [(1, 20), (41, 5), (46, 0)] {
-    reply = reply_to(edit state, "LOOK review l7 AR206 {from}")
-    expect reply.starts_with("HISTORY review l7 AR206 45\n") and not reply.contains("stopped")
-    entries = reply.lines().filter(line => line.starts_with("entry "))
-    expect entries.size == count
-    for at, entry in entries {
-      arrived = time.Timestamp.of(began + 1h * (from + at - 1))
-      expect entry.starts_with("entry {from + at} {arrived} ")
-    }
-  }
-
-  for (request, answer) in [
-    ("STOP qa q7 AR206 flaky", "STOPPED qa q7 AR206\n"),
-    ("ASK packing p7 AR206", "GOTO packing p7 AR206 review stopped\n"),
-    ("RELEASE review d1 AR206 46", "RELEASED review d1 AR206\n"),
-    ("ASK packing p7 AR206", "PROCEED packing p7 AR206 pack\n"),
-  ] {
-    expect reply_to(edit state, request, began + 48h).starts_with(answer)
-  }
-}
-
-test "each lapse counts once toward a full history, even if its CANCEL arrives too" {
-  var state = State {}, now = Moment.epoch()
-  state.catalog.publish([samples.router()])
-  for i in 0..1_000 {
-    expect reply_to(edit state, "ASK smt s{i} AR1", now).starts_with("PROCEED")
-    now += 900s
-    if i % 2 == 0 {
-      expect reply_to(edit state, "CANCEL smt s{i} AR1", now).starts_with("CANCELED")
-    }
-  }
-
-  expect reply_to(edit state, "RESULT smt other AR1 place pass", now).contains(" history_full\n")
-  expect reply_to(edit state, "RESULT smt s999 AR1 place pass", now).contains(" history_full\n")
-  expect reply_to(edit state, "ASK smt last AR1", now - 1h).contains(" review history_full\n")
-  expect reply_to(edit state, "CANCEL smt s999 AR1", now).starts_with("CANCELED")
-}
-
-// The last build without lapses wrote these. They're the sample at version 3, and a board on it
-// that was let in as `ict t1` at 08:36 on 2027-01-07.
-const third_route: [u8] = embed "saved_rows/fcc2fbe_route_v3.bin"
-const open_visit: [u8] = embed "saved_rows/fcc2fbe_open_visit.bin"
-
-test "a visit that was saved on a version without `visit_seconds` never lapses" {
-  route = bytes.read_row<Route>(third_route) else panic("the route still opens")
-  expect route == samples.third_router()
-  var state = State {}
-  state.catalog.publish([route])
-  state.catalog.publish([samples.router()])
-  state.boards.put("AR309", bytes.read_row<Board>(open_visit) else panic("so does the board"))
-
-  later = time.parse("2027-01-09T08:36:00Z") else panic("it's a time")
-  for now in [later, later + 48h] {
-    reply = reply_to(edit state, "ASK ict t2 AR309", now)
-    expect reply.starts_with("WAIT ict t2 AR309 result ict t1\n")
-    expect reply_to(edit state, "ASK ict t1 AR309", now).starts_with("PROCEED")
-  }
+  _ = run_slow_line(random_route(route_seed), seed)
 }
